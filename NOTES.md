@@ -1,0 +1,14 @@
+# Notes
+
+## Open questions
+- **May a crew correct a manifest?** The spec doesn't say. Today the first usable manifest stands, since otherwise the result would depend on whether the worker had committed before the second came. A correction needs a new inspection id.
+- **Should dropped uploads be kept somewhere?** Today an unlisted, damaged or late upload is reported and then cleared from the inbox, so only the crew still has it.
+- **How long do crews need?** The spec gives no deadline. The default is 24 hours.
+
+## Rules that must always hold
+1. An inspection is committed only when its manifest and every piece listed there have arrived intact and in time. It then holds those pieces and no others.
+2. No inspection is committed twice, and a committed one is never discarded, whatever is repeated, lost or restarted.
+3. An inspection that arrived whole and in time is never discarded, however late the worker gets to it. None is discarded before its deadline.
+4. Once an incomplete inspection has expired, nothing of it stays staged, and no straggler brings part of it back.
+5. An upload that its inspection may still need never leaves the inbox before it's staged.
+6. One slow or broken inspection doesn't hold up the others.
