@@ -1,0 +1,33 @@
+// The pieces of an inspection, and the manifest that says which of them belong.
+import codec
+import json { Json }
+import sha256
+
+pub type Kind = header | codes | photo | manifest
+
+// A SHA-256 in lower-case hex, so that equal digests are equal texts.
+pub type Digest = Text where it.size == 64 and it.bytes.all(c => c is '0'..='9' | 'a'..='f')
+
+// The digest is part of a piece's identity: other bytes under the same name are another piece.
+pub data Piece is Json { kind: Kind, name: Text, sha256: Digest }
+
+// `sha256` is of the manifest as it was uploaded, and tells a repeat from a different manifest.
+pub data Manifest is Json { sha256: Digest, pieces: List<Piece> }
+
+data UploadedManifest is Json { inspection: Text, pieces: List<Piece> }
+
+pub fn digest_of(contents: [u8]) -> Digest { codec.hex(sha256.sha256(contents)) }
+
+// Returns none unless this is a usable manifest for that inspection.
+pub fn parse_manifest(inspection: Str, contents: [u8]) -> Manifest? {
+  // No manifest can be satisfied without the header that says which pipe was surveyed.
+  claim if result is some(manifest) { manifest.pieces.count(piece => piece.kind is :header) == 1 }
+
+  uploaded = try json.try_decode<UploadedManifest>(try contents.utf8())
+  pieces = uploaded.pieces
+  is_usable = uploaded.inspection == inspection
+    and pieces.count(piece => piece.kind is :header) == 1
+    and not pieces.any(piece => piece.kind is :manifest)
+    and Set.of(pieces.map(piece => (piece.kind, piece.name))).size == pieces.size
+  if is_usable { Manifest { sha256: digest_of(contents), pieces } } else { none }
+}

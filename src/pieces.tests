@@ -1,0 +1,42 @@
+fn piece(kind: Kind, name: Str) -> Piece { Piece { kind, name, sha256: digest_of(name) } }
+
+fn listing(pieces: [Piece]) -> Text { json.encode(UploadedManifest { inspection: "elm", pieces }) }
+
+expect digest_of("abc") == "ba7816bf8f01cfea414140de5dae2223b00361a396177a9cb410ff61f20015ad"
+
+test "a manifest gives its pieces and its own digest" {
+  pieces: List<Piece> = [piece(:photo, "a"), piece(:header, "pipe"), piece(:codes, "a")]
+  text = listing(pieces)
+  expect parse_manifest("elm", text) == Manifest { sha256: digest_of(text), pieces }
+}
+
+test "a sound pipe needs only a header" {
+  expect parse_manifest("elm", listing([piece(:header, "pipe")])) is not none
+}
+
+test "a manifest for another inspection is unusable" {
+  expect parse_manifest("oak", listing([piece(:header, "pipe")])) is none
+}
+
+test "a manifest lists one header, no manifest and no name twice" {
+  header = piece(:header, "pipe")
+  photo = piece(:photo, "a")
+  retaken = Piece { ..photo, sha256: digest_of("retaken") }
+  expect parse_manifest("elm", listing([])) is none
+  expect parse_manifest("elm", listing([photo])) is none
+  expect parse_manifest("elm", listing([header, piece(:header, "other")])) is none
+  expect parse_manifest("elm", listing([header, piece(:manifest, "list")])) is none
+  expect parse_manifest("elm", listing([header, photo, retaken])) is none
+}
+
+test "a manifest with a malformed digest is unusable" {
+  digest = digest_of("pipe")
+  text = listing([piece(:header, "pipe")])
+  expect parse_manifest("elm", text.replace(digest, "abc")) is none
+  expect parse_manifest("elm", text.replace(digest, digest.upper_ascii())) is none
+}
+
+test "a manifest that's cut short anywhere is unusable" {
+  text = listing([piece(:header, "pipe"), piece(:photo, "a")])
+  for size in 0..text.size { expect parse_manifest("elm", text.bytes[..size]) is none }
+}
