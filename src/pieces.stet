@@ -12,7 +12,7 @@ pub type Digest = Text where it.size == 64 and it.bytes.all(c => c is '0'..='9' 
 pub data Piece is Json { kind: Kind, name: Text, sha256: Digest }
 
 // `sha256` is of the manifest as it was uploaded, and tells a repeat from a different manifest.
-pub data Manifest is Json { sha256: Digest, pieces: List<Piece> }
+pub data Manifest is Json { sha256: Digest, pieces: Set<Piece> }
 
 data UploadedManifest is Json { inspection: Text, pieces: List<Piece> }
 
@@ -21,7 +21,9 @@ pub fn digest_of(contents: [u8]) -> Digest { codec.hex(sha256.sha256(contents)) 
 // Returns none unless this is a usable manifest for that inspection.
 pub fn parse_manifest(inspection: Str, contents: [u8]) -> Manifest? {
   // No manifest can be satisfied without the header that says which pipe was surveyed.
-  claim if result is some(manifest) { manifest.pieces.count(piece => piece.kind is :header) == 1 }
+  claim if result is some(manifest) {
+    any piece in manifest.pieces { piece.kind is :header }
+  }
 
   uploaded = try json.try_decode<UploadedManifest>(try contents.utf8())
   pieces = uploaded.pieces
@@ -29,5 +31,9 @@ pub fn parse_manifest(inspection: Str, contents: [u8]) -> Manifest? {
     and pieces.count(piece => piece.kind is :header) == 1
     and not pieces.any(piece => piece.kind is :manifest)
     and Set.of(pieces.map(piece => (piece.kind, piece.name))).size == pieces.size
-  if is_usable { Manifest { sha256: digest_of(contents), pieces } } else { none }
+  if is_usable {
+    Manifest { sha256: digest_of(contents), pieces: Set.of(pieces) }
+  } else {
+    none
+  }
 }

@@ -7,7 +7,7 @@ expect digest_of("abc") == "ba7816bf8f01cfea414140de5dae2223b00361a396177a9cb410
 test "a manifest gives its pieces and its own digest" {
   pieces: List<Piece> = [piece(:photo, "a"), piece(:header, "pipe"), piece(:codes, "a")]
   text = listing(pieces)
-  expect parse_manifest("elm", text) == Manifest { sha256: digest_of(text), pieces }
+  expect parse_manifest("elm", text) == Manifest { sha256: digest_of(text), pieces: Set.of(pieces) }
 }
 
 test "a sound pipe needs only a header" {

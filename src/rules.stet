@@ -1,0 +1,114 @@
+// Decides what becomes of an inspection and of each upload. Every time here is by the inbox's
+// clock, so neither the worker's clock nor its being late can change a decision.
+import json { Json }
+import ./pieces { Manifest, Piece }
+
+pub data Upload is Json { id: Text, piece: Piece, declared_sha256: Text, received_at: Moment }
+
+// An inspection's uploads that came before `as_of` and are still in the inbox, oldest first.
+pub data Waiting is Json { as_of: Moment, uploads: List<Upload> }
+
+// What the records service has of an inspection that's still open.
+pub data Draft is Json { deadline: Moment, manifest: Manifest?, staged: Set<Piece> }
+
+pub type Verdict = complete(Manifest) | incomplete | expired
+
+// Why an upload is no part of its inspection.
+pub table Objection | message: LogLine {
+  late              | "it came after the deadline"
+  damaged           | "it was damaged on its way to the inbox"
+  unlisted          | "the manifest doesn't list it"
+  unusable_manifest | "it isn't a usable manifest"
+  other_manifest    | "the inspection has another manifest"
+}
+
+fn Upload.flaw(self, deadline: Moment) -> Objection? {
+  if @received_at >= deadline { return :late }
+  if @declared_sha256 != @piece.sha256 { return :damaged }
+  none
+}
+
+// Returns the uploads that could become the inspection's manifest, oldest first.
+pub fn Draft.manifest_candidates(self, uploads: [Upload]) -> List<Upload> {
+  uploads.filter(upload => upload.piece.kind is :manifest and upload.flaw(@deadline) is none)
+}
+
+// Ask this only after the manifest candidates have been tried. While there's no manifest, any sound
+// piece may turn out to belong, so none is called unlisted.
+pub fn Draft.objection(self, upload: Upload) -> Objection? {
+  if upload.flaw(@deadline) is some(flaw) { return flaw }
+
+  is_manifest = upload.piece.kind is :manifest
+  manifest = @manifest else return if is_manifest { :unusable_manifest } else { none }
+  if is_manifest {
+    if upload.piece.sha256 == manifest.sha256 { none } else { :other_manifest }
+  } else {
+    if manifest.pieces.has(upload.piece) { none } else { :unlisted }
+  }
+}
+
+// Whether this upload has to be staged before it's cleared from the inbox.
+pub fn Draft.needs(self, upload: Upload) -> Bool {
+  claim result == (may_belong(self, upload) and not @staged.has(upload.piece))
+
+  upload.piece.kind is not :manifest
+    and not @staged.has(upload.piece)
+    and @objection(upload) is none
+}
+
+// A piece that's still in the inbox counts as having arrived, so an expired inspection can be
+// discarded without fetching any more of it.
+pub fn Draft.verdict(self, waiting: Waiting) -> Verdict {
+  claim (result is :complete(_)) == is_whole(self, waiting.uploads)
+  claim if result is :complete(manifest) { @manifest == manifest }
+  claim (result is :expired) == (waiting.as_of >= @deadline and not is_whole(self, waiting.uploads))
+
+  sound = waiting.uploads.filter(upload => upload.flaw(@deadline) is none)
+  in_inbox = Set.of(sound.map(upload => upload.piece))
+  if @manifest is some(manifest)
+      and manifest.pieces.all(piece => @staged.has(piece) or in_inbox.has(piece)) {
+    return :complete(manifest)
+  }
+
+  if waiting.as_of >= @deadline { :expired } else { :incomplete }
+}
+
+// ## Terms for claims
+
+spec fn is_intact_and_in_time(upload: Upload, deadline: Moment) -> Bool {
+  upload.piece.sha256 == upload.declared_sha256 and upload.received_at < deadline
+}
+
+pub spec fn may_belong(draft: Draft, upload: Upload) -> Bool {
+  is_intact_and_in_time(upload, draft.deadline)
+    and upload.piece.kind is not :manifest
+    and if draft.manifest is some(manifest) { manifest.pieces.has(upload.piece) } else { true }
+}
+
+spec fn has_arrived(draft: Draft, uploads: [Upload], piece: Piece) -> Bool {
+  draft.staged.has(piece) or any upload in uploads {
+    upload.piece == piece and is_intact_and_in_time(upload, draft.deadline)
+  }
+}
+
+pub spec fn is_whole(draft: Draft, uploads: [Upload]) -> Bool {
+  draft.manifest is some(manifest)
+    and every piece in manifest.pieces { has_arrived(draft, uploads, piece) }
+}
+
+// A crew that got everything in can't lose its work by sending more, or by the worker being late.
+pub proof fn complete_work_is_never_lost(draft: Draft, earlier: Waiting, later: Waiting) {
+  require every upload in earlier.uploads { later.uploads.has(upload) }
+
+  claim if draft.verdict(earlier) is :complete(_) { draft.verdict(later) is :complete(_) }
+}
+
+// Once an inspection has expired, nothing that the inbox receives afterward changes that.
+pub proof fn stragglers_change_nothing(draft: Draft, earlier: Waiting, later: Waiting) {
+  require later.as_of >= earlier.as_of
+  require every upload in later.uploads {
+    earlier.uploads.has(upload) or upload.received_at >= earlier.as_of
+  }
+
+  claim if draft.verdict(earlier) is :expired { draft.verdict(later) is :expired }
+}
