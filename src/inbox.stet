@@ -1,0 +1,42 @@
+// The inbox that crews upload to (SERVICES.md).
+import error
+import json { Json }
+import web
+import ./pieces
+import ./rules { Upload, Waiting }
+import ./service { Page, Patience }
+
+pub type Inbox { api: web.Client }
+
+pub fn from_env(patience: Patience) -> Inbox {
+  Inbox { api: patience.apply_to(web.from_env(url: "INBOX_URL", bearer: "INBOX_TOKEN")) }
+}
+
+// Returns the ids of the inspections that have uploads waiting.
+pub fn Inbox.inspections(self) -> List<Text> {
+  service.list_all(after => service.get(@api, "/inspections?after={after}").parse_json<Page>())
+}
+
+pub fn Inbox.waiting(self, inspection: Str) -> Waiting {
+  service.get(@api, "/inspections/{inspection}/uploads").parse_json<Waiting>()
+}
+
+// Fails if the bytes were spoiled on their way here. The inbox's own copy is still good then, so
+// the upload mustn't be taken for a damaged one and dropped.
+pub fn Inbox.download(self, upload: Upload) -> List<u8> {
+  claim if succeeds { pieces.digest_of(result) == upload.piece.sha256 }
+
+  contents = service.get(@api, "/uploads/{upload.id}").body
+  if pieces.digest_of(contents) != upload.piece.sha256 {
+    fail error.other("the download of upload {upload.id} doesn't match its digest")
+  }
+
+  contents
+}
+
+data Clearing is Json { uploads: List<Text> }
+
+pub fn Inbox.clear(self, uploads: [Upload]) {
+  body = json.encode(Clearing { uploads: uploads.map(upload => upload.id) })
+  _ = @api.post("/uploads/clear", :json(body), effect: :repeatable)
+}

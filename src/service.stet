@@ -1,0 +1,43 @@
+// What the calls to the two services have in common.
+import error
+import json { Json }
+import system
+import web
+
+pub type Attempts = Int where it >= 1
+
+// How long each attempt at a call may take, and how many there may be.
+pub data Patience { timeout: Duration, attempts: Attempts }
+
+// Every call in SERVICES.md is safe to repeat, so even a 500 is tried again.
+pub fn Patience.apply_to(self, api: web.Client) -> web.Client {
+  retry = web.Retry { max_attempts: @attempts, statuses: [408, 429, 500, 502, 503, 504] }
+  web.Client { ..api, timeout: @timeout, retry }
+}
+
+// Nothing limits the size of a photo or of an inspection, so this lifts the client's own limit.
+pub fn get(api: web.Client, path: Url) -> web.Response {
+  api.request(path, web.Request { max_body: system.no_limit })
+}
+
+pub data Page is Json { inspections: List<Text>, has_more: Bool }
+
+// Returns the ids on every page of a list. `page_after` fetches the page that follows an id.
+pub fn list_all(page_after: fn(Str) -> Page fails error.Error) -> List<Text> {
+  var ids = List<Text>(), last = ""
+  loop {
+    page = page_after(last)
+
+    // Without these two checks, a service that kept sending one page would keep the loop going.
+    for id in page.inspections {
+      if id <= last { fail error.other("the list of inspections is out of order") }
+      ids.push(id)
+      last = id
+    }
+
+    if not page.has_more { return ids }
+    if page.inspections.is_empty() {
+      fail error.other("the list of inspections has an empty page")
+    }
+  }
+}

@@ -1,0 +1,14 @@
+test "a list is read to its last page" {
+  ids = list_all(after => match after {
+    "" => Page { inspections: ["a", "b"], has_more: true }
+    "b" => Page { inspections: ["c"], has_more: false }
+    else => fail error.other("there's no such page")
+  })
+
+  expect ids == ["a", "b", "c"]
+}
+
+test "a list that never moves on is refused" {
+  expect list_all(_ => Page { inspections: ["a"], has_more: true }) fails _
+  expect list_all(_ => Page { inspections: [], has_more: true }) fails _
+}
