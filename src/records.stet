@@ -1,0 +1,47 @@
+// The city's records service (SERVICES.md).
+import json { Json }
+import system
+import web
+import ./pieces { Manifest, Piece }
+import ./rules { Draft }
+import ./service { Patience }
+
+pub type Records { api: web.Client }
+
+pub type Record = open(Draft) | committed | discarded
+pub Record is Json { tag = :member("state") }
+
+pub fn from_env(patience: Patience) -> Records {
+  Records { api: patience.apply_to(web.from_env(url: "RECORDS_URL", bearer: "RECORDS_TOKEN")) }
+}
+
+data Opening is Json { deadline: Moment }
+
+// Returns the inspection's record. The deadline only counts if there wasn't a record yet.
+pub fn Records.open(self, inspection: Str, deadline: Moment) -> Record {
+  body = json.encode(Opening { deadline })
+  call = web.Request { method: "PUT", body: :json(body), max_body: system.no_limit }
+  @api.request("/inspections/{inspection}", call).parse_json<Record>()
+}
+
+pub fn Records.set_manifest(self, inspection: Str, manifest: Manifest) {
+  body = json.encode(manifest)
+  call = web.Request { method: "PUT", body: :json(body) }
+  _ = @api.request("/inspections/{inspection}/manifest", call)
+}
+
+// The name goes in the query, because a crew may choose one such as "..", which no path can hold.
+pub fn Records.stage(self, inspection: Str, piece: Piece, contents: [u8]) {
+  _ = @api.request(
+    "/inspections/{inspection}/pieces/{piece.kind.name}/{piece.sha256}?name={piece.name}",
+    web.Request { method: "PUT", body: :bytes("application/octet-stream", contents) },
+  )
+}
+
+data Commit is Json { pieces: Set<Piece> }
+
+// Files the pieces that the manifest lists, and removes any others that were staged.
+pub fn Records.commit(self, inspection: Str, manifest: Manifest) {
+  body = json.encode(Commit { pieces: manifest.pieces })
+  _ = @api.post("/inspections/{inspection}/commit", :json(body), effect: :repeatable)
+}

@@ -1,0 +1,32 @@
+fn test_records() -> Records {
+  api = web.Client { site: web.site("https://records.example") }
+  Records { api: Patience { timeout: 1s, attempts: 2 }.apply_to(api) }
+}
+
+fn record_from(body: Str) -> Record {
+  with Http = web.FakeHttp { replies: [web.reply(200, body)] } {
+    test_records().open("elm", Moment.epoch())
+  }
+}
+
+test "a record is read as SERVICES.md gives it" {
+  expect record_from(`{"state": "committed"}`) is :committed
+  expect record_from(`{"state": "discarded"}`) is :discarded
+  expect record_from(`{"state": "open", "deadline": "1970-01-01T01:00:00Z", "staged": []}`)
+    == :open(Draft { deadline: Moment.epoch() + 1h, manifest: none, staged: Set() })
+}
+
+test "a record that doesn't say what's staged isn't taken for an empty one" {
+  expect record_from(`{"state": "open", "deadline": "1970-01-01T01:00:00Z"}`) fails _
+}
+
+test "a commit is sent again after a lost reply, but not after a refusal" {
+  manifest = Manifest { sha256: pieces.digest_of("list"), pieces: Set() }
+  var http = web.FakeHttp { replies: [:timed_out, web.reply(204), web.reply(409)] }
+  with Http = edit http {
+    test_records().commit("elm", manifest)
+    expect test_records().commit("oak", manifest) fails _
+  }
+
+  expect http.sent.size == 3
+}
