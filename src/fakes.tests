@@ -1,0 +1,205 @@
+// The two services on a good day. They're written from SERVICES.md, and share no code with the
+// worker. Each `expect` is something that the worker must never ask for, even where a real service
+// would refuse it.
+import codec
+import json { Json }
+import sha256
+import server/scenarios { FakeResponse, PeerRequest, Peers, peer_address }
+
+pub data Piece is Json { kind: Text, name: Text, sha256: Text }
+
+// Something that a crew uploads.
+pub data File { kind: Text, name: Text, contents: List<u8> }
+
+pub fn file(kind: Str, name: Str, contents: [u8]) -> File { File { kind, name, contents } }
+
+pub fn File.piece(self) -> Piece {
+  Piece { kind: @kind, name: @name, sha256: digest(@contents) }
+}
+
+pub fn header() -> File { file("header", "pipe.json", `{"pipe": "MH12-MH13"}`) }
+pub fn codes() -> File { file("codes", "defects.csv", "4.2,crack") }
+pub fn photo() -> File { file("photo", "crack.jpg", [0xff, 0xd8, 0x00, 0xfe]) }
+
+pub fn manifest(inspection: Str, files: [File]) -> File {
+  pieces = files.map(listed => listed.piece())
+  text = json.object().put("inspection", inspection).put("pieces", pieces).finish()
+  file("manifest", "manifest.json", text)
+}
+
+fn digest(contents: [u8]) -> Text { codec.hex(sha256.sha256(contents)) }
+
+data Upload is Json { id: Text, piece: Piece, declared_sha256: Text, received_at: Moment }
+data Held { inspection: Text, upload: Upload, contents: List<u8> }
+data Manifest is Json { sha256: Text, pieces: Set<Piece> }
+data Draft { deadline: Moment, manifest: Manifest?, staged: Set<Piece> }
+type Record = open(Draft) | committed | discarded
+Record is Json { tag = :member("state") }
+
+// The inbox's clock is decades off the worker's, and only moves when a test moves it.
+pub shared type Services {
+  now: Moment = Moment.epoch(),
+  upload_count: Int = 0,
+  held: List<Held> = [],
+  records: Map<Text, Record> = Map(),
+  filed: Map<Text, Set<Piece>> = Map(),
+}
+
+pub fn Services.new() -> Services { Services {} }
+
+// Runs a scene in which `program` can reach both services.
+pub fn with_services(program: concurrent fn() -> u8, scene: fn()) {
+  settings: [Str] = [
+    "INBOX_URL={peer_address("inbox")}",
+    "INBOX_TOKEN=inbox-token",
+    "RECORDS_URL={peer_address("records")}",
+    "RECORDS_TOKEN=records-token",
+  ]
+  scenarios.run(program, autostart: false, settings: settings, scene)
+}
+
+// ## What tests do and see
+
+pub fn Services.upload(edit self, inspection: Str, files: [File]) {
+  for sent in files { @receive(inspection, sent, sent.contents) }
+}
+
+// Takes an upload of `sent`, of which `contents` is what got through.
+pub fn Services.receive(edit self, inspection: Str, sent: File, contents: [u8]) {
+  @upload_count += 1
+  upload = Upload {
+    id: "u{@upload_count}",
+    piece: File { ..sent, contents }.piece(),
+    declared_sha256: digest(sent.contents),
+    received_at: @now,
+  }
+
+  @held.push(Held { inspection, upload, contents })
+}
+
+pub fn Services.waiting_count(self) -> Int { @held.size }
+
+pub type Status = unknown | staged(Set<Piece>) | committed(Set<Piece>) | discarded
+
+pub fn staged(files: [File]) -> Status { :staged(Set.of(files.map(sent => sent.piece()))) }
+pub fn committed(files: [File]) -> Status { :committed(Set.of(files.map(sent => sent.piece()))) }
+
+pub fn Services.status(self, id: Str) -> Status {
+  record = @records.get(id) else return :unknown
+  match record {
+    :open(draft) => :staged(draft.staged)
+    :committed => :committed(@filed[id])
+    :discarded => :discarded
+  }
+}
+
+// ## What the worker calls
+
+pub Services is Peers {
+  fn respond(edit self, request: PeerRequest) -> FakeResponse {
+    if request.header("authorization") != "Bearer {request.peer}-token" { return reply(401) }
+
+    (if request.peer == "inbox" {
+      @answer_inbox(request)
+    } else {
+      @answer_records(request)
+    }) catch e {
+      panic("the worker sent a malformed body: {e}")
+    }
+  }
+}
+
+fn reply(status: Int) -> FakeResponse { FakeResponse { status } }
+
+// Pages are short, so that tests need several.
+fn page(ids: [Text], request: PeerRequest) -> FakeResponse {
+  rest = Set.of(ids).keys().filter(id => id > request.query["after"]).sorted()
+  shown: List<Text> = copy rest.first_items(2)
+  FakeResponse {
+    body: json.object().put("inspections", shown).put("has_more", rest.size > 2).finish(),
+  }
+}
+
+fn Services.answer_inbox(edit self, request: PeerRequest) -> FakeResponse fails json.Error {
+  match request.route {
+    ["GET", "inspections"] => page(@held.map(held => held.inspection), request)
+    ["GET", "inspections", id, "uploads"] => {
+      uploads = @held.filter(held => held.inspection == id).map(held => held.upload)
+      FakeResponse { body: json.object().put("as_of", @now).put("uploads", uploads).finish() }
+    }
+    ["GET", "uploads", id] => {
+      found = @held.first_where(held => held.upload.id == id) else return reply(404)
+      FakeResponse { binary_body: found.contents }
+    }
+    ["POST", "uploads", "clear"] => {
+      ids = json.parse(request.body).at("uploads").decode<List<Text>>()
+      for held in @held {
+        expect not (ids.has(held.upload.id) and @is_still_needed(held))
+      }
+
+      @held.retain(held => not ids.has(held.upload.id))
+      reply(204)
+    }
+    else => panic("the inbox has no {request.route}")
+  }
+}
+
+// Manifests are left out, since only the worker can tell which are usable.
+fn Services.is_still_needed(self, held: Held) -> Bool {
+  record = @records.get(held.inspection) else return true
+  :open(draft) = record else return false
+  piece = held.upload.piece
+  piece.kind != "manifest"
+    and piece.sha256 == held.upload.declared_sha256
+    and held.upload.received_at < draft.deadline
+    and not draft.staged.has(piece)
+    and (draft.manifest?.pieces.has(piece) else true)
+}
+
+fn Services.answer_records(edit self, request: PeerRequest) -> FakeResponse fails json.Error {
+  match request.route {
+    ["PUT", "inspections", id] => {
+      deadline = json.parse(request.body).at("deadline").decode<Moment>()
+      record = @records.get_or_insert(id, :open(Draft { deadline, manifest: none, staged: Set() }))
+      FakeResponse { body: json.encode(record) }
+    }
+    ["PUT", "inspections", id, "manifest"] => @set_manifest(id, json.decode<Manifest>(request.body))
+    ["PUT", "inspections", id, "pieces", kind, sha256] => {
+      expect digest(request.binary_body else request.body.bytes) == sha256
+      @stage(id, Piece { kind, name: request.query["name"], sha256 })
+    }
+    ["POST", "inspections", id, "commit"] =>
+      @commit(id, json.parse(request.body).at("pieces").decode<Set<Piece>>())
+    else => panic("the records service has no {request.route}")
+  }
+}
+
+fn Services.set_manifest(edit self, id: Str, given: Manifest) -> FakeResponse {
+  if edit @records[id] is :open(draft) {
+    expect draft.manifest is none or draft.manifest == given
+    draft.manifest = given
+    return reply(204)
+  }
+
+  reply(409)
+}
+
+fn Services.stage(edit self, id: Str, piece: Piece) -> FakeResponse {
+  if edit @records[id] is :open(draft) {
+    draft.staged.add(piece)
+    return reply(204)
+  }
+
+  reply(409)
+}
+
+fn Services.commit(edit self, id: Str, pieces: Set<Piece>) -> FakeResponse {
+  if @records[id] is :open(draft) {
+    expect draft.manifest?.pieces == pieces and draft.staged.has_all(pieces)
+    @records[id] = :committed
+    @filed[id] = pieces
+  }
+
+  expect @status(id) == :committed(pieces)
+  reply(204)
+}
