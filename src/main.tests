@@ -1,6 +1,8 @@
 // These tests run the real main against the fake services, on a simulated network.
 import server/scenarios { CommandResult, Peers, checkpoint, run_command }
-import ./fakes { Services, codes, committed, file, header, manifest, photo, staged, with_services }
+import ./fakes {
+  File, Services, codes, committed, file, header, manifest, photo, staged, with_services,
+}
 
 with scenarios, Peers = Services.new()
 
@@ -21,5 +23,109 @@ test "an inspection is staged, and committed when its last piece comes" {
     expect run_once() == ["committed elm"]
     expect Peers.status("elm") == committed([header(), codes(), photo()])
     expect Peers.waiting_count() == 0
+  })
+}
+
+test "pieces may come in any order" (order: [u8; 4]) {
+  with_services(main, () => {
+    listed: List<File> = [header(), codes(), photo()]
+    var unsent = listed + [manifest("elm", listed)]
+    for choice in order {
+      Peers.upload("elm", [unsent.remove(Int(choice) % unsent.size)])
+      expect run_once() == if unsent.is_empty() { ["committed elm"] } else { [] }
+    }
+
+    expect Peers.status("elm") == committed(listed)
+  })
+}
+
+test "repeated uploads are staged once and committed once" {
+  with_services(main, () => {
+    since = checkpoint()
+    list = manifest("elm", [header(), photo()])
+    Peers.upload("elm", [header(), header(), list, list])
+    expect run_once() == []
+    Peers.upload("elm", [header(), list, photo()])
+    expect run_once() == ["committed elm"]
+
+    Peers.upload("elm", [header(), list, photo()])
+    expect run_once() == [
+      "ignored header pipe.json of elm: the inspection is already committed",
+      "ignored manifest manifest.json of elm: the inspection is already committed",
+      "ignored photo crack.jpg of elm: the inspection is already committed",
+    ]
+    expect since.outgoing_calls("PUT /inspections/elm/pieces").size == 2
+    expect since.outgoing_calls("POST /inspections/elm/commit").size == 1
+  })
+}
+
+test "an unlisted piece is left out, whether it comes before the manifest or after" {
+  with_services(main, () => {
+    Peers.upload("elm", [photo()])
+    expect run_once() == []
+    Peers.upload("elm", [manifest("elm", [header()]), codes(), header()])
+    expect run_once() == [
+      "committed elm",
+      "ignored photo crack.jpg of elm: the manifest doesn't list it",
+      "ignored codes defects.csv of elm: the manifest doesn't list it",
+    ]
+    expect Peers.status("elm") == committed([header()])
+  })
+}
+
+test "other bytes under a listed name don't displace the listed ones" {
+  with_services(main, () => {
+    Peers.upload("elm", [
+      file("photo", "crack.jpg", "dark"),
+      photo(),
+      file("photo", "crack.jpg", ""),
+    ])
+    expect run_once() == []
+    Peers.upload("elm", [manifest("elm", [header(), photo()]), header()])
+    _ = run_once()
+    expect Peers.status("elm") == committed([header(), photo()])
+  })
+}
+
+test "a damaged piece has to be uploaded again" {
+  with_services(main, () => {
+    Peers.upload("elm", [manifest("elm", [header(), photo()]), header()])
+    Peers.receive("elm", photo(), photo().contents[..2])
+    expect run_once() == ["ignored photo crack.jpg of elm: it was damaged on its way to the inbox"]
+    Peers.upload("elm", [photo()])
+    expect run_once() == ["committed elm"]
+  })
+}
+
+test "the first manifest that's intact and usable stands" {
+  with_services(main, () => {
+    (full, short) = (manifest("elm", [header(), photo()]), manifest("elm", [header()]))
+    Peers.receive("elm", full, short.contents)
+    Peers.upload("elm", [header(), manifest("oak", [header()])])
+    expect run_once() == [
+      "ignored manifest manifest.json of elm: it was damaged on its way to the inbox",
+      "ignored manifest manifest.json of elm: it isn't a usable manifest",
+    ]
+
+    Peers.upload("elm", [manifest("elm", []), full, short])
+    other = "ignored manifest manifest.json of elm: the inspection has another manifest"
+    expect run_once() == [other, other]
+    expect Peers.status("elm") == staged([header()])
+  })
+}
+
+test "a piece may have any name" {
+  odd = file("photo", each("", "..", "a/b?c=d&e#f", "50% + café\n"), "pixels")
+  with_services(main, () => {
+    Peers.upload("elm", [manifest("elm", [header(), odd]), header(), odd])
+    expect run_once() == ["committed elm"]
+  })
+}
+
+test "a bad option or setting exits with 2" {
+  with_services(main, () => {
+    for arguments in ["--deadline 0s", "--attempts 0", "INBOX_URL=nowhere", "RECORDS_TOKEN="] {
+      expect run_command(arguments).exit_code == 2
+    }
   })
 }
