@@ -4,6 +4,7 @@
 import codec
 import json { Json }
 import sha256
+import time
 import server/scenarios { FakeResponse, PeerRequest, Peers, peer_address }
 
 pub data Piece is Json { kind: Text, name: Text, sha256: Text }
@@ -77,6 +78,8 @@ pub fn Services.receive(edit self, inspection: Str, sent: File, contents: [u8]) 
   @held.push(Held { inspection, upload, contents })
 }
 
+pub fn Services.pass_time(edit self, elapsed: Duration) { @now += elapsed }
+
 pub fn Services.waiting_count(self) -> Int { @held.size }
 
 pub type Status = unknown | staged(Set<Piece>) | committed(Set<Piece>) | discarded
@@ -122,6 +125,7 @@ fn page(ids: [Text], request: PeerRequest) -> FakeResponse {
 
 fn Services.answer_inbox(edit self, request: PeerRequest) -> FakeResponse fails json.Error {
   match request.route {
+    ["GET", "clock"] => FakeResponse { body: json.object().put("now", @now).finish() }
     ["GET", "inspections"] => page(@held.map(held => held.inspection), request)
     ["GET", "inspections", id, "uploads"] => {
       uploads = @held.filter(held => held.inspection == id).map(held => held.upload)
@@ -158,6 +162,14 @@ fn Services.is_still_needed(self, held: Held) -> Bool {
 
 fn Services.answer_records(edit self, request: PeerRequest) -> FakeResponse fails json.Error {
   match request.route {
+    ["GET", "inspections"] => {
+      due_by = time.parse(request.query["due_by"]) else panic("due_by isn't a time")
+      due = @records.keys().filter(id => @records[id] is :open(draft) and draft.deadline <= due_by)
+      page(due, request)
+    }
+    ["GET", "inspections", id] => FakeResponse {
+      body: json.encode(@records.get(id) else return reply(404)),
+    }
     ["PUT", "inspections", id] => {
       deadline = json.parse(request.body).at("deadline").decode<Moment>()
       record = @records.get_or_insert(id, :open(Draft { deadline, manifest: none, staged: Set() }))
@@ -170,6 +182,7 @@ fn Services.answer_records(edit self, request: PeerRequest) -> FakeResponse fail
     }
     ["POST", "inspections", id, "commit"] =>
       @commit(id, json.parse(request.body).at("pieces").decode<Set<Piece>>())
+    ["POST", "inspections", id, "discard"] => @discard(id)
     else => panic("the records service has no {request.route}")
   }
 }
@@ -201,5 +214,12 @@ fn Services.commit(edit self, id: Str, pieces: Set<Piece>) -> FakeResponse {
   }
 
   expect @status(id) == :committed(pieces)
+  reply(204)
+}
+
+fn Services.discard(edit self, id: Str) -> FakeResponse {
+  expect @records[id] is not :committed
+  if @records[id] is :open(draft) { expect @now >= draft.deadline }
+  @records[id] = :discarded
   reply(204)
 }

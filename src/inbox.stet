@@ -12,6 +12,10 @@ pub fn from_env(patience: Patience) -> Inbox {
   Inbox { api: patience.apply_to(web.from_env(url: "INBOX_URL", bearer: "INBOX_TOKEN")) }
 }
 
+data ClockReading is Json { now: Moment }
+
+pub fn Inbox.now(self) -> Moment { @api.get_json<ClockReading>("/clock").now }
+
 // Returns the ids of the inspections that have uploads waiting.
 pub fn Inbox.inspections(self) -> List<Text> {
   service.list_all(after => service.get(@api, "/inspections?after={after}").parse_json<Page>())

@@ -5,7 +5,7 @@
 // still in the inbox, and brings about another visit.
 import ./inbox { Inbox }
 import ./pieces { Manifest, Piece }
-import ./records { Records }
+import ./records { Record, Records }
 import ./rules { Draft, Objection, Upload, Waiting }
 
 // `time_allowed` runs from when the inbox received an inspection's first upload.
@@ -15,14 +15,20 @@ pub fn Batcher.visit(self, id: Str) {
   // The inbox is read before the record. In the other order, another worker could stage and clear
   // a piece between the two reads, and this one would find it in neither place.
   waiting = @inbox.waiting(id)
-  first = waiting.uploads.first() else return
-  match @records.open(id, first.received_at + @time_allowed) {
+  match @record_for(id, waiting.uploads) {
     :open(draft) => @advance(id, draft, waiting)
     :committed => report_stragglers(id, waiting.uploads, "the inspection is already committed")
     :discarded => report_stragglers(id, waiting.uploads, "the inspection is already discarded")
   }
 
-  @inbox.clear(waiting.uploads)
+  if not waiting.uploads.is_empty() { @inbox.clear(waiting.uploads) }
+}
+
+// Nothing is cleared until there's a record. So if there isn't one yet, the oldest upload that's
+// waiting is the first that was ever sent.
+fn Batcher.record_for(self, id: Str, uploads: [Upload]) -> Record {
+  oldest = uploads.first() else return @records.fetch(id)
+  @records.open(id, oldest.received_at + @time_allowed)
 }
 
 fn Batcher.advance(self, id: Str, found: Draft, waiting: Waiting) {
@@ -31,10 +37,17 @@ fn Batcher.advance(self, id: Str, found: Draft, waiting: Waiting) {
     manifest: found.manifest else @adopt_manifest(id, found, waiting.uploads),
   }
 
-  @stage_needed(id, draft, waiting.uploads)
-  if draft.verdict(waiting) is :complete(manifest) {
-    @records.commit(id, manifest)
-    report_commit(id, manifest, draft.staged)
+  match draft.verdict(waiting) {
+    :incomplete => @stage_needed(id, draft, waiting.uploads)
+    :complete(manifest) => {
+      @stage_needed(id, draft, waiting.uploads)
+      @records.commit(id, manifest)
+      report_commit(id, manifest, draft.staged)
+    }
+    :expired => {
+      @records.discard(id)
+      report_discard(id, draft, waiting.uploads)
+    }
   }
 
   for upload in waiting.uploads {
@@ -70,6 +83,14 @@ fn report_commit(id: Str, manifest: Manifest, staged: Set<Piece>) {
   Console.line("committed {id}")
   for piece in staged.difference(manifest.pieces) {
     report_ignored(id, piece, Objection.unlisted.message)
+  }
+}
+
+fn report_discard(id: Str, draft: Draft, uploads: [Upload]) {
+  Console.line("discarded {id}")
+  manifest = draft.manifest else return Console.line("missing the manifest of {id}")
+  for piece in draft.missing(manifest, uploads) {
+    Console.line("missing {piece.kind.name} {piece.name} of {id}")
   }
 }
 

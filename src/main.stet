@@ -31,7 +31,9 @@ pub fn main() -> u8 {
   options = cli.read<Options>("batcher") catch e { return cli.report(e) }
   batcher = connect(options) catch e { return io.report(2, "batcher: {e}") }
   {
-    for id in batcher.inbox.inspections() { batcher.visit(id) }
+    for id in batcher.inbox.inspections() + batcher.records.due(batcher.inbox.now()) {
+      batcher.visit(id)
+    }
   } catch e {
     return io.report(1, "batcher: {e}")
   }

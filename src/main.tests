@@ -122,6 +122,70 @@ test "a piece may have any name" {
   })
 }
 
+test "an incomplete inspection is discarded at its deadline, and a straggler can't revive it" {
+  with_services(main, () => {
+    list = manifest("elm", [header(), photo()])
+    Peers.upload("elm", [list, header()])
+    Peers.pass_time(1h - 1ms)
+    expect run_once() == []
+
+    Peers.pass_time(1ms)
+    expect run_once() == ["discarded elm", "missing photo crack.jpg of elm"]
+
+    Peers.upload("elm", [photo()])
+    expect run_once() == ["ignored photo crack.jpg of elm: the inspection is already discarded"]
+    Peers.upload("elm", [list, header(), photo()])
+    expect run_once().size == 3
+    expect Peers.status("elm") is :discarded and Peers.waiting_count() == 0
+  })
+}
+
+test "neither a later upload nor another --deadline moves a deadline" {
+  with_services(main, () => {
+    Peers.upload("elm", [header()])
+    Peers.pass_time(30m)
+    Peers.upload("elm", [codes()])
+    expect run_once() == []
+
+    Peers.upload("elm", [photo()])
+    expect run_command("--deadline {each("1s", "9h")}") == CommandResult {}
+    Peers.pass_time(30m)
+    expect run_once() == ["discarded elm", "missing the manifest of elm"]
+  })
+}
+
+test "a worker that was away for days goes by when the pieces came" {
+  with_services(main, () => {
+    for id in ["elm", "oak"] {
+      Peers.upload(id, [manifest(id, [header(), photo()]), header()])
+    }
+
+    if each(true, false) { expect run_once() == [] }
+
+    Peers.pass_time(1h - 1ms)
+    Peers.upload("elm", [photo()])
+    Peers.pass_time(1ms)
+    Peers.upload("oak", [photo()])
+    Peers.pass_time(72h)
+    expect run_once().sorted() == [
+      "committed elm",
+      "discarded oak",
+      "ignored photo crack.jpg of oak: it came after the deadline",
+      "missing photo crack.jpg of oak",
+    ]
+  })
+}
+
+test "a deadline that's absurdly far off never comes" {
+  with_services(main, () => {
+    Peers.upload("elm", [header()])
+    Peers.pass_time(72h)
+    expect run_command("--deadline {each("1000000h", "100000000h", "300000000h")}")
+      == CommandResult {}
+    expect Peers.status("elm") == staged([header()])
+  })
+}
+
 test "a bad option or setting exits with 2" {
   with_services(main, () => {
     for arguments in ["--deadline 0s", "--attempts 0", "INBOX_URL=nowhere", "RECORDS_TOKEN="] {

@@ -4,7 +4,7 @@ import system
 import web
 import ./pieces { Manifest, Piece }
 import ./rules { Draft }
-import ./service { Patience }
+import ./service { Page, Patience }
 
 pub type Records { api: web.Client }
 
@@ -13,6 +13,17 @@ pub Record is Json { tag = :member("state") }
 
 pub fn from_env(patience: Patience) -> Records {
   Records { api: patience.apply_to(web.from_env(url: "RECORDS_URL", bearer: "RECORDS_TOKEN")) }
+}
+
+// Returns the ids of the open inspections whose deadline is at or before `now`.
+pub fn Records.due(self, now: Moment) -> List<Text> {
+  service.list_all(after => {
+    service.get(@api, "/inspections?due_by={now}&after={after}").parse_json<Page>()
+  })
+}
+
+pub fn Records.fetch(self, inspection: Str) -> Record {
+  service.get(@api, "/inspections/{inspection}").parse_json<Record>()
 }
 
 data Opening is Json { deadline: Moment }
@@ -44,4 +55,9 @@ data Commit is Json { pieces: Set<Piece> }
 pub fn Records.commit(self, inspection: Str, manifest: Manifest) {
   body = json.encode(Commit { pieces: manifest.pieces })
   _ = @api.post("/inspections/{inspection}/commit", :json(body), effect: :repeatable)
+}
+
+// Removes all that's staged, and closes the inspection for good.
+pub fn Records.discard(self, inspection: Str) {
+  _ = @api.post("/inspections/{inspection}/discard", :empty, effect: :repeatable)
 }

@@ -56,17 +56,20 @@ pub fn Draft.needs(self, upload: Upload) -> Bool {
     and @objection(upload) is none
 }
 
-// A piece that's still in the inbox counts as having arrived, so an expired inspection can be
-// discarded without fetching any more of it.
+// Returns the listed pieces that haven't arrived. One that's still in the inbox has arrived, so an
+// expired inspection can be told from a complete one without fetching its photos.
+pub fn Draft.missing(self, manifest: Manifest, uploads: [Upload]) -> Set<Piece> {
+  sound = uploads.filter(upload => upload.flaw(@deadline) is none)
+  in_inbox = Set.of(sound.map(upload => upload.piece))
+  manifest.pieces.difference(@staged).difference(in_inbox)
+}
+
 pub fn Draft.verdict(self, waiting: Waiting) -> Verdict {
   claim (result is :complete(_)) == is_whole(self, waiting.uploads)
   claim if result is :complete(manifest) { @manifest == manifest }
   claim (result is :expired) == (waiting.as_of >= @deadline and not is_whole(self, waiting.uploads))
 
-  sound = waiting.uploads.filter(upload => upload.flaw(@deadline) is none)
-  in_inbox = Set.of(sound.map(upload => upload.piece))
-  if @manifest is some(manifest)
-      and manifest.pieces.all(piece => @staged.has(piece) or in_inbox.has(piece)) {
+  if @manifest is some(manifest) and @missing(manifest, waiting.uploads).is_empty() {
     return :complete(manifest)
   }
 
