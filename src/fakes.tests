@@ -6,6 +6,7 @@ import json { Json }
 import sha256
 import time
 import server/scenarios { FakeResponse, PeerRequest, Peers, peer_address }
+import ./main
 
 pub data Piece is Json { kind: Text, name: Text, sha256: Text }
 
@@ -48,15 +49,15 @@ pub shared type Services {
 
 pub fn Services.new() -> Services { Services {} }
 
-// Runs a scene in which `program` can reach both services.
-pub fn with_services(program: concurrent fn() -> u8, scene: fn()) {
+// Runs a scene in which the worker can reach both services.
+pub fn with_services(scene: fn()) {
   settings: [Str] = [
     "INBOX_URL={peer_address("inbox")}",
     "INBOX_TOKEN=inbox-token",
     "RECORDS_URL={peer_address("records")}",
     "RECORDS_TOKEN=records-token",
   ]
-  scenarios.run(program, autostart: false, settings: settings, scene)
+  scenarios.run(main.main, autostart: false, settings: settings, scene)
 }
 
 // ## What tests do and see

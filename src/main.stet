@@ -8,9 +8,13 @@ import ./inbox
 import ./inspection { Batcher }
 import ./records
 import ./service { Attempts, Patience }
+import ./worker { Jobs, Schedule }
 
 // Gathers the pieces of pipe inspections, and commits or discards each inspection.
 data Options is cli.Cli {
+  once: Bool,              // deal with what's waiting or due now, and exit
+  poll: Period = 5s,       // how long to wait between looks for work
+  jobs: Jobs = 4,          // how many inspections to work on at once
   deadline: Period = 24h,  // how long an inspection has, from its first upload
   timeout: Period = 30s,   // how long each attempt at a call may take
   attempts: Attempts = 4,  // how many times to try a call
@@ -30,13 +34,7 @@ fn connect(options: Options) -> Batcher {
 pub fn main() -> u8 {
   options = cli.read<Options>("batcher") catch e { return cli.report(e) }
   batcher = connect(options) catch e { return io.report(2, "batcher: {e}") }
-  {
-    for id in batcher.inbox.inspections() + batcher.records.due(batcher.inbox.now()) {
-      batcher.visit(id)
-    }
-  } catch e {
-    return io.report(1, "batcher: {e}")
-  }
-
-  0
+  schedule = Schedule { jobs: options.jobs, poll: if options.once { none } else { options.poll } }
+  has_finished = worker.run(batcher, schedule)
+  if options.once and not has_finished { 1 } else { 0 }
 }

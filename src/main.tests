@@ -8,13 +8,13 @@ with scenarios, Peers = Services.new()
 
 // Has the worker deal with what's waiting, and returns the lines that it printed.
 fn run_once() -> List<Text> {
-  run = run_command("--deadline 1h")
+  run = run_command("--once --deadline 1h")
   expect run.exit_code == 0 and run.stderr == ""
   run.stdout.lines().map(line => "{line}")
 }
 
 test "an inspection is staged, and committed when its last piece comes" {
-  with_services(main, () => {
+  with_services(() => {
     Peers.upload("elm", [photo(), manifest("elm", [header(), codes(), photo()]), header()])
     expect run_once() == []
     expect Peers.status("elm") == staged([header(), photo()]) and Peers.waiting_count() == 0
@@ -27,7 +27,7 @@ test "an inspection is staged, and committed when its last piece comes" {
 }
 
 test "pieces may come in any order" (order: [u8; 4]) {
-  with_services(main, () => {
+  with_services(() => {
     listed: List<File> = [header(), codes(), photo()]
     var unsent = listed + [manifest("elm", listed)]
     for choice in order {
@@ -40,7 +40,7 @@ test "pieces may come in any order" (order: [u8; 4]) {
 }
 
 test "repeated uploads are staged once and committed once" {
-  with_services(main, () => {
+  with_services(() => {
     since = checkpoint()
     list = manifest("elm", [header(), photo()])
     Peers.upload("elm", [header(), header(), list, list])
@@ -60,7 +60,7 @@ test "repeated uploads are staged once and committed once" {
 }
 
 test "an unlisted piece is left out, whether it comes before the manifest or after" {
-  with_services(main, () => {
+  with_services(() => {
     Peers.upload("elm", [photo()])
     expect run_once() == []
     Peers.upload("elm", [manifest("elm", [header()]), codes(), header()])
@@ -74,7 +74,7 @@ test "an unlisted piece is left out, whether it comes before the manifest or aft
 }
 
 test "other bytes under a listed name don't displace the listed ones" {
-  with_services(main, () => {
+  with_services(() => {
     Peers.upload("elm", [
       file("photo", "crack.jpg", "dark"),
       photo(),
@@ -88,7 +88,7 @@ test "other bytes under a listed name don't displace the listed ones" {
 }
 
 test "a damaged piece has to be uploaded again" {
-  with_services(main, () => {
+  with_services(() => {
     Peers.upload("elm", [manifest("elm", [header(), photo()]), header()])
     Peers.receive("elm", photo(), photo().contents[..2])
     expect run_once() == ["ignored photo crack.jpg of elm: it was damaged on its way to the inbox"]
@@ -98,7 +98,7 @@ test "a damaged piece has to be uploaded again" {
 }
 
 test "the first manifest that's intact and usable stands" {
-  with_services(main, () => {
+  with_services(() => {
     (full, short) = (manifest("elm", [header(), photo()]), manifest("elm", [header()]))
     Peers.receive("elm", full, short.contents)
     Peers.upload("elm", [header(), manifest("oak", [header()])])
@@ -116,14 +116,14 @@ test "the first manifest that's intact and usable stands" {
 
 test "a piece may have any name" {
   odd = file("photo", each("", "..", "a/b?c=d&e#f", "50% + café\n"), "pixels")
-  with_services(main, () => {
+  with_services(() => {
     Peers.upload("elm", [manifest("elm", [header(), odd]), header(), odd])
     expect run_once() == ["committed elm"]
   })
 }
 
 test "an incomplete inspection is discarded at its deadline, and a straggler can't revive it" {
-  with_services(main, () => {
+  with_services(() => {
     list = manifest("elm", [header(), photo()])
     Peers.upload("elm", [list, header()])
     Peers.pass_time(1h - 1ms)
@@ -141,21 +141,21 @@ test "an incomplete inspection is discarded at its deadline, and a straggler can
 }
 
 test "neither a later upload nor another --deadline moves a deadline" {
-  with_services(main, () => {
+  with_services(() => {
     Peers.upload("elm", [header()])
     Peers.pass_time(30m)
     Peers.upload("elm", [codes()])
     expect run_once() == []
 
     Peers.upload("elm", [photo()])
-    expect run_command("--deadline {each("1s", "9h")}") == CommandResult {}
+    expect run_command("--once --deadline {each("1s", "9h")}") == CommandResult {}
     Peers.pass_time(30m)
     expect run_once() == ["discarded elm", "missing the manifest of elm"]
   })
 }
 
 test "a worker that was away for days goes by when the pieces came" {
-  with_services(main, () => {
+  with_services(() => {
     for id in ["elm", "oak"] {
       Peers.upload(id, [manifest(id, [header(), photo()]), header()])
     }
@@ -177,18 +177,20 @@ test "a worker that was away for days goes by when the pieces came" {
 }
 
 test "a deadline that's absurdly far off never comes" {
-  with_services(main, () => {
+  with_services(() => {
     Peers.upload("elm", [header()])
     Peers.pass_time(72h)
-    expect run_command("--deadline {each("1000000h", "100000000h", "300000000h")}")
+    expect run_command("--once --deadline {each("1000000h", "100000000h", "300000000h")}")
       == CommandResult {}
     expect Peers.status("elm") == staged([header()])
   })
 }
 
 test "a bad option or setting exits with 2" {
-  with_services(main, () => {
-    for arguments in ["--deadline 0s", "--attempts 0", "INBOX_URL=nowhere", "RECORDS_TOKEN="] {
+  with_services(() => {
+    for arguments in [
+      "--deadline 0s", "--attempts 0", "--jobs 0", "INBOX_URL=nowhere", "RECORDS_TOKEN=",
+    ] {
       expect run_command(arguments).exit_code == 2
     }
   })
