@@ -4,6 +4,7 @@
 // their tokens.
 import cli
 import io
+import sockets
 import ./inbox
 import ./inspection { Batcher }
 import ./records
@@ -18,6 +19,7 @@ data Options is cli.Cli {
   deadline: Period = 24h,  // how long an inspection has, from its first upload
   timeout: Period = 30s,   // how long each attempt at a call may take
   attempts: Attempts = 4,  // how many times to try a call
+  grace: Period = 8s,      // how long work may go on after SIGTERM or Ctrl-C
 }
 
 type Period = Duration where it > 0s, "must be more than 0s"
@@ -34,7 +36,13 @@ fn connect(options: Options) -> Batcher {
 pub fn main() -> u8 {
   options = cli.read<Options>("batcher") catch e { return cli.report(e) }
   batcher = connect(options) catch e { return io.report(2, "batcher: {e}") }
-  schedule = Schedule { jobs: options.jobs, poll: if options.once { none } else { options.poll } }
-  has_finished = worker.run(batcher, schedule)
+  schedule = Schedule {
+    jobs: options.jobs,
+    poll: if options.once { none } else { options.poll },
+    grace: options.grace,
+  }
+
+  has_finished =
+    sockets.receive_signals([:term, :int], signals => worker.run(batcher, schedule, signals))
   if options.once and not has_finished { 1 } else { 0 }
 }

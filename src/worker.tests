@@ -103,3 +103,46 @@ test "a running worker outlasts an outage of either service" {
     expect becomes_true(30s, () => is_committed("elm"))
   })
 }
+
+test "a worker with no visit under way stops at once" {
+  with_services(() => {
+    set_peer("inbox", each(:ok, :stall))
+    process = start_command("--poll 1h")
+    wait(1s)
+    process.signal(each(:term, :int))
+    expect process.wait_for_exit(100ms) == 0 and process.stderr() == "batcher: stopping\n"
+  })
+}
+
+test "a stop finishes the visit that's under way, and starts no other" {
+  (option, exit_code) = each(("", 0), ("--once", 1))
+  with_services(() => {
+    upload_whole("elm")
+    backlog = each(1, queue_size + 5)
+    for number in 0..backlog { Peers.upload("oak-{number}", [header()]) }
+    set_peer_behavior("inbox", Behavior { path: "/uploads/u3", delay: 10s })
+    process = start_command("--jobs 1 {option}")
+    wait(5s)
+    process.signal(:term)
+    expect process.wait_for_exit(8s) == exit_code
+    expect is_committed("elm") and Peers.waiting_count() == backlog
+  })
+}
+
+test "the grace period or a second signal cuts a visit off, and the next run finishes it" {
+  with_services(() => {
+    upload_whole("elm")
+    set_peer_behavior("inbox", Behavior { path: "/uploads/u3", response: :stall })
+    process = start_command("--grace 3s")
+    wait(1s)
+    process.signal(:term)
+    expect process.wait_for_exit(2s) is none
+
+    if each(true, false) { process.signal(:int) } else { wait(1s) }
+    expect process.wait_for_exit(100ms) == 0 and process.stderr() == "batcher: stopping\n"
+    expect Peers.waiting_count() == 3
+
+    set_peer("inbox", :ok)
+    expect run_command("--once").exit_code == 0 and is_committed("elm")
+  })
+}
