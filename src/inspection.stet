@@ -12,11 +12,28 @@ import ./rules { Draft, Objection, Upload, Waiting }
 pub data Batcher { inbox: Inbox, records: Records, time_allowed: Duration }
 
 pub fn Batcher.visit(self, id: Str) {
+  // An inspection is settled at most once in a visit, and only if its record was found open.
+  claim Records.commit.calls.size + Records.discard.calls.size <= 1
+  claim before Records.commit(_, _, _) { last Batcher.record_for returned :open(_) }
+  claim before Records.discard(_, _) { last Batcher.record_for returned :open(_) }
+
+  // An open inspection's uploads are cleared only after those very uploads have been dealt with.
+  claim before Inbox.clear(_, cleared) {
+    if last Batcher.record_for returned :open(_) {
+      any Batcher.advance(_, _, _, handled) returned _ { handled.uploads == cleared }
+    }
+  }
+
   // The inbox is read before the record. In the other order, another worker could stage and clear
   // a piece between the two reads, and this one would find it in neither place.
+  claim before Batcher.record_for(_, _, _) { Inbox.waiting(_, id) returned _ }
+
   waiting = @inbox.waiting(id)
   match @record_for(id, waiting.uploads) {
-    :open(draft) => @advance(id, draft, waiting)
+    :open(draft) => {
+      manifest = draft.manifest else @adopt_manifest(id, draft, waiting.uploads)
+      @advance(id, Draft { ..draft, manifest }, waiting)
+    }
     :committed => report_stragglers(id, waiting.uploads, "the inspection is already committed")
     :discarded => report_stragglers(id, waiting.uploads, "the inspection is already discarded")
   }
@@ -31,10 +48,34 @@ fn Batcher.record_for(self, id: Str, uploads: [Upload]) -> Record {
   @records.open(id, oldest.received_at + @time_allowed)
 }
 
-fn Batcher.advance(self, id: Str, found: Draft, waiting: Waiting) {
-  draft = Draft {
-    ..found,
-    manifest: found.manifest else @adopt_manifest(id, found, waiting.uploads),
+fn Batcher.advance(self, id: Str, draft: Draft, waiting: Waiting) {
+  // The city never gets part of an inspection.
+  claim before Records.commit(_, inspection, manifest) {
+    inspection == id and draft.manifest == manifest and every piece in manifest.pieces {
+      draft.staged.has(piece) or Records.stage(_, id, piece, _) returned _
+    }
+  }
+
+  // A crew never loses an inspection that's whole, or that still has time.
+  claim before Records.discard(_, inspection) {
+    inspection == id
+      and waiting.as_of >= draft.deadline
+      and not rules.is_whole(draft, waiting.uploads)
+  }
+
+  // Nothing is left undone.
+  claim if succeeds {
+    if rules.is_whole(draft, waiting.uploads) {
+      Records.commit returned _
+    } else if waiting.as_of >= draft.deadline {
+      Records.discard returned _
+    } else {
+      every upload in waiting.uploads {
+        if rules.may_belong(draft, upload) {
+          draft.staged.has(upload.piece) or Records.stage(_, id, upload.piece, _) returned _
+        }
+      }
+    }
   }
 
   match draft.verdict(waiting) {
@@ -70,6 +111,15 @@ fn Batcher.adopt_manifest(self, id: Str, draft: Draft, uploads: [Upload]) -> Man
 
 // One piece is held in memory at a time.
 fn Batcher.stage_needed(self, id: Str, draft: Draft, uploads: [Upload]) {
+  claim before Records.stage(_, _, piece, contents) { pieces.digest_of(contents) == piece.sha256 }
+  claim if succeeds {
+    every upload in uploads {
+      if rules.may_belong(draft, upload) {
+        draft.staged.has(upload.piece) or Records.stage(_, id, upload.piece, _) returned _
+      }
+    }
+  }
+
   var sent = Set<Piece>()
   for upload in uploads {
     if draft.needs(upload) and not sent.has(upload.piece) {

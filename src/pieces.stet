@@ -13,6 +13,7 @@ pub data Piece is Json { kind: Kind, name: Text, sha256: Digest }
 
 // `sha256` is of the manifest as it was uploaded, and tells a repeat from a different manifest.
 pub data Manifest is Json { sha256: Digest, pieces: Set<Piece> }
+  where pieces.all(piece => piece.kind is not :manifest), "can't list a manifest"
 
 data UploadedManifest is Json { inspection: Text, pieces: List<Piece> }
 

@@ -20,6 +20,18 @@ test "a record that doesn't say what's staged isn't taken for an empty one" {
   expect record_from(`{"state": "open", "deadline": "1970-01-01T01:00:00Z"}`) fails _
 }
 
+// A manifest is never staged as a piece, so this one could be committed with a piece missing.
+test "a record whose manifest lists a manifest is refused" {
+  record = `{"state": "open", "deadline": "1970-01-01T01:00:00Z", "staged": [], "manifest": LIST}`
+    .replace(
+      "LIST",
+      `{"sha256": "SUM", "pieces": [{"kind": "KIND", "name": "a", "sha256": "SUM"}]}`,
+    )
+    .replace("SUM", pieces.digest_of("list"))
+  expect record_from(record.replace("KIND", "header")) is :open(_)
+  expect record_from(record.replace("KIND", "manifest")) fails _
+}
+
 test "a commit is sent again after a lost reply, but not after a refusal" {
   manifest = Manifest { sha256: pieces.digest_of("list"), pieces: Set() }
   var http = web.FakeHttp { replies: [:timed_out, web.reply(204), web.reply(409)] }

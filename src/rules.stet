@@ -59,6 +59,12 @@ pub fn Draft.needs(self, upload: Upload) -> Bool {
 // Returns the listed pieces that haven't arrived. One that's still in the inbox has arrived, so an
 // expired inspection can be told from a complete one without fetching its photos.
 pub fn Draft.missing(self, manifest: Manifest, uploads: [Upload]) -> Set<Piece> {
+  claim every piece in result {
+    manifest.pieces.has(piece) and not has_arrived(self, uploads, piece)
+  }
+
+  claim every piece in manifest.pieces { result.has(piece) or has_arrived(self, uploads, piece) }
+
   sound = uploads.filter(upload => upload.flaw(@deadline) is none)
   in_inbox = Set.of(sound.map(upload => upload.piece))
   manifest.pieces.difference(@staged).difference(in_inbox)
