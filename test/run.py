@@ -1,0 +1,183 @@
+#!/usr/bin/env python3
+# Runs the built worker, $PROGRAM, over real sockets, with a large photo, a long inspection and many
+# short ones. It's killed partway, started again, and stopped by SIGTERM. SCALE multiplies the sizes.
+import contextlib
+import hashlib
+import http.server
+import itertools
+import json
+import os
+import subprocess
+import threading
+import time
+import urllib.parse
+
+SCALE = int(os.environ.get("SCALE", "1"))
+lock = threading.Lock()
+now = "2001-01-01T09:00:00.000Z"  # The worker writes times in this form too, so they sort as text.
+upload_ids = itertools.count()
+waiting = {}  # inspection -> upload id -> upload
+held = {}  # upload id -> (inspection, bytes)
+records = {}
+commits = []  # (inspection, the pieces to file, the pieces that were staged)
+
+
+def piece_of(kind, name, contents):
+    return {"kind": kind, "name": name, "sha256": hashlib.sha256(contents).hexdigest()}
+
+
+def as_set(pieces):
+    return {(piece["kind"], piece["name"], piece["sha256"]) for piece in pieces}
+
+
+def upload(inspection, kind, name, contents):
+    upload_id, piece = f"u{next(upload_ids)}", piece_of(kind, name, contents)
+    with lock:
+        held[upload_id] = (inspection, contents)
+        waiting.setdefault(inspection, {})[upload_id] = {
+            "id": upload_id, "piece": piece, "declared_sha256": piece["sha256"], "received_at": now,
+        }
+    return piece
+
+
+def upload_whole(inspection, photos):
+    pieces = [upload(inspection, "header", "pipe.json", inspection.encode())]
+    pieces += [upload(inspection, "photo", f"joint {n}.jpg", data) for n, data in enumerate(photos)]
+    manifest = json.dumps({"inspection": inspection, "pieces": pieces})
+    upload(inspection, "manifest", "manifest.json", manifest.encode())
+    return as_set(pieces)
+
+
+def page(ids, query):
+    rest = sorted(each for each in ids if each > query["after"])
+    return 200, {"inspections": rest[:100], "has_more": len(rest) > 100}
+
+
+def answer_inbox(route, query, body):
+    match route:
+        case ["GET", "clock"]:
+            return 200, {"now": now}
+        case ["GET", "inspections"]:
+            return page((inspection for inspection in waiting if waiting[inspection]), query)
+        case ["GET", "inspections", inspection, "uploads"]:
+            return 200, {"as_of": now, "uploads": list(waiting[inspection].values())}
+        case ["GET", "uploads", upload_id] if upload_id in held:
+            return 200, held[upload_id][1]
+        case ["POST", "uploads", "clear"]:
+            for upload_id in json.loads(body)["uploads"]:
+                if upload_id in held:
+                    del waiting[held.pop(upload_id)[0]][upload_id]
+            return 204, b""
+    return 404, b""
+
+
+def answer_records(route, query, body):
+    method, _, *rest = route
+    if not rest:
+        still_open = [each for each in records if records[each]["state"] == "open"]
+        return page((each for each in still_open if records[each]["deadline"] <= query["due_by"]), query)
+
+    inspection, *action = rest
+    if method == "PUT" and not action:
+        records.setdefault(inspection, {"state": "open", "staged": {}, **json.loads(body)})
+    record = records[inspection]
+    match [record["state"], *action]:
+        case ["open"]:
+            return 200, {**record, "staged": list(record["staged"].values())}
+        case [_]:
+            return 200, record
+        case ["open", "manifest"]:
+            record.setdefault("manifest", json.loads(body))
+        case ["open", "pieces", kind, sha256]:
+            piece = piece_of(kind, query["name"], body)
+            if piece["sha256"] != sha256:
+                return 422, b""
+            record["staged"][kind, query["name"], sha256] = piece
+        case ["open", "commit"]:
+            commits.append((inspection, as_set(json.loads(body)["pieces"]), set(record["staged"])))
+            records[inspection] = {"state": "committed"}
+        case ["open", "discard"]:
+            records[inspection] = {"state": "discarded"}
+        case ["committed", "commit"] | ["discarded", "discard"]:
+            pass
+        case _:
+            return 409, b""
+    return 204, b""
+
+
+class Services(http.server.BaseHTTPRequestHandler):
+    protocol_version = "HTTP/1.1"
+    disable_nagle_algorithm = True
+
+    def respond(self):
+        url = urllib.parse.urlsplit(self.path)
+        _, service, *path = url.path.split("/")
+        query = dict(urllib.parse.parse_qsl(url.query, keep_blank_values=True))
+        size = int(self.headers.get("Content-Length", 0))
+        body = self.rfile.read(size)
+        if len(body) < size:
+            return  # The worker was killed as it sent this.
+
+        answer = answer_inbox if service == "inbox" else answer_records
+        with lock:
+            status, reply = answer([self.command, *path], query, body)
+            if isinstance(reply, dict):
+                reply = json.dumps(reply).encode()
+        self.send_response(status)
+        self.send_header("Content-Length", str(len(reply)))
+        self.end_headers()
+        self.wfile.write(reply)
+
+    do_GET = do_PUT = do_POST = respond
+
+    def handle(self):
+        with contextlib.suppress(ConnectionError):  # Killing the worker breaks its connections.
+            super().handle()
+
+    def log_message(self, *_):
+        pass
+
+
+def wait_until(condition):
+    give_up_at = time.monotonic() + 120
+    while not condition():
+        assert worker.poll() is None and time.monotonic() < give_up_at
+        time.sleep(0.005)
+
+
+photos = {"a-large": [os.urandom(1 << 20) * 40 * SCALE], "a-long": [b"%d" % n for n in range(2000 * SCALE)]}
+photos.update({f"pipe-{n}": [os.urandom(1000), b""] for n in range(300 * SCALE)})
+expected = {inspection: upload_whole(inspection, photos[inspection]) for inspection in photos}
+upload("unfinished", "header", "pipe.json", b"{}")
+
+server = http.server.ThreadingHTTPServer(("127.0.0.1", int(os.environ["PORT"])), Services)
+threading.Thread(target=server.serve_forever, daemon=True).start()
+for name in ["inbox", "records"]:
+    os.environ[f"{name.upper()}_URL"] = f"http://127.0.0.1:{server.server_port}/{name}"
+    os.environ[f"{name.upper()}_TOKEN"] = "placeholder"
+
+command = [os.environ["PROGRAM"], "--poll", "100ms"]
+worker = subprocess.Popen(command, stdout=subprocess.DEVNULL)
+try:
+    wait_until(lambda: len(commits) >= 100)
+    worker.kill()
+    worker.wait()
+
+    worker = subprocess.Popen(command, stdout=subprocess.DEVNULL)
+    wait_until(lambda: not held)
+    assert records["unfinished"]["state"] == "open"
+    now = "2001-01-02T09:00:00.000Z"
+    wait_until(lambda: records["unfinished"] == {"state": "discarded"})
+    worker.terminate()
+    assert worker.wait(30) == 0
+finally:
+    worker.kill()
+
+upload("unfinished", "photo", "late.jpg", b"pixels")
+printed = subprocess.check_output([os.environ["PROGRAM"], "--once"], text=True, timeout=60)
+assert printed == "ignored photo late.jpg of unfinished: the inspection is already discarded\n", printed
+assert not held and records["unfinished"] == {"state": "discarded"}
+
+assert sorted(inspection for inspection, _, _ in commits) == sorted(expected)
+for inspection, filed, staged in commits:
+    assert filed == staged == expected[inspection], inspection
