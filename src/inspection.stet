@@ -24,6 +24,18 @@ pub fn Batcher.visit(self, id: Str) {
     }
   }
 
+  // It's judged by just what the two services said.
+  claim before Batcher.advance(_, inspection, judged, listed) {
+    inspection == id
+      and Inbox.waiting(_, id) returned listed
+      and any Batcher.record_for(_, _, _) returned record {
+        record is :open(found)
+          and judged.deadline == found.deadline
+          and judged.staged == found.staged
+          and (found.manifest is none or judged.manifest == found.manifest)
+      }
+  }
+
   // The inbox is read before the record. In the other order, another worker could stage and clear
   // a piece between the two reads, and this one would find it in neither place.
   claim before Batcher.record_for(_, _, _) { Inbox.waiting(_, id) returned _ }

@@ -13,12 +13,12 @@ fn run_once() -> Int { run_command("--once --deadline 1h --timeout 2s").exit_cod
 
 fn whole(id: Str) -> List<File> { [photo(), manifest(id, [header(), photo()]), header()] }
 
-test "whatever fails, a complete inspection is committed, even once its deadline has passed" {
+test "whatever fails, a complete inspection is committed, before its deadline or after" {
   with_services(() => {
     Peers.upload("elm", whole("elm"))
     _ = simulate(run_once)
 
-    Peers.pass_time(2h)
+    Peers.pass_time(each(0s, 2h))
     expect run_once() == 0
     expect Peers.status("elm") == committed([header(), photo()]) and Peers.waiting_count() == 0
   })
