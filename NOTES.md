@@ -12,3 +12,15 @@
 4. Once an incomplete inspection has expired, nothing of it stays staged, and no straggler brings part of it back.
 5. An upload that its inspection may still need never leaves the inbox before it's staged.
 6. One slow or broken inspection doesn't hold up the others.
+
+## Other rules
+- An upload that's received exactly at the deadline is late.
+- Any first upload starts the clock, even a damaged one. Once a record is opened, neither later uploads nor another `--deadline` move its deadline.
+- A discarded inspection's id is used up. The crew has to send it again under a new one.
+- A damaged piece or an unusable manifest may be sent again until the deadline.
+- A piece with a listed name but other bytes counts as unlisted.
+- Only a manifest's contents are read. A header, codes and photos are passed on as bytes.
+- If a manifest or a whole inspection's piece came in time but can't be fetched or staged, the inspection stays open past its deadline. It's reported and tried again at each poll.
+- A slow inspection takes up one of the `--jobs`, so others wait only while all of those are taken.
+- Each job holds one piece in memory, and `--timeout` covers the whole transfer of a piece.
+- The printed lines aren't a ledger. After a lost reply or a kill, or with two workers, one may be missing or repeated. The records service has the truth.

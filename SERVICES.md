@@ -47,7 +47,7 @@ An inspection's *record* is one of these. `manifest` is left out until there is 
 | `GET /inspections/ID` | The record, or 404 |
 | `PUT /inspections/ID` with `{"deadline": TIME}` | The record. It opens one if there's none, and otherwise changes nothing |
 | `PUT /inspections/ID/manifest` with `{"sha256": "…", "pieces": […]}` | 204. It's 409 if the record isn't open, or has a different manifest |
-| `PUT /inspections/ID/pieces/KIND/SHA256?name=NAME` with the bytes | 204, once the piece is staged. It's 409 if the record isn't open, and 422 if the bytes have another digest |
+| `PUT /inspections/ID/pieces/KIND/SHA256?name=NAME` with the bytes | 204, once the piece is staged. A repeat changes nothing, so `staged` lists each piece once. It's 409 if the record isn't open, and 422 if the bytes have another digest |
 | `POST /inspections/ID/commit` with `{"pieces": […]}` | 204, once those pieces are filed and the other staged ones are removed. A repeat gets 204 and changes nothing. It's 409 if the record is discarded |
 | `POST /inspections/ID/discard` | 204, once the manifest and all that's staged are removed. A repeat gets 204. It's 409 if the record is committed |
 
