@@ -30,7 +30,7 @@ These hold for each visit that the worker makes to an inspection, going by what 
 - It asks for a discard only when the deadline has passed and it has no manifest, or a listed piece hasn't arrived intact and in time.
 - It settles the inspection at most once, retries aside, and only if it found the record open.
 - It clears an open inspection's uploads only after it has committed a whole one, discarded an expired one, or staged every piece that an unfinished one may need. Choosing the manifest and storing it are only tested.
-- More uploads or more time can't make a complete inspection count as incomplete, and later uploads can't make an expired one count as complete.
+- Given its manifest, more uploads or more time can't make a complete inspection count as incomplete, and later uploads can't make an expired one count as complete.
 
 **Checked on every call:** a download has to match its digest before it's used.
 
