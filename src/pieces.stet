@@ -21,6 +21,13 @@ pub fn digest_of(contents: [u8]) -> Digest { codec.hex(sha256.sha256(contents)) 
 
 // Returns none unless this is a usable manifest for that inspection.
 pub fn parse_manifest(inspection: Str, contents: [u8]) -> Manifest? {
+  // No usable manifest is turned down, and no piece that the crew listed is left out or changed.
+  claim if result is some(manifest) {
+    reads_as(inspection, contents, manifest) and manifest.sha256 == digest_of(contents)
+  } else {
+    is_unusable(inspection, contents)
+  }
+
   // No manifest can be satisfied without the header that says which pipe was surveyed.
   claim if result is some(manifest) {
     any piece in manifest.pieces { piece.kind is :header }
@@ -36,5 +43,37 @@ pub fn parse_manifest(inspection: Str, contents: [u8]) -> Manifest? {
     Manifest { sha256: digest_of(contents), pieces: Set.of(pieces) }
   } else {
     none
+  }
+}
+
+// ## Terms for claims
+
+// This is the rule for a usable manifest in SERVICES.md.
+spec fn is_usable_for(inspection: Str, uploaded: UploadedManifest) -> Bool {
+  uploaded.inspection == inspection
+    and uploaded.pieces.count(piece => piece.kind is :header) == 1
+    and every piece in uploaded.pieces { piece.kind is not :manifest }
+    and every j, later in uploaded.pieces {
+      every i in 0..j {
+        uploaded.pieces[i].kind != later.kind or uploaded.pieces[i].name != later.name
+      }
+    }
+}
+
+// The bytes are a usable manifest, and `manifest` has just the pieces that they list.
+pub spec fn reads_as(inspection: Str, contents: [u8], manifest: Manifest) -> Bool {
+  any uploaded: UploadedManifest {
+    is_utf8(contents)
+      and json.means(contents, uploaded)
+      and is_usable_for(inspection, uploaded)
+      and every piece: Piece { manifest.pieces.has(piece) == uploaded.pieces.has(piece) }
+  }
+}
+
+pub spec fn is_unusable(inspection: Str, contents: [u8]) -> Bool {
+  every uploaded: UploadedManifest {
+    if is_utf8(contents) and json.means(contents, uploaded) {
+      not is_usable_for(inspection, uploaded)
+    }
   }
 }

@@ -40,3 +40,11 @@ test "a manifest that's cut short anywhere is unusable" {
   text = listing([piece(:header, "pipe"), piece(:photo, "a")])
   for size in 0..text.size { expect parse_manifest("elm", text.bytes[..size]) is none }
 }
+
+// The proof goes by what JSON means to the library, so this pins down the odd cases.
+test "a manifest may have other fields, but no byte-order mark and no second list" {
+  text = listing([piece(:header, "pipe")])
+  expect parse_manifest("elm", ` {"crew": 7, ` + text[1..] + "\r\n") is not none
+  expect parse_manifest("elm", "\u{feff}" + text) is none
+  expect parse_manifest("elm", `{"pieces": [], ` + text[1..]) is none
+}
