@@ -32,7 +32,7 @@ pub fn Batcher.visit(self, id: Str) {
         record is :open(found)
           and judged.deadline == found.deadline
           and judged.staged == found.staged
-          and (found.manifest is none or judged.manifest == found.manifest)
+          and is_standing_manifest(id, found, listed.uploads, judged.manifest)
       }
   }
 
@@ -112,7 +112,23 @@ fn Batcher.advance(self, id: Str, draft: Draft, waiting: Waiting) {
 
 // Gives the records service the first usable manifest among the uploads, and returns it.
 fn Batcher.adopt_manifest(self, id: Str, draft: Draft, uploads: [Upload]) -> Manifest? {
-  for upload in draft.manifest_candidates(uploads) {
+  claim before Records.set_manifest(_, inspection, manifest) {
+    inspection == id and is_first_usable(id, draft.deadline, uploads, manifest)
+  }
+
+  claim if succeeds {
+    if result is some(manifest) {
+      is_first_usable(id, draft.deadline, uploads, manifest)
+        and Records.set_manifest(_, id, manifest) returned _
+    } else {
+      has_no_usable_manifest(id, draft.deadline, uploads)
+    }
+  }
+
+  candidates = draft.manifest_candidates(uploads)
+  for at, upload in candidates {
+    invariant every earlier in 0..at { is_unusable(id, candidates[earlier]) }
+
     manifest = pieces.parse_manifest(id, @inbox.download(upload)) else continue
     @records.set_manifest(id, manifest)
     return manifest
@@ -162,4 +178,48 @@ fn report_stragglers(id: Str, uploads: [Upload], reason: LogLine) {
 
 fn report_ignored(id: Str, piece: Piece, reason: LogLine) {
   Console.line("ignored {piece.kind.name} {piece.name} of {id}: {reason}")
+}
+
+// ## Terms for claims
+
+// The record's manifest stands. If it had none, the first usable upload does, once it's stored.
+spec fn is_standing_manifest(
+  id: Str,
+  found: Draft,
+  uploads: [Upload],
+  standing: Manifest?,
+) -> Bool {
+  if found.manifest is not none {
+    standing == found.manifest
+  } else if standing is some(manifest) {
+    is_first_usable(id, found.deadline, uploads, manifest)
+      and Records.set_manifest(_, id, manifest) returned _
+  } else {
+    has_no_usable_manifest(id, found.deadline, uploads)
+  }
+}
+
+spec fn is_unusable(id: Str, upload: Upload) -> Bool {
+  any Inbox.download(_, fetched) returned contents {
+    fetched == upload and pieces.is_unusable(id, contents)
+  }
+}
+
+// Each manifest among these uploads that came intact and in time was fetched and found unusable.
+spec fn has_no_usable_manifest(id: Str, deadline: Moment, uploads: [Upload]) -> Bool {
+  every upload in uploads {
+    if rules.may_be_manifest(upload, deadline) { is_unusable(id, upload) }
+  }
+}
+
+// Of the manifests among these uploads that came intact and in time, this is the first usable one.
+spec fn is_first_usable(id: Str, deadline: Moment, uploads: [Upload], manifest: Manifest) -> Bool {
+  candidates = uploads.filter(upload => rules.may_be_manifest(upload, deadline))
+  any at, upload in candidates {
+    manifest.sha256 == upload.piece.sha256
+      and every earlier in 0..at { is_unusable(id, candidates[earlier]) }
+      and any Inbox.download(_, fetched) returned contents {
+        fetched == upload and pieces.reads_as(id, contents, manifest)
+      }
+  }
 }

@@ -30,6 +30,8 @@ fn Upload.flaw(self, deadline: Moment) -> Objection? {
 
 // Returns the uploads that could become the inspection's manifest, oldest first.
 pub fn Draft.manifest_candidates(self, uploads: [Upload]) -> List<Upload> {
+  claim result == uploads.filter(upload => may_be_manifest(upload, @deadline))
+
   uploads.filter(upload => upload.piece.kind is :manifest and upload.flaw(@deadline) is none)
 }
 
@@ -86,6 +88,10 @@ pub fn Draft.verdict(self, waiting: Waiting) -> Verdict {
 
 spec fn is_intact_and_in_time(upload: Upload, deadline: Moment) -> Bool {
   upload.piece.sha256 == upload.declared_sha256 and upload.received_at < deadline
+}
+
+pub spec fn may_be_manifest(upload: Upload, deadline: Moment) -> Bool {
+  upload.piece.kind is :manifest and is_intact_and_in_time(upload, deadline)
 }
 
 pub spec fn may_belong(draft: Draft, upload: Upload) -> Bool {
