@@ -149,16 +149,42 @@ fn Services.answer_inbox(edit self, request: PeerRequest) -> FakeResponse fails 
   }
 }
 
-// Manifests are left out, since only the worker can tell which are usable.
 fn Services.is_still_needed(self, held: Held) -> Bool {
   record = @records.get(held.inspection) else return true
   :open(draft) = record else return false
+  if not held.is_sound(draft.deadline) { return false }
+
   piece = held.upload.piece
-  piece.kind != "manifest"
-    and piece.sha256 == held.upload.declared_sha256
-    and held.upload.received_at < draft.deadline
-    and not draft.staged.has(piece)
-    and (draft.manifest?.pieces.has(piece) else true)
+  if piece.kind == "manifest" {
+    return draft.manifest is none and held.as_manifest() is not none
+  }
+
+  not draft.staged.has(piece) and (draft.manifest?.pieces.has(piece) else true)
+}
+
+fn Held.is_sound(self, deadline: Moment) -> Bool {
+  @upload.piece.sha256 == @upload.declared_sha256 and @upload.received_at < deadline
+}
+
+data Listing is Json { inspection: Text, pieces: List<Piece> }
+
+// Returns none unless this is a usable manifest.
+fn Held.as_manifest(self) -> Manifest? {
+  if @upload.piece.kind != "manifest" { return none }
+
+  listing = try json.try_decode<Listing>(try @contents.utf8())
+  listed = listing.pieces
+  is_usable = listing.inspection == @inspection
+    and listed.count(piece => piece.kind == "header") == 1
+    and listed.all(piece => piece.kind is "header" | "codes" | "photo")
+    and listed.all(
+      piece => listed.count(other => other.kind == piece.kind and other.name == piece.name) == 1
+    )
+  if is_usable {
+    Manifest { sha256: digest(@contents), pieces: Set.of(listed) }
+  } else {
+    none
+  }
 }
 
 fn Services.answer_records(edit self, request: PeerRequest) -> FakeResponse fails json.Error {

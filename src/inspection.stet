@@ -24,6 +24,20 @@ pub fn Batcher.visit(self, id: Str) {
     }
   }
 
+  // Whatever is cleared was listed for this inspection, and nothing that it needs is lost.
+  claim before Inbox.clear(_, cleared) {
+    any Inbox.waiting(_, asked) returned listed { asked == id and listed.uploads == cleared }
+  }
+
+  claim before Inbox.clear(_, cleared) {
+    any Batcher.record_for(_, inspection, _) returned record {
+      inspection == id and match record {
+        :open(found) => is_settled(id) or every upload in cleared { can_spare(id, found, upload) }
+        :committed | :discarded => true
+      }
+    }
+  }
+
   // It's judged by just what the two services said.
   claim before Batcher.advance(_, inspection, judged, listed) {
     inspection == id
@@ -181,6 +195,26 @@ fn report_ignored(id: Str, piece: Piece, reason: LogLine) {
 }
 
 // ## Terms for claims
+
+spec fn is_settled(id: Str) -> Bool {
+  Records.commit(_, id, _) returned _ or Records.discard(_, id) returned _
+}
+
+// The open record either has what it needs from this upload, or can never have a use for it.
+spec fn can_spare(id: Str, found: Draft, upload: Upload) -> Bool {
+  if rules.may_be_manifest(upload, found.deadline) {
+    found.manifest is not none
+      or Records.set_manifest(_, id, _) returned _
+      or is_unusable(id, upload)
+  } else {
+    not rules.may_belong(found, upload)
+      or found.staged.has(upload.piece)
+      or Records.stage(_, id, upload.piece, _) returned _
+      or any Records.set_manifest(_, inspection, stored) returned _ {
+        inspection == id and not stored.pieces.has(upload.piece)
+      }
+  }
+}
 
 // The record's manifest stands. If it had none, the first usable upload does, once it's stored.
 spec fn is_standing_manifest(

@@ -3,7 +3,7 @@
 import sim
 import tasks
 import server/scenarios {
-  Behavior, Peers, checkpoint, run_command, set_peer, set_peer_behavior, wait,
+  Behavior, PeerResponse, Peers, checkpoint, run_command, set_peer, set_peer_behavior, wait,
 }
 import ./fakes { File, Services, Status, codes, committed, header, manifest, photo, with_services }
 
@@ -30,6 +30,29 @@ test "whatever fails, a piece that comes before its manifest isn't lost" {
     _ = simulate(run_once)
 
     Peers.upload("elm", whole("elm")[1..])
+    expect run_once() == 0 and Peers.status("elm") == committed([header(), photo()])
+  })
+}
+
+test "whatever fails, a manifest that comes before its pieces isn't lost" {
+  with_services(() => {
+    Peers.upload("elm", [manifest("oak", [header()]), manifest("elm", [header(), photo()])])
+    _ = simulate(run_once)
+
+    Peers.upload("elm", [manifest("elm", [header()]), header(), photo()])
+    expect run_once() == 0 and Peers.status("elm") == committed([header(), photo()])
+  })
+}
+
+test "a manifest that can't be stored stays in the inbox, even past the deadline" {
+  response = each(PeerResponse.status(409), :status(413), :status(500), :stall, :drop)
+  with_services(() => {
+    Peers.upload("elm", whole("elm"))
+    Peers.pass_time(each(0s, 2h))
+    set_peer_behavior("records", Behavior { path: "/inspections/elm/manifest", response })
+    expect run_once() == 1 and Peers.waiting_count() == 3
+
+    set_peer("records", :ok)
     expect run_once() == 0 and Peers.status("elm") == committed([header(), photo()])
   })
 }
