@@ -42,11 +42,22 @@ pub fn Batcher.visit(self, id: Str) {
   claim before Batcher.advance(_, inspection, judged, listed) {
     inspection == id
       and Inbox.waiting(_, id) returned listed
-      and any Batcher.record_for(_, _, _) returned record {
-        record is :open(found)
+      and any Batcher.record_for(_, asked, _) returned record {
+        asked == id
+          and record is :open(found)
           and judged.deadline == found.deadline
           and judged.staged == found.staged
           and is_standing_manifest(id, found, listed.uploads, judged.manifest)
+      }
+  }
+
+  // A record is opened for this inspection alone, and has the time allowed from its first upload.
+  claim before Records.open(_, inspection, deadline) {
+    inspection == id
+      and any Inbox.waiting(_, asked) returned listed {
+        asked == id
+          and listed.uploads.first() is some(first)
+          and deadline == first.received_at + @time_allowed
       }
   }
 
@@ -70,6 +81,14 @@ pub fn Batcher.visit(self, id: Str) {
 // Nothing is cleared until there's a record. So if there isn't one yet, the oldest upload that's
 // waiting is the first that was ever sent.
 fn Batcher.record_for(self, id: Str, uploads: [Upload]) -> Record {
+  claim if succeeds {
+    if uploads.is_empty() {
+      any Records.fetch(_, asked) returned record { asked == id and identical(record, result) }
+    } else {
+      any Records.open(_, asked, _) returned record { asked == id and identical(record, result) }
+    }
+  }
+
   oldest = uploads.first() else return @records.fetch(id)
   @records.open(id, oldest.received_at + @time_allowed)
 }

@@ -140,6 +140,24 @@ test "an incomplete inspection is discarded at its deadline, and a straggler can
   })
 }
 
+test "each inspection has 24 hours from its own first upload, even a damaged one" {
+  with_services(() => {
+    Peers.receive("elm", photo(), each(photo().contents, []))
+    Peers.pass_time(1500us)
+    Peers.upload("oak", [header()])
+    Peers.upload("elm", [header()])
+    if each(true, false) { expect run_command("--once").exit_code == 0 }
+
+    Peers.pass_time(24h - 1501us)
+    for (step, discarded) in [(0us, 0), (1us, 1), (1499us, 1), (1us, 2)] {
+      Peers.pass_time(step)
+      expect run_command("--once").exit_code == 0
+      expect (Peers.status("elm") is :discarded) == (discarded >= 1)
+      expect (Peers.status("oak") is :discarded) == (discarded == 2)
+    }
+  })
+}
+
 test "neither a later upload nor another --deadline moves a deadline" {
   with_services(() => {
     Peers.upload("elm", [header()])
