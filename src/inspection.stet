@@ -64,6 +64,16 @@ pub fn Batcher.visit(self, id: Str) {
   // The inbox is read before the record. In the other order, another worker could stage and clear
   // a piece between the two reads, and this one would find it in neither place.
   claim before Batcher.record_for(_, _, _) { Inbox.waiting(_, id) returned _ }
+  claim Inbox.waiting.calls.size <= 1
+
+  // A visit that succeeds has done its work: it took an open inspection on, and emptied its inbox.
+  claim if succeeds {
+    Batcher.advance returned _ or Batcher.record_for returned :committed | :discarded
+  }
+
+  claim if succeeds {
+    any Inbox.waiting(_, _) returned listed { listed.uploads.is_empty() or Inbox.clear returned _ }
+  }
 
   waiting = @inbox.waiting(id)
   match @record_for(id, waiting.uploads) {
@@ -99,6 +109,15 @@ fn Batcher.advance(self, id: Str, draft: Draft, waiting: Waiting) {
     inspection == id and draft.manifest == manifest and every piece in manifest.pieces {
       draft.staged.has(piece) or Records.stage(_, id, piece, _) returned _
     }
+  }
+
+  // Later visits take whatever is staged to have arrived, so a late or damaged piece never is.
+  claim before Records.stage(_, inspection, piece, contents) {
+    inspection == id
+      and pieces.digest_of(contents) == piece.sha256
+      and any upload in waiting.uploads {
+        upload.piece == piece and rules.may_belong(draft, upload)
+      }
   }
 
   // A crew never loses an inspection that's whole, or that still has time.
