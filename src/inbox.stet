@@ -41,6 +41,12 @@ pub fn Inbox.download(self, upload: Upload) -> List<u8> {
 data Clearing is Json { uploads: List<Text> }
 
 pub fn Inbox.clear(self, uploads: [Upload]) {
+  claim before web.Client.post(_, _, body, _) {
+    body is :json(text) and any sent: Clearing {
+      json.spells(text, sent) and sent.uploads == uploads.map(upload => upload.id)
+    }
+  }
+
   body = json.encode(Clearing { uploads: uploads.map(upload => upload.id) })
   _ = @api.post("/uploads/clear", :json(body), effect: :repeatable)
 }

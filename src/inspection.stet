@@ -12,6 +12,23 @@ import ./rules { Draft, Objection, Upload, Waiting }
 pub data Batcher { inbox: Inbox, records: Records, time_allowed: Duration }
 
 pub fn Batcher.visit(self, id: Str) {
+  // No call can get round the claims here, or those of the helper that's responsible for it.
+  claim never uses network except [
+    Inbox.waiting,
+    Inbox.download,
+    Inbox.clear,
+    Records.fetch,
+    Records.open,
+    Records.set_manifest,
+    Records.stage,
+    Records.commit,
+    Records.discard,
+  ]
+  claim never uses Records.set_manifest except [Batcher.adopt_manifest]
+  claim never uses Records.stage except [Batcher.advance]
+  claim never uses Records.commit except [Batcher.advance]
+  claim never uses Records.discard except [Batcher.advance]
+
   // An inspection is settled at most once in a visit, and only if its record was found open.
   claim Records.commit.calls.size + Records.discard.calls.size <= 1
   claim before Records.commit(_, _, _) { last Batcher.record_for returned :open(_) }

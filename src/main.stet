@@ -11,6 +11,14 @@ import ./records
 import ./service { Attempts, Patience }
 import ./worker { Jobs, Schedule }
 
+// Apart from looking for work, all calls to the services are made by a visit, under its claims.
+claim never uses network except [
+  Batcher.visit,
+  inbox.Inbox.inspections,
+  inbox.Inbox.now,
+  records.Records.due,
+]
+
 // Gathers the pieces of pipe inspections, and commits or discards each inspection.
 data Options is cli.Cli {
   once: Bool,              // deal with what's waiting or due now, and exit

@@ -30,12 +30,21 @@ data Opening is Json { deadline: Moment }
 
 // Returns the inspection's record. The deadline only counts if there wasn't a record yet.
 pub fn Records.open(self, inspection: Str, deadline: Moment) -> Record {
+  claim before web.Client.request(_, _, call) {
+    call.body is :json(text) and json.spells(text, Opening { deadline })
+  }
+
   body = json.encode(Opening { deadline })
   call = web.Request { method: "PUT", body: :json(body), max_body: system.no_limit }
   @api.request("/inspections/{inspection}", call).parse_json<Record>()
 }
 
 pub fn Records.set_manifest(self, inspection: Str, manifest: Manifest) {
+  claim if succeeds { web.Client.request returned _ }
+  claim before web.Client.request(_, _, call) {
+    call.body is :json(text) and json.spells(text, manifest)
+  }
+
   body = json.encode(manifest)
   call = web.Request { method: "PUT", body: :json(body) }
   _ = @api.request("/inspections/{inspection}/manifest", call)
@@ -43,6 +52,9 @@ pub fn Records.set_manifest(self, inspection: Str, manifest: Manifest) {
 
 // The name goes in the query, because a crew may choose one such as "..", which no path can hold.
 pub fn Records.stage(self, inspection: Str, piece: Piece, contents: [u8]) {
+  claim if succeeds { web.Client.request returned _ }
+  claim before web.Client.request(_, _, call) { call.body is :bytes(_, sent) and sent == contents }
+
   _ = @api.request(
     "/inspections/{inspection}/pieces/{piece.kind.name}/{piece.sha256}?name={piece.name}",
     web.Request { method: "PUT", body: :bytes("application/octet-stream", contents) },
@@ -53,11 +65,18 @@ data Commit is Json { pieces: Set<Piece> }
 
 // Files the pieces that the manifest lists, and removes any others that were staged.
 pub fn Records.commit(self, inspection: Str, manifest: Manifest) {
+  claim if succeeds { web.Client.post returned _ }
+  claim before web.Client.post(_, _, body, _) {
+    body is :json(text) and json.spells(text, Commit { pieces: manifest.pieces })
+  }
+
   body = json.encode(Commit { pieces: manifest.pieces })
   _ = @api.post("/inspections/{inspection}/commit", :json(body), effect: :repeatable)
 }
 
 // Removes all that's staged, and closes the inspection for good.
 pub fn Records.discard(self, inspection: Str) {
+  claim if succeeds { web.Client.post returned _ }
+
   _ = @api.post("/inspections/{inspection}/discard", :empty, effect: :repeatable)
 }
