@@ -3,7 +3,8 @@
 import sim
 import tasks
 import server/scenarios {
-  Behavior, PeerResponse, Peers, checkpoint, run_command, set_peer, set_peer_behavior, wait,
+  Behavior, PeerResponse, Peers, checkpoint, run_command, set_peer, set_peer_behavior,
+  start_command, wait,
 }
 import ./fakes { File, Services, Status, codes, committed, header, manifest, photo, with_services }
 
@@ -113,48 +114,115 @@ test "a photo that's held up on the network until after the discard isn't staged
   })
 }
 
+// Kills a worker while the call with this number is on its way, and the call still takes effect.
+// Returns false if the worker finished before that.
+fn kill_during(call: Int, jobs: Int = 1) -> Bool {
+  for peer in ["inbox", "records"] { set_peer(peer, :slow(1s), optional: true) }
+  process = start_command("--once --deadline 1h --jobs {jobs}")
+  is_running = process.wait_for_exit(1s * call + 500ms) is none
+  if is_running { process.signal(:kill) }
+  for peer in ["inbox", "records"] { set_peer(peer, :ok) }
+  is_running
+}
+
+test "a worker may be killed at any call" {
+  with_services(() => {
+    Peers.upload("elm", whole("elm"))
+    Peers.upload("oak", whole("oak")[1..])
+
+    // It makes 3 calls to find work, 10 to commit elm, and 7 to stage what there is of oak.
+    call = each(0..=20)
+    expect kill_during(call) == (call < 20)
+
+    wait(each(0s, 1s))  // The next worker starts before that call arrives, or after.
+    _ = run_once()
+    Peers.pass_time(1h)
+    Peers.upload("oak", [photo()])
+    expect run_once() == 0 and Peers.waiting_count() == 0
+    expect Peers.status("elm") == committed([header(), photo()])
+      and Peers.status("oak") is :discarded
+  })
+}
+
 // ## A model
 
-type Item = header | photo | stray | full_manifest | short_manifest
-type Mishap = none_at_all | repeat | damage | delay
-type Run = no_run | clean | flaky_pair
-data Step { item: Item, mishap: Mishap, then: Run }
+// Both inspections use the same names and bytes for their pieces.
+type Street = elm | oak
 
-fn Item.file(self) -> File {
-  match self {
+type Item =
+  | header
+  | photo
+  | retaken_photo
+  | stray
+  | full_manifest
+  | retaken_manifest
+  | short_manifest
+  | headless_manifest
+  | misdirected_manifest
+  | garbled_manifest
+
+type Mishap = none_at_all | repeat | damage
+type Call = Int where 0 <= it <= 15
+type Run = no_run | clean | flaky_pair | killed(Call)
+data Sending { to: Street, item: Item, mishap: Mishap }
+
+// A late step comes 30 minutes after the one before.
+data Step { is_late: Bool, sendings: List<Sending>, then: Run }
+
+fn retaken_photo() -> File { File { ..photo(), contents: [0xff, 0xd8] } }
+
+fn Sending.file(self) -> File {
+  id = @to.name
+  match @item {
     :header => header()
     :photo => photo()
+    :retaken_photo => retaken_photo()
     :stray => codes()
-    :full_manifest => manifest("elm", [header(), photo()])
-    :short_manifest => manifest("elm", [header()])
+    :full_manifest => manifest(id, [header(), photo()])
+    :retaken_manifest => manifest(id, [header(), retaken_photo()])
+    :short_manifest => manifest(id, [header()])
+    :headless_manifest => manifest(id, [photo()])
+    :misdirected_manifest => manifest(if @to is :elm { "oak" } else { "elm" }, [header()])
+    :garbled_manifest => File { ..manifest(id, []), contents: ['{', 0xff] }
   }
 }
 
-// How the inspection has to end. It depends on the uploads alone, and not on when workers ran.
-fn expected_ending(steps: [Step]) -> Status {
-  if steps.is_empty() { return :unknown }
+// What a usable manifest lists.
+fn Item.listed(self) -> List<Item>? {
+  match self {
+    :full_manifest => [:header, :photo]
+    :retaken_manifest => [:header, :retaken_photo]
+    :short_manifest => [:header]
+    else => none
+  }
+}
 
-  var minutes = 0, arrived = List<Item>()
-  for index, step in steps {
-    if index > 0 and step.mishap is :delay { minutes += 30 }
-    if minutes < 60 and step.mishap is not :damage { arrived.push(step.item) }
+// How an inspection has to end. It depends on its own uploads alone, and not on when workers ran.
+fn expected_ending(street: Street, steps: [Step]) -> Status {
+  var minutes = 0, has_begun = false, arrived = List<Item>()
+  for step in steps {
+    if has_begun and step.is_late { minutes += 30 }
+    for sending in step.sendings.filter(sending => sending.to == street) {
+      has_begun = true
+      if minutes < 60 and sending.mishap is not :damage { arrived.push(sending.item) }
+    }
   }
 
-  first = arrived.first_where(item => item is :full_manifest | :short_manifest)
-  if first is none or not arrived.has(:header) { return :discarded }
-  if first is some(:short_manifest) { return committed([header()]) }
-  if arrived.has(:photo) { committed([header(), photo()]) } else { :discarded }
+  if not has_begun { return :unknown }
+
+  [listed, ..] = arrived.filter_map(item => item.listed()) else return :discarded
+  if not listed.all(item => arrived.has(item)) { return :discarded }
+  committed(listed.map(item => Sending { to: street, item, mishap: :none_at_all }.file()))
 }
 
 fn Step.play(self) {
-  sent = @item.file()
-  match @mishap {
-    :none_at_all => Peers.upload("elm", [sent])
-    :repeat => Peers.upload("elm", [sent, sent])
-    :damage => Peers.receive("elm", sent, concat([sent.contents, " "]))
-    :delay => {
-      Peers.pass_time(30m)
-      Peers.upload("elm", [sent])
+  if @is_late { Peers.pass_time(30m) }
+  for sending in @sendings {
+    (id, sent) = (sending.to.name, sending.file())
+    match sending.mishap {
+      :none_at_all => Peers.upload(id, [sent])
+      :repeat => Peers.upload(id, [sent, sent])
+      :damage => Peers.receive(id, sent, concat([sent.contents, " "]))
     }
   }
 
@@ -166,6 +234,7 @@ fn Step.play(self) {
       _ = tasks.map_index(2, _ => run_command("--once --deadline 1h --timeout 2s --attempts 2"))
       for peer in ["inbox", "records"] { set_peer(peer, :ok) }
     }
+    :killed(call) => _ = kill_during(call, jobs: 2)
   }
 }
 
@@ -174,11 +243,16 @@ test "any history of uploads ends as the model says" (steps: List<Step>) {
     for step in steps { step.play() }
 
     wait(31s)  // Calls that were held up have all arrived by now.
-    expected = expected_ending(steps)
     expect run_once() == 0 and Peers.waiting_count() == 0
-    expect (Peers.status("elm") is :committed(_)) == (expected is :committed(_))
+    for street in Street.all {
+      is_whole = expected_ending(street, steps) is :committed(_)
+      expect (Peers.status(street.name) is :committed(_)) == is_whole
+    }
 
     Peers.pass_time(1h)
-    expect run_once() == 0 and Peers.status("elm") == expected
+    expect run_once() == 0
+    for street in Street.all {
+      expect Peers.status(street.name) == expected_ending(street, steps)
+    }
   })
 }
