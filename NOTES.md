@@ -11,7 +11,7 @@
 3. An inspection that arrived whole and in time is never discarded, however late the worker gets to it. None is discarded before its deadline.
 4. Once an incomplete inspection has expired, nothing of it stays staged, and no straggler brings part of it back.
 5. An upload that its inspection may still need never leaves the inbox before it's staged.
-6. One slow or broken inspection doesn't hold up the others.
+6. A slow or broken inspection takes up one of the `--jobs`, and never keeps another from its turn, even if it fails at every poll. The others wait only while every job is taken.
 
 ## Other rules
 - An upload that's received exactly at the deadline is late.
@@ -22,6 +22,6 @@
 - A manifest is JSON in UTF-8, with no byte-order mark. Fields that SERVICES.md doesn't give it are skipped.
 - Only a manifest's contents are read. A header, codes and photos are passed on as bytes.
 - If a manifest or a whole inspection's piece came in time but can't be fetched or staged, the inspection stays open past its deadline. It's reported and tried again at each poll.
-- A slow inspection takes up one of the `--jobs`, so others wait only while all of those are taken.
+- A stalled call holds its job for `--attempts` times `--timeout`, which is about two minutes by default. So as many stalled inspections as there are jobs delay the others by that long at each turn.
 - Each job holds one piece in memory, and `--timeout` covers the whole transfer of a piece.
 - The printed lines aren't a ledger. After a lost reply or a kill, or with two workers, one may be missing or repeated. The records service has the truth.

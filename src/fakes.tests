@@ -45,6 +45,7 @@ pub shared type Services {
   held: List<Held> = [],
   records: Map<Text, Record> = Map(),
   filed: Map<Text, Set<Piece>> = Map(),
+  stalled: Set<Text> = Set(),
 }
 
 pub fn Services.new() -> Services { Services {} }
@@ -80,6 +81,9 @@ pub fn Services.receive(edit self, inspection: Str, sent: File, contents: [u8]) 
 }
 
 pub fn Services.pass_time(edit self, elapsed: Duration) { @now += elapsed }
+
+// From now on, the records service lets every call about this inspection time out.
+pub fn Services.stall(edit self, inspection: Str) { @stalled.add(inspection) }
 
 pub fn Services.waiting_count(self) -> Int { @held.size }
 
@@ -189,6 +193,7 @@ fn Held.as_manifest(self) -> Manifest? {
 
 fn Services.answer_records(edit self, request: PeerRequest) -> FakeResponse fails json.Error {
   match request.route {
+    [_, "inspections", id, ..] if @stalled.has(id) => FakeResponse { status: 504, delay_ms: 60_000 }
     ["GET", "inspections"] => {
       due_by = time.parse(request.query["due_by"]) else panic("due_by isn't a time")
       due = @records.keys().filter(id => @records[id] is :open(draft) and draft.deadline <= due_by)

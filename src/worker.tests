@@ -55,6 +55,45 @@ test "a stalled inspection has one visit, and doesn't hold up one that comes lat
   })
 }
 
+// There may be fewer of them than jobs, just as many, or more than the queue holds. The sound ones
+// are listed before them and after them, and the expired one is only in the list of those due.
+test "inspections that stall at every poll never keep the others from their turn" {
+  stalled_count = each(3, 4, 5, queue_size + 12)
+  poll = each(100ms, 5s)
+  with_services(() => {
+    Peers.upload("yew", [header()])
+    expect run_command("--once --deadline 1h").exit_code == 0
+
+    for number in 0..stalled_count {
+      Peers.upload("pipe-{number}", [header()])
+      Peers.stall("pipe-{number}")
+    }
+
+    process = start_command("--jobs 4 --timeout 1s --attempts 4 --poll {poll}")
+
+    // A stalled visit takes its four attempts, and less than a second for the pauses between them.
+    // One that's just missed by a poll waits out two rounds of those visits, at worst.
+    round = 5s * stalled_count.ceil_div(4)
+    longest_wait = poll + 200ms + if stalled_count < 4 { 0s } else { round * 2 }
+    for id in ["ash-1", "willow-1", "ash-2", "willow-2"] {
+      wait(1300ms)
+      upload_whole(id)
+      expect becomes_true(longest_wait, () => is_committed(id))
+    }
+
+    Peers.pass_time(1h)
+    expect becomes_true(longest_wait, () => Peers.status("yew") is :discarded)
+
+    // The stalled ones have kept their turns too, and their uploads.
+    wait(longest_wait + round * 2)
+    for number in 0..stalled_count {
+      expect process.stderr().count("left pipe-{number} for later") >= 2
+    }
+
+    expect Peers.waiting_count() == stalled_count
+  })
+}
+
 test "a slow call is timed out and retried, and its inspection is kept past the deadline" {
   with_services(() => {
     upload_whole("elm")
