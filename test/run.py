@@ -1,7 +1,9 @@
 #!/usr/bin/env python3
 # Runs the built worker, $PROGRAM, over real sockets, with a large photo, a long inspection and many
 # short ones. It's killed partway, started again, and stopped by SIGTERM. SCALE multiplies the sizes.
+# Then each kind of call has its reply lost or cut short, or stalls and takes effect much later.
 import contextlib
+import functools
 import hashlib
 import http.server
 import itertools
@@ -20,6 +22,10 @@ waiting = {}  # inspection -> upload id -> upload
 held = {}  # upload id -> (inspection, bytes)
 records = {}
 commits = []  # (inspection, the pieces to file, the pieces that were staged)
+reversals = []  # inspections that the worker asked to settle both ways
+fault = None  # what goes wrong with the first call of each kind
+faulted = set()  # the kinds of call that have had it
+stalled = []  # the calls that haven't taken effect yet
 
 
 def piece_of(kind, name, contents):
@@ -100,9 +106,21 @@ def answer_records(route, query, body):
             records[inspection] = {"state": "discarded"}
         case ["committed", "commit"] | ["discarded", "discard"]:
             pass
+        case ["committed", "discard"] | ["discarded", "commit"]:
+            reversals.append(inspection)
+            return 409, b""
         case _:
             return 409, b""
     return 204, b""
+
+
+def fault_for(service, method, path):
+    # The second part of a path is an id, and those after the third name a piece.
+    kind = (service, method, path[0], len(path), *path[2:3])
+    if fault is None or kind in faulted or (fault == "cut short" and method != "GET"):
+        return None
+    faulted.add(kind)
+    return fault
 
 
 class Services(http.server.BaseHTTPRequestHandler):
@@ -119,14 +137,24 @@ class Services(http.server.BaseHTTPRequestHandler):
             return  # The worker was killed as it sent this.
 
         answer = answer_inbox if service == "inbox" else answer_records
+        call = functools.partial(answer, [self.command, *path], query, body)
         with lock:
-            status, reply = answer([self.command, *path], query, body)
-            if isinstance(reply, dict):
-                reply = json.dumps(reply).encode()
-        self.send_response(status)
-        self.send_header("Content-Length", str(len(reply)))
-        self.end_headers()
-        self.wfile.write(reply)
+            mishap = fault_for(service, self.command, path)
+            if mishap == "stalled":
+                stalled.append(call)
+            else:
+                status, reply = call()
+                if isinstance(reply, dict):
+                    reply = json.dumps(reply).encode()
+
+        self.close_connection = mishap is not None
+        if mishap == "stalled":
+            self.rfile.read()  # This returns when the worker gives up and disconnects.
+        elif mishap != "lost":
+            self.send_response(status)
+            self.send_header("Content-Length", str(len(reply)))
+            self.end_headers()
+            self.wfile.write(reply[: len(reply) // 2] if mishap == "cut short" else reply)
 
     do_GET = do_PUT = do_POST = respond
 
@@ -143,6 +171,10 @@ def wait_until(condition):
     while not condition():
         assert worker.poll() is None and time.monotonic() < give_up_at
         time.sleep(0.005)
+
+
+def run_once(*options):
+    return subprocess.check_output([os.environ["PROGRAM"], "--once", *options], text=True, timeout=60)
 
 
 photos = {"a-large": [os.urandom(1 << 20) * 40 * SCALE], "a-long": [b"%d" % n for n in range(2000 * SCALE)]}
@@ -174,10 +206,31 @@ finally:
     worker.kill()
 
 upload("unfinished", "photo", "late.jpg", b"pixels")
-printed = subprocess.check_output([os.environ["PROGRAM"], "--once"], text=True, timeout=60)
+printed = run_once()
 assert printed == "ignored photo late.jpg of unfinished: the inspection is already discarded\n", printed
 assert not held and records["unfinished"] == {"state": "discarded"}
 
+# Retries alone have to get each run through. SERVICES.md has 12 kinds of call, and 6 are GETs.
+for day, fault, kind_count in [(3, "lost", 12), (4, "cut short", 6), (5, "stalled", 12)]:
+    faulted.clear()
+    options = ["--timeout", "1s" if fault == "stalled" else "30s", "--attempts", "8"]
+    whole, partial = f"whole-{day}", f"partial-{day}"
+    upload(partial, "photo", "only.jpg", b"pixels")
+    assert run_once(*options) == ""
+
+    expected[whole] = upload_whole(whole, [os.urandom(100_000)])
+    now = f"2001-01-{day:02}T09:00:00.000Z"
+    printed = sorted(run_once(*options).splitlines())
+    assert printed == [f"committed {whole}", f"discarded {partial}", f"missing the manifest of {partial}"], printed
+    assert len(faulted) == kind_count, faulted
+
+    with lock:
+        while stalled:
+            stalled.pop()()
+    assert run_once() == "" and not held
+    assert records[whole] == {"state": "committed"} and records[partial] == {"state": "discarded"}
+
+assert not reversals, reversals
 assert sorted(inspection for inspection, _, _ in commits) == sorted(expected)
 for inspection, filed, staged in commits:
     assert filed == staged == expected[inspection], inspection
