@@ -2,6 +2,7 @@
 # Runs the built worker, $PROGRAM, over real sockets, with a large photo, a long inspection and many
 # short ones. It's killed partway, started again, and stopped by SIGTERM. SCALE multiplies the sizes.
 # Then each kind of call has its reply lost or cut short, or stalls and takes effect much later.
+# Last, it has to stop while nobody is reading what it prints.
 import contextlib
 import functools
 import hashlib
@@ -177,6 +178,16 @@ def run_once(*options):
     return subprocess.check_output([os.environ["PROGRAM"], "--once", *options], text=True, timeout=60)
 
 
+def full_pipe():
+    reader, writer = os.pipe()
+    os.set_blocking(writer, False)
+    with contextlib.suppress(BlockingIOError):
+        while True:
+            os.write(writer, b"\n" * 4096)
+    os.set_blocking(writer, True)
+    return reader, writer
+
+
 photos = {"a-large": [os.urandom(1 << 20) * 40 * SCALE], "a-long": [b"%d" % n for n in range(2000 * SCALE)]}
 photos.update({f"pipe-{n}": [os.urandom(1000), b""] for n in range(300 * SCALE)})
 expected = {inspection: upload_whole(inspection, photos[inspection]) for inspection in photos}
@@ -229,6 +240,21 @@ for day, fault, kind_count in [(3, "lost", 12), (4, "cut short", 6), (5, "stalle
             stalled.pop()()
     assert run_once() == "" and not held
     assert records[whole] == {"state": "committed"} and records[partial] == {"state": "discarded"}
+
+# A worker that's waiting to print still stops when it's asked to, and the next run clears up.
+reader, writer = full_pipe()
+expected["unread"] = upload_whole("unread", [b"pixels"])
+worker = subprocess.Popen([*command, "--grace", "500ms"], stdout=writer)
+try:
+    wait_until(lambda: records.get("unread") == {"state": "committed"})
+    time.sleep(0.5)
+    worker.terminate()
+    assert worker.wait(30) == 0
+finally:
+    worker.kill()
+
+run_once()
+assert not held
 
 assert not reversals, reversals
 assert sorted(inspection for inspection, _, _ in commits) == sorted(expected)
