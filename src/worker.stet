@@ -1,4 +1,5 @@
 // Finds the inspections that need a visit, and visits several at once until it's asked to stop.
+import io
 import queue
 import sockets
 import tasks
@@ -34,6 +35,9 @@ fn Board.stop(edit self) {
 
 // Returns true if it finished all that it set out to do.
 pub fn run(batcher: Batcher, schedule: Schedule, signals: sockets.SignalQueue) -> Bool {
+  // Any other way of printing blocks every task while nobody is reading, so a stop would go unheard.
+  claim never uses Console.print except [io.write_stdout]
+
   with Progress = Board {} {
     tasks.cancel_when(() => work(batcher, schedule), () => wait_for_stop(signals, schedule.grace))
     not Progress.has_unfinished()
