@@ -25,3 +25,4 @@
 - A stalled call holds its job for `--attempts` times `--timeout`, which is about two minutes by default. So as many stalled inspections as there are jobs delay the others by that long at each turn.
 - Each job holds one piece in memory, and `--timeout` covers the whole transfer of a piece.
 - The printed lines aren't a ledger. After a lost reply or a kill, or with two workers, one may be missing or repeated. The records service has the truth.
+- A visit waits for its lines to be read, so unread output holds up the work, but not a stop. If a line can't be written, as on a full disk, the visit fails and its uploads stay in the inbox. A closed pipe ends the worker with 141.

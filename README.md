@@ -22,7 +22,7 @@ It prints what it does, and reports failures on standard error.
     missing photo crack.jpg of oak
     ignored photo crack.jpg of oak: the inspection is already discarded
 
-When it's asked to stop, it starts on no more inspections, gives those under way 8 seconds (`--grace`), and exits with 0. A second signal cuts them off at once. With `--once` it exits with 1 if a failure or a stop left work undone. A bad option or setting gives 2.
+When it's asked to stop, it starts on no more inspections, gives those under way 8 seconds (`--grace`), and exits with 0. A second signal cuts them off at once. Either can take about 7 seconds longer if nobody is reading standard error. With `--once` it exits with 1 if a failure or a stop left work undone. A bad option or setting gives 2.
 
 ## What's proved
 The numbers are those of the rules in [NOTES.md](NOTES.md). These hold for each visit that the worker makes to an inspection, going by what the two services told it:

@@ -3,6 +3,8 @@
 // A visit remembers nothing from earlier ones, and may stop at any call. What makes that safe is
 // its order: it stages, then settles, and only then clears the inbox. So whatever is unfinished is
 // still in the inbox, and brings about another visit.
+import io
+import tasks
 import ./inbox { Inbox }
 import ./pieces { Manifest, Piece }
 import ./records { Record, Records }
@@ -227,17 +229,17 @@ fn Batcher.stage_needed(self, id: Str, draft: Draft, uploads: [Upload]) {
 }
 
 fn report_commit(id: Str, manifest: Manifest, staged: Set<Piece>) {
-  Console.line("committed {id}")
+  report("committed {id}")
   for piece in staged.difference(manifest.pieces) {
     report_ignored(id, piece, Objection.unlisted.message)
   }
 }
 
 fn report_discard(id: Str, draft: Draft, uploads: [Upload]) {
-  Console.line("discarded {id}")
-  manifest = draft.manifest else return Console.line("missing the manifest of {id}")
+  report("discarded {id}")
+  manifest = draft.manifest else return report("missing the manifest of {id}")
   for piece in draft.missing(manifest, uploads) {
-    Console.line("missing {piece.kind.name} {piece.name} of {id}")
+    report("missing {piece.kind.name} {piece.name} of {id}")
   }
 }
 
@@ -246,7 +248,13 @@ fn report_stragglers(id: Str, uploads: [Upload], reason: LogLine) {
 }
 
 fn report_ignored(id: Str, piece: Piece, reason: LogLine) {
-  Console.line("ignored {piece.kind.name} {piece.name} of {id}: {reason}")
+  report("ignored {piece.kind.name} {piece.name} of {id}: {reason}")
+}
+
+// Only this visit waits for a slow reader. If the line can't be written, the visit fails, so an
+// upload isn't cleared without a word. A closed pipe ends the worker, as SIGPIPE would.
+fn report(line: LogLine) {
+  io.write_stdout(concat([line, "\n"])) catch io.Error { reason: :closed, .. } { tasks.quit(141) }
 }
 
 // ## Terms for claims

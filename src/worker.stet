@@ -35,7 +35,8 @@ fn Board.stop(edit self) {
 
 // Returns true if it finished all that it set out to do.
 pub fn run(batcher: Batcher, schedule: Schedule, signals: sockets.SignalQueue) -> Bool {
-  // Any other way of printing blocks every task while nobody is reading, so a stop would go unheard.
+  // Any other way of printing blocks every task while nobody is reading, so a stop would go
+  // unheard.
   claim never uses Console.print except [io.write_stdout]
 
   with Progress = Board {} {

@@ -253,8 +253,13 @@ try:
 finally:
     worker.kill()
 
-run_once()
-assert not held
+# If the reader has gone or the disk is full, nothing is cleared that hasn't been reported.
+upload("unread", "photo", "late.jpg", b"pixels")
+os.close(reader)
+assert subprocess.run(command, stdout=writer, timeout=30).returncode == 141
+with open("/dev/full", "w") as full_disk:
+    assert subprocess.run([*command, "--once"], stdout=full_disk, timeout=30).returncode == 1
+assert "ignored photo late.jpg of unread" in run_once() and not held
 
 assert not reversals, reversals
 assert sorted(inspection for inspection, _, _ in commits) == sorted(expected)
