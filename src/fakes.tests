@@ -38,6 +38,9 @@ data Draft { deadline: Moment, manifest: Manifest?, staged: Set<Piece> }
 type Record = open(Draft) | committed | discarded
 Record is Json { tag = :member("state") }
 
+// The calls by which the worker looks for work.
+pub type Lookup = first_waiting_page | later_waiting_page | clock | first_due_page | later_due_page
+
 // The inbox's clock is decades off the worker's, and only moves when a test moves it.
 pub shared type Services {
   now: Moment = Moment.epoch(),
@@ -46,6 +49,7 @@ pub shared type Services {
   records: Map<Text, Record> = Map(),
   filed: Map<Text, Set<Piece>> = Map(),
   stalled: Set<Text> = Set(),
+  broken: Map<Lookup, FakeResponse> = Map(),
 }
 
 pub fn Services.new() -> Services { Services {} }
@@ -85,6 +89,11 @@ pub fn Services.pass_time(edit self, elapsed: Duration) { @now += elapsed }
 // From now on, the records service lets every call about this inspection time out.
 pub fn Services.stall(edit self, inspection: Str) { @stalled.add(inspection) }
 
+// From now on, every call of this kind gets this response.
+pub fn Services.break_lookup(edit self, lookup: Lookup, take response: FakeResponse) {
+  @broken[lookup] = response
+}
+
 pub fn Services.waiting_count(self) -> Int { @held.size }
 
 pub type Status = unknown | staged(Set<Piece>) | committed(Set<Piece>) | discarded
@@ -106,6 +115,7 @@ pub fn Services.status(self, id: Str) -> Status {
 pub Services is Peers {
   fn respond(edit self, request: PeerRequest) -> FakeResponse {
     if request.header("authorization") != "Bearer {request.peer}-token" { return reply(401) }
+    if lookup_of(request) is some(lookup) and @broken.has(lookup) { return @broken[lookup] }
 
     (if request.peer == "inbox" {
       @answer_inbox(request)
@@ -114,6 +124,18 @@ pub Services is Peers {
     }) catch e {
       panic("the worker sent a malformed body: {e}")
     }
+  }
+}
+
+fn lookup_of(request: PeerRequest) -> Lookup? {
+  if request.route is ["GET", "clock"] { return :clock }
+  if request.route is not ["GET", "inspections"] { return none }
+
+  is_first = request.query["after"] == ""
+  if request.peer == "inbox" {
+    if is_first { :first_waiting_page } else { :later_waiting_page }
+  } else {
+    if is_first { :first_due_page } else { :later_due_page }
   }
 }
 

@@ -1,6 +1,6 @@
 // These tests run the real main, as one that keeps running or that meets a failing service.
 import server/scenarios {
-  Behavior, Peers, becomes_true, checkpoint, run_command, set_peer, set_peer_behavior,
+  Behavior, FakeResponse, Peers, becomes_true, checkpoint, run_command, set_peer, set_peer_behavior,
   start_command, wait,
 }
 import ./fakes { Services, committed, header, manifest, photo, staged, with_services }
@@ -140,6 +140,24 @@ test "a running worker outlasts an outage of either service" {
 
     set_peer(service, :ok)
     expect becomes_true(30s, () => is_committed("elm"))
+  })
+}
+
+test "a page that can't be had doesn't cost the pages before it" {
+  with_services(() => {
+    for id in ["ash", "elm", "oak"] { upload_whole(id) }
+    Peers.break_lookup(:later_waiting_page, FakeResponse { status: 500 })
+    expect run_command("--once").exit_code == 1
+    expect is_committed("ash") and is_committed("elm")
+  })
+}
+
+test "a stalled list of what's due doesn't hold up a commit" {
+  with_services(() => {
+    upload_whole("elm")
+    Peers.break_lookup(:first_due_page, FakeResponse { status: 504, delay_ms: 60_000 })
+    _ = start_command("")
+    expect becomes_true(10s, () => is_committed("elm"))
   })
 }
 
