@@ -3,7 +3,7 @@ import server/scenarios {
   Behavior, FakeResponse, Peers, becomes_true, checkpoint, run_command, set_peer, set_peer_behavior,
   start_command, wait,
 }
-import ./fakes { Services, committed, header, manifest, photo, staged, with_services }
+import ./fakes { Lookup, Services, committed, header, manifest, photo, staged, with_services }
 
 with scenarios, Peers = Services.new()
 
@@ -158,6 +158,45 @@ test "a stalled list of what's due doesn't hold up a commit" {
     Peers.break_lookup(:first_due_page, FakeResponse { status: 504, delay_ms: 60_000 })
     _ = start_command("")
     expect becomes_true(10s, () => is_committed("elm"))
+  })
+}
+
+// Each list has three pages. Doing the work on one page brings the next one to the front.
+test "a broken call for work costs only the work that it would have found" {
+  lookup = each(Lookup.all)
+  response = each(
+    FakeResponse { status: 414 },
+    FakeResponse { status: 500 },
+    FakeResponse { status: 504, delay_ms: 60_000 },
+    FakeResponse { body: "<html>" },
+    FakeResponse { body: `{"inspections": [], "has_more": true}` },
+  )
+  with_services(() => {
+    for number in 0..5 { Peers.upload("yew-{number}", [header()]) }
+    expect run_command("--once --deadline 1h").exit_code == 0
+
+    Peers.break_lookup(lookup, response)
+    process = start_command("")
+    wait(1s)
+    for number in 0..5 { upload_whole("elm-{number}") }
+    Peers.pass_time(1h)
+
+    // The other list is worked through at the next poll.
+    wait(10s)
+    if lookup is :first_waiting_page | :later_waiting_page {
+      for number in 0..5 { expect Peers.status("yew-{number}") is :discarded }
+    } else {
+      for number in 0..5 { expect is_committed("elm-{number}") }
+    }
+
+    // So is this one, a page at each poll, if it has a first page. A stall takes two minutes.
+    wait(5m)
+    expect process.stderr().contains("batcher: can't list")
+    for number in 0..5 {
+      expect is_committed("elm-{number}") == (lookup is not :first_waiting_page)
+      expect (Peers.status("yew-{number}") is :discarded)
+        == (lookup is not :clock | :first_due_page)
+    }
   })
 }
 
