@@ -16,9 +16,11 @@ data ClockReading is Json { now: Moment }
 
 pub fn Inbox.now(self) -> Moment { @api.get_json<ClockReading>("/clock").now }
 
-// Returns the ids of the inspections that have uploads waiting.
-pub fn Inbox.inspections(self) -> List<Text> {
-  service.list_all(after => service.get(@api, "/inspections?after={after}").parse_json<Page>())
+// Adds the ids of the inspections that have uploads waiting.
+pub fn Inbox.list_inspections(self, edit ids: List<Text>) {
+  service.list_all(edit ids, after => {
+    service.get(@api, "/inspections?after={after}").parse_json<Page>()
+  })
 }
 
 pub fn Inbox.waiting(self, inspection: Str) -> Waiting {

@@ -130,9 +130,10 @@ test "a worker may be killed at any call" {
     Peers.upload("elm", whole("elm"))
     Peers.upload("oak", whole("oak")[1..])
 
-    // It makes 3 calls to find work, 10 to commit elm, and 7 to stage what there is of oak.
-    call = each(0..=20)
-    expect kill_during(call) == (call < 20)
+    // It makes 1 call to list the inbox, 10 to commit elm, and 7 to stage what there is of oak.
+    // The 2 that find what's due run beside the first 2 of those.
+    call = each(0..=18)
+    expect kill_during(call) == (call < 18)
 
     wait(each(0s, 1s))  // The next worker starts before that call arrives, or after.
     _ = run_once()

@@ -14,9 +14,9 @@ import ./worker { Jobs, Schedule }
 // Apart from looking for work, all calls to the services are made by a visit, under its claims.
 claim never uses network except [
   Batcher.visit,
-  inbox.Inbox.inspections,
+  inbox.Inbox.list_inspections,
   inbox.Inbox.now,
-  records.Records.due,
+  records.Records.list_due,
 ]
 
 // Gathers the pieces of pipe inspections, and commits or discards each inspection.

@@ -15,9 +15,9 @@ pub fn from_env(patience: Patience) -> Records {
   Records { api: patience.apply_to(web.from_env(url: "RECORDS_URL", bearer: "RECORDS_TOKEN")) }
 }
 
-// Returns the ids of the open inspections whose deadline is at or before `now`.
-pub fn Records.due(self, now: Moment) -> List<Text> {
-  service.list_all(after => {
+// Adds the ids of the open inspections whose deadline is at or before `now`.
+pub fn Records.list_due(self, now: Moment, edit ids: List<Text>) {
+  service.list_all(edit ids, after => {
     service.get(@api, "/inspections?due_by={now}&after={after}").parse_json<Page>()
   })
 }

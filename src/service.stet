@@ -22,9 +22,10 @@ pub fn get(api: web.Client, path: Url) -> web.Response {
 
 pub data Page is Json { inspections: List<Text>, has_more: Bool }
 
-// Returns the ids on every page of a list. `page_after` fetches the page that follows an id.
-pub fn list_all(page_after: fn(Str) -> Page fails error.Error) -> List<Text> {
-  var ids = List<Text>(), last = ""
+// Adds the ids on every page of a list to `ids`, which keeps the earlier pages if a later one
+// fails. `page_after` fetches the page that follows an id.
+pub fn list_all(edit ids: List<Text>, page_after: fn(Str) -> Page fails error.Error) {
+  var last = ""
   loop {
     page = page_after(last)
 
@@ -35,7 +36,7 @@ pub fn list_all(page_after: fn(Str) -> Page fails error.Error) -> List<Text> {
       last = id
     }
 
-    if not page.has_more { return ids }
+    if not page.has_more { return }
     if page.inspections.is_empty() {
       fail error.other("the list of inspections has an empty page")
     }

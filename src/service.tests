@@ -1,5 +1,6 @@
 test "a list is read to its last page" {
-  ids = list_all(after => match after {
+  var ids = List<Text>()
+  list_all(edit ids, after => match after {
     "" => Page { inspections: ["a", "b"], has_more: true }
     "b" => Page { inspections: ["c"], has_more: false }
     else => fail error.other("there's no such page")
@@ -9,6 +10,7 @@ test "a list is read to its last page" {
 }
 
 test "a list that never moves on is refused" {
-  expect list_all(_ => Page { inspections: ["a"], has_more: true }) fails _
-  expect list_all(_ => Page { inspections: [], has_more: true }) fails _
+  var ids = List<Text>()
+  expect list_all(edit ids, _ => Page { inspections: ["a"], has_more: true }) fails _
+  expect list_all(edit ids, _ => Page { inspections: [], has_more: true }) fails _
 }

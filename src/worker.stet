@@ -11,21 +11,26 @@ pub type Jobs = Int where it >= 1
 // are under way may go on after a request to stop.
 pub data Schedule { jobs: Jobs, poll: Duration?, grace: Duration }
 
+table WorkList | title: LogLine {
+  waiting      | "the inbox"
+  due          | "the inspections that are due"
+}
+
 // This isn't a limit on the backlog. Looking for work pauses while this many visits are queued.
 const queue_size = 64
 
 const stop_requested = tasks.Notify.new()
 
-shared port Progress = Board { begin, end, note_unfinished, has_unfinished, stop, is_stopping }
+shared port Progress = Board { begin, end, note_failure, has_unfinished, stop, is_stopping }
 
-// `active` has the inspections whose visit is queued or under way.
-type Board { active: Set<Text> = Set(), unfinished: Bool = false, stopping: Bool = false }
+// `active` has the inspections whose visit is queued or under way, or was called off by a stop.
+type Board { active: Set<Text> = Set(), has_failed: Bool = false, stopping: Bool = false }
 
 // Returns false if the inspection is active already.
 fn Board.begin(edit self, id: Str) -> Bool { @active.add(id) }
 fn Board.end(edit self, id: Str) { @active.swap_remove(id) }
-fn Board.note_unfinished(edit self) { @unfinished = true }
-fn Board.has_unfinished(self) -> Bool { @unfinished }
+fn Board.note_failure(edit self) { @has_failed = true }
+fn Board.has_unfinished(self) -> Bool { @has_failed or not @active.is_empty() }
 fn Board.is_stopping(self) -> Bool { @stopping }
 
 fn Board.stop(edit self) {
@@ -55,34 +60,54 @@ fn wait_for_stop(signals: sockets.SignalQueue, grace: Duration) {
 
 // Polling doesn't wait for visits to end, so a slow inspection takes up only its own job.
 fn work(batcher: Batcher, schedule: Schedule) {
-  queue.Queue<Text>.new(queue_size).feed_workers(
-    max_tasks: schedule.jobs,
-    enqueue => tasks.cancel_when(
-      () => poll(batcher, schedule.poll, enqueue),
-      () => { _ = stop_requested.wait_until(() => Progress.is_stopping()) },
-    ),
-    id => if Progress.is_stopping() { Progress.note_unfinished() } else { visit(batcher, id) },
-  ) catch queue.Unfinished(_) {
-    Progress.note_unfinished()
-  }
+  queue.Queue<Text>.new(queue_size).with_handle(visits => {
+    _ = tasks.all(
+      () => {
+        poll_until_stopped(batcher, schedule.poll, id => queue.put(visits, id))
+        queue.close(visits)
+      },
+      () => tasks.workers(
+        max_tasks: schedule.jobs,
+        () => queue.pop(visits),
+        id => if not Progress.is_stopping() { visit(batcher, id) },
+      ),
+    )
+  })
 }
 
-fn poll(batcher: Batcher, interval: Duration?, enqueue: fn(take Text) -> Bool) {
+// Each list is polled by itself, so that one that stalls doesn't hold up the other's work.
+fn poll_until_stopped(
+  batcher: Batcher,
+  interval: Duration?,
+  enqueue: concurrent fn(take Text) -> Bool,
+) {
+  _ = tasks.cancel_when(
+    () => tasks.all(
+      () => poll(batcher, :waiting, interval, enqueue),
+      () => poll(batcher, :due, interval, enqueue),
+    ),
+    () => { _ = stop_requested.wait_until(() => Progress.is_stopping()) },
+  )
+}
+
+fn poll(batcher: Batcher, list: WorkList, interval: Duration?, enqueue: fn(take Text) -> Bool) {
   loop {
-    for id in find_work(batcher) {
-      if Progress.begin(id) and not enqueue(id) { return Progress.note_unfinished() }
+    for id in find_work(batcher, list) {
+      if Progress.begin(id) and not enqueue(id) { return }
     }
 
     if tasks.sleep(interval else return) is not :woke { return }
   }
 }
 
-// If one list can't be had, the other is still worth working through.
-fn find_work(batcher: Batcher) -> Set<Text> {
-  var ids = Set<Text>()
-  ids.extend(batcher.inbox.inspections()) catch e { report_failure("can't list the inbox: {e}") }
-  ids.extend(batcher.records.due(batcher.inbox.now())) catch e {
-    report_failure("can't list the inspections that are due: {e}")
+// If a list breaks off, its first pages are still worth working through.
+fn find_work(batcher: Batcher, list: WorkList) -> List<Text> {
+  var ids = List<Text>()
+  match list {
+    :waiting => batcher.inbox.list_inspections(edit ids)
+    :due => batcher.records.list_due(batcher.inbox.now(), edit ids)
+  } catch e {
+    report_failure("can't list {list.title}: {e}")
   }
 
   ids
@@ -95,7 +120,7 @@ fn visit(batcher: Batcher, id: Str) {
 }
 
 fn report_failure(message: LogLine) {
-  Progress.note_unfinished()
+  Progress.note_failure()
 
   // A call that was cut off by a stop isn't the service's fault.
   if not tasks.is_canceled() { Log.line("batcher: {message}") }

@@ -94,6 +94,21 @@ test "inspections that stall at every poll never keep the others from their turn
   })
 }
 
+test "overdue inspections that keep the queue full leave the inbox's list its turn" {
+  with_services(() => {
+    ids = List.filled_by(queue_size + 12, number => "pipe-{number}")
+    for id in ids { Peers.upload(id, [header()]) }
+    expect run_command("--once --deadline 1h").exit_code == 0
+
+    for id in ids { Peers.stall(id) }
+    Peers.pass_time(1h)
+    _ = start_command("--jobs 4 --timeout 1s --attempts 4 --poll 100ms")
+    wait(10s)
+    upload_whole("elm")
+    expect becomes_true(5s * ids.size.ceil_div(4), () => is_committed("elm"))
+  })
+}
+
 test "a slow call is timed out and retried, and its inspection is kept past the deadline" {
   with_services(() => {
     upload_whole("elm")
