@@ -2,7 +2,7 @@
 # Runs the built worker, $PROGRAM, over real sockets, with a large photo, a long inspection and many
 # short ones. It's killed partway, started again, and stopped by SIGTERM. SCALE multiplies the sizes.
 # Then each kind of call has its reply lost or cut short, or stalls and takes effect much later.
-# Last, it has to stop while nobody is reading what it prints.
+# Last, it has to outlast replies that claim a vast size, and stop while its output is unread.
 import contextlib
 import functools
 import hashlib
@@ -153,7 +153,7 @@ class Services(http.server.BaseHTTPRequestHandler):
             self.rfile.read()  # This returns when the worker gives up and disconnects.
         elif mishap != "lost":
             self.send_response(status)
-            self.send_header("Content-Length", str(len(reply)))
+            self.send_header("Content-Length", str(1 << 45 if mishap == "vast" else len(reply)))
             self.end_headers()
             self.wfile.write(reply[: len(reply) // 2] if mishap == "cut short" else reply)
 
@@ -240,6 +240,12 @@ for day, fault, kind_count in [(3, "lost", 12), (4, "cut short", 6), (5, "stalle
             stalled.pop()()
     assert run_once() == "" and not held
     assert records[whole] == {"state": "committed"} and records[partial] == {"state": "discarded"}
+
+# A list that claims to be larger than any memory is a failed call like any other.
+fault = "vast"
+faulted.clear()
+assert subprocess.run([*command, "--once"], timeout=60).returncode == 1
+fault = None
 
 # A worker that's waiting to print still stops when it's asked to, and the next run clears up.
 reader, writer = full_pipe()
