@@ -245,6 +245,22 @@ for day, fault, kind_count in [(3, "lost", 12), (4, "cut short", 6), (5, "stalle
 fault = "vast"
 faulted.clear()
 assert subprocess.run([*command, "--once"], timeout=60).returncode == 1
+
+# Whichever kind of call gets such a reply, a running worker carries on and finishes its work.
+faulted.clear()
+upload("partial-vast", "photo", "only.jpg", b"pixels")
+expected["whole-vast"] = upload_whole("whole-vast", [b"pixels"])
+worker = subprocess.Popen(command, stdout=subprocess.DEVNULL)
+try:
+    wait_until(lambda: not held)
+    now = "2001-01-06T09:00:00.000Z"
+    wait_until(lambda: records["partial-vast"] == {"state": "discarded"})
+    worker.terminate()
+    assert worker.wait(30) == 0
+finally:
+    worker.kill()
+
+assert len(faulted) == 12, faulted
 fault = None
 
 # A worker that's waiting to print still stops when it's asked to, and the next run clears up.
