@@ -7,7 +7,7 @@ A *piece* is named by all three of these. Its kind is `header`, `codes`, `photo`
 
     {"kind": "photo", "name": "joint-4.jpg", "sha256": "9f86…"}
 
-A *page* lists inspection ids in rising byte order, beginning after the query's `after`, which is empty at first.
+A *page* lists inspection ids in rising byte order, beginning after the query's `after`, which is empty at first. It's at most 16 MB.
 
     {"inspections": ["elm-st", "oak-ave"], "has_more": false}
 

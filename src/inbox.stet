@@ -18,13 +18,11 @@ pub fn Inbox.now(self) -> Moment { @api.get_json<ClockReading>("/clock").now }
 
 // Adds the ids of the inspections that have uploads waiting.
 pub fn Inbox.list_inspections(self, edit ids: List<Text>) {
-  service.list_all(edit ids, after => {
-    service.get(@api, "/inspections?after={after}").parse_json<Page>()
-  })
+  service.list_all(edit ids, after => @api.get_json<Page>("/inspections?after={after}"))
 }
 
 pub fn Inbox.waiting(self, inspection: Str) -> Waiting {
-  service.get(@api, "/inspections/{inspection}/uploads").parse_json<Waiting>()
+  service.get_unlimited(@api, "/inspections/{inspection}/uploads").parse_json<Waiting>()
 }
 
 // Fails if the bytes were spoiled on their way here. The inbox's own copy is still good then, so
@@ -32,7 +30,7 @@ pub fn Inbox.waiting(self, inspection: Str) -> Waiting {
 pub fn Inbox.download(self, upload: Upload) -> List<u8> {
   claim if succeeds { pieces.digest_of(result) == upload.piece.sha256 }
 
-  contents = service.get(@api, "/uploads/{upload.id}").body
+  contents = service.get_unlimited(@api, "/uploads/{upload.id}").body
   if pieces.digest_of(contents) != upload.piece.sha256 {
     fail error.other("the download of upload {upload.id} doesn't match its digest")
   }

@@ -18,12 +18,12 @@ pub fn from_env(patience: Patience) -> Records {
 // Adds the ids of the open inspections whose deadline is at or before `now`.
 pub fn Records.list_due(self, now: Moment, edit ids: List<Text>) {
   service.list_all(edit ids, after => {
-    service.get(@api, "/inspections?due_by={now}&after={after}").parse_json<Page>()
+    @api.get_json<Page>("/inspections?due_by={now}&after={after}")
   })
 }
 
 pub fn Records.fetch(self, inspection: Str) -> Record {
-  service.get(@api, "/inspections/{inspection}").parse_json<Record>()
+  service.get_unlimited(@api, "/inspections/{inspection}").parse_json<Record>()
 }
 
 data Opening is Json { deadline: Moment }

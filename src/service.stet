@@ -16,7 +16,8 @@ pub fn Patience.apply_to(self, api: web.Client) -> web.Client {
 }
 
 // Nothing limits the size of a photo or of an inspection, so this lifts the client's own limit.
-pub fn get(api: web.Client, path: Url) -> web.Response {
+// It's only for a visit, where running out of memory fails one inspection and not the whole worker.
+pub fn get_unlimited(api: web.Client, path: Url) -> web.Response {
   api.request(path, web.Request { max_body: system.no_limit })
 }
 
