@@ -114,6 +114,16 @@ test "the first manifest that's intact and usable stands" {
   })
 }
 
+test "a manifest may begin with a byte-order mark" {
+  with_services(() => {
+    list = manifest("elm", [header(), photo()])
+    Peers.upload("elm", [File { ..list, contents: concat(["\u{feff}", list.contents]) }])
+    Peers.upload("elm", [header(), photo()])
+    Peers.pass_time(each(1h, 0s))
+    expect run_once() == ["committed elm"]
+  })
+}
+
 test "a piece may have any name" {
   odd = file("photo", each("", "..", "a/b?c=d&e#f", "50% + café\n"), "pixels")
   with_services(() => {
