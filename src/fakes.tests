@@ -198,7 +198,7 @@ data Listing is Json { inspection: Text, pieces: List<Piece> }
 fn Held.as_manifest(self) -> Manifest? {
   if @upload.piece.kind != "manifest" { return none }
 
-  listing = try json.try_decode<Listing>(try @contents.utf8())
+  listing = try json.try_decode<Listing>((try @contents.utf8()).trim_prefix("\u{feff}"))
   listed = listing.pieces
   is_usable = listing.inspection == @inspection
     and listed.count(piece => piece.kind == "header") == 1

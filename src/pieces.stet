@@ -60,11 +60,16 @@ spec fn is_usable_for(inspection: Str, uploaded: UploadedManifest) -> Bool {
     }
 }
 
+// A manifest is JSON in UTF-8, with or without a byte-order mark.
+spec fn says(contents: [u8], uploaded: UploadedManifest) -> Bool {
+  text = contents.strip_prefix("\u{feff}") else contents
+  is_utf8(text) and json.means(text, uploaded)
+}
+
 // The bytes are a usable manifest, and `manifest` has just the pieces that they list.
 pub spec fn reads_as(inspection: Str, contents: [u8], manifest: Manifest) -> Bool {
   any uploaded: UploadedManifest {
-    is_utf8(contents)
-      and json.means(contents, uploaded)
+    says(contents, uploaded)
       and is_usable_for(inspection, uploaded)
       and every piece: Piece { manifest.pieces.has(piece) == uploaded.pieces.has(piece) }
   }
@@ -72,8 +77,6 @@ pub spec fn reads_as(inspection: Str, contents: [u8], manifest: Manifest) -> Boo
 
 pub spec fn is_unusable(inspection: Str, contents: [u8]) -> Bool {
   every uploaded: UploadedManifest {
-    if is_utf8(contents) and json.means(contents, uploaded) {
-      not is_usable_for(inspection, uploaded)
-    }
+    if says(contents, uploaded) { not is_usable_for(inspection, uploaded) }
   }
 }
