@@ -19,7 +19,7 @@
 - A discarded inspection's id is used up. The crew has to send it again under a new one.
 - A damaged piece or an unusable manifest may be sent again until the deadline.
 - A piece with a listed name but other bytes counts as unlisted.
-- A manifest is JSON in UTF-8, with no byte-order mark. Fields that SERVICES.md doesn't give it are skipped.
+- A manifest is JSON in UTF-8, with or without a byte-order mark. Fields that SERVICES.md doesn't give it are skipped.
 - Only a manifest's contents are read. A header, codes and photos are passed on as bytes.
 - If a manifest or a whole inspection's piece came in time but can't be fetched or staged, the inspection stays open past its deadline. It's reported and tried again at each poll.
 - A stalled call holds its job for `--attempts` times `--timeout`, which is about two minutes by default. So as many stalled inspections as there are jobs delay the others by that long at each turn.

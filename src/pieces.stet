@@ -33,7 +33,7 @@ pub fn parse_manifest(inspection: Str, contents: [u8]) -> Manifest? {
     any piece in manifest.pieces { piece.kind is :header }
   }
 
-  uploaded = try json.try_decode<UploadedManifest>(try contents.utf8())
+  uploaded = json.decode<UploadedManifest>(contents) catch _ { return none }
   pieces = uploaded.pieces
   is_usable = uploaded.inspection == inspection
     and pieces.count(piece => piece.kind is :header) == 1

@@ -42,9 +42,10 @@ test "a manifest that's cut short anywhere is unusable" {
 }
 
 // The proof goes by what JSON means to the library, so this pins down the odd cases.
-test "a manifest may have other fields, but no byte-order mark and no second list" {
+test "a manifest may have other fields and one byte-order mark, but no second list" {
   text = listing([piece(:header, "pipe")])
   expect parse_manifest("elm", ` {"crew": 7, ` + text[1..] + "\r\n") is not none
-  expect parse_manifest("elm", "\u{feff}" + text) is none
+  expect parse_manifest("elm", "\u{feff}" + text) is not none
+  expect parse_manifest("elm", "\u{feff}\u{feff}" + text) is none
   expect parse_manifest("elm", `{"pieces": [], ` + text[1..]) is none
 }
