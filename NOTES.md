@@ -4,6 +4,11 @@
 - **May a crew correct a manifest?** The spec doesn't say. Today the first usable manifest stands, since otherwise the result would depend on whether the worker had committed before the second came. A correction needs a new inspection id.
 - **Should dropped uploads be kept somewhere?** Today an unlisted, damaged or late upload is reported and then cleared from the inbox, so only the crew still has it.
 - **How long do crews need?** The spec gives no deadline. The default is 24 hours.
+- **Should the worker ever give up on an upload that it can't move?** Today, if a service keeps refusing a manifest, or a piece of a whole inspection, that inspection stays open and staged past its deadline. That's so even if a second copy could be fetched, or the manifest shows that a piece is missing. Giving up would meet the deadline, but an outage could then destroy a whole survey.
+- **Should an inspection that keeps failing be tried less often?** Today it isn't, so with the defaults every four that stall add two minutes to the others' wait. Backing off would delay its own recovery.
+- **How large are photos, and how slow is the link?** Today a piece that takes over `--timeout` (30 seconds) to transfer never gets through. The limit could be on silence instead, but a trickle could then hold a job forever.
+- **Should near misses by a crew's tools be forgiven?** Today a digest in capitals makes an upload damaged or a manifest unusable, and a manifest in UTF-16 is unusable. Unless it's sent again, the inspection is discarded.
+- **Will several workers run as a matter of course?** It's safe, but today they don't share out the work. The one that loses a race reports a 404 or a 409, and with `--once` exits with 1, although the other has done the job.
 
 ## Rules that must always hold
 1. An inspection is committed only when its manifest and every piece listed there have arrived intact and in time. It then holds those pieces and no others.
@@ -20,6 +25,8 @@
 - A damaged piece or an unusable manifest may be sent again until the deadline.
 - A piece with a listed name but other bytes counts as unlisted.
 - A manifest is JSON in UTF-8, with or without a byte-order mark. Fields that SERVICES.md doesn't give it are skipped.
+- In a piece's name, half a surrogate pair (as Python writes for a file name that isn't UTF-8) is read and filed as U+FFFD. So a manifest with two names that differ only there lists a name twice.
+- A `--deadline` that ends after the year 9999 is sent in a form that isn't RFC 3339, which the records service may refuse.
 - Only a manifest's contents are read. A header, codes and photos are passed on as bytes.
 - If a manifest or a whole inspection's piece came in time but can't be fetched or staged, the inspection stays open past its deadline. It's reported and tried again at each poll.
 - A stalled call holds its job for `--attempts` times `--timeout`, which is about two minutes by default. So as many stalled inspections as there are jobs delay the others by that long at each turn.

@@ -22,21 +22,21 @@ It prints what it does, and reports failures on standard error.
     missing photo crack.jpg of oak
     ignored photo crack.jpg of oak: the inspection is already discarded
 
-When it's asked to stop, it starts on no more inspections, gives those under way 8 seconds (`--grace`), and exits with 0. A second signal cuts them off at once. Either can take about 7 seconds longer if nobody is reading standard error. With `--once` it exits with 1 if a failure or a stop left work undone. A bad option or setting gives 2.
+When it's asked to stop, it starts on no more inspections, gives those under way 8 seconds (`--grace`), and exits with 0. A second signal cuts them off at once. Either can take about 7 seconds longer if nobody is reading standard error. With `--once` it exits with 1 if a call failed for good or a stop left work undone. That includes losing a race with another worker. A bad option or setting gives 2.
 
 ## What's proved
 The numbers are those of the rules in [NOTES.md](NOTES.md). These hold for each visit that the worker makes to an inspection, going by what the two services told it:
-- **The manifest (1).** It judges by the manifest in the record. If there's none, it stores and uses the first usable one that came intact and in time, and goes without only if it has fetched them all and none is usable. A manifest is usable just when SERVICES.md says, and is read as exactly the pieces that the crew listed.
+- **The manifest (1).** It judges by the manifest in the record. If there's none, it stores and uses the first usable one that came intact and in time, and goes without only if it has fetched them all and none is usable. A manifest is usable just when SERVICES.md says, and is read as exactly the pieces that the crew listed, as long as their names are valid Unicode.
 - **Staging (1).** It stages only a piece that came intact and in time, with the bytes that its digest names, and once there's a manifest, only a listed one.
 - **Commits (1).** It asks to commit exactly the manifest's pieces, and only when every one has been staged.
 - **Settling (2).** It settles the inspection at most once, retries aside, and only if it found the record open.
 - **The deadline (3).** It opens a record only for this inspection, with the time of the first upload in the inbox's list plus the time allowed.
 - **Discards (3).** It asks for a discard only when the record's deadline has passed and there's no usable manifest, or a listed piece hasn't arrived intact and in time.
-- **Finishing (3, 4).** A visit that finds the record open, and doesn't fail, has committed a whole inspection or discarded an expired one.
+- **Finishing (3, 4).** If it finds the record open and doesn't fail, it has committed the inspection if that was whole, and otherwise discarded it if its deadline had passed.
 - **Clearing (5).** It clears only uploads that were listed for this inspection, and only after reading its record. While that stays open, every piece that it may need has been staged first, and if a usable manifest is among them, the record has a manifest.
 - Given its manifest, more uploads or more time can't make a complete inspection count as incomplete, and later uploads can't make an expired one count as complete.
 
-Only a visit calls the services, apart from the three calls that look for work. Storing a manifest, staging, committing and discarding count as done only if the HTTP call succeeded. The body of each write holds just the deadline, manifest, bytes, pieces or upload ids that it was given.
+Only a visit calls the services, apart from the three calls that look for work. Storing a manifest, staging, committing and discarding count as done only if the HTTP call succeeded. The body of each write holds just the deadline, manifest, bytes, pieces or upload ids that it was given. The running worker prints to standard output only by a call that a stop can interrupt.
 
 **Checked on every call:** a download has to match its digest before it's used.
 
@@ -49,5 +49,6 @@ Only a visit calls the services, apart from the three calls that look for work. 
 - What the proofs stop at is tested against fakes that keep the services' promises, and that fail a test if a needed piece or manifest is cleared. The tests lose and delay calls, kill the worker at each call, and run two workers at once.
 - Generated histories of two inspections are compared with a model. They have late, damaged, repeated and unlisted uploads, other bytes under a listed name, unusable and rival manifests, failing services and kills.
 - Rule 6 is tested with up to 76 inspections that stall at every poll, ahead of sound ones and behind them.
-- Finding work, the options, timeouts, stopping and the printed lines.
-- test/run.py runs the built worker over real sockets, at size and through a kill. It then loses the reply to each kind of call, stalls each and lets it take effect late, and cuts each read's reply short.
+- Finding work is tested with each of its calls refused, failing, stalled or garbled.
+- The options, timeouts, stopping and the printed lines.
+- test/run.py runs the built worker over real sockets, at size and through a kill. It then loses the reply to each kind of call, stalls each and lets it take effect late, cuts each read's reply short, and overstates each reply's size. It also stops the worker while its output is unread.
