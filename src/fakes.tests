@@ -10,8 +10,9 @@ import ./main
 
 pub data Piece is Json { kind: Text, name: Text, sha256: Text }
 
-// Something that a crew uploads.
-pub data File { kind: Text, name: Text, contents: List<u8> }
+// Something that a crew uploads. `capitals` has a bit for each digit of its digest, which says
+// whether the crew writes that digit as a capital.
+pub data File { kind: Text, name: Text, contents: List<u8>, capitals: u64 = 0 }
 
 pub fn file(kind: Str, name: Str, contents: [u8]) -> File { File { kind, name, contents } }
 
@@ -19,12 +20,23 @@ pub fn File.piece(self) -> Piece {
   Piece { kind: @kind, name: @name, sha256: digest(@contents) }
 }
 
+pub fn File.in_capitals(self, capitals: u64 = u64.max_value()) -> File { File { ..self, capitals } }
+
+fn File.written_digest(self) -> Text {
+  var written = ""
+  for at, digit in digest(@contents).bytes {
+    written.push(if ((@capitals >> at) & 1) == 1 { digit.upper_ascii() } else { digit })
+  }
+
+  written
+}
+
 pub fn header() -> File { file("header", "pipe.json", `{"pipe": "MH12-MH13"}`) }
 pub fn codes() -> File { file("codes", "defects.csv", "4.2,crack") }
 pub fn photo() -> File { file("photo", "crack.jpg", [0xff, 0xd8, 0x00, 0xfe]) }
 
 pub fn manifest(inspection: Str, files: [File]) -> File {
-  pieces = files.map(listed => listed.piece())
+  pieces = files.map(listed => Piece { ..listed.piece(), sha256: listed.written_digest() })
   text = json.object().put("inspection", inspection).put("pieces", pieces).finish()
   file("manifest", "manifest.json", text)
 }
@@ -77,7 +89,7 @@ pub fn Services.receive(edit self, inspection: Str, sent: File, contents: [u8]) 
   upload = Upload {
     id: "u{@upload_count}",
     piece: File { ..sent, contents }.piece(),
-    declared_sha256: digest(sent.contents),
+    declared_sha256: sent.written_digest(),
     received_at: @now,
   }
 

@@ -124,6 +124,35 @@ test "a manifest may begin with a byte-order mark" {
   })
 }
 
+test "digests may be in capitals" {
+  with_services(() => {
+    list = manifest("elm", [header().in_capitals(), photo().in_capitals(0x5555_5555_5555_5555)])
+    Peers.upload("elm", [header().in_capitals(), photo().in_capitals(), list.in_capitals()])
+    Peers.pass_time(24h)
+    expect run_command("--once") == CommandResult { stdout: "committed elm\n" }
+    expect Peers.status("elm") == committed([header(), photo()]) and Peers.waiting_count() == 0
+  })
+}
+
+test "a digest in capitals doesn't hide damage" {
+  with_services(() => {
+    Peers.upload("elm", [header()])
+    Peers.receive("elm", photo().in_capitals(), "other bytes")
+    Peers.upload("elm", [
+      manifest("elm", [header(), photo().in_capitals(each(0, u64.max_value()))]),
+    ])
+    Peers.pass_time(24h)
+    expect run_command("--once") == CommandResult {
+      stdout: """
+        discarded elm
+        missing photo crack.jpg of elm
+        ignored photo crack.jpg of elm: it was damaged on its way to the inbox
+
+        """,
+    }
+  })
+}
+
 test "a piece may have any name" {
   odd = file("photo", each("", "..", "a/b?c=d&e#f", "50% + café\n"), "pixels")
   with_services(() => {
