@@ -201,7 +201,7 @@ fn Services.is_still_needed(self, held: Held) -> Bool {
 }
 
 fn Held.is_sound(self, deadline: Moment) -> Bool {
-  @upload.piece.sha256 == @upload.declared_sha256 and @upload.received_at < deadline
+  @upload.piece.sha256 == @upload.declared_sha256.lower_ascii() and @upload.received_at < deadline
 }
 
 data Listing is Json { inspection: Text, pieces: List<Piece> }
@@ -211,7 +211,7 @@ fn Held.as_manifest(self) -> Manifest? {
   if @upload.piece.kind != "manifest" { return none }
 
   listing = try json.try_decode<Listing>((try @contents.utf8()).trim_prefix("\u{feff}"))
-  listed = listing.pieces
+  listed = listing.pieces.map(piece => Piece { ..piece, sha256: piece.sha256.lower_ascii() })
   is_usable = listing.inspection == @inspection
     and listed.count(piece => piece.kind == "header") == 1
     and listed.all(piece => piece.kind is "header" | "codes" | "photo")
@@ -254,6 +254,8 @@ fn Services.answer_records(edit self, request: PeerRequest) -> FakeResponse fail
 }
 
 fn Services.set_manifest(edit self, id: Str, given: Manifest) -> FakeResponse {
+  expect given.sha256 == given.sha256.lower_ascii()
+  expect given.pieces.all(piece => piece.sha256 == piece.sha256.lower_ascii())
   if edit @records[id] is :open(draft) {
     expect draft.manifest is none or draft.manifest == given
     draft.manifest = given

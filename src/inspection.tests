@@ -165,7 +165,7 @@ type Item =
 type Mishap = none_at_all | repeat | damage
 type Call = Int where 0 <= it <= 15
 type Run = no_run | clean | flaky_pair | killed(Call)
-data Sending { to: Street, item: Item, mishap: Mishap }
+data Sending { to: Street, item: Item, mishap: Mishap, uses_capitals: Bool = false }
 
 // A late step comes 30 minutes after the one before.
 data Step { is_late: Bool, sendings: List<Sending>, then: Run }
@@ -174,18 +174,22 @@ fn retaken_photo() -> File { File { ..photo(), contents: [0xff, 0xd8] } }
 
 fn Sending.file(self) -> File {
   id = @to.name
-  match @item {
+  capitals = if @uses_capitals { u64.max_value() } else { 0 }
+  listed_header = header().in_capitals(capitals)
+  sent = match @item {
     :header => header()
     :photo => photo()
     :retaken_photo => retaken_photo()
     :stray => codes()
-    :full_manifest => manifest(id, [header(), photo()])
-    :retaken_manifest => manifest(id, [header(), retaken_photo()])
-    :short_manifest => manifest(id, [header()])
+    :full_manifest => manifest(id, [listed_header, photo()])
+    :retaken_manifest => manifest(id, [listed_header, retaken_photo()])
+    :short_manifest => manifest(id, [listed_header])
     :headless_manifest => manifest(id, [photo()])
-    :misdirected_manifest => manifest(if @to is :elm { "oak" } else { "elm" }, [header()])
+    :misdirected_manifest => manifest(if @to is :elm { "oak" } else { "elm" }, [listed_header])
     :garbled_manifest => File { ..manifest(id, []), contents: ['{', 0xff] }
   }
+
+  sent.in_capitals(capitals)
 }
 
 // What a usable manifest lists.

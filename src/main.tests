@@ -134,6 +134,28 @@ test "digests may be in capitals" {
   })
 }
 
+test "any digit of any digest may be a capital" (declared: [u64; 3], listed: [u64; 2]) {
+  with_services(() => {
+    list = manifest("elm", [header().in_capitals(listed[0]), photo().in_capitals(listed[1])])
+    for at, sent in [header(), list, photo()] {
+      Peers.upload("elm", [sent.in_capitals(declared[at])])
+      expect run_once() == if at == 2 { ["committed elm"] } else { [] }
+    }
+
+    expect Peers.status("elm") == committed([header(), photo()])
+  })
+}
+
+test "a name or an id in capitals is another one" {
+  with_services(() => {
+    renamed = File { ..photo(), name: "CRACK.jpg" }
+    list = each(manifest("elm", [header(), renamed]), manifest("ELM", [header(), photo()]))
+    Peers.upload("elm", [header(), photo(), list])
+    Peers.pass_time(1h)
+    expect run_once()[0] == "discarded elm"
+  })
+}
+
 test "a digest in capitals doesn't hide damage" {
   with_services(() => {
     Peers.upload("elm", [header()])

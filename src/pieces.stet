@@ -48,6 +48,13 @@ pub fn parse_manifest(inspection: Str, contents: [u8]) -> Manifest? {
 
 // ## Terms for claims
 
+// What a crew wrote is this digest, with any of its letters in capitals.
+pub spec fn spells(written: Str, digest: Digest) -> Bool {
+  written.size == digest.size and every at in 0..digest.size {
+    written[at] == digest[at] or written[at] == digest[at].upper_ascii()
+  }
+}
+
 // This is the rule for a usable manifest in SERVICES.md.
 spec fn is_usable_for(inspection: Str, uploaded: UploadedManifest) -> Bool {
   uploaded.inspection == inspection

@@ -87,7 +87,7 @@ pub fn Draft.verdict(self, waiting: Waiting) -> Verdict {
 // ## Terms for claims
 
 spec fn is_intact_and_in_time(upload: Upload, deadline: Moment) -> Bool {
-  upload.piece.sha256 == upload.declared_sha256 and upload.received_at < deadline
+  pieces.spells(upload.declared_sha256, upload.piece.sha256) and upload.received_at < deadline
 }
 
 pub spec fn may_be_manifest(upload: Upload, deadline: Moment) -> Bool {
