@@ -7,13 +7,12 @@
 - **Should the worker ever give up on an upload that it can't move?** Today, if a service keeps refusing a manifest, or a piece of a whole inspection, that inspection stays open and staged past its deadline. That's so even if a second copy could be fetched, or the manifest shows that a piece is missing. Giving up would meet the deadline, but an outage could then destroy a whole survey.
 - **Should an inspection that keeps failing be tried less often?** Today it isn't, so with the defaults every four that stall add two minutes to the others' wait. Backing off would delay its own recovery.
 - **How large are photos, and how slow is the link?** Today a piece that takes over `--timeout` (30 seconds) to transfer never gets through. The limit could be on silence instead, but a trickle could then hold a job forever.
-- **Should near misses by a crew's tools be forgiven?** Today a digest in capitals makes an upload damaged or a manifest unusable, and a manifest in UTF-16 is unusable. Unless it's sent again, the inspection is discarded.
 - **Will several workers run as a matter of course?** It's safe, but today they don't share out the work. The one that loses a race reports a 404 or a 409, and with `--once` exits with 1, although the other has done the job.
 
 ## Rules that must always hold
 1. An inspection is committed only when its manifest and every piece listed there have arrived intact and in time. It then holds those pieces and no others.
 2. No inspection is committed twice, and a committed one is never discarded, whatever is repeated, lost or restarted.
-3. An inspection that arrived whole and in time is never discarded, however late the worker gets to it. None is discarded before its deadline.
+3. An inspection that arrived whole and in time is never discarded, however its digests are capitalized, whichever calls fail, and however late the worker gets to it. None is discarded before its deadline.
 4. Once an incomplete inspection has expired, nothing of it stays staged, and no straggler brings part of it back.
 5. An upload that its inspection may still need never leaves the inbox before it's staged.
 6. A slow or broken inspection takes up one of the `--jobs`, and never keeps another from its turn, even if it fails at every poll. The others wait only while every job is taken.
@@ -24,7 +23,7 @@
 - A discarded inspection's id is used up. The crew has to send it again under a new one.
 - A damaged piece or an unusable manifest may be sent again until the deadline.
 - A piece with a listed name but other bytes counts as unlisted.
-- A manifest is JSON in UTF-8, with or without a byte-order mark. Fields that SERVICES.md doesn't give it are skipped.
+- A manifest is JSON in UTF-8, with or without a byte-order mark, so one in UTF-16 is unusable. Fields that SERVICES.md doesn't give it are skipped.
 - In a piece's name, half a surrogate pair (as Python writes for a file name that isn't UTF-8) is read and filed as U+FFFD. So a manifest with two names that differ only there lists a name twice.
 - A `--deadline` that ends after the year 9999 is sent in a form that isn't RFC 3339, which the records service may refuse.
 - Only a manifest's contents are read. A header, codes and photos are passed on as bytes.

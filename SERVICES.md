@@ -1,7 +1,7 @@
 # The two services
 The worker keeps nothing of its own. What has arrived is in the inbox, and what has been staged or settled is in the records service. This page is what it needs from each.
 
-Every call has the service's token, as `Authorization: Bearer …`. Bodies are JSON, apart from a piece's bytes. Times are RFC 3339, and a digest is a SHA-256 in lower-case hex. **Any call may be repeated, or take effect after the worker has given up on it.**
+Every call has the service's token, as `Authorization: Bearer …`. Bodies are JSON, apart from a piece's bytes. Times are RFC 3339, and a digest is a SHA-256 in lower-case hex. But one that a crew wrote, as `declared_sha256` or in an uploaded manifest, means the same in capitals or a mix. Kinds, names and inspection ids have to match exactly. **Any call may be repeated, or take effect after the worker has given up on it.**
 
 A *piece* is named by all three of these. Its kind is `header`, `codes`, `photo` or `manifest`.
 
@@ -22,7 +22,7 @@ A *page* lists inspection ids in rising byte order, beginning after the query's 
 
     {"id": "u17", "piece": PIECE, "declared_sha256": "9f86…", "received_at": "2027-03-01T09:00:00Z"}
 
-The piece's `sha256` is of the bytes that the inbox holds, and `declared_sha256` is what the crew said it was sending. The upload is *damaged* if they differ.
+The piece's `sha256` is of the bytes that the inbox holds, and `declared_sha256` is what the crew said it was sending. The upload is *damaged* if they're different digests.
 
 The inbox promises that:
 - Each upload gets a new id, even a repeat, and never changes.

@@ -15,7 +15,18 @@ pub data Piece is Json { kind: Kind, name: Text, sha256: Digest }
 pub data Manifest is Json { sha256: Digest, pieces: Set<Piece> }
   where pieces.all(piece => piece.kind is not :manifest), "can't list a manifest"
 
-data UploadedManifest is Json { inspection: Text, pieces: List<Piece> }
+// A crew may write any of a digest's letters as capitals.
+type ListedDigest = Text
+  where it.size == 64 and it.bytes.all(c => c is '0'..='9' | 'a'..='f' | 'A'..='F')
+
+data ListedPiece is Json { kind: Kind, name: Text, sha256: ListedDigest }
+data UploadedManifest is Json { inspection: Text, pieces: List<ListedPiece> }
+
+fn ListedPiece.piece(self) -> Piece {
+  claim every piece: Piece { (piece == result) == stands_for(self, piece) }
+
+  Piece { kind: @kind, name: @name, sha256: @sha256.lower_ascii() }
+}
 
 pub fn digest_of(contents: [u8]) -> Digest { codec.hex(sha256.sha256(contents)) }
 
@@ -40,7 +51,7 @@ pub fn parse_manifest(inspection: Str, contents: [u8]) -> Manifest? {
     and not pieces.any(piece => piece.kind is :manifest)
     and Set.of(pieces.map(piece => (piece.kind, piece.name))).size == pieces.size
   if is_usable {
-    Manifest { sha256: digest_of(contents), pieces: Set.of(pieces) }
+    Manifest { sha256: digest_of(contents), pieces: Set.of(pieces.map(listed => listed.piece())) }
   } else {
     none
   }
@@ -53,6 +64,10 @@ pub spec fn spells(written: Str, digest: Digest) -> Bool {
   written.size == digest.size and every at in 0..digest.size {
     written[at] == digest[at] or written[at] == digest[at].upper_ascii()
   }
+}
+
+spec fn stands_for(listed: ListedPiece, piece: Piece) -> Bool {
+  listed.kind == piece.kind and listed.name == piece.name and spells(listed.sha256, piece.sha256)
 }
 
 // This is the rule for a usable manifest in SERVICES.md.
@@ -76,9 +91,9 @@ spec fn says(contents: [u8], uploaded: UploadedManifest) -> Bool {
 // The bytes are a usable manifest, and `manifest` has just the pieces that they list.
 pub spec fn reads_as(inspection: Str, contents: [u8], manifest: Manifest) -> Bool {
   any uploaded: UploadedManifest {
-    says(contents, uploaded)
-      and is_usable_for(inspection, uploaded)
-      and every piece: Piece { manifest.pieces.has(piece) == uploaded.pieces.has(piece) }
+    says(contents, uploaded) and is_usable_for(inspection, uploaded) and every piece: Piece {
+      manifest.pieces.has(piece) == any listed in uploaded.pieces { stands_for(listed, piece) }
+    }
   }
 }
 

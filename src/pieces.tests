@@ -1,6 +1,8 @@
 fn piece(kind: Kind, name: Str) -> Piece { Piece { kind, name, sha256: digest_of(name) } }
 
-fn listing(pieces: [Piece]) -> Text { json.encode(UploadedManifest { inspection: "elm", pieces }) }
+fn listing(pieces: [Piece]) -> Text {
+  json.object().put("inspection", "elm").put("pieces", copy pieces).finish()
+}
 
 expect digest_of("abc") == "ba7816bf8f01cfea414140de5dae2223b00361a396177a9cb410ff61f20015ad"
 
@@ -33,7 +35,14 @@ test "a manifest with a malformed digest is unusable" {
   digest = digest_of("pipe")
   text = listing([piece(:header, "pipe")])
   expect parse_manifest("elm", text.replace(digest, "abc")) is none
-  expect parse_manifest("elm", text.replace(digest, digest.upper_ascii())) is none
+  expect parse_manifest("elm", text.replace(digest, "G" + digest[1..])) is none
+}
+
+test "a listed digest is read into small letters, but a kind isn't" {
+  header = piece(:header, "pipe")
+  text = listing([header]).replace(header.sha256, header.sha256.upper_ascii())
+  expect parse_manifest("elm", text)?.pieces == Set.of([header])
+  expect parse_manifest("elm", text.replace("header", "HEADER")) is none
 }
 
 test "a manifest that's cut short anywhere is unusable" {

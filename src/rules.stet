@@ -24,7 +24,7 @@ pub table Objection | message: LogLine {
 
 fn Upload.flaw(self, deadline: Moment) -> Objection? {
   if @received_at >= deadline { return :late }
-  if @declared_sha256 != @piece.sha256 { return :damaged }
+  if @declared_sha256.lower_ascii() != @piece.sha256 { return :damaged }
   none
 }
 
