@@ -62,6 +62,7 @@ pub shared type Services {
   filed: Map<Text, Set<Piece>> = Map(),
   stalled: Set<Text> = Set(),
   broken: Map<Lookup, FakeResponse> = Map(),
+  broken_calls: Map<Text, FakeResponse> = Map(),
 }
 
 pub fn Services.new() -> Services { Services {} }
@@ -106,7 +107,18 @@ pub fn Services.break_lookup(edit self, lookup: Lookup, take response: FakeRespo
   @broken[lookup] = response
 }
 
+// Until `repair`, every call with this method and path, as in "GET /uploads/u1", gets this response.
+pub fn Services.break_call(edit self, call: Str, take response: FakeResponse) {
+  @broken_calls[call] = response
+}
+
+pub fn Services.repair(edit self) { @broken_calls.clear() }
+
 pub fn Services.waiting_count(self) -> Int { @held.size }
+
+pub fn Services.has_manifest(self, id: Str) -> Bool {
+  @records[id] is :open(draft) and draft.manifest is not none
+}
 
 pub type Status = unknown | staged(Set<Piece>) | committed(Set<Piece>) | discarded
 
@@ -128,6 +140,9 @@ pub Services is Peers {
   fn respond(edit self, request: PeerRequest) -> FakeResponse {
     if request.header("authorization") != "Bearer {request.peer}-token" { return reply(401) }
     if lookup_of(request) is some(lookup) and @broken.has(lookup) { return @broken[lookup] }
+
+    call = "{request.route[0]} /{request.route[1..].join("/")}"
+    if @broken_calls.has(call) { return @broken_calls[call] }
 
     (if request.peer == "inbox" {
       @answer_inbox(request)
