@@ -1,7 +1,9 @@
 // These tests run the real main while certain calls fail every time. Uploads get the ids u1, u2 and
 // so on, in the order in which they're sent.
-import server/scenarios { CommandResult, FakeResponse, Peers, run_command }
-import ./fakes { File, Services, committed, file, header, manifest, photo, staged, with_services }
+import server/scenarios { CommandResult, FakeResponse, Peers, checkpoint, run_command }
+import ./fakes {
+  File, Services, Status, committed, file, header, manifest, photo, staged, with_services,
+}
 
 with scenarios, Peers = Services.new()
 
@@ -64,5 +66,125 @@ test "a different manifest doesn't stand in for an earlier one" {
     expect run.exit_code == 1 and run.stderr.contains("left elm for later")
     expect Peers.status("elm") == staged([]) and not Peers.has_manifest("elm")
     expect Peers.waiting_count() == 4
+  })
+}
+
+test "copies are tried oldest first, and only until one serves" {
+  sent = each(photo(), manifest("oak", [header()]), full_manifest())
+  with_services(() => {
+    Peers.upload("elm", [sent, header(), sent, sent, sent])
+    for upload in ["u1", "u3"] { break_call("GET /uploads/{upload}", :not_found) }
+    since = checkpoint()
+    expect run_once().exit_code == 0
+    for upload in ["u1", "u3", "u4"] {
+      expect since.outgoing_calls("GET /uploads/{upload}").size == 1
+    }
+
+    expect since.outgoing_calls("GET /uploads/u5").is_empty()
+  })
+}
+
+// ## A model
+
+// Two items with the same `original` are copies. The others that share bytes or a name aren't.
+table Item         | original: Str {
+  header           | "header"
+  photo            | "photo"
+  renamed_photo    | "renamed photo"
+  photo_as_codes   | "photo as codes"
+  retaken_photo    | "retaken photo"
+  manifest         | "manifest"
+  renamed_manifest | "manifest"
+  longer_manifest  | "longer manifest"
+  oak_manifest     | "oak manifest"
+}
+
+type Flaw = late | damaged
+data Sending { item: Item, flaw: Flaw? = none, fault: Fault? }
+
+fn Item.file(self) -> File {
+  match self {
+    :header => header()
+    :photo => photo()
+    :renamed_photo => File { ..photo(), name: "other.jpg" }
+    :photo_as_codes => File { ..photo(), kind: "codes" }
+    :retaken_photo => File { ..photo(), contents: [0xff, 0xd8] }
+    :manifest => full_manifest()
+    :renamed_manifest => File { ..full_manifest(), name: "again.json" }
+    :longer_manifest => longer_manifest()
+    :oak_manifest => manifest("oak", [header()])
+  }
+}
+
+// How one run has to leave the inspection, or none if it has to be left for later.
+fn expected_status(sendings: [Sending], is_due: Bool) -> Status? {
+  sound = sendings.filter(sending => sending.flaw is none)
+  served = sound.filter(sending => sending.fault is none).map(sending => sending.item.original)
+
+  var standing: Item? = none
+  for sending in sound.filter(sending => sending.item.file().kind == "manifest") {
+    if not served.has(sending.item.original) { return none }
+    if sending.item is not :oak_manifest {
+      standing = sending.item
+      break
+    }
+  }
+
+  // The second photo of the longer manifest never comes.
+  is_whole = standing is some(:manifest | :renamed_manifest)
+    and sound.any(sending => sending.item is :header)
+    and sound.any(sending => sending.item is :photo)
+  if is_due and not is_whole { return some(:discarded) }
+
+  needed = sound.map(sending => sending.item).filter(item => {
+    item.file().kind != "manifest" and (standing is none or item is :header | :photo)
+  })
+
+  if not needed.all(item => served.has(item.original)) { return none }
+
+  files = needed.map(item => item.file())
+  if is_whole { committed(files) } else { staged(files) }
+}
+
+// Returns the sendings in the order in which they came. The late ones only come if it's due.
+fn send_all(sendings: [Sending], is_due: Bool) -> List<Sending> {
+  var sent = List<Sending>()
+  for is_late in [false, true] {
+    if is_late and is_due { Peers.pass_time(24h) }
+    for sending in sendings.filter(sending => (sending.flaw == :late) == is_late) {
+      if is_late and not is_due { break }
+
+      real = sending.item.file()
+      meant = if sending.flaw == :damaged { File { ..real, contents: [0] } } else { real }
+      Peers.receive("elm", meant, real.contents)
+      sent.push(sending)
+      if sending.fault is some(fault) { break_call("GET /uploads/u{sent.size}", fault) }
+    }
+  }
+
+  sent
+}
+
+// A damaged upload here holds the right bytes, so a worker that used it would get through.
+test "a run goes as far as the uploads that can be fetched allow" (
+  earlier: List<Sending>,
+  faults: [Fault?; 3],
+  later: List<Sending>,
+  is_due: Bool,
+) {
+  with_services(() => {
+    survey: List<Sending> = [
+      Sending { item: :header, fault: faults[0] },
+      Sending { item: :photo, fault: faults[1] },
+      Sending { item: :manifest, fault: faults[2] },
+    ]
+    sent = send_all(earlier + survey + later, is_due)
+    run = run_once()
+    if expected_status(sent, is_due) is some(status) {
+      expect run.exit_code == 0 and Peers.status("elm") == status and Peers.waiting_count() == 0
+    } else {
+      expect run.exit_code == 1 and run.stdout == ""
+      expect Peers.status("elm") is :staged(_) and Peers.waiting_count() == sent.size
+    }
   })
 }

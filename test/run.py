@@ -26,6 +26,7 @@ commits = []  # (inspection, the pieces to file, the pieces that were staged)
 reversals = []  # inspections that the worker asked to settle both ways
 fault = None  # what goes wrong with the first call of each kind
 faulted = set()  # the kinds of call that have had it
+overstated = set()  # the uploads whose every fetch claims a vast size
 stalled = []  # the calls that haven't taken effect yet
 
 
@@ -116,6 +117,9 @@ def answer_records(route, query, body):
 
 
 def fault_for(service, method, path):
+    if path[0] == "uploads" and path[1] in overstated:
+        return "vast"
+
     # The second part of a path is an id, and those after the third name a piece.
     kind = (service, method, path[0], len(path), *path[2:3])
     if fault is None or kind in faulted or (fault == "cut short" and method != "GET"):
@@ -262,6 +266,12 @@ finally:
 
 assert len(faulted) == 12, faulted
 fault = None
+
+# A fetch that runs out of memory is a failed fetch like any other, so a copy stands in for it.
+upload_whole("twice", [b"pixels"])
+overstated.update(waiting["twice"])
+expected["twice"] = upload_whole("twice", [b"pixels"])
+assert run_once() == "committed twice\n" and not held
 
 # A worker that's waiting to print still stops when it's asked to, and the next run clears up.
 reader, writer = full_pipe()
