@@ -107,7 +107,8 @@ pub fn Services.break_lookup(edit self, lookup: Lookup, take response: FakeRespo
   @broken[lookup] = response
 }
 
-// Until `repair`, every call with this method and path, as in "GET /uploads/u1", gets this response.
+// Until `repair`, every call with this method and path, as in "GET /uploads/u1", gets this
+// response.
 pub fn Services.break_call(edit self, call: Str, take response: FakeResponse) {
   @broken_calls[call] = response
 }

@@ -25,6 +25,26 @@ pub fn Inbox.waiting(self, inspection: Str) -> Waiting {
   service.get_unlimited(@api, "/inspections/{inspection}/uploads").parse_json<Waiting>()
 }
 
+// Tries these copies in order, and returns the bytes of the first that can be fetched. If none can,
+// it fails as the first did.
+pub fn Inbox.download_any(self, copies: [Upload]) -> List<u8> {
+  require not copies.is_empty()
+
+  claim if succeeds {
+    any upload in copies { Inbox.download(_, upload) returned result }
+  } else {
+    every upload in copies { Inbox.download(_, upload) failed _ }
+  }
+
+  @download(copies[0]) catch e {
+    for upload in copies[1..] {
+      return @download(upload) catch _ { continue }
+    }
+
+    fail e
+  }
+}
+
 // Fails if the bytes were spoiled on their way here. The inbox's own copy is still good then, so
 // the upload mustn't be taken for a damaged one and dropped.
 pub fn Inbox.download(self, upload: Upload) -> List<u8> {

@@ -36,6 +36,16 @@ pub fn Batcher.visit(self, id: Str) {
   claim before Records.commit(_, _, _) { last Batcher.record_for returned :open(_) }
   claim before Records.discard(_, _) { last Batcher.record_for returned :open(_) }
 
+  // A late or damaged copy can't count for anything, since it's never even fetched.
+  claim before Inbox.download(_, fetched) {
+    any Inbox.waiting(_, asked) returned listed { asked == id and listed.uploads.has(fetched) }
+      and any Batcher.record_for(_, asked, _) returned record {
+        asked == id
+          and record is :open(found)
+          and rules.is_intact_and_in_time(fetched, found.deadline)
+      }
+  }
+
   // An open inspection's uploads are cleared only after those very uploads have been dealt with.
   claim before Inbox.clear(_, cleared) {
     if last Batcher.record_for returned :open(_) {
@@ -196,12 +206,24 @@ fn Batcher.adopt_manifest(self, id: Str, draft: Draft, uploads: [Upload]) -> Man
     }
   }
 
+  // Copies of a manifest have the same bytes, whatever they're called, and take the oldest's turn.
   candidates = draft.manifest_candidates(uploads)
+  var untried = candidates.group_by(upload => upload.piece.sha256)
   for at, upload in candidates {
     invariant every earlier in 0..at { is_unusable(id, candidates[earlier]) }
+    invariant every other in candidates {
+      untried.has(other.piece.sha256) or is_unusable(id, other)
+    }
 
-    manifest = pieces.parse_manifest(id, @inbox.download(upload)) else continue
+    invariant every sha256, copies in untried {
+      not copies.is_empty()
+        and every other in copies { candidates.has(other) and other.piece.sha256 == sha256 }
+    }
+
+    copies = untried.swap_remove(upload.piece.sha256) else continue
+    manifest = pieces.parse_manifest(id, @inbox.download_any(copies)) else continue
     @records.set_manifest(id, manifest)
+    prove is_first_usable(id, draft.deadline, uploads, manifest)
     return manifest
   }
 
@@ -219,12 +241,9 @@ fn Batcher.stage_needed(self, id: Str, draft: Draft, uploads: [Upload]) {
     }
   }
 
-  var sent = Set<Piece>()
-  for upload in uploads {
-    if draft.needs(upload) and not sent.has(upload.piece) {
-      @records.stage(id, upload.piece, @inbox.download(upload))
-      sent.add(upload.piece)
-    }
+  needed = uploads.filter(upload => draft.needs(upload))
+  for piece, copies in needed.group_by(upload => upload.piece) {
+    @records.stage(id, piece, @inbox.download_any(copies))
   }
 }
 
@@ -296,9 +315,10 @@ spec fn is_standing_manifest(
   }
 }
 
+// This upload, or a copy of it, was fetched and found unusable.
 spec fn is_unusable(id: Str, upload: Upload) -> Bool {
   any Inbox.download(_, fetched) returned contents {
-    fetched == upload and pieces.is_unusable(id, contents)
+    fetched.piece.sha256 == upload.piece.sha256 and pieces.is_unusable(id, contents)
   }
 }
 
@@ -316,7 +336,7 @@ spec fn is_first_usable(id: Str, deadline: Moment, uploads: [Upload], manifest: 
     manifest.sha256 == upload.piece.sha256
       and every earlier in 0..at { is_unusable(id, candidates[earlier]) }
       and any Inbox.download(_, fetched) returned contents {
-        fetched == upload and pieces.reads_as(id, contents, manifest)
+        fetched.piece.sha256 == upload.piece.sha256 and pieces.reads_as(id, contents, manifest)
       }
   }
 }

@@ -86,7 +86,7 @@ pub fn Draft.verdict(self, waiting: Waiting) -> Verdict {
 
 // ## Terms for claims
 
-spec fn is_intact_and_in_time(upload: Upload, deadline: Moment) -> Bool {
+pub spec fn is_intact_and_in_time(upload: Upload, deadline: Moment) -> Bool {
   pieces.spells(upload.declared_sha256, upload.piece.sha256) and upload.received_at < deadline
 }
 

@@ -2,6 +2,7 @@
 import error
 import json { Json }
 import system
+import tasks
 import web
 
 pub type Attempts = Int where it >= 1
@@ -16,9 +17,12 @@ pub fn Patience.apply_to(self, api: web.Client) -> web.Client {
 }
 
 // Nothing limits the size of a photo or of an inspection, so this lifts the client's own limit.
-// It's only for a visit, where running out of memory fails one inspection and not the whole worker.
-pub fn get_unlimited(api: web.Client, path: Url) -> web.Response {
-  api.request(path, web.Request { max_body: system.no_limit })
+// It's isolated so that a reply that's too large for memory is a failed call like any other.
+pub fn get_unlimited(api: web.Client, path: Url) -> web.Response fails error.Error {
+  call = web.Request { max_body: system.no_limit }
+  tasks.isolated(() => api.request(path, call)) catch tasks.StopReport(report) {
+    fail error.other("{report}")
+  }
 }
 
 pub data Page is Json { inspections: List<Text>, has_more: Bool }

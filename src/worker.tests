@@ -257,3 +257,17 @@ test "the grace period or a second signal cuts a visit off, and the next run fin
     expect run_command("--once").exit_code == 0 and is_committed("elm")
   })
 }
+
+test "a visit that's cut off during a fetch doesn't go on to a copy" {
+  with_services(() => {
+    upload_whole("elm")
+    Peers.upload("elm", [photo()])
+    set_peer_behavior("inbox", Behavior { path: "/uploads/u3", response: :stall })
+    since = checkpoint()
+    process = start_command("--grace 1s")
+    wait(1s)
+    process.signal(:term)
+    expect process.wait_for_exit(1100ms) == 0 and process.stderr() == "batcher: stopping\n"
+    expect since.outgoing_calls("GET /uploads/u4").is_empty() and Peers.waiting_count() == 4
+  })
+}
