@@ -7,12 +7,13 @@ import ./fakes {
 
 with scenarios, Peers = Services.new()
 
-type Fault = error | not_found | stall | drop | spoiled
+type Fault = error | not_found | too_large | stall | drop | spoiled
 
 fn break_call(call: Str, fault: Fault) {
   Peers.break_call(call, match fault {
     :error => FakeResponse { status: 500 }
     :not_found => FakeResponse { status: 404 }
+    :too_large => FakeResponse { status: 413 }
     :stall => FakeResponse { status: 504, delay_ms: 60_000 }
     :drop => FakeResponse { status: 0 }
     :spoiled => FakeResponse { body: "<html>" }
@@ -81,6 +82,26 @@ test "copies are tried oldest first, and only until one serves" {
     }
 
     expect since.outgoing_calls("GET /uploads/u5").is_empty()
+  })
+}
+
+// ## Refused writes
+
+test "an expired inspection is discarded although its manifest can't be stored" {
+  with_services(() => {
+    Peers.upload("elm", [header(), photo()])
+    expect run_once().exit_code == 0 and Peers.status("elm") == staged([header(), photo()])
+
+    Peers.upload("elm", [longer_manifest()])
+    break_call("PUT /inspections/elm/manifest", :too_large)
+    Peers.pass_time(1h)
+    run = run_once()
+    expect run.exit_code == 1 and run.stderr.contains("left elm for later")
+    expect Peers.waiting_count() == 1
+
+    Peers.pass_time(23h)
+    expect run_once() == CommandResult { stdout: "discarded elm\nmissing photo root.jpg of elm\n" }
+    expect Peers.status("elm") is :discarded and Peers.waiting_count() == 0
   })
 }
 
