@@ -20,6 +20,10 @@ fn break_call(call: Str, fault: Fault) {
   })
 }
 
+fn staging(sent: File) -> Text {
+  "PUT /inspections/elm/pieces/{sent.kind}/{sent.piece().sha256}"
+}
+
 fn run_once() -> CommandResult { run_command("--once --timeout 2s") }
 
 fn full_manifest() -> File { manifest("elm", [header(), photo()]) }
@@ -123,6 +127,12 @@ table Item         | original: Str {
 type Flaw = late | damaged
 data Sending { item: Item, flaw: Flaw? = none, fault: Fault? }
 
+// A spoiled reply to a write would still say that it was done.
+type WriteFault = Fault where it is not :spoiled
+
+// What goes wrong with storing any manifest, and with staging the header.
+data Refusals { manifest: WriteFault?, header: WriteFault? }
+
 fn Item.file(self) -> File {
   match self {
     :header => header()
@@ -138,7 +148,7 @@ fn Item.file(self) -> File {
 }
 
 // How one run has to leave the inspection, or none if it has to be left for later.
-fn expected_status(sendings: [Sending], is_due: Bool) -> Status? {
+fn expected_status(sendings: [Sending], refusals: Refusals, is_due: Bool) -> Status? {
   sound = sendings.filter(sending => sending.flaw is none)
   served = sound.filter(sending => sending.fault is none).map(sending => sending.item.original)
 
@@ -156,12 +166,14 @@ fn expected_status(sendings: [Sending], is_due: Bool) -> Status? {
     and sound.any(sending => sending.item is :header)
     and sound.any(sending => sending.item is :photo)
   if is_due and not is_whole { return some(:discarded) }
+  if standing is not none and refusals.manifest is not none { return none }
 
   needed = sound.map(sending => sending.item).filter(item => {
     item.file().kind != "manifest" and (standing is none or item is :header | :photo)
   })
 
   if not needed.all(item => served.has(item.original)) { return none }
+  if needed.has(:header) and refusals.header is not none { return none }
 
   files = needed.map(item => item.file())
   if is_whole { committed(files) } else { staged(files) }
@@ -187,21 +199,26 @@ fn send_all(sendings: [Sending], is_due: Bool) -> List<Sending> {
 }
 
 // A damaged upload here holds the right bytes, so a worker that used it would get through.
-test "a run goes as far as the uploads that can be fetched allow" (
+test "a run goes as far as the calls that work allow" (
   earlier: List<Sending>,
+  photo_flaw: Flaw?,
   faults: [Fault?; 3],
   later: List<Sending>,
+  refusals: Refusals,
   is_due: Bool,
 ) {
   with_services(() => {
     survey: List<Sending> = [
       Sending { item: :header, fault: faults[0] },
-      Sending { item: :photo, fault: faults[1] },
+      Sending { item: :photo, flaw: photo_flaw, fault: faults[1] },
       Sending { item: :manifest, fault: faults[2] },
     ]
     sent = send_all(earlier + survey + later, is_due)
+    if refusals.manifest is some(fault) { break_call("PUT /inspections/elm/manifest", fault) }
+    if refusals.header is some(fault) { break_call(staging(header()), fault) }
+
     run = run_once()
-    if expected_status(sent, is_due) is some(status) {
+    if expected_status(sent, refusals, is_due) is some(status) {
       expect run.exit_code == 0 and Peers.status("elm") == status and Peers.waiting_count() == 0
     } else {
       expect run.exit_code == 1 and run.stdout == ""

@@ -36,6 +36,11 @@ pub fn Batcher.visit(self, id: Str) {
   claim before Records.commit(_, _, _) { last Batcher.record_for returned :open(_) }
   claim before Records.discard(_, _) { last Batcher.record_for returned :open(_) }
 
+  // A discard waits on no other write, so no refusal can keep an expired inspection staged.
+  claim before Records.discard(_, _) {
+    Records.set_manifest never called and Records.stage never called and Inbox.clear never called
+  }
+
   // A late or damaged copy can't count for anything, since it's never even fetched.
   claim before Inbox.download(_, fetched) {
     any Inbox.waiting(_, asked) returned listed { asked == id and listed.uploads.has(fetched) }
