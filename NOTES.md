@@ -4,7 +4,6 @@
 - **May a crew correct a manifest?** The spec doesn't say. Today the first usable manifest stands, since otherwise the result would depend on whether the worker had committed before the second came. A correction needs a new inspection id.
 - **Should dropped uploads be kept somewhere?** Today an unlisted, damaged or late upload is reported and then cleared from the inbox, so only the crew still has it.
 - **How long do crews need?** The spec gives no deadline. The default is 24 hours.
-- **Should the worker ever give up on an upload that it can't move?** Today, if a service keeps refusing a manifest, or a piece of a whole inspection, that inspection stays open and staged past its deadline. That's so even if the manifest shows that a piece is missing. Giving up would meet the deadline, but an outage could then destroy a whole survey.
 - **Should an inspection that keeps failing be tried less often?** Today it isn't, so with the defaults every four that stall add two minutes to the others' wait. Backing off would delay its own recovery.
 - **How large are photos, and how slow is the link?** Today a piece that takes over `--timeout` (30 seconds) to transfer never gets through. The limit could be on silence instead, but a trickle could then hold a job forever.
 - **Will several workers run as a matter of course?** It's safe, but today they don't share out the work. The one that loses a race reports a 404 or a 409, and with `--once` exits with 1, although the other has done the job.
@@ -13,7 +12,7 @@
 1. An inspection is committed only when its manifest and every piece listed there have arrived intact and in time. It then holds those pieces and no others. A late or damaged copy never counts.
 2. No inspection is committed twice, and a committed one is never discarded, whatever is repeated, lost or restarted.
 3. An inspection that arrived whole and in time is never discarded, however its digests are capitalized, whichever calls fail, and however late the worker gets to it. None is discarded before its deadline.
-4. Once an incomplete inspection has expired, nothing of it stays staged, and no straggler brings part of it back.
+4. Once an incomplete inspection has expired, nothing of it stays staged, and no straggler brings part of it back. That's so as soon as its manifest shows that a piece is missing, whether or not the manifest can be stored.
 5. An upload that its inspection may still need never leaves the inbox before it's staged.
 6. A slow or broken inspection takes up one of the `--jobs`, and never keeps another from its turn, even if it fails at every poll. The others wait only while every job is taken.
 
@@ -29,7 +28,7 @@
 - Only a manifest's contents are read. A header, codes and photos are passed on as bytes.
 - When fetching an upload has failed for good, in any way, its other copies that came intact and in time are tried, oldest first. If one serves, that fetch isn't a failure. If none does, the oldest's failure is reported.
 - A copy of a piece has the same kind, name and bytes. A copy of a manifest is an upload of the kind `manifest` with the same bytes, under any name. A different manifest never takes the place of an earlier one that can't be fetched.
-- If a manifest or a whole inspection's piece came in time but no copy can be fetched or staged, the inspection stays open past its deadline. It's reported and tried again at each poll.
+- The worker never gives up on an inspection that may be whole. If no copy of its manifest can be fetched, or it's whole but a piece or the manifest can't be moved, it stays open past its deadline. It's reported and tried again at each poll.
 - A stalled call holds its job for `--attempts` times `--timeout`, which is about two minutes by default, and each copy that stalls adds that much again. So as many stalled inspections as there are jobs delay the others by that long at each turn.
 - If a page of a list of work can't be had, the pages before it are worked through once that call has given up. The other list isn't held up.
 - Each job holds one piece in memory, and `--timeout` covers the whole transfer of a piece.

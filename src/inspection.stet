@@ -81,7 +81,7 @@ pub fn Batcher.visit(self, id: Str) {
           and record is :open(found)
           and judged.deadline == found.deadline
           and judged.staged == found.staged
-          and is_standing_manifest(id, found, listed.uploads, judged.manifest)
+          and is_standing_manifest(id, found, listed, judged.manifest)
       }
   }
 
@@ -112,7 +112,7 @@ pub fn Batcher.visit(self, id: Str) {
   waiting = @inbox.waiting(id)
   match @record_for(id, waiting.uploads) {
     :open(draft) => {
-      manifest = draft.manifest else @adopt_manifest(id, draft, waiting.uploads)
+      manifest = draft.manifest else @adopt_manifest(id, draft, waiting)
       @advance(id, Draft { ..draft, manifest }, waiting)
     }
     :committed => report_stragglers(id, waiting.uploads, "the inspection is already committed")
@@ -196,16 +196,41 @@ fn Batcher.advance(self, id: Str, draft: Draft, waiting: Waiting) {
   }
 }
 
-// Gives the records service the first usable manifest among the uploads, and returns it.
-fn Batcher.adopt_manifest(self, id: Str, draft: Draft, uploads: [Upload]) -> Manifest? {
+// Returns the first usable manifest among the uploads, once the records service has it. If it shows
+// that the inspection has expired it isn't stored, so that a refusal can't hold up the discard.
+fn Batcher.adopt_manifest(self, id: Str, draft: Draft, waiting: Waiting) -> Manifest? {
   claim before Records.set_manifest(_, inspection, manifest) {
-    inspection == id and is_first_usable(id, draft.deadline, uploads, manifest)
+    inspection == id
+      and is_first_usable(id, draft.deadline, waiting.uploads, manifest)
+      and not has_expired_with(manifest, draft, waiting)
   }
 
   claim if succeeds {
     if result is some(manifest) {
+      is_first_usable(id, draft.deadline, waiting.uploads, manifest)
+        and if has_expired_with(manifest, draft, waiting) {
+          Records.set_manifest never called
+        } else {
+          Records.set_manifest(_, id, manifest) returned _
+        }
+    } else {
+      has_no_usable_manifest(id, draft.deadline, waiting.uploads)
+        and Records.set_manifest never called
+    }
+  }
+
+  manifest = try @first_usable_manifest(id, draft, waiting.uploads)
+  if Draft { ..draft, manifest }.verdict(waiting) is not :expired {
+    @records.set_manifest(id, manifest)
+  }
+
+  manifest
+}
+
+fn Batcher.first_usable_manifest(self, id: Str, draft: Draft, uploads: [Upload]) -> Manifest? {
+  claim if succeeds {
+    if result is some(manifest) {
       is_first_usable(id, draft.deadline, uploads, manifest)
-        and Records.set_manifest(_, id, manifest) returned _
     } else {
       has_no_usable_manifest(id, draft.deadline, uploads)
     }
@@ -227,7 +252,6 @@ fn Batcher.adopt_manifest(self, id: Str, draft: Draft, uploads: [Upload]) -> Man
 
     copies = untried.swap_remove(upload.piece.sha256) else continue
     manifest = pieces.parse_manifest(id, @inbox.download_any(copies)) else continue
-    @records.set_manifest(id, manifest)
     prove is_first_usable(id, draft.deadline, uploads, manifest)
     return manifest
   }
@@ -303,20 +327,22 @@ spec fn can_spare(id: Str, found: Draft, upload: Upload) -> Bool {
   }
 }
 
-// The record's manifest stands. If it had none, the first usable upload does, once it's stored.
-spec fn is_standing_manifest(
-  id: Str,
-  found: Draft,
-  uploads: [Upload],
-  standing: Manifest?,
-) -> Bool {
+spec fn has_expired_with(manifest: Manifest, found: Draft, waiting: Waiting) -> Bool {
+  waiting.as_of >= found.deadline
+    and not rules.is_whole(Draft { ..found, manifest }, waiting.uploads)
+}
+
+// The record's manifest stands. If it had none, the first usable upload does, once it's stored or
+// has shown that the inspection has expired.
+spec fn is_standing_manifest(id: Str, found: Draft, waiting: Waiting, standing: Manifest?) -> Bool {
   if found.manifest is not none {
     standing == found.manifest
   } else if standing is some(manifest) {
-    is_first_usable(id, found.deadline, uploads, manifest)
-      and Records.set_manifest(_, id, manifest) returned _
+    is_first_usable(id, found.deadline, waiting.uploads, manifest)
+      and (Records.set_manifest(_, id, manifest) returned _
+        or has_expired_with(manifest, found, waiting))
   } else {
-    has_no_usable_manifest(id, found.deadline, uploads)
+    has_no_usable_manifest(id, found.deadline, waiting.uploads)
   }
 }
 
