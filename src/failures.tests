@@ -26,6 +26,17 @@ fn staging(sent: File) -> Text {
 
 fn run_once() -> CommandResult { run_command("--once --timeout 2s") }
 
+// Checks that the run failed, and returns what its one line about that says went wrong.
+fn complaint_of(run: CommandResult) -> Text {
+  lines = run.stderr.lines().filter_map(line => line.strip_prefix("batcher: left elm for later: "))
+  expect run.exit_code == 1 and lines.size == 1
+  lines[0]
+}
+
+fn says_all(complaint: Str, phrases: [Str]) -> Bool {
+  phrases.all(phrase => complaint.contains(phrase))
+}
+
 fn full_manifest() -> File { manifest("elm", [header(), photo()]) }
 fn second_photo() -> File { file("photo", "root.jpg", "roots") }
 fn longer_manifest() -> File { manifest("elm", [header(), photo(), second_photo()]) }
@@ -51,8 +62,7 @@ test "a late copy doesn't stand in for a piece" {
     Peers.pass_time(24h)
     Peers.upload("elm", [photo()])
     break_call("GET /uploads/u2", :error)
-    run = run_once()
-    expect run.exit_code == 1 and run.stderr.contains("left elm for later")
+    expect says_all(complaint_of(run_once()), ["the inbox", "photo crack.jpg", "500"])
     expect Peers.status("elm") == staged([header()]) and Peers.waiting_count() == 4
 
     Peers.repair()
@@ -67,8 +77,7 @@ test "a different manifest doesn't stand in for an earlier one" {
     Peers.upload("elm", [header(), photo(), longer_manifest(), full_manifest()])
     Peers.pass_time(24h)
     break_call("GET /uploads/u3", :error)
-    run = run_once()
-    expect run.exit_code == 1 and run.stderr.contains("left elm for later")
+    expect says_all(complaint_of(run_once()), ["the inbox", "manifest", "500"])
     expect Peers.status("elm") == staged([]) and not Peers.has_manifest("elm")
     expect Peers.waiting_count() == 4
   })
@@ -99,13 +108,25 @@ test "an expired inspection is discarded although its manifest can't be stored" 
     Peers.upload("elm", [longer_manifest()])
     break_call("PUT /inspections/elm/manifest", :too_large)
     Peers.pass_time(1h)
-    run = run_once()
-    expect run.exit_code == 1 and run.stderr.contains("left elm for later")
+    expect says_all(complaint_of(run_once()), ["the records service", "manifest", "413"])
     expect Peers.waiting_count() == 1
 
     Peers.pass_time(23h)
     expect run_once() == CommandResult { stdout: "discarded elm\nmissing photo root.jpg of elm\n" }
     expect Peers.status("elm") is :discarded and Peers.waiting_count() == 0
+  })
+}
+
+test "a whole inspection is kept until its photo can be staged" {
+  with_services(() => {
+    Peers.upload("elm", [header(), photo(), full_manifest()])
+    break_call(staging(photo()), :too_large)
+    Peers.pass_time(48h)
+    expect says_all(complaint_of(run_once()), ["the records service", "photo crack.jpg", "413"])
+    expect Peers.status("elm") == staged([header()]) and Peers.waiting_count() == 3
+
+    Peers.repair()
+    expect run_once() == CommandResult { stdout: "committed elm\n" }
   })
 }
 
