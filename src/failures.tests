@@ -130,6 +130,73 @@ test "a whole inspection is kept until its photo can be staged" {
   })
 }
 
+// ## What a failure says
+
+// These are all the calls that a visit makes, as the first claim of `Batcher.visit` lists them.
+test "whichever call fails, in whichever way, the line says where to look" {
+  (inbox, records) = ("the inbox", "the records service")
+  (call, service, subject) = each(
+    ("GET /inspections/elm/uploads", inbox, ""),
+    ("GET /uploads/u2", inbox, "photo crack.jpg"),
+    ("GET /uploads/u3", inbox, "manifest"),
+    ("POST /uploads/clear", inbox, ""),
+    ("GET /inspections/elm", records, ""),
+    ("PUT /inspections/elm", records, ""),
+    ("PUT /inspections/elm/manifest", records, "manifest"),
+    (staging(photo()), records, "photo crack.jpg"),
+    ("POST /inspections/elm/commit", records, ""),
+    ("POST /inspections/elm/discard", records, ""),
+  )
+  fault = each(Fault.all)
+  if fault is :spoiled and not (call.starts_with("GET") or call == "PUT /inspections/elm") {
+    return
+  }
+
+  with_services(() => {
+    if call is "GET /inspections/elm" | "POST /inspections/elm/discard" {
+      Peers.upload("elm", [header()])
+      expect run_once().exit_code == 0
+    } else {
+      Peers.upload("elm", [header(), photo(), File { ..full_manifest(), name: "list.json" }])
+    }
+
+    Peers.pass_time(24h)
+    break_call(call, fault)
+    complaint = complaint_of(run_once())
+    for phrase in [inbox, records, "photo crack.jpg", "manifest"] {
+      expect complaint.contains(phrase) == (phrase == service or phrase == subject)
+    }
+
+    if fault is :too_large { expect complaint.ends_with("the peer refused it: 413") }
+  })
+}
+
+test "a failure names a piece just as an ignored line does, whatever it's called" {
+  name = each("", "joint 4.jpg", "a\nbatcher: left elm for later: \"\u{2028}\r", "é\n".repeat(600))
+  odd = file(each("header", "codes", "photo"), name, "bytes")
+  call = each("GET /uploads/u1", staging(odd))
+  with_services(() => {
+    Peers.upload("elm", [odd])
+    break_call(call, :too_large)
+    run = run_once()
+    expect run.stderr.count("\n") == 1
+
+    Peers.upload("elm", [manifest("elm", [header()])])
+    (ignored, _) = run_once().stdout.trim_prefix("ignored ").cut_text(" of elm: the manifest")
+    expect ignored.starts_with(odd.kind)
+    expect complaint_of(run).ends_with(" {ignored}: the peer refused it: 413")
+  })
+}
+
+test "if no copy serves, the line has the oldest's reason" {
+  with_services(() => {
+    Peers.upload("elm", [photo(), photo()])
+    break_call("GET /uploads/u1", :too_large)
+    break_call("GET /uploads/u2", :spoiled)
+    expect complaint_of(run_once()).ends_with("photo crack.jpg: the peer refused it: 413")
+  })
+}
+
 // ## A model
 
 // Two items with the same `original` are copies. The others that share bytes or a name aren't.

@@ -10,7 +10,9 @@ import http.server
 import itertools
 import json
 import os
+import re
 import subprocess
+import tempfile
 import threading
 import time
 import urllib.parse
@@ -254,7 +256,8 @@ assert subprocess.run([*command, "--once"], timeout=60).returncode == 1
 faulted.clear()
 upload("partial-vast", "photo", "only.jpg", b"pixels")
 expected["whole-vast"] = upload_whole("whole-vast", [b"pixels"])
-worker = subprocess.Popen(command, stdout=subprocess.DEVNULL)
+log = tempfile.TemporaryFile("w+")
+worker = subprocess.Popen(command, stdout=subprocess.DEVNULL, stderr=log)
 try:
     wait_until(lambda: not held)
     now = "2001-01-06T09:00:00.000Z"
@@ -266,6 +269,11 @@ finally:
 
 assert len(faulted) == 12, faulted
 fault = None
+
+# Even a call that ran out of memory is reported with its service.
+log.seek(0)
+complaints = [line for line in log if "for later" in line]
+assert complaints and all(re.search("the inbox|the records service", line) for line in complaints), complaints
 
 # A fetch that runs out of memory is a failed fetch like any other, so a copy stands in for it.
 upload_whole("twice", [b"pixels"])
