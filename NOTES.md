@@ -32,5 +32,6 @@
 - A stalled call holds its job for `--attempts` times `--timeout`, which is about two minutes by default, and each copy that stalls adds that much again. So as many stalled inspections as there are jobs delay the others by that long at each turn.
 - If a page of a list of work can't be had, the pages before it are worked through once that call has given up. The other list isn't held up.
 - Each job holds one piece in memory, and `--timeout` covers the whole transfer of a piece.
+- A `left ID for later` line for a failed call names `the inbox` or `the records service`, and then the reason. If the call was fetching or staging a piece, it names the piece as an `ignored` line does. If it was fetching or storing a manifest, it has the word `manifest`. It's always one line.
 - The printed lines aren't a ledger. After a lost reply or a kill, or with two workers, one may be missing or repeated. The records service has the truth.
 - A visit waits for its lines to be read, so unread output holds up the work, but not a stop. If a line can't be written, as on a full disk, the visit fails and its uploads stay in the inbox. A closed pipe ends the worker with 141.

@@ -21,6 +21,7 @@ It prints what it does, and reports failures on standard error.
     discarded oak
     missing photo crack.jpg of oak
     ignored photo crack.jpg of oak: the inspection is already discarded
+    batcher: left ash for later: asking the records service to stage photo root.jpg: the peer refused it: 413
 
 When it's asked to stop, it starts on no more inspections, gives those under way 8 seconds (`--grace`), and exits with 0. A second signal cuts them off at once. Either can take about 7 seconds longer if nobody is reading standard error. With `--once` it exits with 1 if a call failed for good or a stop left work undone. That includes losing a race with another worker. A bad option or setting gives 2.
 

@@ -4,12 +4,16 @@ import json { Json }
 import web
 import ./pieces
 import ./rules { Upload, Waiting }
-import ./service { Page, Patience }
+import ./service { Failure, Page, Patience }
 
 pub type Inbox { api: web.Client }
 
 pub fn from_env(patience: Patience) -> Inbox {
   Inbox { api: patience.apply_to(web.from_env(url: "INBOX_URL", bearer: "INBOX_TOKEN")) }
+}
+
+fn failure(errand: LogLine, reason: error.Error) -> Failure {
+  Failure { service: "the inbox", errand, reason }
 }
 
 data ClockReading is Json { now: Moment }
@@ -22,7 +26,10 @@ pub fn Inbox.list_inspections(self, edit ids: List<Text>) {
 }
 
 pub fn Inbox.waiting(self, inspection: Str) -> Waiting {
-  service.get_unlimited(@api, "/inspections/{inspection}/uploads").parse_json<Waiting>()
+  path: Url = "/inspections/{inspection}/uploads"
+  service.request_unlimited(@api, path).parse_json<Waiting>() catch e {
+    fail failure("to list its uploads", e)
+  }
 }
 
 // Tries these copies in order, and returns the bytes of the first that can be fetched. If none can,
@@ -50,9 +57,13 @@ pub fn Inbox.download_any(self, copies: [Upload]) -> List<u8> {
 pub fn Inbox.download(self, upload: Upload) -> List<u8> {
   claim if succeeds { pieces.digest_of(result) == upload.piece.sha256 }
 
-  contents = service.get_unlimited(@api, "/uploads/{upload.id}").body
+  errand: LogLine = "for {upload.piece.kind.name} {upload.piece.name}"
+  contents = service.request_unlimited(@api, "/uploads/{upload.id}").body catch e {
+    fail failure(errand, e)
+  }
+
   if pieces.digest_of(contents) != upload.piece.sha256 {
-    fail error.other("the download of upload {upload.id} doesn't match its digest")
+    fail failure(errand, error.other("the download of upload {upload.id} doesn't match its digest"))
   }
 
   contents
@@ -68,5 +79,7 @@ pub fn Inbox.clear(self, uploads: [Upload]) {
   }
 
   body = json.encode(Clearing { uploads: uploads.map(upload => upload.id) })
-  _ = @api.post("/uploads/clear", :json(body), effect: :repeatable)
+  _ = @api.post("/uploads/clear", :json(body), effect: :repeatable) catch e {
+    fail failure("to clear its uploads", e)
+  }
 }

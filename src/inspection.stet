@@ -9,11 +9,13 @@ import ./inbox { Inbox }
 import ./pieces { Manifest, Piece }
 import ./records { Record, Records }
 import ./rules { Draft, Objection, Upload, Waiting }
+import ./service
 
 // `time_allowed` runs from when the inbox received an inspection's first upload.
 pub data Batcher { inbox: Inbox, records: Records, time_allowed: Duration }
 
-pub fn Batcher.visit(self, id: Str) {
+// Listing its failures keeps any call from failing without saying which service it asked.
+pub fn Batcher.visit(self, id: Str) fails service.Failure | io.Error {
   // No call can get round the claims here, or those of the helper that's responsible for it.
   claim never uses network except [
     Inbox.waiting,

@@ -1,10 +1,10 @@
 // The city's records service (SERVICES.md).
+import error
 import json { Json }
-import system
 import web
 import ./pieces { Manifest, Piece }
 import ./rules { Draft }
-import ./service { Page, Patience }
+import ./service { Failure, Page, Patience }
 
 pub type Records { api: web.Client }
 
@@ -15,6 +15,10 @@ pub fn from_env(patience: Patience) -> Records {
   Records { api: patience.apply_to(web.from_env(url: "RECORDS_URL", bearer: "RECORDS_TOKEN")) }
 }
 
+fn failure(errand: LogLine, reason: error.Error) -> Failure {
+  Failure { service: "the records service", errand, reason }
+}
+
 // Adds the ids of the open inspections whose deadline is at or before `now`.
 pub fn Records.list_due(self, now: Moment, edit ids: List<Text>) {
   service.list_all(edit ids, after => {
@@ -23,7 +27,9 @@ pub fn Records.list_due(self, now: Moment, edit ids: List<Text>) {
 }
 
 pub fn Records.fetch(self, inspection: Str) -> Record {
-  service.get_unlimited(@api, "/inspections/{inspection}").parse_json<Record>()
+  service.request_unlimited(@api, "/inspections/{inspection}").parse_json<Record>() catch e {
+    fail failure("for its record", e)
+  }
 }
 
 data Opening is Json { deadline: Moment }
@@ -35,8 +41,10 @@ pub fn Records.open(self, inspection: Str, deadline: Moment) -> Record {
   }
 
   body = json.encode(Opening { deadline })
-  call = web.Request { method: "PUT", body: :json(body), max_body: system.no_limit }
-  @api.request("/inspections/{inspection}", call).parse_json<Record>()
+  call = web.Request { method: "PUT", body: :json(body) }
+  service.request_unlimited(@api, "/inspections/{inspection}", call).parse_json<Record>() catch e {
+    fail failure("to open its record", e)
+  }
 }
 
 pub fn Records.set_manifest(self, inspection: Str, manifest: Manifest) {
@@ -47,7 +55,9 @@ pub fn Records.set_manifest(self, inspection: Str, manifest: Manifest) {
 
   body = json.encode(manifest)
   call = web.Request { method: "PUT", body: :json(body) }
-  _ = @api.request("/inspections/{inspection}/manifest", call)
+  _ = @api.request("/inspections/{inspection}/manifest", call) catch e {
+    fail failure("to store its manifest", e)
+  }
 }
 
 // The name goes in the query, because a crew may choose one such as "..", which no path can hold.
@@ -58,7 +68,9 @@ pub fn Records.stage(self, inspection: Str, piece: Piece, contents: [u8]) {
   _ = @api.request(
     "/inspections/{inspection}/pieces/{piece.kind.name}/{piece.sha256}?name={piece.name}",
     web.Request { method: "PUT", body: :bytes("application/octet-stream", contents) },
-  )
+  ) catch e {
+    fail failure("to stage {piece.kind.name} {piece.name}", e)
+  }
 }
 
 data Commit is Json { pieces: Set<Piece> }
@@ -71,12 +83,16 @@ pub fn Records.commit(self, inspection: Str, manifest: Manifest) {
   }
 
   body = json.encode(Commit { pieces: manifest.pieces })
-  _ = @api.post("/inspections/{inspection}/commit", :json(body), effect: :repeatable)
+  _ = @api.post("/inspections/{inspection}/commit", :json(body), effect: :repeatable) catch e {
+    fail failure("to commit it", e)
+  }
 }
 
 // Removes all that's staged, and closes the inspection for good.
 pub fn Records.discard(self, inspection: Str) {
   claim if succeeds { web.Client.post returned _ }
 
-  _ = @api.post("/inspections/{inspection}/discard", :empty, effect: :repeatable)
+  _ = @api.post("/inspections/{inspection}/discard", :empty, effect: :repeatable) catch e {
+    fail failure("to discard it", e)
+  }
 }

@@ -16,11 +16,22 @@ pub fn Patience.apply_to(self, api: web.Client) -> web.Client {
   web.Client { ..api, timeout: @timeout, retry }
 }
 
+// A call that has failed for good. `errand` is what the service was asked, as in "to commit it".
+pub data Failure { service: LogLine, errand: LogLine, reason: error.Error }
+
+pub Failure is Shown {
+  fn text(self) -> LogLine { "asking {@service} {@errand}: {@reason}" }
+}
+
 // Nothing limits the size of a photo or of an inspection, so this lifts the client's own limit.
 // It's isolated so that a reply that's too large for memory is a failed call like any other.
-pub fn get_unlimited(api: web.Client, path: Url) -> web.Response fails error.Error {
-  call = web.Request { max_body: system.no_limit }
-  tasks.isolated(() => api.request(path, call)) catch tasks.StopReport(report) {
+pub fn request_unlimited(
+  api: web.Client,
+  path: Url,
+  call: web.Request = web.Request {},
+) -> web.Response fails error.Error {
+  unlimited = web.Request { ..call, max_body: system.no_limit }
+  tasks.isolated(() => api.request(path, unlimited)) catch tasks.StopReport(report) {
     fail error.other("{report}")
   }
 }
