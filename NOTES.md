@@ -1,12 +1,7 @@
 # Notes
 
 ## Open questions
-- **May a crew correct a manifest?** The spec doesn't say. Today the first usable manifest stands, since otherwise the result would depend on whether the worker had committed before the second came. A correction needs a new inspection id.
-- **Should dropped uploads be kept somewhere?** Today an unlisted, damaged or late upload is reported and then cleared from the inbox, so only the crew still has it.
-- **How long do crews need?** The spec gives no deadline. The default is 24 hours.
-- **Should an inspection that keeps failing be tried less often?** Today it isn't, so with the defaults every four that stall add two minutes to the others' wait. Backing off would delay its own recovery.
-- **How large are photos, and how slow is the link?** Today a piece that takes over `--timeout` (30 seconds) to transfer never gets through. The limit could be on silence instead, but a trickle could then hold a job forever.
-- **Will several workers run as a matter of course?** It's safe, but today they don't share out the work. The one that loses a race reports a 404 or a 409, and with `--once` exits with 1, although the other has done the job.
+None.
 
 ## Rules that must always hold
 1. An inspection is committed only when its manifest and every piece listed there have arrived intact and in time. It then holds those pieces and no others. A late or damaged copy never counts.
@@ -19,6 +14,8 @@
 ## Other rules
 - An upload that's received exactly at the deadline is late.
 - Any first upload starts the clock, even a damaged one. Once a record is opened, neither later uploads nor another `--deadline` move its deadline.
+- The first usable manifest stands, so a correction needs a new inspection id.
+- An unlisted, damaged or late upload is reported and then cleared from the inbox. It isn't kept anywhere.
 - A discarded inspection's id is used up. The crew has to send it again under a new one.
 - A damaged piece or an unusable manifest may be sent again until the deadline.
 - A piece with a listed name but other bytes counts as unlisted.
@@ -28,10 +25,11 @@
 - Only a manifest's contents are read. A header, codes and photos are passed on as bytes.
 - When fetching an upload has failed for good, in any way, its other copies that came intact and in time are tried, oldest first. If one serves, that fetch isn't a failure. If none does, the oldest's failure is reported.
 - A copy of a piece has the same kind, name and bytes. A copy of a manifest is an upload of the kind `manifest` with the same bytes, under any name. A different manifest never takes the place of an earlier one that can't be fetched.
-- The worker never gives up on an inspection that may be whole. If no copy of its manifest can be fetched, or it's whole but a piece or the manifest can't be moved, it stays open past its deadline. It's reported and tried again at each poll.
+- The worker never gives up on an inspection that may be whole. If no copy of its manifest can be fetched, or it's whole but a piece or the manifest can't be moved, it stays open past its deadline. It's reported and tried again at each poll, with no backing off.
 - A stalled call holds its job for `--attempts` times `--timeout`, which is about two minutes by default, and each copy that stalls adds that much again. So as many stalled inspections as there are jobs delay the others by that long at each turn.
 - If a page of a list of work can't be had, the pages before it are worked through once that call has given up. The other list isn't held up.
-- Each job holds one piece in memory, and `--timeout` covers the whole transfer of a piece.
+- Each job holds one piece in memory, and `--timeout` covers the whole transfer of a piece, so a slow link needs a longer one.
 - A `left ID for later` line for a failed call names `the inbox` or `the records service`, and then the reason. If the call was fetching or staging a piece, it names the piece as an `ignored` line does. If it was fetching or storing a manifest, it has the word `manifest`. It's always one line.
+- One worker is meant to run. A second is safe, but doesn't share the work.
 - The printed lines aren't a ledger. After a lost reply or a kill, or with two workers, one may be missing or repeated. The records service has the truth.
 - A visit waits for its lines to be read, so unread output holds up the work, but not a stop. If a line can't be written, as on a full disk, the visit fails and its uploads stay in the inbox. A closed pipe ends the worker with 141.
