@@ -4,6 +4,7 @@ A worker that gathers the separately uploaded pieces of pipe inspections. It fet
 
 - **The deadline clock starts when the inbox receives an inspection's first upload.** Only the inbox's clock counts, so a worker that was down for days still commits what arrived in time.
 - **An unlisted piece is reported and left out.** It doesn't stop the commit.
+- **Sending a piece again helps.** If an upload can't be fetched, a copy that came intact and in time stands in for it.
 - **The worker keeps no state.** You can kill it at any moment, and run several at once.
 
 ## Running it
@@ -23,16 +24,18 @@ It prints what it does, and reports failures on standard error.
     ignored photo crack.jpg of oak: the inspection is already discarded
     batcher: left ash for later: asking the records service to stage photo root.jpg: the peer refused it: 413
 
-When it's asked to stop, it starts on no more inspections, gives those under way 8 seconds (`--grace`), and exits with 0. A second signal cuts them off at once. Either can take about 7 seconds longer if nobody is reading standard error. With `--once` it exits with 1 if a call failed for good or a stop left work undone. That includes losing a race with another worker. A bad option or setting gives 2.
+When it's asked to stop, it starts on no more inspections, gives those under way 8 seconds (`--grace`), and exits with 0. A second signal cuts them off at once. Either can take about 7 seconds longer if nobody is reading standard error. With `--once` it exits with 1 if a call failed for good or a stop left work undone. That includes losing a race with another worker, but not a fetch that a copy stood in for. A bad option or setting gives 2.
 
 ## What's proved
 The numbers are those of the rules in [NOTES.md](NOTES.md). These hold for each visit that the worker makes to an inspection, going by what the two services told it:
-- **The manifest (1).** It judges by the manifest in the record. If there's none, it stores and uses the first usable one that came intact and in time, and goes without only if it has fetched them all and none is usable. A manifest is usable just when SERVICES.md says, and is read as exactly the pieces that the crew listed, as long as their names are valid Unicode.
+- **The manifest (1).** It judges by the manifest in the record. If there's none, it uses the first usable one that came intact and in time, and stores it unless it shows that the inspection has expired. It goes without only if it has fetched a copy of each and none is usable. A manifest is usable just when SERVICES.md says, and is read as exactly the pieces that the crew listed, as long as their names are valid Unicode.
+- **Capitals (3).** A declared or listed digest means the same whichever of its letters are capitals.
+- **Copies (1).** It fetches only uploads that came intact and in time. Given an upload's copies, it gives up only once the fetch of each has failed. That it finds all of the copies, and tries the oldest first, is only tested.
 - **Staging (1).** It stages only a piece that came intact and in time, with the bytes that its digest names, and once there's a manifest, only a listed one.
 - **Commits (1).** It asks to commit exactly the manifest's pieces, and only when every one has been staged.
 - **Settling (2).** It settles the inspection at most once, retries aside, and only if it found the record open.
 - **The deadline (3).** It opens a record only for this inspection, with the time of the first upload in the inbox's list plus the time allowed.
-- **Discards (3).** It asks for a discard only when the record's deadline has passed and there's no usable manifest, or a listed piece hasn't arrived intact and in time.
+- **Discards (3, 4).** It asks for a discard only when the record's deadline has passed and there's no usable manifest, or a listed piece hasn't arrived intact and in time. It doesn't first store a manifest, stage or clear anything, so a refusal of those can't hold the discard up.
 - **Finishing (3, 4).** If it finds the record open and doesn't fail, it has committed the inspection if that was whole, and otherwise discarded it if its deadline had passed.
 - **Clearing (5).** It clears only uploads that were listed for this inspection, and only after reading its record. While that stays open, every piece that it may need has been staged first, and if a usable manifest is among them, the record has a manifest.
 - Given its manifest, more uploads or more time can't make a complete inspection count as incomplete, and later uploads can't make an expired one count as complete.
@@ -48,8 +51,9 @@ Only a visit calls the services, apart from the three calls that look for work. 
 
 ## What's only tested
 - What the proofs stop at is tested against fakes that keep the services' promises, and that fail a test if a needed piece or manifest is cleared. The tests lose and delay calls, kill the worker at each call, and run two workers at once.
-- Generated histories of two inspections are compared with a model. They have late, damaged, repeated and unlisted uploads, other bytes under a listed name, unusable and rival manifests, failing services and kills.
+- Generated histories of two inspections are compared with a model. They have late, damaged, repeated and unlisted uploads, digests in capitals, other bytes under a listed name, unusable and rival manifests, failing services and kills.
+- Single runs are compared with another model while some calls always fail: fetching any of the uploads and their copies, storing the manifest, and staging the header.
 - Rule 6 is tested with up to 76 inspections that stall at every poll, ahead of sound ones and behind them.
 - Finding work is tested with each of its calls refused, failing, stalled or garbled.
-- The options, timeouts, stopping and the printed lines.
-- test/run.py runs the built worker over real sockets, at size and through a kill. It then loses the reply to each kind of call, stalls each and lets it take effect late, cuts each read's reply short, and overstates each reply's size. It also stops the worker while its output is unread.
+- The options, timeouts, stopping and the printed lines. A failure's line is checked for each call that a visit makes.
+- test/run.py runs the built worker over real sockets, at size and through a kill. It then loses the reply to each kind of call, stalls each and lets it take effect late, cuts each read's reply short, and overstates each reply's size, once with a copy to stand in. It also stops the worker while its output is unread.
