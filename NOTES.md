@@ -7,7 +7,7 @@ None.
 1. An inspection is committed only when its manifest and every piece listed there have arrived intact and in time. It then holds those pieces and no others. A late or damaged copy never counts.
 2. No inspection is committed twice, and a committed one is never discarded, whatever is repeated, lost or restarted.
 3. An inspection that arrived whole and in time is never discarded, however its digests are capitalized, whichever calls fail, and however late the worker gets to it. None is discarded before its deadline.
-4. Once an incomplete inspection has expired, nothing of it stays staged, and no straggler brings part of it back. That's so as soon as its manifest shows that a piece is missing, whether or not the manifest can be stored.
+4. Once an incomplete inspection has expired, nothing of it stays staged, and no straggler brings part of it back. A manifest that shows that a piece is missing is enough, whether or not it can be stored.
 5. An upload that its inspection may still need never leaves the inbox before it's staged.
 6. A slow or broken inspection takes up one of the `--jobs`, and never keeps another from its turn, even if it fails at every poll. The others wait only while every job is taken.
 
