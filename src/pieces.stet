@@ -19,6 +19,11 @@ pub data Manifest is Json { sha256: Digest, pieces: Set<Piece> }
 type ListedDigest = Text
   where it.size == 64 and it.bytes.all(c => c is '0'..='9' | 'a'..='f' | 'A'..='F')
 
+// The claims on a manifest go by this type, so they wouldn't notice if it refused a spelling.
+pub proof fn every_spelling_may_be_listed(written: Text, digest: Digest) {
+  claim if spells(written, digest) { ListedDigest.of(written) is not none }
+}
+
 data ListedPiece is Json { kind: Kind, name: Text, sha256: ListedDigest }
 data UploadedManifest is Json { inspection: Text, pieces: List<ListedPiece> }
 
