@@ -4,18 +4,23 @@
 None.
 
 ## Rules that must always hold
-1. An inspection is committed only when its manifest and every piece listed there have arrived intact and in time. It then holds those pieces and no others. A late or damaged copy never counts.
+1. An inspection is committed only when its standing manifest and every piece listed there have arrived intact and in time. It then holds those pieces and no others. A late or damaged copy never counts.
 2. No inspection is committed twice, and a committed one is never discarded, whatever is repeated, lost or restarted.
 3. An inspection that arrived whole and in time is never discarded, however its digests are capitalized, whichever calls fail, and however late the worker gets to it. None is discarded before its deadline.
-4. Once an incomplete inspection has expired, nothing of it stays staged, and no straggler brings part of it back. A manifest that shows that a piece is missing is enough, whether or not it can be stored.
-5. An upload that its inspection may still need never leaves the inbox before it's staged.
+4. Once an incomplete inspection has expired, nothing of it stays staged, and no straggler brings part of it back. A standing manifest that shows that a piece is missing is enough, whether or not it can be stored.
+5. An upload that its inspection may still need never leaves the inbox before it's staged. That includes an intact, in-time piece that a correction may yet list.
 6. A slow or broken inspection takes up one of the `--jobs`, and never keeps another from its turn, even if it fails at every poll. The others wait only while every job is taken.
+7. Whether an inspection is committed, and with which pieces, depends only on its deadline and on what reached the inbox, when and in what order. A late worker, a kill, a failed or delayed call or a second worker may put that off, but never changes it.
+8. A replaced manifest is never filed, and never comes back.
 
 ## Other rules
 - An upload that's received exactly at the deadline is late.
 - Any first upload starts the clock, even a damaged one. Once a record is opened, neither later uploads nor another `--deadline` move its deadline.
-- The first usable manifest stands, so a correction needs a new inspection id.
-- An unlisted, damaged or late upload is reported and then cleared from the inbox. It isn't kept anywhere.
+- The first usable manifest stands until a usable one with a higher revision comes intact and in time, and replaces it entirely. Numbers may be skipped. The deadline doesn't move.
+- An inspection becomes whole at the first upload after which every piece of the manifest then standing has arrived intact and in time. It's committed with that manifest, and a later correction changes nothing.
+- While an inspection stays open, an intact, in-time piece is staged even if it's unlisted, so nothing needs sending twice. Failing to fetch or stage an unlisted one leaves the inspection for later, but an inspection that's whole or has expired is settled without trying.
+- A damaged or late upload, or a manifest that doesn't stand, is reported and then cleared from the inbox. It isn't kept anywhere.
+- A manifest that was stored without a revision is revision 1, whatever its upload said, and a copy of it is just a repeat.
 - A discarded inspection's id is used up. The crew has to send it again under a new one.
 - A damaged piece or an unusable manifest may be sent again until the deadline.
 - A piece with a listed name but other bytes counts as unlisted.
@@ -25,7 +30,11 @@ None.
 - Only a manifest's contents are read. A header, codes and photos are passed on as bytes.
 - When fetching an upload has failed for good, in any way, its other copies that came intact and in time are tried, oldest first. If one serves, that fetch isn't a failure. If none does, the oldest's failure is reported.
 - A copy of a piece has the same kind, name and bytes. A copy of a manifest is an upload of the kind `manifest` with the same bytes, under any name. A different manifest never takes the place of an earlier one that can't be fetched.
-- The worker never gives up on an inspection that may be whole. If no copy of its manifest can be fetched, or it's whole but a piece or the manifest can't be moved, it stays open past its deadline. It's reported and tried again at each poll, with no backing off.
+- The worker never gives up on an inspection that may be whole. If no copy of a manifest can be fetched, or it's whole but a piece or the standing manifest can't be moved, it stays open past its deadline. It's reported and tried again at each poll, with no backing off.
+- A manifest isn't fetched, and so holds nothing up, if it came after the inspection was whole or is a copy of the one that stood when it came.
+- A visit that deals with intact, in-time uploads of the standing manifest, even repeats, first prints one `accepted revision N of ID`, if N is above 1. If the inspection stays open, it also prints `waiting for KIND NAME of ID` for each piece that's lacking. A correction that's replaced before the worker looks is only `ignored`.
+- Each unlisted upload that's kept gets a `holding` line, even a repeat, unless there's no manifest yet. At a commit or a discard, each piece that the standing manifest doesn't list gets one `ignored` line, whether it's staged, in the inbox or both. `missing` lines go by that manifest too.
+- Any other intact, in-time manifest is `ignored`. The reason is `the inspection is already committed` if it came after the inspection was whole, or else `it isn't a usable manifest` if that's so, or else `the inspection has another manifest`.
 - A stalled call holds its job for `--attempts` times `--timeout`, which is about two minutes by default, and each copy that stalls adds that much again. So as many stalled inspections as there are jobs delay the others by that long at each turn.
 - If a page of a list of work can't be had, the pages before it are worked through once that call has given up. The other list isn't held up.
 - Each job holds one piece in memory, and `--timeout` covers the whole transfer of a piece, so a slow link needs a longer one.

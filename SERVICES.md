@@ -30,14 +30,14 @@ The inbox promises that:
 - It accepts only the four kinds, and only inspection ids made of ASCII letters, digits, `-` and `_`.
 
 ### A manifest
-A crew uploads this as a piece of the kind `manifest`. It's usable if it names the inspection that it was uploaded to, and lists exactly one header, no manifest, and no kind and name twice.
+A crew uploads this as a piece of the kind `manifest`. It's usable if it names the inspection that it was uploaded to, and lists exactly one header, no manifest, and no kind and name twice. Its `revision` has to be a whole number from 1 to 999, or else absent or null, which mean 1.
 
-    {"inspection": "elm-st", "pieces": [PIECE, …]}
+    {"inspection": "elm-st", "revision": 2, "pieces": [PIECE, …]}
 
 ## The records service
-An inspection's *record* is one of these. `manifest` is left out until there is one.
+An inspection's *record* is one of these. `manifest` is left out until there is one. Its `revision` is 1 if it's absent.
 
-    {"state": "open", "deadline": TIME, "manifest": {"sha256": "…", "pieces": [PIECE, …]}, "staged": [PIECE, …]}
+    {"state": "open", "deadline": TIME, "manifest": {"sha256": "…", "revision": 2, "pieces": [PIECE, …]}, "staged": [PIECE, …]}
     {"state": "committed"}
     {"state": "discarded"}
 
@@ -46,7 +46,7 @@ An inspection's *record* is one of these. `manifest` is left out until there is 
 | `GET /inspections?due_by=TIME&after=ID` | A page of the open inspections whose deadline is at or before that time |
 | `GET /inspections/ID` | The record, or 404 |
 | `PUT /inspections/ID` with `{"deadline": TIME}` | The record. It opens one if there's none, and otherwise changes nothing |
-| `PUT /inspections/ID/manifest` with `{"sha256": "…", "pieces": […]}` | 204. It's 409 if the record isn't open, or has a different manifest |
+| `PUT /inspections/ID/manifest` with `{"sha256": "…", "revision": 2, "pieces": […]}` | 204. A higher revision replaces the manifest, and leaves staged pieces alone. It's 409 if the record isn't open, or has any other different manifest |
 | `PUT /inspections/ID/pieces/KIND/SHA256?name=NAME` with the bytes | 204, once the piece is staged. A repeat changes nothing, so `staged` lists each piece once. It's 409 if the record isn't open, and 422 if the bytes have another digest |
 | `POST /inspections/ID/commit` with `{"pieces": […]}` | 204, once those pieces are filed and the other staged ones are removed. A repeat gets 204 and changes nothing. It's 409 if the record is discarded |
 | `POST /inspections/ID/discard` | 204, once the manifest and all that's staged are removed. A repeat gets 204. It's 409 if the record is committed |
