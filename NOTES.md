@@ -1,7 +1,7 @@
 # Notes
 
 ## Open questions
-None.
+- May a revision be written with an exponent, as in `1e2`? For now that's unusable, though `2.0` is read as 2.
 
 ## Rules that must always hold
 1. An inspection is committed only when its standing manifest and every piece listed there have arrived intact and in time. It then holds those pieces and no others. A late or damaged copy never counts.

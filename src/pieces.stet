@@ -11,8 +11,10 @@ pub type Digest = Text where it.size == 64 and it.bytes.all(c => c is '0'..='9' 
 // The digest is part of a piece's identity: other bytes under the same name are another piece.
 pub data Piece is Json { kind: Kind, name: Text, sha256: Digest }
 
+pub type Revision = Int where 1 <= it <= 999
+
 // `sha256` is of the manifest as it was uploaded, and tells a repeat from a different manifest.
-pub data Manifest is Json { sha256: Digest, pieces: Set<Piece> }
+pub data Manifest is Json { sha256: Digest, revision: Revision = 1, pieces: Set<Piece> }
   where pieces.all(piece => piece.kind is not :manifest), "can't list a manifest"
 
 // A crew may write any of a digest's letters as capitals.
@@ -25,7 +27,7 @@ pub proof fn every_spelling_may_be_listed(written: Text, digest: Digest) {
 }
 
 data ListedPiece is Json { kind: Kind, name: Text, sha256: ListedDigest }
-data UploadedManifest is Json { inspection: Text, pieces: List<ListedPiece> }
+data UploadedManifest is Json { inspection: Text, revision: Int?, pieces: List<ListedPiece> }
 
 fn ListedPiece.piece(self) -> Piece {
   claim every piece: Piece { (piece == result) == stands_for(self, piece) }
@@ -50,13 +52,18 @@ pub fn parse_manifest(inspection: Str, contents: [u8]) -> Manifest? {
   }
 
   uploaded = json.decode<UploadedManifest>(contents) catch _ { return none }
+  revision = try Revision.of(uploaded.revision else 1)
   pieces = uploaded.pieces
   is_usable = uploaded.inspection == inspection
     and pieces.count(piece => piece.kind is :header) == 1
     and not pieces.any(piece => piece.kind is :manifest)
     and Set.of(pieces.map(piece => (piece.kind, piece.name))).size == pieces.size
   if is_usable {
-    Manifest { sha256: digest_of(contents), pieces: Set.of(pieces.map(listed => listed.piece())) }
+    Manifest {
+      sha256: digest_of(contents),
+      revision,
+      pieces: Set.of(pieces.map(listed => listed.piece())),
+    }
   } else {
     none
   }
@@ -78,6 +85,7 @@ spec fn stands_for(listed: ListedPiece, piece: Piece) -> Bool {
 // This is the rule for a usable manifest in SERVICES.md.
 spec fn is_usable_for(inspection: Str, uploaded: UploadedManifest) -> Bool {
   uploaded.inspection == inspection
+    and 1 <= (uploaded.revision else 1) <= 999
     and uploaded.pieces.count(piece => piece.kind is :header) == 1
     and every piece in uploaded.pieces { piece.kind is not :manifest }
     and every j, later in uploaded.pieces {
@@ -93,12 +101,16 @@ spec fn says(contents: [u8], uploaded: UploadedManifest) -> Bool {
   is_utf8(text) and json.means(text, uploaded)
 }
 
-// The bytes are a usable manifest, and `manifest` has just the pieces that they list.
+// The bytes are a usable manifest, and `manifest` has their revision and just the pieces that they
+// list.
 pub spec fn reads_as(inspection: Str, contents: [u8], manifest: Manifest) -> Bool {
   any uploaded: UploadedManifest {
-    says(contents, uploaded) and is_usable_for(inspection, uploaded) and every piece: Piece {
-      manifest.pieces.has(piece) == any listed in uploaded.pieces { stands_for(listed, piece) }
-    }
+    says(contents, uploaded)
+      and is_usable_for(inspection, uploaded)
+      and manifest.revision == (uploaded.revision else 1)
+      and every piece: Piece {
+        manifest.pieces.has(piece) == any listed in uploaded.pieces { stands_for(listed, piece) }
+      }
   }
 }
 

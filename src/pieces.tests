@@ -58,3 +58,21 @@ test "a manifest may have other fields and one byte-order mark, but no second li
   expect parse_manifest("elm", "\u{feff}\u{feff}" + text) is none
   expect parse_manifest("elm", `{"pieces": [], ` + text[1..]) is none
 }
+
+fn revision_of(written: Str) -> Int? {
+  text = listing([piece(:header, "pipe")])
+  parse_manifest("elm", `{"revision": ` + written + ", " + text[1..])?.revision
+}
+
+test "a revision is a whole number from 1 to 999, and is 1 if it's absent or null" {
+  expect parse_manifest("elm", listing([piece(:header, "pipe")]))?.revision == 1
+  for (written, revision) in [("null", 1), ("1", 1), ("2", 2), ("999", 999), ("2.0", 2)] {
+    expect revision_of(written) == revision
+  }
+}
+
+test "any other revision makes a manifest unusable" {
+  for written in ["0", "-1", "1000", "2.5", "1e99", `"4"`, `""`, "true", "false", "[2]", `{}`] {
+    expect revision_of(written) is none
+  }
+}

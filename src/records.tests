@@ -32,6 +32,14 @@ test "a record whose manifest lists a manifest is refused" {
   expect record_from(record.replace("KIND", "manifest")) fails _
 }
 
+test "a record's manifest has the revision that was stored, or 1 if there was none" {
+  (field, revision) = each(("", 1), (`"revision": 7, `, 7))
+  record = `{"state": "open", "deadline": "1970-01-01T01:00:00Z", "staged": [], "manifest": LIST}`
+    .replace("LIST", `{` + field + `"sha256": "SUM", "pieces": []}`)
+    .replace("SUM", pieces.digest_of("list"))
+  expect record_from(record) is :open(draft) and draft.manifest?.revision == revision
+}
+
 test "a commit is sent again after a lost reply, but not after a refusal" {
   manifest = Manifest { sha256: pieces.digest_of("list"), pieces: Set() }
   var http = web.FakeHttp { replies: [:timed_out, web.reply(204), web.reply(409)] }
