@@ -181,8 +181,9 @@ test "a failure names a piece just as an ignored line does, whatever it's called
     run = run_once()
     expect run.stderr.count("\n") == 1
 
-    Peers.upload("elm", [manifest("elm", [header()])])
-    (ignored, _) = run_once().stdout.trim_prefix("ignored ").cut_text(" of elm: the manifest")
+    Peers.upload("elm", [manifest("elm", [header()]), header()])
+    (ignored, _) =
+      run_once().stdout.trim_prefix("committed elm\nignored ").cut_text(" of elm: the manifest")
     expect ignored.starts_with(odd.kind)
     expect complaint_of(run).ends_with(" {ignored}: the peer refused it: 413")
   })
@@ -257,7 +258,7 @@ fn expected_status(sendings: [Sending], refusals: Refusals, is_due: Bool) -> Sta
   if standing is not none and refusals.manifest is not none { return none }
 
   needed = sound.map(sending => sending.item).filter(item => {
-    item.file().kind != "manifest" and (standing is none or item is :header | :photo)
+    item.file().kind != "manifest" and (not is_whole or item is :header | :photo)
   })
 
   if not needed.all(item => served.has(item.original)) { return none }

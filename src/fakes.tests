@@ -213,7 +213,7 @@ fn Services.is_still_needed(self, held: Held) -> Bool {
     return draft.manifest is none and held.as_manifest() is not none
   }
 
-  not draft.staged.has(piece) and (draft.manifest?.pieces.has(piece) else true)
+  not draft.staged.has(piece)
 }
 
 fn Held.is_sound(self, deadline: Moment) -> Bool {

@@ -8,7 +8,7 @@ import tasks
 import ./inbox { Inbox }
 import ./pieces { Manifest, Piece }
 import ./records { Record, Records }
-import ./rules { Draft, Objection, Upload, Waiting }
+import ./rules { Draft, Objection, Upload, Verdict, Waiting }
 import ./service
 
 // `time_allowed` runs from when the inbox received an inspection's first upload.
@@ -147,12 +147,14 @@ fn Batcher.advance(self, id: Str, draft: Draft, waiting: Waiting) {
     }
   }
 
-  // Later visits take whatever is staged to have arrived, so a late or damaged piece never is.
+  // Later visits take whatever is staged to have arrived, so a late or damaged piece never is. An
+  // unlisted piece can't hold up a commit.
   claim before Records.stage(_, inspection, piece, contents) {
     inspection == id
       and pieces.digest_of(contents) == piece.sha256
       and any upload in waiting.uploads {
-        upload.piece == piece and rules.may_belong(draft, upload)
+        upload.piece == piece
+          and rules.may_belong(draft, upload, not rules.is_whole(draft, waiting.uploads))
       }
   }
 
@@ -171,31 +173,24 @@ fn Batcher.advance(self, id: Str, draft: Draft, waiting: Waiting) {
       Records.discard returned _
     } else {
       every upload in waiting.uploads {
-        if rules.may_belong(draft, upload) {
+        if rules.may_belong(draft, upload, true) {
           draft.staged.has(upload.piece) or Records.stage(_, id, upload.piece, _) returned _
         }
       }
     }
   }
 
-  match draft.verdict(waiting) {
-    :incomplete => @stage_needed(id, draft, waiting.uploads)
+  verdict = draft.verdict(waiting)
+  match verdict {
+    :incomplete => @stage_needed(id, draft, waiting.uploads, stays_open: true)
     :complete(manifest) => {
-      @stage_needed(id, draft, waiting.uploads)
+      @stage_needed(id, draft, waiting.uploads, stays_open: false)
       @records.commit(id, manifest)
-      report_commit(id, manifest, draft.staged)
     }
-    :expired => {
-      @records.discard(id)
-      report_discard(id, draft, waiting.uploads)
-    }
+    :expired => @records.discard(id)
   }
 
-  for upload in waiting.uploads {
-    if draft.objection(upload) is some(objection) {
-      report_ignored(id, upload.piece, objection.message)
-    }
-  }
+  report_outcome(id, draft, waiting.uploads, verdict)
 }
 
 // Returns the first usable manifest among the uploads, once the records service has it. If it shows
@@ -262,26 +257,40 @@ fn Batcher.first_usable_manifest(self, id: Str, draft: Draft, uploads: [Upload])
 }
 
 // One piece is held in memory at a time.
-fn Batcher.stage_needed(self, id: Str, draft: Draft, uploads: [Upload]) {
+fn Batcher.stage_needed(self, id: Str, draft: Draft, uploads: [Upload], stays_open: Bool) {
   claim before Records.stage(_, _, piece, contents) { pieces.digest_of(contents) == piece.sha256 }
   claim if succeeds {
     every upload in uploads {
-      if rules.may_belong(draft, upload) {
+      if rules.may_belong(draft, upload, stays_open) {
         draft.staged.has(upload.piece) or Records.stage(_, id, upload.piece, _) returned _
       }
     }
   }
 
-  needed = uploads.filter(upload => draft.needs(upload))
+  needed = uploads.filter(upload => draft.needs(upload, stays_open))
   for piece, copies in needed.group_by(upload => upload.piece) {
     @records.stage(id, piece, @inbox.download_any(copies))
   }
 }
 
-fn report_commit(id: Str, manifest: Manifest, staged: Set<Piece>) {
-  report("committed {id}")
-  for piece in staged.difference(manifest.pieces) {
-    report_ignored(id, piece, Objection.unlisted.message)
+fn report_outcome(id: Str, draft: Draft, uploads: [Upload], verdict: Verdict) {
+  match verdict {
+    :incomplete => {}
+    :complete(manifest) => {
+      report("committed {id}")
+      report_unlisted(id, draft.unlisted(manifest, uploads))
+    }
+    :expired => report_discard(id, draft, uploads)
+  }
+
+  for upload in uploads {
+    objection = draft.objection(upload) else continue
+    piece = upload.piece
+    if objection is not :unlisted {
+      report_ignored(id, piece, objection.message)
+    } else if verdict is :incomplete {
+      report("holding {piece.kind.name} {piece.name} of {id}: {objection.message}")
+    }
   }
 }
 
@@ -291,6 +300,12 @@ fn report_discard(id: Str, draft: Draft, uploads: [Upload]) {
   for piece in draft.missing(manifest, uploads) {
     report("missing {piece.kind.name} {piece.name} of {id}")
   }
+
+  report_unlisted(id, draft.unlisted(manifest, uploads))
+}
+
+fn report_unlisted(id: Str, unlisted: Set<Piece>) {
+  for piece in unlisted { report_ignored(id, piece, Objection.unlisted.message) }
 }
 
 fn report_stragglers(id: Str, uploads: [Upload], reason: LogLine) {
@@ -320,12 +335,9 @@ spec fn can_spare(id: Str, found: Draft, upload: Upload) -> Bool {
       or Records.set_manifest(_, id, _) returned _
       or is_unusable(id, upload)
   } else {
-    not rules.may_belong(found, upload)
+    not rules.may_belong(found, upload, true)
       or found.staged.has(upload.piece)
       or Records.stage(_, id, upload.piece, _) returned _
-      or any Records.set_manifest(_, inspection, stored) returned _ {
-        inspection == id and not stored.pieces.has(upload.piece)
-      }
   }
 }
 

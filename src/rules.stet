@@ -28,6 +28,10 @@ fn Upload.flaw(self, deadline: Moment) -> Objection? {
   none
 }
 
+fn Upload.is_sound_piece(self, deadline: Moment) -> Bool {
+  @piece.kind is not :manifest and @flaw(deadline) is none
+}
+
 // Returns the uploads that could become the inspection's manifest, oldest first.
 pub fn Draft.manifest_candidates(self, uploads: [Upload]) -> List<Upload> {
   claim result == uploads.filter(upload => may_be_manifest(upload, @deadline))
@@ -49,13 +53,26 @@ pub fn Draft.objection(self, upload: Upload) -> Objection? {
   }
 }
 
-// Whether this upload has to be staged before it's cleared from the inbox.
-pub fn Draft.needs(self, upload: Upload) -> Bool {
-  claim result == (may_belong(self, upload) and not @staged.has(upload.piece))
+// Whether this upload has to be staged before it's cleared from the inbox. While the inspection
+// stays open, a correction may yet list any piece.
+pub fn Draft.needs(self, upload: Upload, stays_open: Bool) -> Bool {
+  claim result == (may_belong(self, upload, stays_open) and not @staged.has(upload.piece))
 
-  upload.piece.kind is not :manifest
+  upload.is_sound_piece(@deadline)
     and not @staged.has(upload.piece)
-    and @objection(upload) is none
+    and (stays_open or (@manifest is some(manifest) and manifest.pieces.has(upload.piece)))
+}
+
+// Returns the pieces that have arrived and that the manifest doesn't list.
+pub fn Draft.unlisted(self, manifest: Manifest, uploads: [Upload]) -> Set<Piece> {
+  var unlisted = @staged.difference(manifest.pieces)
+  for upload in uploads {
+    if upload.is_sound_piece(@deadline) and not manifest.pieces.has(upload.piece) {
+      unlisted.add(upload.piece)
+    }
+  }
+
+  unlisted
 }
 
 // Returns the listed pieces that haven't arrived. One that's still in the inbox has arrived, so an
@@ -94,10 +111,10 @@ pub spec fn may_be_manifest(upload: Upload, deadline: Moment) -> Bool {
   upload.piece.kind is :manifest and is_intact_and_in_time(upload, deadline)
 }
 
-pub spec fn may_belong(draft: Draft, upload: Upload) -> Bool {
+pub spec fn may_belong(draft: Draft, upload: Upload, stays_open: Bool) -> Bool {
   is_intact_and_in_time(upload, draft.deadline)
     and upload.piece.kind is not :manifest
-    and if draft.manifest is some(manifest) { manifest.pieces.has(upload.piece) } else { true }
+    and (stays_open or (draft.manifest is some(manifest) and manifest.pieces.has(upload.piece)))
 }
 
 spec fn has_arrived(draft: Draft, uploads: [Upload], piece: Piece) -> Bool {

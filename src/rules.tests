@@ -50,13 +50,15 @@ test "only the listed bytes, name and kind satisfy a manifest" {
 
 test "a repeat is neither staged nor objected to" {
   repeat = upload_of(each(header(), piece(:manifest, "list")))
-  expect not lacking_photo().needs(repeat) and lacking_photo().objection(repeat) is none
+  expect not lacking_photo().needs(repeat, stays_open: true)
+    and lacking_photo().objection(repeat) is none
 }
 
-test "any sound piece is needed until there's a manifest" {
+test "any sound piece is needed while the inspection stays open" {
   stray = upload_of(piece(:photo, "lunch"))
-  expect Draft { ..lacking_photo(), manifest: none }.needs(stray)
-  expect not lacking_photo().needs(stray)
+  expect Draft { ..lacking_photo(), manifest: none }.needs(stray, stays_open: true)
+  expect lacking_photo().needs(stray, stays_open: true)
+  expect not lacking_photo().needs(stray, stays_open: false)
 }
 
 test "only a manifest that's intact and in time is a candidate" {

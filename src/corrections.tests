@@ -1,0 +1,79 @@
+// These tests run the real main while a crew puts the inspection elm right. Uploads get the ids u1,
+// u2 and so on, in the order in which they're sent.
+import server/scenarios { FakeResponse, Peers, run_command }
+import ./fakes { File, Services, committed, file, manifest, staged, with_services }
+
+with scenarios, Peers = Services.new()
+
+fn pipe() -> File { file("header", "pipe", "MH12-MH13") }
+fn jpg(name: Str) -> File { file("photo", "{name}.jpg", "pixels of {name}") }
+
+fn m1() -> File {
+  File { ..manifest("elm", [pipe(), jpg("a"), jpg("b")]), name: "m1" }
+}
+
+fn send(files: [File]) { Peers.upload("elm", files) }
+
+// Returns the lines of a run that succeeds and empties the inbox.
+fn run_once() -> List<Text> {
+  run = run_command("--once")
+  expect run.exit_code == 0 and Peers.waiting_count() == 0
+  run.stdout.lines().map(line => "{line}")
+}
+
+fn expect_left_for_later(phrases: [Str]) {
+  run = run_command("--once")
+  expect run.exit_code == 1 and run.stdout == ""
+  expect run.stderr.lines().any(line => {
+    line.contains("left elm for later") and phrases.all(phrase => line.contains(phrase))
+  })
+}
+
+fn unlisted(verb: Str, name: Str) -> Text {
+  "{verb} photo {name}.jpg of elm: the manifest doesn't list it"
+}
+
+// ## Unlisted pieces
+
+test "each unlisted upload is held, and its piece is ignored once when the inspection is settled" {
+  is_whole = each(true, false)
+  with_services(() => {
+    send([pipe(), jpg("a"), jpg("w")])
+    expect run_once() == []
+    send([m1()])
+    _ = run_once()
+    send([jpg("x"), jpg("x")])
+    expect run_once() == [unlisted("holding", "x"), unlisted("holding", "x")]
+    expect Peers.status("elm") == staged([pipe(), jpg("a"), jpg("w"), jpg("x")])
+
+    send([jpg("x"), jpg("y"), jpg("y")])
+    if is_whole { send([jpg("b")]) }
+    Peers.pass_time(24h)
+    ending: List<Text> = if is_whole {
+      ["committed elm"]
+    } else {
+      ["discarded elm", "missing photo b.jpg of elm"]
+    }
+
+    expect run_once() == ending + ["w", "x", "y"].map(name => unlisted("ignored", name))
+  })
+}
+
+test "an unlisted piece that can't be moved stays in the inbox, but doesn't hold up the end" {
+  call = each("PUT /inspections/elm/pieces/photo/{jpg("x").piece().sha256}", "GET /uploads/u4")
+  with_services(() => {
+    send([pipe(), jpg("a"), m1(), jpg("x")])
+    Peers.break_call(call, FakeResponse { status: 413 })
+    expect_left_for_later(["photo x.jpg", "413"])
+    expect Peers.waiting_count() == 4
+
+    if each(true, false) {
+      send([jpg("b")])
+      expect run_once() == ["committed elm", unlisted("ignored", "x")]
+      expect Peers.status("elm") == committed([pipe(), jpg("a"), jpg("b")])
+    } else {
+      Peers.pass_time(24h)
+      expect run_once() == ["discarded elm", "missing photo b.jpg of elm", unlisted("ignored", "x")]
+    }
+  })
+}
