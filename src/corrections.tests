@@ -12,6 +12,10 @@ fn m1() -> File {
   File { ..manifest("elm", [pipe(), jpg("a"), jpg("b")]), name: "m1" }
 }
 
+fn revised(name: Str, revision: Str, photos: [File]) -> File {
+  File { ..manifest("elm", [pipe()] + photos).revised(revision), name }
+}
+
 fn send(files: [File]) { Peers.upload("elm", files) }
 
 // Returns the lines of a run that succeeds and empties the inbox.
@@ -32,6 +36,10 @@ fn expect_left_for_later(phrases: [Str]) {
 fn unlisted(verb: Str, name: Str) -> Text {
   "{verb} photo {name}.jpg of elm: the manifest doesn't list it"
 }
+
+fn ignored(name: Str, reason: Str) -> Text { "ignored manifest {name} of elm: {reason}" }
+
+const already_committed = "the inspection is already committed"
 
 // ## Unlisted pieces
 
@@ -75,5 +83,47 @@ test "an unlisted piece that can't be moved stays in the inbox, but doesn't hold
       Peers.pass_time(24h)
       expect run_once() == ["discarded elm", "missing photo b.jpg of elm", unlisted("ignored", "x")]
     }
+  })
+}
+
+// ## Order of arrival
+
+test "a correction that comes once the inspection is whole changes nothing, and isn't fetched" {
+  with_services(() => {
+    send([pipe(), jpg("a"), m1(), jpg("b"), revised("m2", "2", [jpg("a"), jpg("c")])])
+    if each(false, true) {
+      Peers.break_call("GET /uploads/u5", FakeResponse { status: 500 })
+    }
+
+    Peers.pass_time(each(24h, 48h))
+    expect run_once() == ["committed elm", ignored("m2", already_committed)]
+    expect Peers.status("elm") == committed([pipe(), jpg("a"), jpg("b")])
+  })
+}
+
+test "a copy of the standing manifest holds nothing up" {
+  with_services(() => {
+    send([pipe(), jpg("a"), m1()])
+    _ = run_once()
+    send([m1(), jpg("b")])
+    Peers.break_call("GET /uploads/u4", FakeResponse { status: 500 })
+    expect run_once() == ["committed elm"]
+  })
+}
+
+test "a correction that can't be stored lets no later piece complete the manifest it replaces" {
+  with_services(() => {
+    send([pipe(), jpg("a"), m1()])
+    _ = run_once()
+    send([revised("m2", "2", [jpg("a"), jpg("c")]), jpg("b")])
+    Peers.break_call("PUT /inspections/elm/manifest", FakeResponse { status: 413 })
+    for _ in 0..2 {
+      expect_left_for_later(["the records service", "manifest", "413"])
+    }
+
+    expect Peers.status("elm") == staged([pipe(), jpg("a")])
+
+    Peers.pass_time(24h)
+    expect run_once().has("missing photo c.jpg of elm") and Peers.status("elm") is :discarded
   })
 }

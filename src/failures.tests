@@ -201,16 +201,18 @@ test "if no copy serves, the line has the oldest's reason" {
 // ## A model
 
 // Two items with the same `original` are copies. The others that share bytes or a name aren't.
-table Item         | original: Str {
-  header           | "header"
-  photo            | "photo"
-  renamed_photo    | "renamed photo"
-  photo_as_codes   | "photo as codes"
-  retaken_photo    | "retaken photo"
-  manifest         | "manifest"
-  renamed_manifest | "manifest"
-  longer_manifest  | "longer manifest"
-  oak_manifest     | "oak manifest"
+// Only a usable manifest has a revision above 0.
+table Item         | original: Str     | revision: Int {
+  header           | "header"          | 0
+  photo            | "photo"           | 0
+  renamed_photo    | "renamed photo"   | 0
+  photo_as_codes   | "photo as codes"  | 0
+  retaken_photo    | "retaken photo"   | 0
+  manifest         | "manifest"        | 1
+  renamed_manifest | "manifest"        | 1
+  longer_manifest  | "longer manifest" | 1
+  correction       | "correction"      | 2
+  oak_manifest     | "oak manifest"    | 0
 }
 
 type Flaw = late | damaged
@@ -222,6 +224,10 @@ type WriteFault = Fault where it is not :spoiled
 // What goes wrong with storing any manifest, and with staging the header.
 data Refusals { manifest: WriteFault?, header: WriteFault? }
 
+fn Item.listed_photo(self) -> Item {
+  if self is :correction { :retaken_photo } else { :photo }
+}
+
 fn Item.file(self) -> File {
   match self {
     :header => header()
@@ -232,6 +238,7 @@ fn Item.file(self) -> File {
     :manifest => full_manifest()
     :renamed_manifest => File { ..full_manifest(), name: "again.json" }
     :longer_manifest => longer_manifest()
+    :correction => manifest("elm", [header(), Item.retaken_photo.file()]).revised("2")
     :oak_manifest => manifest("oak", [header()])
   }
 }
@@ -241,24 +248,27 @@ fn expected_status(sendings: [Sending], refusals: Refusals, is_due: Bool) -> Sta
   sound = sendings.filter(sending => sending.flaw is none)
   served = sound.filter(sending => sending.fault is none).map(sending => sending.item.original)
 
-  var standing: Item? = none
-  for sending in sound.filter(sending => sending.item.file().kind == "manifest") {
-    if not served.has(sending.item.original) { return none }
-    if sending.item is not :oak_manifest {
-      standing = sending.item
-      break
-    }
+  var standing: Item? = none, arrived = List<Item>(), is_whole = false
+  for sending in sound {
+    item = sending.item
+    arrived.push(item)
+    if item.file().kind == "manifest" and not served.has(item.original) { return none }
+    if item.revision > (standing?.revision else 0) { standing = item }
+
+    // The second photo of the longer manifest never comes.
+    is_whole = standing is some(current)
+      and current is not :longer_manifest
+      and arrived.has(:header)
+      and arrived.has(current.listed_photo())
+    if is_whole { break }
   }
 
-  // The second photo of the longer manifest never comes.
-  is_whole = standing is some(:manifest | :renamed_manifest)
-    and sound.any(sending => sending.item is :header)
-    and sound.any(sending => sending.item is :photo)
   if is_due and not is_whole { return some(:discarded) }
   if standing is not none and refusals.manifest is not none { return none }
 
   needed = sound.map(sending => sending.item).filter(item => {
-    item.file().kind != "manifest" and (not is_whole or item is :header | :photo)
+    item.file().kind != "manifest"
+      and (not is_whole or item is :header or item == standing?.listed_photo())
   })
 
   if not needed.all(item => served.has(item.original)) { return none }

@@ -41,11 +41,22 @@ pub fn manifest(inspection: Str, files: [File]) -> File {
   file("manifest", "manifest.json", text)
 }
 
+// This manifest with a revision, which is given as JSON.
+pub fn File.revised(self, revision: Str) -> File {
+  File { ..self, contents: concat([`{"revision": `, revision, ", ", @contents[1..]]) }
+}
+
 fn digest(contents: [u8]) -> Text { codec.hex(sha256.sha256(contents)) }
 
 data Upload is Json { id: Text, piece: Piece, declared_sha256: Text, received_at: Moment }
 data Held { inspection: Text, upload: Upload, contents: List<u8> }
-data Manifest is Json { sha256: Text, pieces: Set<Piece> }
+data Manifest is Json { sha256: Text, revision: Int?, pieces: Set<Piece> }
+
+fn Manifest.outranks(self, stored: Manifest?) -> Bool {
+  other = stored else return true
+  (@revision else 1) > (other.revision else 1)
+}
+
 data Draft { deadline: Moment, manifest: Manifest?, staged: Set<Piece> }
 type Record = open(Draft) | committed | discarded
 Record is Json { tag = :member("state") }
@@ -116,6 +127,13 @@ pub fn Services.break_call(edit self, call: Str, take response: FakeResponse) {
 pub fn Services.repair(edit self) { @broken_calls.clear() }
 
 pub fn Services.waiting_count(self) -> Int { @held.size }
+
+// Makes the record look as a worker that knew nothing of revisions would have left it.
+pub fn Services.forget_revision(edit self, id: Str) {
+  if edit @records[id] is :open(draft) {
+    if edit draft.manifest is some(stored) { stored.revision = none }
+  }
+}
 
 pub fn Services.has_manifest(self, id: Str) -> Bool {
   @records[id] is :open(draft) and draft.manifest is not none
@@ -210,7 +228,7 @@ fn Services.is_still_needed(self, held: Held) -> Bool {
 
   piece = held.upload.piece
   if piece.kind == "manifest" {
-    return draft.manifest is none and held.as_manifest() is not none
+    return held.as_manifest() is some(sent) and sent.outranks(draft.manifest)
   }
 
   not draft.staged.has(piece)
@@ -220,7 +238,7 @@ fn Held.is_sound(self, deadline: Moment) -> Bool {
   @upload.piece.sha256 == @upload.declared_sha256.lower_ascii() and @upload.received_at < deadline
 }
 
-data Listing is Json { inspection: Text, pieces: List<Piece> }
+data Listing is Json { inspection: Text, revision: Int?, pieces: List<Piece> }
 
 // Returns none unless this is a usable manifest.
 fn Held.as_manifest(self) -> Manifest? {
@@ -229,13 +247,14 @@ fn Held.as_manifest(self) -> Manifest? {
   listing = try json.try_decode<Listing>((try @contents.utf8()).trim_prefix("\u{feff}"))
   listed = listing.pieces.map(piece => Piece { ..piece, sha256: piece.sha256.lower_ascii() })
   is_usable = listing.inspection == @inspection
+    and (listing.revision else 1) is 1..=999
     and listed.count(piece => piece.kind == "header") == 1
     and listed.all(piece => piece.kind is "header" | "codes" | "photo")
     and listed.all(
       piece => listed.count(other => other.kind == piece.kind and other.name == piece.name) == 1
     )
   if is_usable {
-    Manifest { sha256: digest(@contents), pieces: Set.of(listed) }
+    Manifest { sha256: digest(@contents), revision: listing.revision, pieces: Set.of(listed) }
   } else {
     none
   }
@@ -273,7 +292,9 @@ fn Services.set_manifest(edit self, id: Str, given: Manifest) -> FakeResponse {
   expect given.sha256 == given.sha256.lower_ascii()
   expect given.pieces.all(piece => piece.sha256 == piece.sha256.lower_ascii())
   if edit @records[id] is :open(draft) {
-    expect draft.manifest is none or draft.manifest == given
+    // A call that was held up may be overtaken by a correction, but it never has a rival.
+    if draft.manifest is some(stored) and stored.outranks(given) { return reply(409) }
+    expect given.outranks(draft.manifest) or draft.manifest == given
     draft.manifest = given
     return reply(204)
   }

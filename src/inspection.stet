@@ -3,12 +3,15 @@
 // A visit remembers nothing from earlier ones, and may stop at any call. What makes that safe is
 // its order: it stages, then settles, and only then clears the inbox. So whatever is unfinished is
 // still in the inbox, and brings about another visit.
+//
+// The record doesn't say when a staged piece came, so a visit takes it to have come before any
+// correction that's yet to be stored. To keep that true, it stores a correction before it stages.
 import io
 import tasks
 import ./inbox { Inbox }
-import ./pieces { Manifest, Piece }
+import ./pieces { Digest, Manifest, Piece }
 import ./records { Record, Records }
-import ./rules { Draft, Objection, Upload, Verdict, Waiting }
+import ./rules { Draft, Objection, Review, Tally, Upload, Verdict, Waiting }
 import ./service
 
 // `time_allowed` runs from when the inbox received an inspection's first upload.
@@ -28,7 +31,7 @@ pub fn Batcher.visit(self, id: Str) fails service.Failure | io.Error {
     Records.commit,
     Records.discard,
   ]
-  claim never uses Records.set_manifest except [Batcher.adopt_manifest]
+  claim never uses Records.set_manifest except [Batcher.store_manifest]
   claim never uses Records.stage except [Batcher.advance]
   claim never uses Records.commit except [Batcher.advance]
   claim never uses Records.discard except [Batcher.advance]
@@ -81,9 +84,17 @@ pub fn Batcher.visit(self, id: Str) fails service.Failure | io.Error {
       and any Batcher.record_for(_, asked, _) returned record {
         asked == id
           and record is :open(found)
-          and judged.deadline == found.deadline
-          and judged.staged == found.staged
-          and is_standing_manifest(id, found, listed, judged.manifest)
+          and Batcher.review(_, id, found, listed.uploads) returned judged
+          and (is_stored(id, found, judged.draft.manifest) or has_expired(judged.draft, listed))
+      }
+  }
+
+  // Only the manifest that stands is stored, and never over one of the same revision or a higher.
+  claim before Records.set_manifest(_, inspection, manifest) {
+    inspection == id
+      and Records.stage never called
+      and any Batcher.review(_, _, found, _) returned review {
+        review.draft.manifest == manifest and manifest.revision > rules.rank(found.manifest)
       }
   }
 
@@ -113,11 +124,12 @@ pub fn Batcher.visit(self, id: Str) fails service.Failure | io.Error {
 
   waiting = @inbox.waiting(id)
   match @record_for(id, waiting.uploads) {
-    :open(draft) => {
-      manifest = draft.manifest else @adopt_manifest(id, draft, waiting)
-      @advance(id, Draft { ..draft, manifest }, waiting)
+    :open(found) => {
+      review = @review(id, found, waiting.uploads)
+      @store_manifest(id, found, review.draft, waiting)
+      @advance(id, review, waiting)
     }
-    :committed => report_stragglers(id, waiting.uploads, "the inspection is already committed")
+    :committed => report_stragglers(id, waiting.uploads, Objection.after_whole.message)
     :discarded => report_stragglers(id, waiting.uploads, "the inspection is already discarded")
   }
 
@@ -139,11 +151,11 @@ fn Batcher.record_for(self, id: Str, uploads: [Upload]) -> Record {
   @records.open(id, oldest.received_at + @time_allowed)
 }
 
-fn Batcher.advance(self, id: Str, draft: Draft, waiting: Waiting) {
+fn Batcher.advance(self, id: Str, review: Review, waiting: Waiting) {
   // The city never gets part of an inspection.
   claim before Records.commit(_, inspection, manifest) {
-    inspection == id and draft.manifest == manifest and every piece in manifest.pieces {
-      draft.staged.has(piece) or Records.stage(_, id, piece, _) returned _
+    inspection == id and review.draft.manifest == manifest and every piece in manifest.pieces {
+      review.draft.staged.has(piece) or Records.stage(_, id, piece, _) returned _
     }
   }
 
@@ -154,32 +166,37 @@ fn Batcher.advance(self, id: Str, draft: Draft, waiting: Waiting) {
       and pieces.digest_of(contents) == piece.sha256
       and any upload in waiting.uploads {
         upload.piece == piece
-          and rules.may_belong(draft, upload, not rules.is_whole(draft, waiting.uploads))
+          and rules.may_belong(
+            review.draft,
+            upload,
+            not rules.is_whole(review.draft, waiting.uploads),
+          )
       }
   }
 
   // A crew never loses an inspection that's whole, or that still has time.
   claim before Records.discard(_, inspection) {
     inspection == id
-      and waiting.as_of >= draft.deadline
-      and not rules.is_whole(draft, waiting.uploads)
+      and waiting.as_of >= review.draft.deadline
+      and not rules.is_whole(review.draft, waiting.uploads)
   }
 
   // Nothing is left undone.
   claim if succeeds {
-    if rules.is_whole(draft, waiting.uploads) {
+    if rules.is_whole(review.draft, waiting.uploads) {
       Records.commit returned _
-    } else if waiting.as_of >= draft.deadline {
+    } else if waiting.as_of >= review.draft.deadline {
       Records.discard returned _
     } else {
       every upload in waiting.uploads {
-        if rules.may_belong(draft, upload, true) {
-          draft.staged.has(upload.piece) or Records.stage(_, id, upload.piece, _) returned _
+        if rules.may_belong(review.draft, upload, true) {
+          review.draft.staged.has(upload.piece) or Records.stage(_, id, upload.piece, _) returned _
         }
       }
     }
   }
 
+  draft = review.draft
   verdict = draft.verdict(waiting)
   match verdict {
     :incomplete => @stage_needed(id, draft, waiting.uploads, stays_open: true)
@@ -190,70 +207,66 @@ fn Batcher.advance(self, id: Str, draft: Draft, waiting: Waiting) {
     :expired => @records.discard(id)
   }
 
-  report_outcome(id, draft, waiting.uploads, verdict)
+  report_outcome(id, review, waiting.uploads, verdict)
 }
 
-// Returns the first usable manifest among the uploads, once the records service has it. If it shows
-// that the inspection has expired it isn't stored, so that a refusal can't hold up the discard.
-fn Batcher.adopt_manifest(self, id: Str, draft: Draft, waiting: Waiting) -> Manifest? {
+// Goes through the uploads in order of arrival, until the inspection is whole. It writes nothing.
+fn Batcher.review(self, id: Str, found: Draft, uploads: [Upload]) -> Review {
+  claim if succeeds {
+    identical(result.draft, Draft { ..found, manifest: result.draft.manifest })
+      and is_history(id, found, uploads, result.counted, result.history)
+      and result.draft.manifest == result.history[result.counted]
+      and (result.counted == uploads.size
+        or rules.is_whole(result.draft, uploads[..result.counted]))
+  }
+
+  // Copies of a manifest have the same bytes, whatever they're called, and are read just once.
+  var unread = found.manifest_candidates(uploads).group_by(upload => upload.piece.sha256)
+  var tally = Tally.new(found), counted = 0, unusable = Set<Digest>()
+  spec var history: List<Manifest?> = [found.manifest]
+  while counted < uploads.size and not tally.is_whole() {
+    upload = uploads[counted]
+    sha256 = upload.piece.sha256
+    tally.add_upload(upload, found.deadline)
+    if upload.is_sound_manifest(found.deadline)
+        and tally.manifest?.sha256 != sha256
+        and unread.swap_remove(sha256) is some(copies) {
+      match pieces.parse_manifest(id, @inbox.download_any(copies)) {
+        some(manifest) => tally.offer(manifest)
+        none => unusable.add(sha256)
+      }
+    }
+
+    counted += 1
+    spec history = history + [tally.manifest]
+  }
+
+  Review {
+    draft: Draft { ..found, manifest: tally.manifest },
+    counted,
+    unusable,
+    history: proof_only(history),
+  }
+}
+
+// Gives the records service the standing manifest, if it's new. If that shows that the inspection
+// has expired it isn't stored, so that a refusal can't hold up the discard.
+fn Batcher.store_manifest(self, id: Str, found: Draft, draft: Draft, waiting: Waiting) {
   claim before Records.set_manifest(_, inspection, manifest) {
     inspection == id
-      and is_first_usable(id, draft.deadline, waiting.uploads, manifest)
-      and not has_expired_with(manifest, draft, waiting)
+      and draft.manifest == manifest
+      and found.manifest != manifest
+      and not has_expired(draft, waiting)
   }
 
-  claim if succeeds {
-    if result is some(manifest) {
-      is_first_usable(id, draft.deadline, waiting.uploads, manifest)
-        and if has_expired_with(manifest, draft, waiting) {
-          Records.set_manifest never called
-        } else {
-          Records.set_manifest(_, id, manifest) returned _
-        }
-    } else {
-      has_no_usable_manifest(id, draft.deadline, waiting.uploads)
-        and Records.set_manifest never called
-    }
+  claim if succeeds and draft.manifest is not none {
+    is_stored(id, found, draft.manifest) or has_expired(draft, waiting)
   }
 
-  manifest = try @first_usable_manifest(id, draft, waiting.uploads)
-  if Draft { ..draft, manifest }.verdict(waiting) is not :expired {
+  manifest = draft.manifest else return
+  if found.manifest != manifest and draft.verdict(waiting) is not :expired {
     @records.set_manifest(id, manifest)
   }
-
-  manifest
-}
-
-fn Batcher.first_usable_manifest(self, id: Str, draft: Draft, uploads: [Upload]) -> Manifest? {
-  claim if succeeds {
-    if result is some(manifest) {
-      is_first_usable(id, draft.deadline, uploads, manifest)
-    } else {
-      has_no_usable_manifest(id, draft.deadline, uploads)
-    }
-  }
-
-  // Copies of a manifest have the same bytes, whatever they're called, and take the oldest's turn.
-  candidates = draft.manifest_candidates(uploads)
-  var untried = candidates.group_by(upload => upload.piece.sha256)
-  for at, upload in candidates {
-    invariant every earlier in 0..at { is_unusable(id, candidates[earlier]) }
-    invariant every other in candidates {
-      untried.has(other.piece.sha256) or is_unusable(id, other)
-    }
-
-    invariant every sha256, copies in untried {
-      not copies.is_empty()
-        and every other in copies { candidates.has(other) and other.piece.sha256 == sha256 }
-    }
-
-    copies = untried.swap_remove(upload.piece.sha256) else continue
-    manifest = pieces.parse_manifest(id, @inbox.download_any(copies)) else continue
-    prove is_first_usable(id, draft.deadline, uploads, manifest)
-    return manifest
-  }
-
-  none
 }
 
 // One piece is held in memory at a time.
@@ -273,7 +286,8 @@ fn Batcher.stage_needed(self, id: Str, draft: Draft, uploads: [Upload], stays_op
   }
 }
 
-fn report_outcome(id: Str, draft: Draft, uploads: [Upload], verdict: Verdict) {
+fn report_outcome(id: Str, review: Review, uploads: [Upload], verdict: Verdict) {
+  draft = review.draft
   match verdict {
     :incomplete => {}
     :complete(manifest) => {
@@ -283,8 +297,8 @@ fn report_outcome(id: Str, draft: Draft, uploads: [Upload], verdict: Verdict) {
     :expired => report_discard(id, draft, uploads)
   }
 
-  for upload in uploads {
-    objection = draft.objection(upload) else continue
+  for at, upload in uploads {
+    objection = review.objection(at, upload) else continue
     piece = upload.piece
     if objection is not :unlisted {
       report_ignored(id, piece, objection.message)
@@ -331,9 +345,11 @@ spec fn is_settled(id: Str) -> Bool {
 // The open record either has what it needs from this upload, or can never have a use for it.
 spec fn can_spare(id: Str, found: Draft, upload: Upload) -> Bool {
   if rules.may_be_manifest(upload, found.deadline) {
-    found.manifest is not none
-      or Records.set_manifest(_, id, _) returned _
-      or is_unusable(id, upload)
+    found.manifest?.sha256 == upload.piece.sha256
+      or is_no_correction(id, upload, rules.rank(found.manifest))
+      or any Records.set_manifest(_, inspection, stored) returned _ {
+        inspection == id and is_no_correction(id, upload, stored.revision)
+      }
   } else {
     not rules.may_belong(found, upload, true)
       or found.staged.has(upload.piece)
@@ -341,47 +357,62 @@ spec fn can_spare(id: Str, found: Draft, upload: Upload) -> Bool {
   }
 }
 
-spec fn has_expired_with(manifest: Manifest, found: Draft, waiting: Waiting) -> Bool {
-  waiting.as_of >= found.deadline
-    and not rules.is_whole(Draft { ..found, manifest }, waiting.uploads)
+spec fn has_expired(draft: Draft, waiting: Waiting) -> Bool {
+  waiting.as_of >= draft.deadline and not rules.is_whole(draft, waiting.uploads)
 }
 
-// The record's manifest stands. If it had none, the first usable upload does, once it's stored or
-// has shown that the inspection has expired.
-spec fn is_standing_manifest(id: Str, found: Draft, waiting: Waiting, standing: Manifest?) -> Bool {
-  if found.manifest is not none {
-    standing == found.manifest
-  } else if standing is some(manifest) {
-    is_first_usable(id, found.deadline, waiting.uploads, manifest)
-      and (Records.set_manifest(_, id, manifest) returned _
-        or has_expired_with(manifest, found, waiting))
-  } else {
-    has_no_usable_manifest(id, found.deadline, waiting.uploads)
-  }
+// The record had this manifest, or has been given it.
+spec fn is_stored(id: Str, found: Draft, standing: Manifest?) -> Bool {
+  standing == found.manifest
+    or (standing is some(manifest) and Records.set_manifest(_, id, manifest) returned _)
 }
 
-// This upload, or a copy of it, was fetched and found unusable.
-spec fn is_unusable(id: Str, upload: Upload) -> Bool {
+// This upload, or a copy of it, was fetched, and is unusable or has no higher a revision than this.
+spec fn is_no_correction(id: Str, upload: Upload, revision: Int) -> Bool {
   any Inbox.download(_, fetched) returned contents {
-    fetched.piece.sha256 == upload.piece.sha256 and pieces.is_unusable(id, contents)
+    fetched.piece.sha256 == upload.piece.sha256 and pieces.is_at_most(id, contents, revision)
   }
 }
 
-// Each manifest among these uploads that came intact and in time was fetched and found unusable.
-spec fn has_no_usable_manifest(id: Str, deadline: Moment, uploads: [Upload]) -> Bool {
-  every upload in uploads {
-    if rules.may_be_manifest(upload, deadline) { is_unusable(id, upload) }
-  }
+// This upload, or a copy of it, was fetched and read as this manifest.
+spec fn was_read_as(id: Str, upload: Upload, manifest: Manifest) -> Bool {
+  manifest.sha256 == upload.piece.sha256
+    and any Inbox.download(_, fetched) returned contents {
+      fetched.piece.sha256 == upload.piece.sha256 and pieces.reads_as(id, contents, manifest)
+    }
 }
 
-// Of the manifests among these uploads that came intact and in time, this is the first usable one.
-spec fn is_first_usable(id: Str, deadline: Moment, uploads: [Upload], manifest: Manifest) -> Bool {
-  candidates = uploads.filter(upload => rules.may_be_manifest(upload, deadline))
-  any at, upload in candidates {
-    manifest.sha256 == upload.piece.sha256
-      and every earlier in 0..at { is_unusable(id, candidates[earlier]) }
-      and any Inbox.download(_, fetched) returned contents {
-        fetched.piece.sha256 == upload.piece.sha256 and pieces.reads_as(id, contents, manifest)
-      }
+// `history` has the manifest that stood before each of the first `counted` uploads, and then the
+// one that they leave. The inspection wasn't yet whole when any of them came.
+spec fn is_history(
+  id: Str,
+  found: Draft,
+  uploads: [Upload],
+  counted: Int,
+  history: [Manifest?],
+) -> Bool {
+  0 <= counted <= uploads.size
+    and history.size == counted + 1
+    and history[0] == found.manifest
+    and every at in 0..counted {
+      not rules.is_whole(Draft { ..found, manifest: history[at] }, uploads[..at])
+        and follows(id, found.deadline, history[at], uploads[at], history[at + 1])
+    }
+}
+
+// An upload replaces the standing manifest just when it's intact, in time, usable and higher.
+spec fn follows(
+  id: Str,
+  deadline: Moment,
+  earlier: Manifest?,
+  upload: Upload,
+  later: Manifest?,
+) -> Bool {
+  if not rules.may_be_manifest(upload, deadline) or earlier?.sha256 == upload.piece.sha256 {
+    later == earlier
+  } else if later is some(manifest) and manifest.revision > rules.rank(earlier) {
+    was_read_as(id, upload, manifest)
+  } else {
+    later == earlier and is_no_correction(id, upload, rules.rank(earlier))
   }
 }

@@ -145,6 +145,59 @@ test "a worker may be killed at any call" {
   })
 }
 
+// ## Corrections
+
+// The photo would make either whole under its first manifest. It comes too late for oak's.
+fn upload_corrected() {
+  for id in ["elm", "oak"] { Peers.upload(id, whole(id)[1..]) }
+  if each(true, false) { expect run_once() == 0 }
+
+  Peers.upload("elm", [photo(), manifest("elm", [header(), codes()]).revised("2")])
+  Peers.upload("oak", [manifest("oak", [header(), codes()]).revised("2"), photo()])
+}
+
+fn expect_order_decided() {
+  Peers.pass_time(1h)
+  expect run_once() == 0 and Peers.waiting_count() == 0
+  expect Peers.status("elm") == committed([header(), photo()]) and Peers.status("oak") is :discarded
+}
+
+test "whatever fails, the order of a correction and the last piece decides" {
+  with_services(() => {
+    upload_corrected()
+    _ = simulate(run_once)
+    expect_order_decided()
+  })
+}
+
+test "a worker may be killed at any call of a correction" {
+  with_services(() => {
+    upload_corrected()
+    call = each(0..=23)
+    is_killed = kill_during(call)
+    if call == 23 { expect not is_killed }
+
+    wait(each(0s, 1s))
+    _ = run_once()
+    expect_order_decided()
+  })
+}
+
+test "two workers agree, while corrections come" {
+  with_services(() => {
+    Peers.upload("elm", whole("elm")[1..] + [manifest("elm", [header(), codes()]).revised("2")])
+    _ = simulate(only: [], () => tasks.all(run_once, () => {
+      wait(1ms * Sim.below(100))
+      Peers.upload("elm", [manifest("elm", [header(), retaken_photo()]).revised("3")])
+      Peers.upload("elm", [photo(), codes()])
+      run_once()
+    }))
+
+    Peers.upload("elm", [retaken_photo()])
+    expect run_once() == 0 and Peers.status("elm") == committed([header(), retaken_photo()])
+  })
+}
+
 // ## A model
 
 // Both inspections use the same names and bytes for their pieces.
@@ -162,10 +215,20 @@ type Item =
   | misdirected_manifest
   | garbled_manifest
 
+// A manifest of revision 0 is unusable.
+type Edition = Int where 0 <= it <= 3
+
 type Mishap = none_at_all | repeat | damage
 type Call = Int where 0 <= it <= 15
 type Run = no_run | clean | flaky_pair | killed(Call)
-data Sending { to: Street, item: Item, mishap: Mishap, uses_capitals: Bool = false }
+
+data Sending {
+  to: Street,
+  item: Item,
+  mishap: Mishap,
+  uses_capitals: Bool = false,
+  revision: Edition? = none,
+}
 
 // A late step comes 30 minutes after the one before.
 data Step { is_late: Bool, sendings: List<Sending>, then: Run }
@@ -189,6 +252,10 @@ fn Sending.file(self) -> File {
     :garbled_manifest => File { ..manifest(id, []), contents: ['{', 0xff] }
   }
 
+  if sent.kind == "manifest" and @revision is some(revision) {
+    return sent.revised("{revision}").in_capitals(capitals)
+  }
+
   sent.in_capitals(capitals)
 }
 
@@ -205,19 +272,28 @@ fn Item.listed(self) -> List<Item>? {
 // How an inspection has to end. It depends on its own uploads alone, and not on when workers ran.
 fn expected_ending(street: Street, steps: [Step]) -> Status {
   var minutes = 0, has_begun = false, arrived = List<Item>()
+  var standing: List<Item>? = none, revision = 0
   for step in steps {
     if has_begun and step.is_late { minutes += 30 }
     for sending in step.sendings.filter(sending => sending.to == street) {
       has_begun = true
-      if minutes < 60 and sending.mishap is not :damage { arrived.push(sending.item) }
+      if minutes >= 60 or sending.mishap is :damage { continue }
+
+      arrived.push(sending.item)
+      if sending.item.listed() is some(listed) and (sending.revision else 1) > revision {
+        standing = listed
+        revision = sending.revision else 1
+      }
+
+      if standing is some(listed) and listed.all(item => arrived.has(item)) {
+        return committed(
+          listed.map(item => Sending { to: street, item, mishap: :none_at_all }.file())
+        )
+      }
     }
   }
 
-  if not has_begun { return :unknown }
-
-  [listed, ..] = arrived.filter_map(item => item.listed()) else return :discarded
-  if not listed.all(item => arrived.has(item)) { return :discarded }
-  committed(listed.map(item => Sending { to: street, item, mishap: :none_at_all }.file()))
+  if has_begun { :discarded } else { :unknown }
 }
 
 fn Step.play(self) {

@@ -108,8 +108,10 @@ test "the first manifest that's intact and usable stands" {
     ]
 
     Peers.upload("elm", [manifest("elm", []), full, short])
-    other = "ignored manifest manifest.json of elm: the inspection has another manifest"
-    expect run_once() == [other, other]
+    expect run_once() == [
+      "ignored manifest manifest.json of elm: it isn't a usable manifest",
+      "ignored manifest manifest.json of elm: the inspection has another manifest",
+    ]
     expect Peers.status("elm") == staged([header()])
   })
 }

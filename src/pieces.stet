@@ -41,7 +41,9 @@ pub fn digest_of(contents: [u8]) -> Digest { codec.hex(sha256.sha256(contents)) 
 pub fn parse_manifest(inspection: Str, contents: [u8]) -> Manifest? {
   // No usable manifest is turned down, and no piece that the crew listed is left out or changed.
   claim if result is some(manifest) {
-    reads_as(inspection, contents, manifest) and manifest.sha256 == digest_of(contents)
+    reads_as(inspection, contents, manifest)
+      and manifest.sha256 == digest_of(contents)
+      and is_at_most(inspection, contents, manifest.revision)
   } else {
     is_unusable(inspection, contents)
   }
@@ -117,5 +119,14 @@ pub spec fn reads_as(inspection: Str, contents: [u8], manifest: Manifest) -> Boo
 pub spec fn is_unusable(inspection: Str, contents: [u8]) -> Bool {
   every uploaded: UploadedManifest {
     if says(contents, uploaded) { not is_usable_for(inspection, uploaded) }
+  }
+}
+
+// The bytes aren't a usable manifest of a higher revision than this.
+pub spec fn is_at_most(inspection: Str, contents: [u8], revision: Int) -> Bool {
+  every uploaded: UploadedManifest {
+    if says(contents, uploaded) and is_usable_for(inspection, uploaded) {
+      (uploaded.revision else 1) <= revision
+    }
   }
 }

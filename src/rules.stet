@@ -1,7 +1,7 @@
 // Decides what becomes of an inspection and of each upload. Every time here is by the inbox's
 // clock, so neither the worker's clock nor its being late can change a decision.
 import json { Json }
-import ./pieces { Manifest, Piece }
+import ./pieces { Digest, Manifest, Piece }
 
 pub data Upload is Json { id: Text, piece: Piece, declared_sha256: Text, received_at: Moment }
 
@@ -10,6 +10,16 @@ pub data Waiting is Json { as_of: Moment, uploads: List<Upload> }
 
 // What the records service has of an inspection that's still open.
 pub data Draft is Json { deadline: Moment, manifest: Manifest?, staged: Set<Piece> }
+
+// An open inspection, once its uploads have been gone through in order. `draft` has the manifest
+// that then stands. Only the first `counted` uploads could change that, since the rest came after
+// the inspection was whole. `unusable` has the digests of the unusable manifests among those.
+pub data Review {
+  draft: Draft,
+  counted: Int,
+  unusable: Set<Digest>,
+  history: ProofOnly<List<Manifest?>> = proof_only([]),  // each manifest that stood, for claims
+}
 
 pub type Verdict = complete(Manifest) | incomplete | expired
 
@@ -20,12 +30,19 @@ pub table Objection | message: LogLine {
   unlisted          | "the manifest doesn't list it"
   unusable_manifest | "it isn't a usable manifest"
   other_manifest    | "the inspection has another manifest"
+  after_whole       | "the inspection is already committed"
 }
 
 fn Upload.flaw(self, deadline: Moment) -> Objection? {
   if @received_at >= deadline { return :late }
   if @declared_sha256.lower_ascii() != @piece.sha256 { return :damaged }
   none
+}
+
+pub fn Upload.is_sound_manifest(self, deadline: Moment) -> Bool {
+  claim result == may_be_manifest(self, deadline)
+
+  @piece.kind is :manifest and @flaw(deadline) is none
 }
 
 fn Upload.is_sound_piece(self, deadline: Moment) -> Bool {
@@ -36,21 +53,22 @@ fn Upload.is_sound_piece(self, deadline: Moment) -> Bool {
 pub fn Draft.manifest_candidates(self, uploads: [Upload]) -> List<Upload> {
   claim result == uploads.filter(upload => may_be_manifest(upload, @deadline))
 
-  uploads.filter(upload => upload.piece.kind is :manifest and upload.flaw(@deadline) is none)
+  uploads.filter(upload => upload.is_sound_manifest(@deadline))
 }
 
-// Ask this only after the manifest candidates have been tried. While there's no manifest, any sound
-// piece may turn out to belong, so none is called unlisted.
-pub fn Draft.objection(self, upload: Upload) -> Objection? {
-  if upload.flaw(@deadline) is some(flaw) { return flaw }
+// `at` is the upload's position in the inbox's list. While there's no manifest, no piece is called
+// unlisted.
+pub fn Review.objection(self, at: Int, upload: Upload) -> Objection? {
+  if upload.flaw(@draft.deadline) is some(flaw) { return flaw }
 
-  is_manifest = upload.piece.kind is :manifest
-  manifest = @manifest else return if is_manifest { :unusable_manifest } else { none }
-  if is_manifest {
-    if upload.piece.sha256 == manifest.sha256 { none } else { :other_manifest }
-  } else {
-    if manifest.pieces.has(upload.piece) { none } else { :unlisted }
+  if upload.piece.kind is not :manifest {
+    manifest = try @draft.manifest
+    return if manifest.pieces.has(upload.piece) { none } else { :unlisted }
   }
+
+  if @draft.manifest?.sha256 == upload.piece.sha256 { return none }
+  if at >= @counted { return :after_whole }
+  if @unusable.has(upload.piece.sha256) { :unusable_manifest } else { :other_manifest }
 }
 
 // Whether this upload has to be staged before it's cleared from the inbox. While the inspection
@@ -101,7 +119,54 @@ pub fn Draft.verdict(self, waiting: Waiting) -> Verdict {
   if waiting.as_of >= @deadline { :expired } else { :incomplete }
 }
 
+// Follows an inspection one upload at a time, to find the one at which it becomes whole.
+pub type Tally {
+  pub readonly manifest: Manifest?,
+  pub readonly arrived: Set<Piece>,
+  lacking: Set<Piece>,
+}
+  claim every piece: Piece {
+    @lacking.has(piece)
+      == (@manifest is some(manifest) and manifest.pieces.has(piece) and not @arrived.has(piece))
+  }
+
+pub fn Tally.new(found: Draft) -> Tally {
+  lacking = if found.manifest is some(manifest) {
+    manifest.pieces.difference(found.staged)
+  } else {
+    Set<Piece>()
+  }
+
+  Tally { manifest: found.manifest, arrived: found.staged, lacking }
+}
+
+pub fn Tally.is_whole(self) -> Bool {
+  claim result
+    == (@manifest is some(manifest) and every piece in manifest.pieces { @arrived.has(piece) })
+
+  @manifest is not none and @lacking.is_empty()
+}
+
+pub fn Tally.add_upload(edit self, upload: Upload, deadline: Moment) {
+  if upload.is_sound_piece(deadline) {
+    @arrived.add(upload.piece)
+    @lacking.swap_remove(upload.piece)
+  }
+}
+
+// Takes a usable manifest if it's the first, or has a higher revision than the one that stands.
+pub fn Tally.offer(edit self, take manifest: Manifest) {
+  if @manifest is some(standing) and manifest.revision <= standing.revision { return }
+  @lacking = manifest.pieces.difference(@arrived)
+  @manifest = manifest
+}
+
 // ## Terms for claims
+
+// Any manifest outranks none.
+pub spec fn rank(manifest: Manifest?) -> Int {
+  if manifest is some(standing) { standing.revision } else { 0 }
+}
 
 pub spec fn is_intact_and_in_time(upload: Upload, deadline: Moment) -> Bool {
   pieces.spells(upload.declared_sha256, upload.piece.sha256) and upload.received_at < deadline
@@ -117,7 +182,7 @@ pub spec fn may_belong(draft: Draft, upload: Upload, stays_open: Bool) -> Bool {
     and (stays_open or (draft.manifest is some(manifest) and manifest.pieces.has(upload.piece)))
 }
 
-spec fn has_arrived(draft: Draft, uploads: [Upload], piece: Piece) -> Bool {
+pub spec fn has_arrived(draft: Draft, uploads: [Upload], piece: Piece) -> Bool {
   draft.staged.has(piece) or any upload in uploads {
     upload.piece == piece and is_intact_and_in_time(upload, draft.deadline)
   }

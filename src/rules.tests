@@ -17,6 +17,10 @@ fn lacking_photo() -> Draft {
   Draft { deadline, manifest, staged: Set.of([header()]) }
 }
 
+fn objection_to(upload: Upload) -> Objection? {
+  Review { draft: lacking_photo(), counted: 1, unusable: Set() }.objection(0, upload)
+}
+
 test "an inspection expires exactly at its deadline" {
   expect lacking_photo().verdict(Waiting { as_of: deadline - 1us, uploads: [] }) is :incomplete
   expect lacking_photo().verdict(Waiting { as_of: deadline, uploads: [] }) is :expired
@@ -44,14 +48,13 @@ test "only the listed bytes, name and kind satisfy a manifest" {
     (upload_of(Piece { ..photo(), kind: :codes }), Objection.unlisted),
     (upload_of(photo(), deadline), Objection.late),
   )
-  expect lacking_photo().objection(upload) == objection
+  expect objection_to(upload) == objection
   expect lacking_photo().verdict(Waiting { as_of: deadline, uploads: [upload] }) is :expired
 }
 
 test "a repeat is neither staged nor objected to" {
   repeat = upload_of(each(header(), piece(:manifest, "list")))
-  expect not lacking_photo().needs(repeat, stays_open: true)
-    and lacking_photo().objection(repeat) is none
+  expect not lacking_photo().needs(repeat, stays_open: true) and objection_to(repeat) is none
 }
 
 test "any sound piece is needed while the inspection stays open" {
