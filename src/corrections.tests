@@ -37,8 +37,13 @@ fn unlisted(verb: Str, name: Str) -> Text {
   "{verb} photo {name}.jpg of elm: the manifest doesn't list it"
 }
 
+fn waiting_for(name: Str) -> Text { "waiting for photo {name}.jpg of elm" }
+fn accepted(revision: Int) -> Text { "accepted revision {revision} of elm" }
+
 fn ignored(name: Str, reason: Str) -> Text { "ignored manifest {name} of elm: {reason}" }
 
+const another = "the inspection has another manifest"
+const unusable = "it isn't a usable manifest"
 const already_committed = "the inspection is already committed"
 
 // ## Unlisted pieces
@@ -49,7 +54,7 @@ test "each unlisted upload is held, and its piece is ignored once when the inspe
     send([pipe(), jpg("a"), jpg("w")])
     expect run_once() == []
     send([m1()])
-    _ = run_once()
+    expect run_once() == [waiting_for("b")]
     send([jpg("x"), jpg("x")])
     expect run_once() == [unlisted("holding", "x"), unlisted("holding", "x")]
     expect Peers.status("elm") == staged([pipe(), jpg("a"), jpg("w"), jpg("x")])
@@ -104,7 +109,7 @@ test "a correction that comes once the inspection is whole changes nothing, and 
 test "a copy of the standing manifest holds nothing up" {
   with_services(() => {
     send([pipe(), jpg("a"), m1()])
-    _ = run_once()
+    expect run_once() == [waiting_for("b")]
     send([m1(), jpg("b")])
     Peers.break_call("GET /uploads/u4", FakeResponse { status: 500 })
     expect run_once() == ["committed elm"]
@@ -114,7 +119,7 @@ test "a copy of the standing manifest holds nothing up" {
 test "a correction that can't be stored lets no later piece complete the manifest it replaces" {
   with_services(() => {
     send([pipe(), jpg("a"), m1()])
-    _ = run_once()
+    expect run_once() == [waiting_for("b")]
     send([revised("m2", "2", [jpg("a"), jpg("c")]), jpg("b")])
     Peers.break_call("PUT /inspections/elm/manifest", FakeResponse { status: 413 })
     for _ in 0..2 {
@@ -124,6 +129,153 @@ test "a correction that can't be stored lets no later piece complete the manifes
     expect Peers.status("elm") == staged([pipe(), jpg("a")])
 
     Peers.pass_time(24h)
-    expect run_once().has("missing photo c.jpg of elm") and Peers.status("elm") is :discarded
+    expect run_once()
+      == [accepted(2), "discarded elm", "missing photo c.jpg of elm", unlisted("ignored", "b")]
+    expect Peers.status("elm") is :discarded
+  })
+}
+
+test "a correction that comes before the last piece replaces the manifest" {
+  uploads: List<File> = [pipe(), jpg("a"), m1(), revised("m2", "2", [jpg("a"), jpg("c")]), jpg("b")]
+  with_services(() => {
+    if each(true, false) {
+      send(uploads)
+      Peers.pass_time(1h)
+      expect run_once()
+        == [accepted(2), waiting_for("c"), ignored("m1", another), unlisted("holding", "b")]
+      Peers.pass_time(23h)
+    } else {
+      for upload in uploads {
+        send([upload])
+        _ = run_once()
+      }
+
+      Peers.pass_time(24h)
+    }
+
+    expect run_once() == ["discarded elm", "missing photo c.jpg of elm", unlisted("ignored", "b")]
+    expect Peers.status("elm") is :discarded
+  })
+}
+
+test "a manifest that can't be fetched may be a correction, so it's waited for past the deadline" {
+  with_services(() => {
+    send([pipe(), jpg("a"), m1()])
+    expect run_once() == [waiting_for("b")]
+    send([revised("m2", "2", [jpg("a")]), jpg("b")])
+    Peers.break_call("GET /uploads/u4", FakeResponse { status: 500 })
+    Peers.pass_time(24h)
+    expect_left_for_later(["the inbox", "manifest"])
+    expect Peers.status("elm") == staged([pipe(), jpg("a")]) and Peers.waiting_count() == 2
+
+    Peers.repair()
+    expect run_once() == [accepted(2), "committed elm", unlisted("ignored", "b")]
+    expect Peers.status("elm") == committed([pipe(), jpg("a")])
+  })
+}
+
+// ## Revisions
+
+test "a crew is told what's lacking, may ask again, and may drop it" {
+  with_services(() => {
+    send([pipe(), jpg("a"), m1()])
+    expect run_once() == [waiting_for("b")]
+    expect run_once() == []
+    send([m1(), m1()])
+    expect run_once() == [waiting_for("b")]
+    send([revised("m2", "2", [jpg("a")])])
+    expect run_once() == [accepted(2), "committed elm"]
+    expect Peers.status("elm") == committed([pipe(), jpg("a")])
+  })
+}
+
+test "a retaken photo may come before its correction" {
+  retaken = file("photo", "b.jpg", "sharper")
+  with_services(() => {
+    send([pipe(), jpg("a"), m1()])
+    expect run_once() == [waiting_for("b")]
+    send([retaken])
+    expect run_once() == [unlisted("holding", "b")]
+    send([revised("m2", "2", [retaken])])
+    expect run_once() == [accepted(2), "committed elm", unlisted("ignored", "a")]
+    expect Peers.status("elm") == committed([pipe(), retaken])
+  })
+}
+
+test "only a higher revision that's usable, intact and in time replaces a manifest" {
+  with_services(() => {
+    send([pipe(), jpg("a"), revised("m3", "3", [jpg("a"), jpg("b")])])
+    expect run_once() == [accepted(3), waiting_for("b")]
+    for (name, revision) in [
+      ("same", "3"),
+      ("lower", "2"),
+      ("zero", "0"),
+      ("huge", "1000"),
+      ("text", `"4"`),
+    ] {
+      send([revised(name, revision, [jpg("a")])])
+    }
+
+    torn = revised("torn", "4", [jpg("a")])
+    Peers.receive("elm", File { ..torn, contents: [0] }, torn.contents)
+    Peers.pass_time(24h)
+    send([revised("late", "5", [jpg("a")])])
+    expect run_once() == [
+      "discarded elm",
+      "missing photo b.jpg of elm",
+      ignored("same", another),
+      ignored("lower", another),
+      ignored("zero", unusable),
+      ignored("huge", unusable),
+      ignored("text", unusable),
+      ignored("torn", "it was damaged on its way to the inbox"),
+      ignored("late", "it came after the deadline"),
+    ]
+  })
+}
+
+test "a record from before revisions can be corrected, and a dropped piece can be restored" {
+  with_services(() => {
+    send([pipe(), jpg("a"), m1()])
+    expect run_once() == [waiting_for("b")]
+    Peers.forget_revision("elm")
+    Peers.pass_time(23h)
+    send([revised("m2", "2", [jpg("c")])])
+    expect run_once() == [accepted(2), waiting_for("c")]
+
+    if each(true, false) {
+      send([revised("m999", "999", [jpg("a")])])
+      Peers.pass_time(7h)
+      expect run_once() == [accepted(999), "committed elm"]
+      expect Peers.status("elm") == committed([pipe(), jpg("a")])
+    } else {
+      Peers.pass_time(1h)  // The deadline hasn't moved.
+      expect run_once() == ["discarded elm", "missing photo c.jpg of elm", unlisted("ignored", "a")]
+    }
+  })
+}
+
+test "repeats of a correction are accepted once a run, but not if they're damaged or late" {
+  m2 = revised("m2", "2", [jpg("a")])
+  with_services(() => {
+    for _ in 0..2 {
+      send([pipe(), m2, File { ..m2, name: "again" }])
+      expect run_once() == [accepted(2), waiting_for("a")]
+    }
+
+    Peers.receive("elm", m1(), m2.contents)
+    expect run_once() == [ignored("m1", "it was damaged on its way to the inbox")]
+    if each(true, false) {
+      send([jpg("a"), m2])
+      expect run_once() == [accepted(2), "committed elm"]
+    } else {
+      Peers.pass_time(24h)
+      send([m2])
+      expect run_once() == [
+        "discarded elm",
+        "missing photo a.jpg of elm",
+        ignored("m2", "it came after the deadline"),
+      ]
+    }
   })
 }

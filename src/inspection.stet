@@ -288,8 +288,17 @@ fn Batcher.stage_needed(self, id: Str, draft: Draft, uploads: [Upload], stays_op
 
 fn report_outcome(id: Str, review: Review, uploads: [Upload], verdict: Verdict) {
   draft = review.draft
+  received = draft.manifest_among(uploads)
+  if received is some(manifest) and manifest.revision > 1 {
+    report("accepted revision {manifest.revision} of {id}")
+  }
+
   match verdict {
-    :incomplete => {}
+    :incomplete => if received is some(manifest) {
+      for piece in draft.missing(manifest, uploads) {
+        report("waiting for {piece.kind.name} {piece.name} of {id}")
+      }
+    }
     :complete(manifest) => {
       report("committed {id}")
       report_unlisted(id, draft.unlisted(manifest, uploads))

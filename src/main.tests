@@ -6,6 +6,8 @@ import ./fakes {
 
 with scenarios, Peers = Services.new()
 
+const waiting_for_photo = "waiting for photo crack.jpg of elm"
+
 // Has the worker deal with what's waiting, and returns the lines that it printed.
 fn run_once() -> List<Text> {
   run = run_command("--once --deadline 1h")
@@ -16,7 +18,7 @@ fn run_once() -> List<Text> {
 test "an inspection is staged, and committed when its last piece comes" {
   with_services(() => {
     Peers.upload("elm", [photo(), manifest("elm", [header(), codes(), photo()]), header()])
-    expect run_once() == []
+    expect run_once() == ["waiting for codes defects.csv of elm"]
     expect Peers.status("elm") == staged([header(), photo()]) and Peers.waiting_count() == 0
 
     Peers.upload("elm", [codes()])
@@ -31,8 +33,17 @@ test "pieces may come in any order" (order: [u8; 4]) {
     listed: List<File> = [header(), codes(), photo()]
     var unsent = listed + [manifest("elm", listed)]
     for choice in order {
-      Peers.upload("elm", [unsent.remove(Int(choice) % unsent.size)])
-      expect run_once() == if unsent.is_empty() { ["committed elm"] } else { [] }
+      sent = unsent.remove(Int(choice) % unsent.size)
+      Peers.upload("elm", [sent])
+      lacking = unsent.map(piece => "waiting for {piece.kind} {piece.name} of elm")
+      expect run_once()
+        == if unsent.is_empty() {
+          ["committed elm"]
+        } else if sent.kind == "manifest" {
+          lacking
+        } else {
+          []
+        }
     }
 
     expect Peers.status("elm") == committed(listed)
@@ -44,7 +55,7 @@ test "repeated uploads are staged once and committed once" {
     since = checkpoint()
     list = manifest("elm", [header(), photo()])
     Peers.upload("elm", [header(), header(), list, list])
-    expect run_once() == []
+    expect run_once() == [waiting_for_photo]
     Peers.upload("elm", [header(), list, photo()])
     expect run_once() == ["committed elm"]
 
@@ -91,7 +102,10 @@ test "a damaged piece has to be uploaded again" {
   with_services(() => {
     Peers.upload("elm", [manifest("elm", [header(), photo()]), header()])
     Peers.receive("elm", photo(), photo().contents[..2])
-    expect run_once() == ["ignored photo crack.jpg of elm: it was damaged on its way to the inbox"]
+    expect run_once() == [
+      waiting_for_photo,
+      "ignored photo crack.jpg of elm: it was damaged on its way to the inbox",
+    ]
     Peers.upload("elm", [photo()])
     expect run_once() == ["committed elm"]
   })
@@ -109,6 +123,7 @@ test "the first manifest that's intact and usable stands" {
 
     Peers.upload("elm", [manifest("elm", []), full, short])
     expect run_once() == [
+      waiting_for_photo,
       "ignored manifest manifest.json of elm: it isn't a usable manifest",
       "ignored manifest manifest.json of elm: the inspection has another manifest",
     ]
@@ -141,7 +156,8 @@ test "any digit of any digest may be a capital" (declared: [u64; 3], listed: [u6
     list = manifest("elm", [header().in_capitals(listed[0]), photo().in_capitals(listed[1])])
     for at, sent in [header(), list, photo()] {
       Peers.upload("elm", [sent.in_capitals(declared[at])])
-      expect run_once() == if at == 2 { ["committed elm"] } else { [] }
+      expect run_once()
+        == if at == 2 { ["committed elm"] } else if at == 1 { [waiting_for_photo] } else { [] }
     }
 
     expect Peers.status("elm") == committed([header(), photo()])
@@ -190,7 +206,7 @@ test "an incomplete inspection is discarded at its deadline, and a straggler can
     list = manifest("elm", [header(), photo()])
     Peers.upload("elm", [list, header()])
     Peers.pass_time(1h - 1ms)
-    expect run_once() == []
+    expect run_once() == [waiting_for_photo]
 
     Peers.pass_time(1ms)
     expect run_once() == ["discarded elm", "missing photo crack.jpg of elm"]
@@ -241,7 +257,9 @@ test "a worker that was away for days goes by when the pieces came" {
       Peers.upload(id, [manifest(id, [header(), photo()]), header()])
     }
 
-    if each(true, false) { expect run_once() == [] }
+    if each(true, false) {
+      expect run_once().sorted() == [waiting_for_photo, "waiting for photo crack.jpg of oak"]
+    }
 
     Peers.pass_time(1h - 1ms)
     Peers.upload("elm", [photo()])

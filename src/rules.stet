@@ -56,6 +56,16 @@ pub fn Draft.manifest_candidates(self, uploads: [Upload]) -> List<Upload> {
   uploads.filter(upload => upload.is_sound_manifest(@deadline))
 }
 
+// Returns the standing manifest, if one of these uploads is an intact, in-time copy of it.
+pub fn Draft.manifest_among(self, uploads: [Upload]) -> read Manifest? {
+  manifest = try @manifest
+  is_among = uploads.any(upload => {
+    upload.is_sound_manifest(@deadline) and upload.piece.sha256 == manifest.sha256
+  })
+
+  if is_among { manifest } else { none }
+}
+
 // `at` is the upload's position in the inbox's list. While there's no manifest, no piece is called
 // unlisted.
 pub fn Review.objection(self, at: Int, upload: Upload) -> Objection? {
