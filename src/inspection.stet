@@ -212,35 +212,95 @@ fn Batcher.advance(self, id: Str, review: Review, waiting: Waiting) {
 
 // Goes through the uploads in order of arrival, until the inspection is whole. It writes nothing.
 fn Batcher.review(self, id: Str, found: Draft, uploads: [Upload]) -> Review {
+  // The history runs from the record's manifest to the one that stands.
   claim if succeeds {
-    identical(result.draft, Draft { ..found, manifest: result.draft.manifest })
-      and is_history(id, found, uploads, result.counted, result.history)
-      and result.draft.manifest == result.history[result.counted]
-      and (result.counted == uploads.size
-        or rules.is_whole(result.draft, uploads[..result.counted]))
+    0 <= result.counted <= uploads.size
+      and result.history.size == result.counted + 1
+      and identical(result.history[0], found.manifest)
+      and identical(result.draft, Draft { ..found, manifest: result.history[result.counted] })
+  }
+
+  claim if succeeds {
+    every at in 0..result.counted {
+      follows(id, found.deadline, result.history[at], uploads[at], result.history[at + 1])
+    }
+  }
+
+  // It stops at the first upload after which the manifest then standing has all its pieces.
+  claim if succeeds {
+    every at in 0..result.counted {
+      not rules.is_whole_by(found, result.history[at], uploads, at)
+    }
+  }
+
+  claim if succeeds {
+    result.counted == uploads.size
+      or rules.is_whole_by(found, result.draft.manifest, uploads, result.counted)
+  }
+
+  claim if succeeds and result.counted < uploads.size { rules.is_whole(result.draft, uploads) }
+
+  // A replaced manifest never comes back, and no correction that counts is passed over.
+  claim if succeeds { is_kept_or_raised(found.manifest, result.draft.manifest) }
+  claim if succeeds {
+    every at in 0..result.counted { is_outranked(id, found, uploads[at], result.draft.manifest) }
   }
 
   // Copies of a manifest have the same bytes, whatever they're called, and are read just once.
-  var unread = found.manifest_candidates(uploads).group_by(upload => upload.piece.sha256)
+  candidates = found.manifest_candidates(uploads)
+  var unread = candidates.group_by(upload => upload.piece.sha256)
   var tally = Tally.new(found), counted = 0, unusable = Set<Digest>()
   spec var history: List<Manifest?> = [found.manifest]
   while counted < uploads.size and not tally.is_whole() {
+    invariant 0 <= counted <= uploads.size and history.size == counted + 1
+    invariant identical(history[0], found.manifest) and identical(history[counted], tally.manifest)
+    invariant every at in 0..counted { not rules.is_whole_by(found, history[at], uploads, at) }
+    invariant every at in 0..counted {
+      follows(id, found.deadline, history[at], uploads[at], history[at + 1])
+    }
+
+    invariant is_kept_or_raised(found.manifest, tally.manifest)
+    invariant identical(tally.manifest, found.manifest)
+      or (tally.manifest is some(standing) and not unread.has(standing.sha256))
+    invariant every at in 0..counted {
+      not rules.may_be_manifest(uploads[at], found.deadline)
+        or found.manifest?.sha256 == uploads[at].piece.sha256
+        or not unread.has(uploads[at].piece.sha256)
+    }
+
+    invariant tally.has_counted(found, uploads, counted)
+    invariant every other in uploads {
+      if rules.may_be_manifest(other, found.deadline) and not unread.has(other.piece.sha256) {
+        is_no_correction(id, other.piece.sha256, rules.rank(tally.manifest))
+      }
+    }
+
+    invariant every digest, copies in unread {
+      not copies.is_empty()
+        and every other in copies { candidates.has(other) and other.piece.sha256 == digest }
+    }
+
+    proof rules.tally_is_right(tally, found, uploads, counted)
+    spec earlier = tally
     upload = uploads[counted]
     sha256 = upload.piece.sha256
     tally.add_upload(upload, found.deadline)
     if upload.is_sound_manifest(found.deadline)
         and tally.manifest?.sha256 != sha256
         and unread.swap_remove(sha256) is some(copies) {
-      match pieces.parse_manifest(id, @inbox.download_any(copies)) {
+      match @read_manifest(id, sha256, copies) {
         some(manifest) => tally.offer(manifest)
         none => unusable.add(sha256)
       }
     }
 
+    proof rules.tally_counts_on(earlier, tally, found, uploads, counted)
+    prove follows(id, found.deadline, earlier.manifest, upload, tally.manifest)
     counted += 1
     spec history = history + [tally.manifest]
   }
 
+  proof rules.tally_is_right(tally, found, uploads, counted)
   Review {
     draft: Draft { ..found, manifest: tally.manifest },
     counted,
@@ -249,22 +309,34 @@ fn Batcher.review(self, id: Str, found: Draft, uploads: [Upload]) -> Review {
   }
 }
 
+// Returns none if the manifest that these are copies of is unusable.
+fn Batcher.read_manifest(self, id: Str, sha256: Digest, copies: [Upload]) -> Manifest? {
+  proved require not copies.is_empty() and every upload in copies { upload.piece.sha256 == sha256 }
+
+  claim if succeeds { is_no_correction(id, sha256, rules.rank(result)) }
+  claim if succeeds and result is some(manifest) { was_read_as(id, sha256, manifest) }
+
+  pieces.parse_manifest(id, @inbox.download_any(copies))
+}
+
 // Gives the records service the standing manifest, if it's new. If that shows that the inspection
 // has expired it isn't stored, so that a refusal can't hold up the discard.
 fn Batcher.store_manifest(self, id: Str, found: Draft, draft: Draft, waiting: Waiting) {
+  proved require is_kept_or_raised(found.manifest, draft.manifest)
+
   claim before Records.set_manifest(_, inspection, manifest) {
     inspection == id
       and draft.manifest == manifest
-      and found.manifest != manifest
+      and manifest.revision > rules.rank(found.manifest)
       and not has_expired(draft, waiting)
   }
 
-  claim if succeeds and draft.manifest is not none {
+  claim if succeeds {
     is_stored(id, found, draft.manifest) or has_expired(draft, waiting)
   }
 
   manifest = draft.manifest else return
-  if found.manifest != manifest and draft.verdict(waiting) is not :expired {
+  if manifest.outranks(found.manifest) and draft.verdict(waiting) is not :expired {
     @records.set_manifest(id, manifest)
   }
 }
@@ -354,10 +426,9 @@ spec fn is_settled(id: Str) -> Bool {
 // The open record either has what it needs from this upload, or can never have a use for it.
 spec fn can_spare(id: Str, found: Draft, upload: Upload) -> Bool {
   if rules.may_be_manifest(upload, found.deadline) {
-    found.manifest?.sha256 == upload.piece.sha256
-      or is_no_correction(id, upload, rules.rank(found.manifest))
+    is_outranked(id, found, upload, found.manifest)
       or any Records.set_manifest(_, inspection, stored) returned _ {
-        inspection == id and is_no_correction(id, upload, stored.revision)
+        inspection == id and is_outranked(id, found, upload, stored)
       }
   } else {
     not rules.may_belong(found, upload, true)
@@ -372,40 +443,33 @@ spec fn has_expired(draft: Draft, waiting: Waiting) -> Bool {
 
 // The record had this manifest, or has been given it.
 spec fn is_stored(id: Str, found: Draft, standing: Manifest?) -> Bool {
-  standing == found.manifest
+  identical(standing, found.manifest)
     or (standing is some(manifest) and Records.set_manifest(_, id, manifest) returned _)
 }
 
-// This upload, or a copy of it, was fetched, and is unusable or has no higher a revision than this.
-spec fn is_no_correction(id: Str, upload: Upload, revision: Int) -> Bool {
+spec fn is_kept_or_raised(earlier: Manifest?, later: Manifest?) -> Bool {
+  identical(later, earlier) or rules.rank(later) > rules.rank(earlier)
+}
+
+// This upload can't replace the standing manifest.
+spec fn is_outranked(id: Str, found: Draft, upload: Upload, standing: Manifest?) -> Bool {
+  not rules.may_be_manifest(upload, found.deadline)
+    or found.manifest?.sha256 == upload.piece.sha256
+    or is_no_correction(id, upload.piece.sha256, rules.rank(standing))
+}
+
+// An upload with this digest was fetched, and is unusable or has no higher a revision than this.
+spec fn is_no_correction(id: Str, sha256: Digest, revision: Int) -> Bool {
   any Inbox.download(_, fetched) returned contents {
-    fetched.piece.sha256 == upload.piece.sha256 and pieces.is_at_most(id, contents, revision)
+    fetched.piece.sha256 == sha256 and pieces.is_at_most(id, contents, revision)
   }
 }
 
-// This upload, or a copy of it, was fetched and read as this manifest.
-spec fn was_read_as(id: Str, upload: Upload, manifest: Manifest) -> Bool {
-  manifest.sha256 == upload.piece.sha256
+// An upload with this digest was fetched and read as this manifest.
+spec fn was_read_as(id: Str, sha256: Digest, manifest: Manifest) -> Bool {
+  manifest.sha256 == sha256
     and any Inbox.download(_, fetched) returned contents {
-      fetched.piece.sha256 == upload.piece.sha256 and pieces.reads_as(id, contents, manifest)
-    }
-}
-
-// `history` has the manifest that stood before each of the first `counted` uploads, and then the
-// one that they leave. The inspection wasn't yet whole when any of them came.
-spec fn is_history(
-  id: Str,
-  found: Draft,
-  uploads: [Upload],
-  counted: Int,
-  history: [Manifest?],
-) -> Bool {
-  0 <= counted <= uploads.size
-    and history.size == counted + 1
-    and history[0] == found.manifest
-    and every at in 0..counted {
-      not rules.is_whole(Draft { ..found, manifest: history[at] }, uploads[..at])
-        and follows(id, found.deadline, history[at], uploads[at], history[at + 1])
+      fetched.piece.sha256 == sha256 and pieces.reads_as(id, contents, manifest)
     }
 }
 
@@ -418,10 +482,10 @@ spec fn follows(
   later: Manifest?,
 ) -> Bool {
   if not rules.may_be_manifest(upload, deadline) or earlier?.sha256 == upload.piece.sha256 {
-    later == earlier
+    identical(later, earlier)
   } else if later is some(manifest) and manifest.revision > rules.rank(earlier) {
-    was_read_as(id, upload, manifest)
+    was_read_as(id, upload.piece.sha256, manifest)
   } else {
-    later == earlier and is_no_correction(id, upload, rules.rank(earlier))
+    identical(later, earlier) and is_no_correction(id, upload.piece.sha256, rules.rank(earlier))
   }
 }

@@ -17,6 +17,11 @@ pub type Revision = Int where 1 <= it <= 999
 pub data Manifest is Json { sha256: Digest, revision: Revision = 1, pieces: Set<Piece> }
   where pieces.all(piece => piece.kind is not :manifest), "can't list a manifest"
 
+// A manifest replaces one of a lower revision, or none.
+pub fn Manifest.outranks(self, standing: Manifest?) -> Bool {
+  @revision > (standing?.revision else 0)
+}
+
 // A crew may write any of a digest's letters as capitals.
 type ListedDigest = Text
   where it.size == 64 and it.bytes.all(c => c is '0'..='9' | 'a'..='f' | 'A'..='F')

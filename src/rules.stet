@@ -158,6 +158,11 @@ pub fn Tally.is_whole(self) -> Bool {
 }
 
 pub fn Tally.add_upload(edit self, upload: Upload, deadline: Moment) {
+  claim identical(@manifest, old @manifest)
+  claim every piece: Piece {
+    @arrived.has(piece) == ((old @arrived).has(piece) or delivers(upload, deadline, piece))
+  }
+
   if upload.is_sound_piece(deadline) {
     @arrived.add(upload.piece)
     @lacking.swap_remove(upload.piece)
@@ -166,7 +171,13 @@ pub fn Tally.add_upload(edit self, upload: Upload, deadline: Moment) {
 
 // Takes a usable manifest if it's the first, or has a higher revision than the one that stands.
 pub fn Tally.offer(edit self, take manifest: Manifest) {
-  if @manifest is some(standing) and manifest.revision <= standing.revision { return }
+  claim identical(@arrived, old @arrived)
+  claim identical(
+    @manifest,
+    if (old manifest).revision > rank(old @manifest) { some(old manifest) } else { old @manifest },
+  )
+
+  if not manifest.outranks(@manifest) { return }
   @lacking = manifest.pieces.difference(@arrived)
   @manifest = manifest
 }
@@ -192,7 +203,7 @@ pub spec fn may_belong(draft: Draft, upload: Upload, stays_open: Bool) -> Bool {
     and (stays_open or (draft.manifest is some(manifest) and manifest.pieces.has(upload.piece)))
 }
 
-pub spec fn has_arrived(draft: Draft, uploads: [Upload], piece: Piece) -> Bool {
+spec fn has_arrived(draft: Draft, uploads: [Upload], piece: Piece) -> Bool {
   draft.staged.has(piece) or any upload in uploads {
     upload.piece == piece and is_intact_and_in_time(upload, draft.deadline)
   }
@@ -201,6 +212,52 @@ pub spec fn has_arrived(draft: Draft, uploads: [Upload], piece: Piece) -> Bool {
 pub spec fn is_whole(draft: Draft, uploads: [Upload]) -> Bool {
   draft.manifest is some(manifest)
     and every piece in manifest.pieces { has_arrived(draft, uploads, piece) }
+}
+
+spec fn delivers(upload: Upload, deadline: Moment, piece: Piece) -> Bool {
+  upload.piece == piece and piece.kind is not :manifest and is_intact_and_in_time(upload, deadline)
+}
+
+spec fn has_arrived_by(found: Draft, uploads: [Upload], count: Int, piece: Piece) -> Bool {
+  found.staged.has(piece)
+    or any at, upload in uploads { at < count and delivers(upload, found.deadline, piece) }
+}
+
+// Each piece of this manifest is staged, or is among the first `count` uploads.
+pub spec fn is_whole_by(found: Draft, standing: Manifest?, uploads: [Upload], count: Int) -> Bool {
+  standing is some(manifest)
+    and every piece in manifest.pieces { has_arrived_by(found, uploads, count, piece) }
+}
+
+pub spec fn Tally.has_counted(self, found: Draft, uploads: [Upload], count: Int) -> Bool {
+  every piece: Piece {
+    @arrived.has(piece) == has_arrived_by(found, uploads, count, piece)
+  }
+}
+
+pub proof fn tally_is_right(tally: Tally, found: Draft, uploads: [Upload], count: Int) {
+  require tally.has_counted(found, uploads, count)
+
+  claim tally.is_whole() == is_whole_by(found, tally.manifest, uploads, count)
+  claim if tally.is_whole() {
+    is_whole(Draft { ..found, manifest: tally.manifest }, uploads)
+  }
+}
+
+pub proof fn tally_counts_on(
+  earlier: Tally,
+  later: Tally,
+  found: Draft,
+  uploads: [Upload],
+  count: Int,
+) {
+  require 0 <= count < uploads.size and earlier.has_counted(found, uploads, count)
+  require every piece: Piece {
+    later.arrived.has(piece)
+      == (earlier.arrived.has(piece) or delivers(uploads[count], found.deadline, piece))
+  }
+
+  claim later.has_counted(found, uploads, count + 1)
 }
 
 // A crew that got everything in can't lose its work by sending more, or by the worker being late.
