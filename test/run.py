@@ -2,7 +2,8 @@
 # Runs the built worker, $PROGRAM, over real sockets, with a large photo, a long inspection and many
 # short ones. It's killed partway, started again, and stopped by SIGTERM. SCALE multiplies the sizes.
 # Then each kind of call has its reply lost or cut short, or stalls and takes effect much later.
-# Last, it has to outlast replies that claim a vast size, and stop while its output is unread.
+# Last, it has to outlast replies that claim a vast size, follow a manifest through every revision,
+# and stop while its output is unread.
 import contextlib
 import functools
 import hashlib
@@ -97,7 +98,11 @@ def answer_records(route, query, body):
         case [_]:
             return 200, record
         case ["open", "manifest"]:
-            record.setdefault("manifest", json.loads(body))
+            given = json.loads(body)
+            if given.get("revision", 1) > record.setdefault("manifest", given).get("revision", 1):
+                record["manifest"] = given
+            if record["manifest"] != given:
+                return 409, b""
         case ["open", "pieces", kind, sha256]:
             piece = piece_of(kind, query["name"], body)
             if piece["sha256"] != sha256:
@@ -280,6 +285,20 @@ upload_whole("twice", [b"pixels"])
 overstated.update(waiting["twice"])
 expected["twice"] = upload_whole("twice", [b"pixels"])
 assert run_once() == "committed twice\n" and not held
+
+# All 999 revisions come, and each wants a lost photo until the last drops it.
+kept = [upload("revised", "header", "pipe.json", b"{}")]
+kept += [upload("revised", "photo", f"{n}.jpg", b"%d" % n) for n in range(100 * SCALE)]
+for revision in range(1, 1000):
+    listed = kept + [piece_of("photo", "lost.jpg", b"")] * (revision < 999)
+    manifest = json.dumps({"inspection": "revised", "revision": revision, "pieces": listed})
+    upload("revised", "manifest", f"m{revision}", manifest.encode())
+    if revision == 500:
+        assert run_once().startswith("accepted revision 500 of revised\nwaiting for photo lost.jpg of revised\n")
+
+expected["revised"] = as_set(kept)
+replaced = [f"ignored manifest m{n} of revised: the inspection has another manifest" for n in range(501, 999)]
+assert run_once().splitlines() == ["accepted revision 999 of revised", "committed revised", *replaced] and not held
 
 # A worker that's waiting to print still stops when it's asked to, and the next run clears up.
 reader, writer = full_pipe()
