@@ -41,4 +41,5 @@
 - A `left ID for later` line for a failed call names `the inbox` or `the records service`, and then the reason. If the call was fetching or staging a piece, it names the piece as an `ignored` line does. If it was fetching or storing a manifest, it has the word `manifest`. It's always one line.
 - One worker is meant to run. A second is safe, but doesn't share the work.
 - The printed lines aren't a ledger. After a lost reply or a kill, or with two workers, one may be missing or repeated. The records service has the truth.
+- The record doesn't say when a piece or a manifest came. So if a visit to a whole inspection is cut short, the next may give `the inspection is already committed` as the reason for a manifest that came just before it was whole.
 - A visit waits for its lines to be read, so unread output holds up the work, but not a stop. If a line can't be written, as on a full disk, the visit fails and its uploads stay in the inbox. A closed pipe ends the worker with 141.
