@@ -76,3 +76,7 @@ test "any other revision makes a manifest unusable" {
     expect revision_of(written) is none
   }
 }
+
+test "a revision with an exponent is unusable, whatever its value" {
+  expect revision_of(each("1e2", "1E2", "1e+2", "2e0", "2.0e0", "1.5e1", "20e-1")) is none
+}
