@@ -127,6 +127,7 @@ pub fn Services.break_call(edit self, call: Str, take response: FakeResponse) {
 pub fn Services.repair(edit self) { @broken_calls.clear() }
 
 pub fn Services.waiting_count(self) -> Int { @held.size }
+pub fn Services.waiting_names(self) -> List<Text> { @held.map(held => held.upload.piece.name) }
 
 // Makes the record look as a worker that knew nothing of revisions would have left it.
 pub fn Services.forget_revision(edit self, id: Str) {

@@ -14,8 +14,9 @@ import ./records { Record, Records }
 import ./rules { Draft, Objection, Review, Tally, Upload, Verdict, Waiting }
 import ./service
 
-// `time_allowed` runs from when the inbox received an inspection's first upload.
-pub data Batcher { inbox: Inbox, records: Records, time_allowed: Duration }
+// `time_allowed` runs from when the inbox received an inspection's first upload. `skip_list` has
+// the names of the stray files to leave alone.
+pub data Batcher { inbox: Inbox, records: Records, time_allowed: Duration, skip_list: Set<Text> }
 
 // Listing its failures keeps any call from failing without saying which service it asked.
 pub fn Batcher.visit(self, id: Str) fails service.Failure | io.Error {
@@ -122,12 +123,17 @@ pub fn Batcher.visit(self, id: Str) fails service.Failure | io.Error {
     any Inbox.waiting(_, _) returned listed { listed.uploads.is_empty() or Inbox.clear returned _ }
   }
 
-  waiting = @inbox.waiting(id)
+  var waiting = @inbox.waiting(id)
   match @record_for(id, waiting.uploads) {
     :open(found) => {
       review = @review(id, found, waiting.uploads)
       @store_manifest(id, found, review.draft, waiting)
-      @advance(id, review, waiting)
+      if @advance(id, review, waiting) is :incomplete {
+        // What's skipped isn't cleared yet, since a correction may list it.
+        waiting.uploads.retain(
+          upload => not review.draft.skips(upload, @skip_list, is_whole: false)
+        )
+      }
     }
     :committed => report_stragglers(id, waiting.uploads, Objection.after_whole.message)
     :discarded => report_stragglers(id, waiting.uploads, "the inspection is already discarded")
@@ -151,7 +157,7 @@ fn Batcher.record_for(self, id: Str, uploads: [Upload]) -> Record {
   @records.open(id, oldest.received_at + @time_allowed)
 }
 
-fn Batcher.advance(self, id: Str, review: Review, waiting: Waiting) {
+fn Batcher.advance(self, id: Str, review: Review, waiting: Waiting) -> Verdict {
   // The city never gets part of an inspection.
   claim before Records.commit(_, inspection, manifest) {
     inspection == id and review.draft.manifest == manifest and every piece in manifest.pieces {
@@ -207,7 +213,8 @@ fn Batcher.advance(self, id: Str, review: Review, waiting: Waiting) {
     :expired => @records.discard(id)
   }
 
-  report_outcome(id, review, waiting.uploads, verdict)
+  report_outcome(id, review, waiting.uploads, verdict, @skip_list)
+  verdict
 }
 
 // Goes through the uploads in order of arrival, until the inspection is whole. It writes nothing.
@@ -352,13 +359,23 @@ fn Batcher.stage_needed(self, id: Str, draft: Draft, uploads: [Upload], stays_op
     }
   }
 
-  needed = uploads.filter(upload => draft.needs(upload, stays_open))
+  needed = uploads.filter(upload => {
+    draft.needs(upload, stays_open)
+      and not draft.skips(upload, @skip_list, is_whole: not stays_open)
+  })
+
   for piece, copies in needed.group_by(upload => upload.piece) {
     @records.stage(id, piece, @inbox.download_any(copies))
   }
 }
 
-fn report_outcome(id: Str, review: Review, uploads: [Upload], verdict: Verdict) {
+fn report_outcome(
+  id: Str,
+  review: Review,
+  uploads: [Upload],
+  verdict: Verdict,
+  skip_list: Set<Text>,
+) {
   draft = review.draft
   received = draft.manifest_among(uploads)
   if received is some(manifest) and manifest.revision > 1 {
@@ -373,14 +390,19 @@ fn report_outcome(id: Str, review: Review, uploads: [Upload], verdict: Verdict) 
     }
     :complete(manifest) => {
       report("committed {id}")
-      report_unlisted(id, draft.unlisted(manifest, uploads))
+      report_unlisted(id, draft.unlisted(manifest, uploads, skip_list))
     }
-    :expired => report_discard(id, draft, uploads)
+    :expired => report_discard(id, draft, uploads, skip_list)
   }
 
   for at, upload in uploads {
-    objection = review.objection(at, upload) else continue
     piece = upload.piece
+    if draft.skips(upload, skip_list, is_whole: verdict is :complete(_)) {
+      if verdict is not :incomplete { report_ignored(id, piece, Objection.skipped.message) }
+      continue
+    }
+
+    objection = review.objection(at, upload) else continue
     if objection is not :unlisted {
       report_ignored(id, piece, objection.message)
     } else if verdict is :incomplete {
@@ -389,14 +411,14 @@ fn report_outcome(id: Str, review: Review, uploads: [Upload], verdict: Verdict) 
   }
 }
 
-fn report_discard(id: Str, draft: Draft, uploads: [Upload]) {
+fn report_discard(id: Str, draft: Draft, uploads: [Upload], skip_list: Set<Text>) {
   report("discarded {id}")
   manifest = draft.manifest else return report("missing the manifest of {id}")
   for piece in draft.missing(manifest, uploads) {
     report("missing {piece.kind.name} {piece.name} of {id}")
   }
 
-  report_unlisted(id, draft.unlisted(manifest, uploads))
+  report_unlisted(id, draft.unlisted(manifest, uploads, skip_list))
 }
 
 fn report_unlisted(id: Str, unlisted: Set<Piece>) {

@@ -20,7 +20,7 @@ claim never uses network except [
 ]
 
 // Gathers the pieces of pipe inspections, and commits or discards each inspection.
-data Options is cli.Cli {
+data Options {
   once: Bool,              // deal with what's waiting or due now, and exit
   poll: Period = 5s,       // how long to wait between looks for work
   jobs: Jobs = 4,          // how many inspections to work on at once
@@ -28,9 +28,13 @@ data Options is cli.Cli {
   timeout: Period = 30s,   // how long each attempt at a call may take
   attempts: Attempts = 4,  // how many times to try a call
   grace: Period = 8s,      // how long work may go on after SIGTERM or Ctrl-C
+  skip: List<Name>,        // leave pieces with exactly this name alone
 }
 
+Options is cli.Cli { skip as "--skip NAME" }
+
 type Period = Duration where it > 0s, "must be more than 0s"
+type Name = Text where not it.is_empty(), "can't be empty"
 
 fn connect(options: Options) -> Batcher {
   patience = Patience { timeout: options.timeout, attempts: options.attempts }
@@ -38,6 +42,7 @@ fn connect(options: Options) -> Batcher {
     inbox: inbox.from_env(patience),
     records: records.from_env(patience),
     time_allowed: options.deadline,
+    skip_list: Set.of(options.skip),
   }
 }
 

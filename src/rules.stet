@@ -27,6 +27,7 @@ pub type Verdict = complete(Manifest) | incomplete | expired
 pub table Objection | message: LogLine {
   late              | "it came after the deadline"
   damaged           | "it was damaged on its way to the inbox"
+  skipped           | "it's on the skip list"
   unlisted          | "the manifest doesn't list it"
   unusable_manifest | "it isn't a usable manifest"
   other_manifest    | "the inspection has another manifest"
@@ -91,11 +92,27 @@ pub fn Draft.needs(self, upload: Upload, stays_open: Bool) -> Bool {
     and (stays_open or (@manifest is some(manifest) and manifest.pieces.has(upload.piece)))
 }
 
-// Returns the pieces that have arrived and that the manifest doesn't list.
-pub fn Draft.unlisted(self, manifest: Manifest, uploads: [Upload]) -> Set<Piece> {
+// Whether this upload is left alone. A whole inspection can't be committed without a piece that its
+// manifest lists, and mustn't be discarded, so that piece is staged whatever it's called.
+pub fn Draft.skips(self, upload: Upload, skip_list: Set<Text>, is_whole: Bool) -> Bool {
+  skip_list.has(upload.piece.name)
+    and upload.is_sound_piece(@deadline)
+    and not @staged.has(upload.piece)
+    and not (is_whole and @manifest is some(manifest) and manifest.pieces.has(upload.piece))
+}
+
+// Returns the pieces that have arrived, that the manifest doesn't list and that aren't skipped.
+pub fn Draft.unlisted(
+  self,
+  manifest: Manifest,
+  uploads: [Upload],
+  skip_list: Set<Text>,
+) -> Set<Piece> {
   var unlisted = @staged.difference(manifest.pieces)
   for upload in uploads {
-    if upload.is_sound_piece(@deadline) and not manifest.pieces.has(upload.piece) {
+    if upload.is_sound_piece(@deadline)
+        and not manifest.pieces.has(upload.piece)
+        and not skip_list.has(upload.piece.name) {
       unlisted.add(upload.piece)
     }
   }

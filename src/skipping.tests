@@ -1,0 +1,199 @@
+// These tests run the real main while stray files come along with the inspection elm. Uploads get
+// the ids u1, u2 and so on, in the order in which they're sent.
+import server/scenarios { FakeResponse, Peers, checkpoint, run_command }
+import ./fakes { File, Services, committed, file, manifest, staged, with_services }
+
+with scenarios, Peers = Services.new()
+
+const usual_skips = "--skip Thumbs.db --skip .DS_Store"
+
+fn pipe() -> File { file("header", "pipe", "MH12-MH13") }
+fn photo(name: Str) -> File { file("photo", name, "pixels of {name}") }
+fn thumbs() -> File { photo("Thumbs.db") }
+fn survey() -> List<File> { [pipe(), photo("a.jpg"), photo("b.jpg")] }
+fn m1() -> File { File { ..manifest("elm", survey()), name: "m1" } }
+
+fn send(files: [File]) { Peers.upload("elm", files) }
+
+// Returns the lines of a run that succeeds.
+fn run_once(skips: Str = usual_skips) -> List<Text> {
+  run = run_command("--once {skips}")
+  expect run.exit_code == 0 and run.stderr == ""
+  run.stdout.lines().map(line => "{line}")
+}
+
+fn refuse_to_stage(sent: File) {
+  call = "PUT /inspections/elm/pieces/{sent.kind}/{sent.piece().sha256}"
+  Peers.break_call(call, FakeResponse { status: 415 })
+}
+
+fn holding(name: Str) -> Text { "holding photo {name} of elm: the manifest doesn't list it" }
+
+const waiting_for_b = "waiting for photo b.jpg of elm"
+const skipped_thumbs = "ignored photo Thumbs.db of elm: it's on the skip list"
+
+test "a skipped file holds nothing up, and stays in the inbox until the commit" {
+  with_services(() => {
+    since = checkpoint()
+    send([pipe(), thumbs(), photo("a.jpg"), m1()])
+    refuse_to_stage(thumbs())
+    expect run_once() == [waiting_for_b]
+    expect Peers.status("elm") == staged([pipe(), photo("a.jpg")])
+    expect Peers.waiting_names() == ["Thumbs.db"]
+    expect run_once() == [] and since.outgoing_calls("POST /uploads/clear").size == 1
+
+    send([photo("b.jpg")])
+    expect run_once() == ["committed elm", skipped_thumbs]
+    expect Peers.status("elm") == committed(survey()) and Peers.waiting_count() == 0
+    expect since.outgoing_calls("GET /uploads/u2").is_empty()
+  })
+}
+
+test "a skipped upload starts the clock, and each gets its line at the discard" {
+  with_services(() => {
+    send([thumbs(), thumbs(), file("codes", ".DS_Store", "icons")])
+    for number in 1..=3 {
+      Peers.break_call("GET /uploads/u{number}", FakeResponse { status: 500 })
+    }
+
+    if each(false, true) { expect run_once() == [] }
+    Peers.pass_time(5h)
+    send([pipe()])
+    expect run_once() == [] and Peers.status("elm") == staged([pipe()])
+    Peers.pass_time(19h - 1us)
+    expect run_once() == []
+
+    Peers.pass_time(1us)
+    expect run_once() == [
+      "discarded elm",
+      "missing the manifest of elm",
+      skipped_thumbs,
+      skipped_thumbs,
+      "ignored codes .DS_Store of elm: it's on the skip list",
+    ]
+    expect Peers.status("elm") is :discarded and Peers.waiting_count() == 0
+  })
+}
+
+test "only a whole, exact name is skipped, and never a manifest" {
+  with_services(() => {
+    pieces: List<File> = [pipe(), photo("a.jpg"), photo("thumbs.db"), photo("old/Thumbs.db")]
+    send(pieces + [File { ..m1(), name: "Thumbs.db" }])
+    expect run_once("{usual_skips} --skip '*.db'")
+      == [waiting_for_b, holding("thumbs.db"), holding("old/Thumbs.db")]
+    expect Peers.status("elm") == staged(pieces) and Peers.waiting_count() == 0
+  })
+}
+
+test "any kind of piece is skipped, however odd its name" {
+  stray = file(each("header", "codes", "photo"), each(" ", "a, b", "--once", "*", "café=1"), "junk")
+  with_services(() => {
+    send([stray, pipe()])
+    expect run_once("'--skip={stray.name}'") == []
+    expect Peers.status("elm") == staged([pipe()]) and Peers.waiting_names() == [stray.name]
+  })
+}
+
+test "a damaged or late upload, or a straggler, isn't skipped" {
+  ignored = "ignored photo Thumbs.db of elm"
+  with_services(() => {
+    send([pipe(), photo("a.jpg")])
+    Peers.receive("elm", thumbs(), "torn")
+    send([m1()])
+    expect run_once() == [waiting_for_b, "{ignored}: it was damaged on its way to the inbox"]
+    expect Peers.waiting_count() == 0
+
+    Peers.pass_time(24h)
+    send([thumbs()])
+    expect run_once()
+      == ["discarded elm", "missing photo b.jpg of elm", "{ignored}: it came after the deadline"]
+    expect Peers.waiting_count() == 0
+
+    send([thumbs()])
+    expect run_once() == ["{ignored}: the inspection is already discarded"]
+    expect Peers.waiting_count() == 0
+  })
+}
+
+test "a staged piece and its repeats aren't skipped, but other bytes under its name are" {
+  with_services(() => {
+    send([pipe(), thumbs(), photo("a.jpg"), m1()])
+    expect run_once() == [waiting_for_b]
+    expect run_once(skips: "") == [holding("Thumbs.db")] and Peers.waiting_count() == 0
+    expect Peers.status("elm") == staged([pipe(), thumbs(), photo("a.jpg")])
+    if each(false, true) {
+      send([thumbs()])
+      expect run_once() == [holding("Thumbs.db")] and Peers.waiting_count() == 0
+    }
+
+    var lines: List<Text> = [
+      "committed elm",
+      "ignored photo Thumbs.db of elm: the manifest doesn't list it",
+    ]
+    send([thumbs(), photo("b.jpg")])
+    if each(false, true) {
+      send([file("photo", "Thumbs.db", "other bytes")])
+      lines.push(skipped_thumbs)
+    }
+
+    expect run_once() == lines
+    expect Peers.status("elm") == committed(survey()) and Peers.waiting_count() == 0
+  })
+}
+
+test "an empty or missing name is a bad option" {
+  with_services(() => {
+    since = checkpoint()
+    run = run_command(
+      each("--once --skip ''", "--once --skip", "--skip --once", "--skip a --skip=")
+    )
+    expect run.exit_code == 2 and run.stderr.contains("--skip")
+    expect since.outgoing_calls("").is_empty()
+  })
+}
+
+test "--help lists --skip" {
+  with_services(() => { expect run_command("--help").stdout.contains("--skip NAME") })
+}
+
+// ## A file on the skip list that the manifest lists
+
+fn listing_thumbs() -> File { manifest("elm", survey() + [thumbs()]) }
+
+test "a listed file is skipped until the inspection is whole, and then it's filed" {
+  with_services(() => {
+    send([pipe(), thumbs(), photo("a.jpg")])
+    if each(false, true) {
+      send([m1()])
+      expect run_once() == [waiting_for_b]
+    }
+
+    send([listing_thumbs().revised("2")])
+    expect run_once() == ["accepted revision 2 of elm", waiting_for_b]
+    expect Peers.waiting_names() == ["Thumbs.db"]
+
+    send([photo("b.jpg")])
+    Peers.pass_time(each(0s, 48h))
+    expect run_once() == ["committed elm"]
+    expect Peers.status("elm") == committed(survey() + [thumbs()]) and Peers.waiting_count() == 0
+  })
+}
+
+test "a listed file that's refused holds up only a commit, and the inspection isn't lost" {
+  with_services(() => {
+    send([pipe(), thumbs(), photo("a.jpg"), listing_thumbs()])
+    refuse_to_stage(thumbs())
+    expect run_once() == [waiting_for_b]
+    if each(false, true) {
+      send([photo("b.jpg")])
+      Peers.pass_time(24h)
+      run = run_command("--once {usual_skips}")
+      expect run.exit_code == 1 and run.stderr.contains("photo Thumbs.db")
+      Peers.repair()
+      expect run_once() == ["committed elm"]
+    } else {
+      Peers.pass_time(24h)
+      expect run_once() == ["discarded elm", "missing photo b.jpg of elm", skipped_thumbs]
+    }
+  })
+}
