@@ -2,7 +2,7 @@
 // so on, in the order in which they're sent.
 import server/scenarios { CommandResult, FakeResponse, Peers, checkpoint, run_command }
 import ./fakes {
-  File, Services, Status, committed, file, header, manifest, photo, staged, with_services,
+  File, Services, Status, committed, file, header, manifest, photo, skipping, staged, with_services,
 }
 
 with scenarios, Peers = Services.new()
@@ -24,7 +24,7 @@ fn staging(sent: File) -> Text {
   "PUT /inspections/elm/pieces/{sent.kind}/{sent.piece().sha256}"
 }
 
-fn run_once() -> CommandResult { run_command("--once --timeout 2s") }
+fn run_once(options: Str = "") -> CommandResult { run_command("--once --timeout 2s {options}") }
 
 // Checks that the run failed, and returns what its one line about that says went wrong.
 fn complaint_of(run: CommandResult) -> Text {
@@ -243,8 +243,18 @@ fn Item.file(self) -> File {
   }
 }
 
+fn Item.is_piece_named_in(self, skips: [File]) -> Bool {
+  sent = @file()
+  sent.kind != "manifest" and skips.any(skip => skip.name == sent.name)
+}
+
 // How one run has to leave the inspection, or none if it has to be left for later.
-fn expected_status(sendings: [Sending], refusals: Refusals, is_due: Bool) -> Status? {
+fn expected_status(
+  sendings: [Sending],
+  refusals: Refusals,
+  is_due: Bool,
+  skips: [File],
+) -> Status? {
   sound = sendings.filter(sending => sending.flaw is none)
   served = sound.filter(sending => sending.fault is none).map(sending => sending.item.original)
 
@@ -267,8 +277,8 @@ fn expected_status(sendings: [Sending], refusals: Refusals, is_due: Bool) -> Sta
   if standing is not none and refusals.manifest is not none { return none }
 
   needed = sound.map(sending => sending.item).filter(item => {
-    item.file().kind != "manifest"
-      and (not is_whole or item is :header or item == standing?.listed_photo())
+    if is_whole { return item is :header or item == standing?.listed_photo() }
+    item.file().kind != "manifest" and not item.is_piece_named_in(skips)
   })
 
   if not needed.all(item => served.has(item.original)) { return none }
@@ -305,7 +315,9 @@ test "a run goes as far as the calls that work allow" (
   later: List<Sending>,
   refusals: Refusals,
   is_due: Bool,
+  skip_list: [Item?; 3],
 ) {
+  skips = skip_list.filter_map(item => item?.file())
   with_services(() => {
     survey: List<Sending> = [
       Sending { item: :header, fault: faults[0] },
@@ -316,9 +328,17 @@ test "a run goes as far as the calls that work allow" (
     if refusals.manifest is some(fault) { break_call("PUT /inspections/elm/manifest", fault) }
     if refusals.header is some(fault) { break_call(staging(header()), fault) }
 
-    run = run_once()
-    if expected_status(sent, refusals, is_due) is some(status) {
-      expect run.exit_code == 0 and Peers.status("elm") == status and Peers.waiting_count() == 0
+    run = run_once(skipping(skips))
+    if expected_status(sent, refusals, is_due, skips) is some(status) {
+      expect run.exit_code == 0 and Peers.status("elm") == status
+      skipped = sent.count(sending => {
+        sending.flaw is none
+          and sending.item.is_piece_named_in(skips)
+          and not (status is :committed(filed) and filed.has(sending.item.file().piece()))
+      })
+
+      (kept, reported) = if status is :staged(_) { (skipped, 0) } else { (0, skipped) }
+      expect Peers.waiting_count() == kept and run.stdout.count("on the skip list") == reported
     } else {
       expect run.exit_code == 1 and run.stdout == ""
       expect Peers.status("elm") is :staged(_) and Peers.waiting_count() == sent.size

@@ -46,6 +46,9 @@ pub fn File.revised(self, revision: Str) -> File {
   File { ..self, contents: concat([`{"revision": `, revision, ", ", @contents[1..]]) }
 }
 
+// The options that put these files' names on the skip list.
+pub fn skipping(files: [File]) -> Text { files.map(sent => "--skip {sent.name}").join(" ") }
+
 fn digest(contents: [u8]) -> Text { codec.hex(sha256.sha256(contents)) }
 
 data Upload is Json { id: Text, piece: Piece, declared_sha256: Text, received_at: Moment }

@@ -6,11 +6,17 @@ import server/scenarios {
   Behavior, PeerResponse, Peers, checkpoint, run_command, set_peer, set_peer_behavior,
   start_command, wait,
 }
-import ./fakes { File, Services, Status, codes, committed, header, manifest, photo, with_services }
+import ./fakes {
+  File, Services, Status, codes, committed, header, manifest, photo, skipping, with_services,
+}
 
 with scenarios, Peers = Services.new()
 
-fn run_once() -> Int { run_command("--once --deadline 1h --timeout 2s").exit_code }
+fn run_once() -> Int { run_with("") }
+
+fn run_with(options: Str) -> Int {
+  run_command("--once --deadline 1h --timeout 2s {options}").exit_code
+}
 
 fn whole(id: Str) -> List<File> { [photo(), manifest(id, [header(), photo()]), header()] }
 
@@ -116,9 +122,9 @@ test "a photo that's held up on the network until after the discard isn't staged
 
 // Kills a worker while the call with this number is on its way, and the call still takes effect.
 // Returns false if the worker finished before that.
-fn kill_during(call: Int, jobs: Int = 1) -> Bool {
+fn kill_during(call: Int, jobs: Int = 1, options: Str = "") -> Bool {
   for peer in ["inbox", "records"] { set_peer(peer, :slow(1s), optional: true) }
-  process = start_command("--once --deadline 1h --jobs {jobs}")
+  process = start_command("--once --deadline 1h --jobs {jobs} {options}")
   is_running = process.wait_for_exit(1s * call + 500ms) is none
   if is_running { process.signal(:kill) }
   for peer in ["inbox", "records"] { set_peer(peer, :ok) }
@@ -198,6 +204,42 @@ test "two workers agree, while corrections come" {
   })
 }
 
+// ## Skipping
+
+test "whatever fails, a skipped piece is kept for a correction to list" {
+  skips = skipping([codes()])
+  with_services(() => {
+    Peers.upload("elm", [codes()] + whole("elm")[1..])
+    _ = simulate(() => run_with(skips))
+
+    Peers.upload("elm", [manifest("elm", [header(), codes()]).revised("2")])
+    expect run_with(skips) == 0 and Peers.waiting_count() == 0
+    expect Peers.status("elm") == committed([header(), codes()])
+  })
+}
+
+test "two workers agree, though only one skips a listed piece" {
+  skips = skipping([photo()])
+  (first, second) = if each(true, false) { (skips[..], "") } else { ("", skips[..]) }
+  with_services(() => {
+    Peers.upload("elm", whole("elm")[..2])
+    _ = simulate(
+      only: [],
+      () => tasks.all(
+        () => run_with(first),
+        () => {
+          wait(1ms * Sim.below(100))
+          Peers.upload("elm", [header(), manifest("elm", [header()]).revised("2")])
+          run_with(second)
+        },
+      ),
+    )
+
+    expect run_with(skips) == 0 and Peers.waiting_count() == 0
+    expect Peers.status("elm") == committed([header(), photo()])
+  })
+}
+
 // ## A model
 
 // Both inspections use the same names and bytes for their pieces.
@@ -230,8 +272,8 @@ data Sending {
   revision: Edition? = none,
 }
 
-// A late step comes 30 minutes after the one before.
-data Step { is_late: Bool, sendings: List<Sending>, then: Run }
+// A late step comes 30 minutes after the one before. Its run skips the names of `skips`.
+data Step { is_late: Bool, sendings: List<Sending>, then: Run, skips: [Item?; 3] }
 
 fn retaken_photo() -> File { File { ..photo(), contents: [0xff, 0xd8] } }
 
@@ -269,7 +311,8 @@ fn Item.listed(self) -> List<Item>? {
   }
 }
 
-// How an inspection has to end. It depends on its own uploads alone, and not on when workers ran.
+// How an inspection has to end. It depends on its own uploads alone, and not on when workers ran
+// or what they skipped.
 fn expected_ending(street: Street, steps: [Step]) -> Status {
   var minutes = 0, has_begun = false, arrived = List<Item>()
   var standing: List<Item>? = none, revision = 0
@@ -307,15 +350,18 @@ fn Step.play(self) {
     }
   }
 
+  skips = skipping(
+    @skips.filter_map(item => Sending { to: :elm, item: try item, mishap: :none_at_all }.file())
+  )
   match @then {
     :no_run => {}
-    :clean => _ = run_once()
+    :clean => _ = run_with(skips)
     :flaky_pair => {
       for peer in ["inbox", "records"] { set_peer(peer, :flaky(40), optional: true) }
-      _ = tasks.map_index(2, _ => run_command("--once --deadline 1h --timeout 2s --attempts 2"))
+      _ = tasks.map_index(2, _ => run_with("--attempts 2 {skips}"))
       for peer in ["inbox", "records"] { set_peer(peer, :ok) }
     }
-    :killed(call) => _ = kill_during(call, jobs: 2)
+    :killed(call) => _ = kill_during(call, jobs: 2, options: skips)
   }
 }
 
