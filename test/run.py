@@ -3,7 +3,7 @@
 # short ones. It's killed partway, started again, and stopped by SIGTERM. SCALE multiplies the sizes.
 # Then each kind of call has its reply lost or cut short, or stalls and takes effect much later.
 # Last, it has to outlast replies that claim a vast size, follow a manifest through every revision,
-# and stop while its output is unread.
+# skip many stray files, and stop while its output is unread.
 import contextlib
 import functools
 import hashlib
@@ -299,6 +299,22 @@ for revision in range(1, 1000):
 expected["revised"] = as_set(kept)
 replaced = [f"ignored manifest m{n} of revised: the inspection has another manifest" for n in range(501, 999)]
 assert run_once().splitlines() == ["accepted revision 999 of revised", "committed revised", *replaced] and not held
+
+# Each photo comes with a stray file that can't be fetched. Those wait in the inbox for the commit.
+kept = [upload("strays", "header", "pipe.json", b"{}")]
+stray_count = 1000 * SCALE
+for n in range(stray_count):
+    upload("strays", "photo", "Thumbs.db", b"thumb %d" % n)
+    kept.append(upload("strays", "photo", f"{n}.jpg", b"%d" % n))
+
+strays = {each["id"] for each in waiting["strays"].values() if each["piece"]["name"] == "Thumbs.db"}
+overstated.update(strays)
+assert run_once("--skip", "Thumbs.db") == "" and set(held) == strays
+
+expected["strays"] = as_set(kept)
+upload("strays", "manifest", "manifest.json", json.dumps({"inspection": "strays", "pieces": kept}).encode())
+skipped = ["ignored photo Thumbs.db of strays: it's on the skip list"] * stray_count
+assert run_once("--skip", "Thumbs.db").splitlines() == ["committed strays", *skipped] and not held
 
 # A worker that's waiting to print still stops when it's asked to, and the next run clears up.
 reader, writer = full_pipe()
