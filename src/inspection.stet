@@ -57,18 +57,43 @@ pub fn Batcher.visit(self, id: Str) fails service.Failure | io.Error {
       }
   }
 
-  // An open inspection's uploads are cleared only after those very uploads have been dealt with.
-  claim before Inbox.clear(_, cleared) {
-    if last Batcher.record_for returned :open(_) {
-      any Batcher.advance(_, _, _, handled) returned _ { handled.uploads == cleared }
+  // A piece that's on the skip list is moved only if a commit needs it, so it holds up nothing
+  // else.
+  claim before Inbox.download(_, fetched) {
+    if fetched.piece.kind is not :manifest and @skip_list.has(fetched.piece.name) {
+      is_to_be_filed(fetched.piece)
     }
   }
 
-  // Whatever is cleared was listed for this inspection, and nothing that it needs is lost.
-  claim before Inbox.clear(_, cleared) {
-    any Inbox.waiting(_, asked) returned listed { asked == id and listed.uploads == cleared }
+  claim before Records.stage(_, _, piece, _) {
+    if @skip_list.has(piece.name) { is_to_be_filed(piece) }
   }
 
+  // An open inspection's uploads are cleared only after those very uploads have been dealt with.
+  claim before Inbox.clear(_, cleared) {
+    if last Batcher.record_for returned :open(_) {
+      any Batcher.advance(_, _, _, handled) returned _ {
+        every upload in cleared { handled.uploads.has(upload) }
+      }
+    }
+  }
+
+  // It clears just what was listed for this inspection, less what's skipped if that stays open.
+  claim before Inbox.clear(_, cleared) {
+    any Inbox.waiting(_, asked) returned listed {
+      asked == id
+        and any Batcher.record_for(_, _, _) returned record {
+          if record is :open(found) and not is_settled(id) {
+            cleared
+              == listed.uploads.filter(upload => not rules.is_stray(found, upload, @skip_list))
+          } else {
+            cleared == listed.uploads
+          }
+        }
+    }
+  }
+
+  // Nothing that the inspection needs is lost, whatever is on the skip list.
   claim before Inbox.clear(_, cleared) {
     any Batcher.record_for(_, inspection, _) returned record {
       inspection == id and match record {
@@ -114,13 +139,22 @@ pub fn Batcher.visit(self, id: Str) fails service.Failure | io.Error {
   claim before Batcher.record_for(_, _, _) { Inbox.waiting(_, id) returned _ }
   claim Inbox.waiting.calls.size <= 1
 
-  // A visit that succeeds has done its work: it took an open inspection on, and emptied its inbox.
+  // A visit that succeeds has done its work: it took an open inspection on, and emptied its inbox
+  // of all but the skipped uploads of one that stays open.
   claim if succeeds {
     Batcher.advance returned _ or Batcher.record_for returned :committed | :discarded
   }
 
   claim if succeeds {
-    any Inbox.waiting(_, _) returned listed { listed.uploads.is_empty() or Inbox.clear returned _ }
+    any Inbox.waiting(_, _) returned listed {
+      listed.uploads.is_empty()
+        or Inbox.clear returned _
+        or any Batcher.record_for(_, _, _) returned record {
+          record is :open(found)
+            and not is_settled(id)
+            and every upload in listed.uploads { rules.is_stray(found, upload, @skip_list) }
+        }
+    }
   }
 
   var waiting = @inbox.waiting(id)
@@ -195,7 +229,7 @@ fn Batcher.advance(self, id: Str, review: Review, waiting: Waiting) -> Verdict {
       Records.discard returned _
     } else {
       every upload in waiting.uploads {
-        if rules.may_belong(review.draft, upload, true) {
+        if rules.may_belong(review.draft, upload, true) and not @skip_list.has(upload.piece.name) {
           review.draft.staged.has(upload.piece) or Records.stage(_, id, upload.piece, _) returned _
         }
       }
@@ -353,7 +387,8 @@ fn Batcher.stage_needed(self, id: Str, draft: Draft, uploads: [Upload], stays_op
   claim before Records.stage(_, _, piece, contents) { pieces.digest_of(contents) == piece.sha256 }
   claim if succeeds {
     every upload in uploads {
-      if rules.may_belong(draft, upload, stays_open) {
+      if rules.may_belong(draft, upload, stays_open)
+          and not (stays_open and @skip_list.has(upload.piece.name)) {
         draft.staged.has(upload.piece) or Records.stage(_, id, upload.piece, _) returned _
       }
     }
@@ -365,6 +400,11 @@ fn Batcher.stage_needed(self, id: Str, draft: Draft, uploads: [Upload], stays_op
   })
 
   for piece, copies in needed.group_by(upload => upload.piece) {
+    prove every upload in copies { upload.piece == piece and needed.has(upload) }
+    prove if @skip_list.has(piece.name) {
+      not stays_open and draft.manifest is some(manifest) and manifest.pieces.has(piece)
+    }
+
     @records.stage(id, piece, @inbox.download_any(copies))
   }
 }
@@ -443,6 +483,15 @@ fn report(line: LogLine) {
 
 spec fn is_settled(id: Str) -> Bool {
   Records.commit(_, id, _) returned _ or Records.discard(_, id) returned _
+}
+
+// The inspection was found to be whole, and its manifest lists this piece.
+spec fn is_to_be_filed(piece: Piece) -> Bool {
+  any Batcher.review(_, _, _, uploads) returned review {
+    rules.is_whole(review.draft, uploads)
+      and review.draft.manifest is some(manifest)
+      and manifest.pieces.has(piece)
+  }
 }
 
 // The open record either has what it needs from this upload, or can never have a use for it.

@@ -95,6 +95,9 @@ pub fn Draft.needs(self, upload: Upload, stays_open: Bool) -> Bool {
 // Whether this upload is left alone. A whole inspection can't be committed without a piece that its
 // manifest lists, and mustn't be discarded, so that piece is staged whatever it's called.
 pub fn Draft.skips(self, upload: Upload, skip_list: Set<Text>, is_whole: Bool) -> Bool {
+  claim result
+    == (is_stray(self, upload, skip_list) and not (is_whole and may_belong(self, upload, false)))
+
   skip_list.has(upload.piece.name)
     and upload.is_sound_piece(@deadline)
     and not @staged.has(upload.piece)
@@ -218,6 +221,13 @@ pub spec fn may_belong(draft: Draft, upload: Upload, stays_open: Bool) -> Bool {
   is_intact_and_in_time(upload, draft.deadline)
     and upload.piece.kind is not :manifest
     and (stays_open or (draft.manifest is some(manifest) and manifest.pieces.has(upload.piece)))
+}
+
+// The skip list applies to this upload, unless a whole inspection needs it.
+pub spec fn is_stray(draft: Draft, upload: Upload, skip_list: Set<Text>) -> Bool {
+  skip_list.has(upload.piece.name)
+    and may_belong(draft, upload, true)
+    and not draft.staged.has(upload.piece)
 }
 
 spec fn has_arrived(draft: Draft, uploads: [Upload], piece: Piece) -> Bool {
