@@ -5,6 +5,7 @@ A worker that gathers the separately uploaded pieces of pipe inspections. It fet
 - **The deadline clock starts when the inbox receives an inspection's first upload.** Only the inbox's clock counts, so a worker that was down for days still commits what arrived in time.
 - **A crew can correct its manifest** by sending one with a higher `revision`, until the inspection is whole or its deadline passes. The order of arrival decides, however late the worker looks. Sending a manifest again asks what's lacking.
 - **An unlisted piece is held,** in case a correction lists it. If none does, it's reported and left out. It doesn't stop the commit.
+- **Stray files can be skipped by name.** With `--skip Thumbs.db`, an intact, in-time piece of exactly that name isn't fetched or staged. It waits in the inbox, and is reported and cleared at the commit or the discard. But if an inspection is whole and its manifest lists that piece, it's filed like any other.
 - **Sending a piece again helps.** If an upload can't be fetched, a copy that came intact and in time stands in for it.
 - **The worker keeps no state.** You can kill it at any moment, and run several at once.
 
@@ -15,6 +16,7 @@ A worker that gathers the separately uploaded pieces of pipe inspections. It fet
     export RECORDS_URL=http://127.0.0.1:8080/records RECORDS_TOKEN=your-token
     tmp/main                                # polls until SIGTERM or Ctrl-C
     tmp/main --once --deadline 2h --jobs 8  # deals with what's waiting or due, and exits
+    tmp/main --skip Thumbs.db --skip x.tmp  # leaves pieces with those names alone
     tmp/main --help                         # lists the options, such as timeouts and retries
 
 It prints what it does, and reports failures on standard error.
@@ -23,6 +25,7 @@ It prints what it does, and reports failures on standard error.
     holding photo joint-2.jpg of elm: the manifest doesn't list it
     accepted revision 2 of elm
     committed elm
+    ignored photo Thumbs.db of elm: it's on the skip list
     discarded oak
     missing photo crack.jpg of oak
     ignored photo crack.jpg of oak: the inspection is already discarded
@@ -32,18 +35,19 @@ When it's asked to stop, it starts on no more inspections, gives those under way
 
 ## What's proved
 The numbers are those of the rules in [NOTES.md](NOTES.md). These hold for each visit that the worker makes to an inspection, going by what the two services told it:
-- **The manifest (1, 8).** It starts from the record's manifest, and takes the uploads in order. One replaces the standing manifest just when it's an intact, in-time, usable manifest that's the first or has a higher revision, and isn't a copy of the standing one. It passes over any other intact, in-time manifest only once it has fetched a copy. A manifest is usable just when SERVICES.md says, and is read as exactly the revision and pieces that the crew gave, as long as their names are valid Unicode.
+- **The manifest (1, 8).** It starts from the record's manifest, and takes the uploads in order. One replaces the standing manifest just when it's an intact, in-time, usable manifest that's the first or has a higher revision, and isn't a copy of the standing one. It passes over any other intact, in-time manifest only once it has fetched a copy. A manifest is usable just when SERVICES.md says, and is read as exactly the revision and pieces that the crew gave, as long as their names are valid Unicode. Which ways of writing a revision count, such as `2.0` but not `1e2`, is only tested.
 - **Order of arrival (7).** It stops taking uploads exactly when every piece of the manifest then standing is staged or has come, and judges by that manifest.
 - **Storing (7, 8).** It stores only the standing manifest, and only if the record has none or a lower revision. That's done before anything is staged or committed.
 - **Capitals (3).** A declared or listed digest means the same whichever of its letters are capitals.
 - **Copies (1).** It fetches only uploads that came intact and in time. Given an upload's copies, it gives up only once the fetch of each has failed. That it finds all of the copies, and tries the oldest first, is only tested.
 - **Staging (1).** It stages only a piece that came intact and in time, with the bytes that its digest names, and if the inspection is whole, only a listed one.
+- **Skipping (9).** It fetches or stages a header, codes or a photo whose name is on the skip list only if the inspection is whole and its manifest lists that piece. All the other points here hold whatever is on the list.
 - **Commits (1).** It asks to commit exactly the manifest's pieces, and only when every one has been staged.
 - **Settling (2).** It settles the inspection at most once, retries aside, and only if it found the record open.
 - **The deadline (3).** It opens a record only for this inspection, with the time of the first upload in the inbox's list plus the time allowed.
 - **Discards (3, 4).** It asks for a discard only when the record's deadline has passed and there's no usable manifest, or a listed piece hasn't arrived intact and in time. It doesn't first store a manifest, stage or clear anything, so a refusal of those can't hold the discard up.
 - **Finishing (3, 4).** If it finds the record open and doesn't fail, it has committed the inspection if that was whole, and otherwise discarded it if its deadline had passed.
-- **Clearing (5).** It clears only uploads that were listed for this inspection, and only after reading its record. While that stays open, every intact, in-time piece has been staged first, listed or not, and no usable manifest among them has a higher revision than the record's, unless it's a copy of the one that the record had.
+- **Clearing (5).** It clears only uploads that were listed for this inspection, and only after reading its record. While that stays open, it leaves exactly the skipped uploads, every intact, in-time piece that it clears has been staged first, listed or not, and no usable manifest among them has a higher revision than the record's, unless it's a copy of the one that the record had.
 - While one manifest stands, more uploads or more time can't make a complete inspection count as incomplete, and later uploads can't make an expired one count as complete.
 
 Only a visit calls the services, apart from the three calls that look for work. Storing a manifest, staging, committing and discarding count as done only if the HTTP call succeeded. The body of each write holds just the deadline, manifest, bytes, pieces or upload ids that it was given. The running worker prints to standard output only by a call that a stop can interrupt.
@@ -57,9 +61,9 @@ Only a visit calls the services, apart from the three calls that look for work. 
 
 ## What's only tested
 - What the proofs stop at is tested against fakes that keep the services' promises, and that fail a test if a needed piece or manifest is cleared. The tests lose and delay calls, kill the worker at each call, and run two workers at once.
-- Generated histories of two inspections are compared with a model. They have late, damaged, repeated and unlisted uploads, digests in capitals, other bytes under a listed name, unusable, rival and corrected manifests, failing services and kills.
-- Single runs are compared with another model while some calls always fail: fetching any of the uploads and their copies, storing a manifest or a correction, and staging the header.
+- Generated histories of two inspections are compared with a model. They have late, damaged, repeated and unlisted uploads, digests in capitals, other bytes under a listed name, unusable, rival and corrected manifests, failing services, kills, and a skip list that changes from run to run.
+- Single runs are compared with another model while some calls always fail: fetching any of the uploads and their copies, storing a manifest or a correction, and staging the header. They have skip lists too.
 - Rule 6 is tested with up to 76 inspections that stall at every poll, ahead of sound ones and behind them.
 - Finding work is tested with each of its calls refused, failing, stalled or garbled.
 - The options, timeouts, stopping and the printed lines. A failure's line is checked for each call that a visit makes.
-- test/run.py runs the built worker over real sockets, at size and through a kill. It then loses the reply to each kind of call, stalls each and lets it take effect late, cuts each read's reply short, and overstates each reply's size, once with a copy to stand in. It also sends all 999 revisions of a manifest, and stops the worker while its output is unread.
+- test/run.py runs the built worker over real sockets, at size and through a kill. It then loses the reply to each kind of call, stalls each and lets it take effect late, cuts each read's reply short, and overstates each reply's size, once with a copy to stand in. It also sends all 999 revisions of a manifest, skips 1,000 stray files, and stops the worker while its output is unread.
