@@ -34,21 +34,22 @@ It prints what it does, and reports failures on standard error.
 When it's asked to stop, it starts on no more inspections, gives those under way 8 seconds (`--grace`), and exits with 0. A second signal cuts them off at once. Either can take about 7 seconds longer if nobody is reading standard error. With `--once` it exits with 1 if a call failed for good or a stop left work undone. That includes losing a race with another worker, but not a fetch that a copy stood in for. A bad option or setting gives 2.
 
 ## What's proved
-The numbers are those of the rules in [NOTES.md](NOTES.md). These hold for each visit that the worker makes to an inspection, going by what the two services told it:
-- **The manifest (1, 8).** It starts from the record's manifest, and takes the uploads in order. One replaces the standing manifest just when it's an intact, in-time, usable manifest that's the first or has a higher revision, and isn't a copy of the standing one. It passes over any other intact, in-time manifest only once it has fetched a copy. A manifest is usable just when SERVICES.md says, and is read as exactly the revision and pieces that the crew gave, as long as their names are valid Unicode. Which ways of writing a revision count, such as `2.0` but not `1e2`, is only tested.
+The numbers are those of the rules in [NOTES.md](NOTES.md). A *visit* is one turn of work on one inspection. The *standing* manifest is the one in force, and an inspection is *whole* once every piece listed there has arrived intact and in time. These hold for each visit, going by what the two services told it:
+- **Reading a manifest (1).** One that the JSON library accepts is usable just when it meets the rules in SERVICES.md. It's read as exactly the revision and pieces that the crew gave, as long as their names are valid Unicode. Which ways of writing it the library accepts is only tested, and it refuses some that SERVICES.md allows, such as a revision of `2.00` ([REVIEWS.md](REVIEWS.md)).
+- **Corrections (1, 8).** The visit starts from the record's manifest, and takes the uploads in order. An upload becomes the standing manifest just when it's an intact, in-time, usable manifest that's the first or has a higher revision. A copy of the standing one changes nothing. Any other intact, in-time manifest that the visit takes is fetched before it's passed over.
 - **Order of arrival (7).** It stops taking uploads exactly when every piece of the manifest then standing is staged or has come, and judges by that manifest.
 - **Storing (7, 8).** It stores only the standing manifest, and only if the record has none or a lower revision. That's done before anything is staged or committed.
 - **Capitals (3).** A declared or listed digest means the same whichever of its letters are capitals.
 - **Copies (1).** It fetches only uploads that came intact and in time. Given an upload's copies, it gives up only once the fetch of each has failed. That it finds all of the copies, and tries the oldest first, is only tested.
 - **Staging (1).** It stages only a piece that came intact and in time, with the bytes that its digest names, and if the inspection is whole, only a listed one.
-- **Skipping (9).** It fetches or stages a header, codes or a photo whose name is on the skip list only if the inspection is whole and its manifest lists that piece. All the other points here hold whatever is on the list.
+- **Skipping (9).** It fetches or stages a header, codes or a photo whose name is on the skip list only if the inspection is whole and its manifest lists that piece. Such a piece can still fail the run and hold up the commit. All the other points here hold whatever is on the list.
 - **Commits (1).** It asks to commit exactly the manifest's pieces, and only when every one has been staged.
 - **Settling (2).** It settles the inspection at most once, retries aside, and only if it found the record open.
-- **The deadline (3).** It opens a record only for this inspection, with the time of the first upload in the inbox's list plus the time allowed.
-- **Discards (3, 4).** It asks for a discard only when the record's deadline has passed and there's no usable manifest, or a listed piece hasn't arrived intact and in time. It doesn't first store a manifest, stage or clear anything, so a refusal of those can't hold the discard up.
+- **The deadline (3).** It opens a record only for this inspection. The deadline that it gives is the time of the first upload in the inbox's list, plus the time allowed.
+- **Discards (3, 4).** It asks for a discard only when the record's deadline has passed and the inspection isn't whole. It doesn't first store a manifest, stage or clear anything, so a refusal of those can't hold the discard up.
 - **Finishing (3, 4).** If it finds the record open and doesn't fail, it has committed the inspection if that was whole, and otherwise discarded it if its deadline had passed.
-- **Clearing (5).** It clears only uploads that were listed for this inspection, and only after reading its record. While that stays open, it leaves exactly the skipped uploads, every intact, in-time piece that it clears has been staged first, listed or not, and no usable manifest among them has a higher revision than the record's, unless it's a copy of the one that the record had.
-- While one manifest stands, more uploads or more time can't make a complete inspection count as incomplete, and later uploads can't make an expired one count as complete.
+- **Clearing (5).** It clears only this inspection's uploads from the inbox, and only after reading its record. If the inspection stays open, it leaves exactly the skipped uploads, and loses nothing that came intact and in time and may be needed. Each such piece is staged before it's cleared, listed or not, and a correction is cleared only once the record has a revision at least as high.
+- **Late workers and stragglers (3, 4).** While the standing manifest and the record stay the same, more uploads or more time can't stop an inspection from being whole, and later uploads can't make an expired one whole.
 
 Only a visit calls the services, apart from the three calls that look for work. Storing a manifest, staging, committing and discarding count as done only if the HTTP call succeeded. The body of each write holds just the deadline, manifest, bytes, pieces or upload ids that it was given. The running worker prints to standard output only by a call that a stop can interrupt.
 
@@ -57,7 +58,7 @@ Only a visit calls the services, apart from the three calls that look for work. 
 ### Where the proofs stop
 - **At one visit.** That nothing is committed twice, discarded after a commit or brought back by a straggler *across* retries, restarts and workers (2, 4) rests on the promises in SERVICES.md. So does the first upload in a list being the first that was ever sent. A visit takes whatever is staged to have come before the corrections that it finds. That this gives the same ending however visits are timed, cut short or overlapped (7), and that a replaced manifest never returns in a later one (8), is only tested.
 - **At the calls.** No claim covers a call's path or method, the names of JSON fields, or the reading of a service's reply. SHA-256 and the libraries' own claims about JSON are taken as given.
-- **At failure.** A worker whose every visit failed would meet the claims. That sound inspections do get committed is tested.
+- **At failure.** A worker whose every visit failed would meet the claims. That whole inspections do get committed, and expired ones discarded, is only tested. No claim says how often a call is tried, and a service that keeps failing gets fewer tries than `--attempts` (REVIEWS.md).
 
 ## What's only tested
 - What the proofs stop at is tested against fakes that keep the services' promises, and that fail a test if a needed piece or manifest is cleared. The tests lose and delay calls, kill the worker at each call, and run two workers at once.
