@@ -279,3 +279,36 @@ test "repeats of a correction are accepted once a run, but not if they're damage
     }
   })
 }
+
+test "zeros after a revision's point don't lose the survey" {
+  (revision, lines) = each(
+    ("1.00", "committed elm"),
+    ("1.000000", "committed elm"),
+    ("999.00", "{accepted(999)}\ncommitted elm"[..]),
+  )
+  with_services(() => {
+    send([pipe(), jpg("a"), revised("m1", revision, [jpg("a")])])
+    Peers.pass_time(24h)
+    expect run_once().join("\n") == lines
+    expect Peers.status("elm") == committed([pipe(), jpg("a")])
+  })
+}
+
+test "a revision with a point still has to be whole and in range" {
+  revision = each("1.01", "0.00", "1000.00", "1e0", "2.000000000000000000001")
+  with_services(() => {
+    send([pipe(), jpg("a"), revised("m1", revision, [jpg("a")])])
+    Peers.pass_time(24h)
+    expect run_once() == ["discarded elm", "missing the manifest of elm", ignored("m1", unusable)]
+  })
+}
+
+test "a correction may have zeros after its revision's point" {
+  with_services(() => {
+    send([pipe(), File { ..manifest("elm", [pipe(), jpg("a")]), name: "m1" }])
+    send([revised("m2", "2.00", [jpg("b")]), jpg("a"), jpg("b")])
+    expect run_once()
+      == [accepted(2), "committed elm", unlisted("ignored", "a"), ignored("m1", another)]
+    expect Peers.status("elm") == committed([pipe(), jpg("b")])
+  })
+}
