@@ -242,23 +242,32 @@ fn Held.is_sound(self, deadline: Moment) -> Bool {
   @upload.piece.sha256 == @upload.declared_sha256.lower_ascii() and @upload.received_at < deadline
 }
 
-data Listing is Json { inspection: Text, revision: Int?, pieces: List<Piece> }
+data Listing is Json { inspection: Text, revision: json.Number?, pieces: List<Piece> }
+type WholeNumber = Decimal(0)
+
+// Returns none unless the revision is a whole number that has no exponent.
+fn Listing.whole_revision(self) -> Int? {
+  written = @revision else return 1
+  if written.source.lower_ascii().has('e') { return none }
+  WholeNumber.read(written.source)?.units
+}
 
 // Returns none unless this is a usable manifest.
 fn Held.as_manifest(self) -> Manifest? {
   if @upload.piece.kind != "manifest" { return none }
 
   listing = try json.try_decode<Listing>((try @contents.utf8()).trim_prefix("\u{feff}"))
+  revision = try listing.whole_revision()
   listed = listing.pieces.map(piece => Piece { ..piece, sha256: piece.sha256.lower_ascii() })
   is_usable = listing.inspection == @inspection
-    and (listing.revision else 1) is 1..=999
+    and revision is 1..=999
     and listed.count(piece => piece.kind == "header") == 1
     and listed.all(piece => piece.kind is "header" | "codes" | "photo")
     and listed.all(
       piece => listed.count(other => other.kind == piece.kind and other.name == piece.name) == 1
     )
   if is_usable {
-    Manifest { sha256: digest(@contents), revision: listing.revision, pieces: Set.of(listed) }
+    Manifest { sha256: digest(@contents), revision, pieces: Set.of(listed) }
   } else {
     none
   }

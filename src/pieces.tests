@@ -80,3 +80,15 @@ test "any other revision makes a manifest unusable" {
 test "a revision with an exponent is unusable, whatever its value" {
   expect revision_of(each("1e2", "1E2", "1e+2", "2e0", "2.0e0", "1.5e1", "20e-1")) is none
 }
+
+// The longer ones have more places than an Int or a float can hold.
+test "a revision goes by its value, however many places it has" {
+  zeros = "0".repeat(each(0, 1, 2, 5, 17, 18, 19, 400))
+  for whole in -1..=1001 { expect revision_of("{whole}.{zeros}0") == Revision.of(whole) }
+
+  for digit in 1..=9 {
+    for places in ["{zeros}{digit}", "{digit}{zeros}", "{zeros}{digit}{zeros}", "{zeros}0e0"] {
+      expect revision_of("{digit}.{places}") is none
+    }
+  }
+}
