@@ -35,7 +35,7 @@ When it's asked to stop, it starts on no more inspections, gives those under way
 
 ## What's proved
 The numbers are those of the rules in [NOTES.md](NOTES.md). A *visit* is one turn of work on one inspection. The *standing* manifest is the one in force, and an inspection is *whole* once every piece listed there has arrived intact and in time. These hold for each visit, going by what the two services told it:
-- **Reading a manifest (1).** One that the JSON library accepts is usable just when it meets the rules in SERVICES.md. It's read as exactly the revision and pieces that the crew gave, as long as their names are valid Unicode. Which ways of writing it the library accepts is only tested, and it refuses some that SERVICES.md allows, such as a revision of `2.00` ([REVIEWS.md](REVIEWS.md)).
+- **Reading a manifest (1).** One that the JSON library accepts is usable just when it meets the rules in SERVICES.md. It's read as exactly the revision and pieces that the crew gave, as long as their names are valid Unicode. Which ways of writing it are accepted is only tested, such as that a revision may be `2.00`, but not `2e0` or `"2"`.
 - **Corrections (1, 8).** The visit starts from the record's manifest, and takes the uploads in order. An upload becomes the standing manifest just when it's an intact, in-time, usable manifest that's the first or has a higher revision. A copy of the standing one changes nothing. Any other intact, in-time manifest that the visit takes is fetched before it's passed over.
 - **Order of arrival (7).** It stops taking uploads exactly when every piece of the manifest then standing is staged or has come, and judges by that manifest.
 - **Storing (7, 8).** It stores only the standing manifest, and only if the record has none or a lower revision. That's done before anything is staged or committed.

@@ -30,7 +30,7 @@ The inbox promises that:
 - It accepts only the four kinds, and only inspection ids made of ASCII letters, digits, `-` and `_`.
 
 ### A manifest
-A crew uploads this as a piece of the kind `manifest`. It's usable if it names the inspection that it was uploaded to, and lists exactly one header, no manifest, and no kind and name twice. Its `revision` has to be a whole number from 1 to 999, or else absent or null, which mean 1. One that's written with an exponent, such as `1e2`, makes it unusable, though `2.0` is read as 2.
+A crew uploads this as a piece of the kind `manifest`. It's usable if it names the inspection that it was uploaded to, and lists exactly one header, no manifest, and no kind and name twice. Its `revision` has to be a whole number from 1 to 999, or else absent or null, which mean 1. It may have any number of zeros after a point, so `2.00` is read as 2. Any other digit there, or an exponent, as in `1e2`, makes the manifest unusable.
 
     {"inspection": "elm-st", "revision": 2, "pieces": [PIECE, …]}
 

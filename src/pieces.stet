@@ -32,7 +32,25 @@ pub proof fn every_spelling_may_be_listed(written: Text, digest: Digest) {
 }
 
 data ListedPiece is Json { kind: Kind, name: Text, sha256: ListedDigest }
-data UploadedManifest is Json { inspection: Text, revision: Int?, pieces: List<ListedPiece> }
+
+// Unlike an Int, this is read with any number of zeros after its point.
+type WholeNumber = Decimal(0)
+
+data UploadedManifest is Json {
+  inspection: Text,
+  revision: WholeNumber?,
+  pieces: List<ListedPiece>,
+}
+
+// The library proves nothing of a type that holds a json.Number, so this is read by itself.
+data WrittenRevision is Json { revision: json.Number? }
+
+// A Decimal is also read in quotes or with an exponent, but a revision can't be written so.
+fn has_plain_revision(contents: [u8]) -> Bool {
+  written = json.decode<WrittenRevision>(contents) catch _ { return false }
+  number = written.revision else return true
+  not number.source.lower_ascii().has('e')
+}
 
 fn ListedPiece.piece(self) -> Piece {
   claim every piece: Piece { (piece == result) == stands_for(self, piece) }
@@ -59,9 +77,10 @@ pub fn parse_manifest(inspection: Str, contents: [u8]) -> Manifest? {
   }
 
   uploaded = json.decode<UploadedManifest>(contents) catch _ { return none }
-  revision = try Revision.of(uploaded.revision else 1)
+  revision = try Revision.of(uploaded.revision?.units else 1)
   pieces = uploaded.pieces
   is_usable = uploaded.inspection == inspection
+    and has_plain_revision(contents)
     and pieces.count(piece => piece.kind is :header) == 1
     and not pieces.any(piece => piece.kind is :manifest)
     and Set.of(pieces.map(piece => (piece.kind, piece.name))).size == pieces.size
@@ -92,7 +111,7 @@ spec fn stands_for(listed: ListedPiece, piece: Piece) -> Bool {
 // This is the rule for a usable manifest in SERVICES.md.
 spec fn is_usable_for(inspection: Str, uploaded: UploadedManifest) -> Bool {
   uploaded.inspection == inspection
-    and 1 <= (uploaded.revision else 1) <= 999
+    and 1 <= (uploaded.revision?.units else 1) <= 999
     and uploaded.pieces.count(piece => piece.kind is :header) == 1
     and every piece in uploaded.pieces { piece.kind is not :manifest }
     and every j, later in uploaded.pieces {
@@ -102,10 +121,11 @@ spec fn is_usable_for(inspection: Str, uploaded: UploadedManifest) -> Bool {
     }
 }
 
-// A manifest is JSON in UTF-8, with or without a byte-order mark.
+// A manifest is JSON in UTF-8, with or without a byte-order mark, whose revision has no quotes or
+// exponent.
 spec fn says(contents: [u8], uploaded: UploadedManifest) -> Bool {
   text = contents.strip_prefix("\u{feff}") else contents
-  is_utf8(text) and json.means(text, uploaded)
+  is_utf8(text) and json.means(text, uploaded) and has_plain_revision(contents)
 }
 
 // The bytes are a usable manifest, and `manifest` has their revision and just the pieces that they
@@ -114,7 +134,7 @@ pub spec fn reads_as(inspection: Str, contents: [u8], manifest: Manifest) -> Boo
   any uploaded: UploadedManifest {
     says(contents, uploaded)
       and is_usable_for(inspection, uploaded)
-      and manifest.revision == (uploaded.revision else 1)
+      and manifest.revision == (uploaded.revision?.units else 1)
       and every piece: Piece {
         manifest.pieces.has(piece) == any listed in uploaded.pieces { stands_for(listed, piece) }
       }
@@ -131,7 +151,7 @@ pub spec fn is_unusable(inspection: Str, contents: [u8]) -> Bool {
 pub spec fn is_at_most(inspection: Str, contents: [u8], revision: Int) -> Bool {
   every uploaded: UploadedManifest {
     if says(contents, uploaded) and is_usable_for(inspection, uploaded) {
-      (uploaded.revision else 1) <= revision
+      (uploaded.revision?.units else 1) <= revision
     }
   }
 }

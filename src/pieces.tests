@@ -59,6 +59,12 @@ test "a manifest may have other fields and one byte-order mark, but no second li
   expect parse_manifest("elm", `{"pieces": [], ` + text[1..]) is none
 }
 
+test "half a surrogate pair in a name is read as U+FFFD" {
+  header = piece(:header, "pipe")
+  text = listing([header]).replace(`"pipe"`, `"\udce4"`)
+  expect parse_manifest("elm", text)?.pieces == Set.of([Piece { ..header, name: "\u{fffd}" }])
+}
+
 fn revision_of(written: Str) -> Int? {
   text = listing([piece(:header, "pipe")])
   parse_manifest("elm", `{"revision": ` + written + ", " + text[1..])?.revision
