@@ -130,6 +130,59 @@ test "a whole inspection is kept until its photo can be staged" {
   })
 }
 
+// ## Replies that only look like success
+
+fn false_success() -> FakeResponse {
+  each(FakeResponse { body: "<html>Back soon</html>" }, FakeResponse { status: 202, body: "" })
+}
+
+test "a survey isn't lost if a write on the way to its commit gets a 2xx other than 204" {
+  (call, phrase) = each(
+    (staging(photo()), "the records service to stage photo crack.jpg"),
+    ("PUT /inspections/elm/manifest", "the records service to store its manifest"),
+    ("POST /inspections/elm/commit", "the records service to commit it"),
+  )
+  with_services(() => {
+    Peers.upload("elm", [header(), photo(), full_manifest()])
+    Peers.break_call(call, false_success())
+    run = run_once()
+    expect complaint_of(run).contains(phrase) and run.stdout == "" and Peers.waiting_count() == 3
+
+    Peers.repair()
+    Peers.pass_time(24h)
+    expect run_once() == CommandResult { stdout: "committed elm\n" }
+    expect Peers.status("elm") == committed([header(), photo()]) and Peers.waiting_count() == 0
+  })
+}
+
+test "a discard isn't done until it gets 204" {
+  with_services(() => {
+    Peers.upload("elm", [header(), full_manifest()])
+    Peers.pass_time(24h)
+    Peers.break_call("POST /inspections/elm/discard", false_success())
+    run = run_once()
+    expect complaint_of(run).contains("the records service") and run.stdout == ""
+    expect Peers.waiting_count() == 2
+
+    Peers.repair()
+    expect run_once() == CommandResult { stdout: "discarded elm\nmissing photo crack.jpg of elm\n" }
+    expect Peers.status("elm") is :discarded and Peers.waiting_count() == 0
+  })
+}
+
+test "clearing the inbox isn't done until it gets 204" {
+  with_services(() => {
+    Peers.upload("elm", [header(), photo(), full_manifest()])
+    Peers.break_call("POST /uploads/clear", false_success())
+    run = run_once()
+    expect complaint_of(run).contains("the inbox") and run.stdout == "committed elm\n"
+
+    Peers.repair()
+    expect run_once().exit_code == 0 and Peers.waiting_count() == 0
+    expect Peers.status("elm") == committed([header(), photo()])
+  })
+}
+
 // ## What a failure says
 
 // These are all the calls that a visit makes, as the first claim of `Batcher.visit` lists them.
