@@ -201,10 +201,6 @@ test "whichever call fails, in whichever way, the line says where to look" {
     ("POST /inspections/elm/discard", records, ""),
   )
   fault = each(Fault.all)
-  if fault is :spoiled and not (call.starts_with("GET") or call == "PUT /inspections/elm") {
-    return
-  }
-
   with_services(() => {
     if call is "GET /inspections/elm" | "POST /inspections/elm/discard" {
       Peers.upload("elm", [header()])
@@ -271,11 +267,8 @@ table Item         | original: Str     | revision: Int {
 type Flaw = late | damaged
 data Sending { item: Item, flaw: Flaw? = none, fault: Fault? }
 
-// A spoiled reply to a write would still say that it was done.
-type WriteFault = Fault where it is not :spoiled
-
 // What goes wrong with storing any manifest, and with staging the header.
-data Refusals { manifest: WriteFault?, header: WriteFault? }
+data Refusals { manifest: Fault?, header: Fault? }
 
 fn Item.listed_photo(self) -> Item {
   if self is :correction { :retaken_photo } else { :photo }

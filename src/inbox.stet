@@ -72,6 +72,7 @@ pub fn Inbox.download(self, upload: Upload) -> List<u8> {
 data Clearing is Json { uploads: List<Text> }
 
 pub fn Inbox.clear(self, uploads: [Upload]) {
+  claim if succeeds { web.Client.post returned web.Response { status: 204, .. } }
   claim before web.Client.post(_, _, body, _) {
     body is :json(text) and any sent: Clearing {
       json.spells(text, sent) and sent.uploads == uploads.map(upload => upload.id)

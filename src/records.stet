@@ -48,7 +48,7 @@ pub fn Records.open(self, inspection: Str, deadline: Moment) -> Record {
 }
 
 pub fn Records.set_manifest(self, inspection: Str, manifest: Manifest) {
-  claim if succeeds { web.Client.request returned _ }
+  claim if succeeds { web.Client.request returned web.Response { status: 204, .. } }
   claim before web.Client.request(_, _, call) {
     call.body is :json(text) and json.spells(text, manifest)
   }
@@ -62,7 +62,7 @@ pub fn Records.set_manifest(self, inspection: Str, manifest: Manifest) {
 
 // The name goes in the query, because a crew may choose one such as "..", which no path can hold.
 pub fn Records.stage(self, inspection: Str, piece: Piece, contents: [u8]) {
-  claim if succeeds { web.Client.request returned _ }
+  claim if succeeds { web.Client.request returned web.Response { status: 204, .. } }
   claim before web.Client.request(_, _, call) { call.body is :bytes(_, sent) and sent == contents }
 
   _ = @api.request(
@@ -77,7 +77,7 @@ data Commit is Json { pieces: Set<Piece> }
 
 // Files the pieces that the manifest lists, and removes any others that were staged.
 pub fn Records.commit(self, inspection: Str, manifest: Manifest) {
-  claim if succeeds { web.Client.post returned _ }
+  claim if succeeds { web.Client.post returned web.Response { status: 204, .. } }
   claim before web.Client.post(_, _, body, _) {
     body is :json(text) and json.spells(text, Commit { pieces: manifest.pieces })
   }
@@ -90,7 +90,7 @@ pub fn Records.commit(self, inspection: Str, manifest: Manifest) {
 
 // Removes all that's staged, and closes the inspection for good.
 pub fn Records.discard(self, inspection: Str) {
-  claim if succeeds { web.Client.post returned _ }
+  claim if succeeds { web.Client.post returned web.Response { status: 204, .. } }
 
   _ = @api.post("/inspections/{inspection}/discard", :empty, effect: :repeatable) catch e {
     fail failure("to discard it", e)
