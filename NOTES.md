@@ -8,7 +8,7 @@
 2. No inspection is committed twice, and a committed one is never discarded, whatever is repeated, lost or restarted.
 3. An inspection that arrived whole and in time is never discarded, however its digests are capitalized, whichever calls fail, and however late the worker gets to it. None is discarded before its deadline.
 4. Once an incomplete inspection has expired, nothing of it stays staged, and no straggler brings part of it back. A standing manifest that shows that a piece is missing is enough, whether or not it can be stored.
-5. An upload that its inspection may still need never leaves the inbox before it's staged. That includes an intact, in-time piece that a correction may yet list.
+5. An intact, in-time upload that its inspection may still need never leaves the inbox until the records service has answered 204 for it, or shown that it has it. That includes a piece that a correction may yet list.
 6. A slow or broken inspection takes up one of the `--jobs`, and never keeps another from its turn, even if it fails at every poll. The others wait only while every job is taken.
 7. Whether an inspection is committed, and with which pieces, depends only on its deadline and on what reached the inbox, when and in what order. A late worker, a kill, a failed or delayed call or a second worker may put that off, but never changes it.
 8. A replaced manifest is never filed, and never comes back.
@@ -39,6 +39,7 @@
 - A visit that deals with intact, in-time uploads of the standing manifest, even repeats, first prints one `accepted revision N of ID`, if N is above 1. If the inspection stays open, it also prints `waiting for KIND NAME of ID` for each piece that's lacking. A correction that's replaced before the worker looks is only `ignored`.
 - Skipped uploads aside, each unlisted upload that's kept gets a `holding` line, even a repeat, unless there's no manifest yet. At a commit or a discard, each piece that the standing manifest doesn't list gets one `ignored` line, whether it's staged, in the inbox or both. `missing` lines go by that manifest too.
 - Any other intact, in-time manifest is `ignored`. The reason is `the inspection is already committed` if it came after the inspection was whole, or else `it isn't a usable manifest` if that's so, or else `the inspection has another manifest`.
+- Where SERVICES.md gives 204, any other 2xx is a failed call. It isn't tried again until the next visit.
 - A stalled call holds its job for `--attempts` times `--timeout`, which is about two minutes by default, and each copy that stalls adds that much again. So as many stalled inspections as there are jobs delay the others by that long at each turn.
 - If a page of a list of work can't be had, the pages before it are worked through once that call has given up. The other list isn't held up.
 - Each job holds one piece in memory, and `--timeout` covers the whole transfer of a piece, so a slow link needs a longer one.

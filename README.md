@@ -51,7 +51,7 @@ The numbers are those of the rules in [NOTES.md](NOTES.md). A *visit* is one tur
 - **Clearing (5).** It clears only this inspection's uploads from the inbox, and only after reading its record. If the inspection stays open, it leaves exactly the skipped uploads, and loses nothing that came intact and in time and may be needed. Each such piece is staged before it's cleared, listed or not, and a correction is cleared only once the record has a revision at least as high.
 - **Late workers and stragglers (3, 4).** While the standing manifest and the record stay the same, more uploads or more time can't stop an inspection from being whole, and later uploads can't make an expired one whole.
 
-Only a visit calls the services, apart from the three calls that look for work. Storing a manifest, staging, committing and discarding count as done only if the HTTP call succeeded. The body of each write holds just the deadline, manifest, bytes, pieces or upload ids that it was given. The running worker prints to standard output only by a call that a stop can interrupt.
+Only a visit calls the services, apart from the three calls that look for work. Storing a manifest, staging, committing, discarding and clearing count as done only if the service answered 204. The body of each write holds just the deadline, manifest, bytes, pieces or upload ids that it was given. The running worker prints to standard output only by a call that a stop can interrupt.
 
 **Checked on every call:** a download has to match its digest before it's used.
 

@@ -80,7 +80,7 @@ pub fn Inbox.clear(self, uploads: [Upload]) {
   }
 
   body = json.encode(Clearing { uploads: uploads.map(upload => upload.id) })
-  _ = @api.post("/uploads/clear", :json(body), effect: :repeatable) catch e {
+  service.confirm(@api.post("/uploads/clear", :json(body), effect: :repeatable)) catch e {
     fail failure("to clear its uploads", e)
   }
 }

@@ -55,7 +55,7 @@ pub fn Records.set_manifest(self, inspection: Str, manifest: Manifest) {
 
   body = json.encode(manifest)
   call = web.Request { method: "PUT", body: :json(body) }
-  _ = @api.request("/inspections/{inspection}/manifest", call) catch e {
+  service.confirm(@api.request("/inspections/{inspection}/manifest", call)) catch e {
     fail failure("to store its manifest", e)
   }
 }
@@ -65,10 +65,9 @@ pub fn Records.stage(self, inspection: Str, piece: Piece, contents: [u8]) {
   claim if succeeds { web.Client.request returned web.Response { status: 204, .. } }
   claim before web.Client.request(_, _, call) { call.body is :bytes(_, sent) and sent == contents }
 
-  _ = @api.request(
-    "/inspections/{inspection}/pieces/{piece.kind.name}/{piece.sha256}?name={piece.name}",
-    web.Request { method: "PUT", body: :bytes("application/octet-stream", contents) },
-  ) catch e {
+  path: Url = "/inspections/{inspection}/pieces/{piece.kind.name}/{piece.sha256}?name={piece.name}"
+  call = web.Request { method: "PUT", body: :bytes("application/octet-stream", contents) }
+  service.confirm(@api.request(path, call)) catch e {
     fail failure("to stage {piece.kind.name} {piece.name}", e)
   }
 }
@@ -82,8 +81,9 @@ pub fn Records.commit(self, inspection: Str, manifest: Manifest) {
     body is :json(text) and json.spells(text, Commit { pieces: manifest.pieces })
   }
 
+  path: Url = "/inspections/{inspection}/commit"
   body = json.encode(Commit { pieces: manifest.pieces })
-  _ = @api.post("/inspections/{inspection}/commit", :json(body), effect: :repeatable) catch e {
+  service.confirm(@api.post(path, :json(body), effect: :repeatable)) catch e {
     fail failure("to commit it", e)
   }
 }
@@ -92,7 +92,8 @@ pub fn Records.commit(self, inspection: Str, manifest: Manifest) {
 pub fn Records.discard(self, inspection: Str) {
   claim if succeeds { web.Client.post returned web.Response { status: 204, .. } }
 
-  _ = @api.post("/inspections/{inspection}/discard", :empty, effect: :repeatable) catch e {
+  path: Url = "/inspections/{inspection}/discard"
+  service.confirm(@api.post(path, :empty, effect: :repeatable)) catch e {
     fail failure("to discard it", e)
   }
 }

@@ -36,6 +36,13 @@ pub fn request_unlimited(
   }
 }
 
+// Only a 204 says that a write was done. Any other 2xx may be a gateway's maintenance page.
+pub fn confirm(response: web.Response) fails error.Error {
+  if response.status != 204 {
+    fail error.other("the peer responded with {response.status}, not 204")
+  }
+}
+
 pub data Page is Json { inspections: List<Text>, has_more: Bool }
 
 // Adds the ids on every page of a list to `ids`, which keeps the earlier pages if a later one
