@@ -25,9 +25,9 @@ fn run_once() -> List<Text> {
   run.stdout.lines().map(line => "{line}")
 }
 
-fn expect_left_for_later(phrases: [Str]) {
+fn expect_left_for_later(phrases: [Str], printed: Str = "") {
   run = run_command("--once")
-  expect run.exit_code == 1 and run.stdout == ""
+  expect run.exit_code == 1 and run.stdout == printed
   expect run.stderr.lines().any(line => {
     line.contains("left elm for later") and phrases.all(phrase => line.contains(phrase))
   })
@@ -77,8 +77,13 @@ test "an unlisted piece that can't be moved stays in the inbox, but doesn't hold
   with_services(() => {
     send([pipe(), jpg("a"), m1(), jpg("x")])
     Peers.break_call(call, FakeResponse { status: 413 })
-    expect_left_for_later(["photo x.jpg", "413"])
-    expect Peers.waiting_count() == 4
+    if call.starts_with("GET") {
+      expect_left_for_later(["photo x.jpg", "413"])
+      expect Peers.waiting_count() == 4
+    } else {
+      expect_left_for_later(["photo x.jpg", "413"], printed: "{waiting_for("b")}\n")
+      expect Peers.waiting_names() == ["x.jpg"]
+    }
 
     if each(true, false) {
       send([jpg("b")])

@@ -294,7 +294,9 @@ fn Item.is_piece_named_in(self, skips: [File]) -> Bool {
   sent.kind != "manifest" and skips.any(skip => skip.name == sent.name)
 }
 
-// How one run has to leave the inspection, or none if it has to be left for later.
+fn Refusals.refuses_header(self) -> Bool { @header is some(:not_found | :too_large) }
+
+// How one run has to leave the inspection, or none if a failed call has to end the visit.
 fn expected_status(
   sendings: [Sending],
   refusals: Refusals,
@@ -328,9 +330,12 @@ fn expected_status(
   })
 
   if not needed.all(item => served.has(item.original)) { return none }
-  if needed.has(:header) and refusals.header is not none { return none }
+  if needed.has(:header) and refusals.header is not none {
+    if is_whole or not refusals.refuses_header() { return none }
+  }
 
-  files = needed.map(item => item.file())
+  files =
+    needed.filter(item => item is not :header or refusals.header is none).map(item => item.file())
   if is_whole { committed(files) } else { staged(files) }
 }
 
@@ -376,14 +381,22 @@ test "a run goes as far as the calls that work allow" (
 
     run = run_once(skipping(skips))
     if expected_status(sent, refusals, is_due, skips) is some(status) {
-      expect run.exit_code == 0 and Peers.status("elm") == status
+      refused = sent.count(sending => {
+        status is :staged(_)
+          and refusals.refuses_header()
+          and sending.item is :header
+          and sending.flaw is none
+          and not sending.item.is_piece_named_in(skips)
+      })
+
+      expect run.exit_code == min(refused, 1) and Peers.status("elm") == status
       skipped = sent.count(sending => {
         sending.flaw is none
           and sending.item.is_piece_named_in(skips)
           and not (status is :committed(filed) and filed.has(sending.item.file().piece()))
       })
 
-      (kept, reported) = if status is :staged(_) { (skipped, 0) } else { (0, skipped) }
+      (kept, reported) = if status is :staged(_) { (skipped + refused, 0) } else { (0, skipped) }
       expect Peers.waiting_count() == kept and run.stdout.count("on the skip list") == reported
     } else {
       expect run.exit_code == 1 and run.stdout == ""

@@ -63,3 +63,94 @@ test "each refused piece has one line, and keeps its uploads in the inbox until 
     expect Peers.waiting_count() == 0
   })
 }
+
+test "any 4xx is a refusal but 408, 409 and 429, and no other status is" {
+  status = each(each(400..500), 200, 202, 301, 304, 500, 501, 503, 507)
+  with_services(() => {
+    send([jpg("big"), pipe()])
+    answer_staging(jpg("big"), status)
+    expect run_once(["photo big.jpg"]) == []
+    if status is 400..=499 and status is not 408 | 409 | 429 {
+      expect Peers.status("elm") == staged([pipe()]) and Peers.waiting_count() == 1
+    } else {
+      expect Peers.status("elm") == staged([]) and Peers.waiting_count() == 2
+    }
+  })
+}
+
+test "a refusal is still reported if another call then fails" {
+  call = each("GET /uploads/u2", "POST /uploads/clear")
+  with_services(() => {
+    send([jpg("big"), pipe()])
+    answer_staging(jpg("big"), 413)
+    Peers.break_call(call, FakeResponse { status: 403 })
+    expect run_once(["photo big.jpg", "the inbox"]) == [] and Peers.waiting_count() == 2
+  })
+}
+
+test "a refusal ends a visit to a whole inspection, which is filed once the piece is taken" {
+  with_services(() => {
+    send([jpg("big"), manifest("elm", [pipe(), jpg("big"), jpg("a")])])
+    answer_staging(jpg("big"), 413)
+    expect run_once(["photo big.jpg"]) == ["waiting for header pipe of elm", waiting_for_a]
+
+    send([pipe(), jpg("a")])
+    Peers.pass_time(24h)
+    expect run_once(["photo big.jpg"]) == [] and Peers.status("elm") == staged([])
+
+    Peers.repair()
+    expect run_once([]) == ["committed elm"]
+  })
+}
+
+// ## A twin that has nothing refused
+
+type Photo = a | b | c
+
+// Each manifest also lists a photo that never comes, so the inspection stays open.
+type Sending = intact(Photo) | mislabeled(Photo) | listing(Photo) | correction(Photo)
+
+fn Sending.send_to(self, id: Str) {
+  match self {
+    :intact(photo) => Peers.upload(id, [jpg(photo.name)])
+    :mislabeled(photo) =>
+      Peers.receive(id, File { ..jpg(photo.name), contents: [0] }, jpg(photo.name).contents)
+    :listing(photo) => Peers.upload(id, [manifest(id, [pipe(), jpg(photo.name), jpg("lost")])])
+    :correction(photo) =>
+      Peers.upload(id, [manifest(id, [pipe(), jpg(photo.name), jpg("lost")]).revised("2")])
+  }
+}
+
+fn lines_about(id: Str, printed: Str) -> List<Text> {
+  printed.lines().filter(line => line.contains(" of {id}")).map(line => line.replace(id, "ID"))
+}
+
+test "whatever is refused, the rest goes as it does with no refusal" (
+  rounds: [List<Sending>; 2],
+  is_c_refused: Bool,
+) {
+  refused = Photo.all.filter(photo => photo is :b or (photo is :c and is_c_refused))
+  with_services(() => {
+    for photo in refused { answer_staging(jpg(photo.name), 413) }
+    var sent = List<Sending>()
+    for round in rounds {
+      for sending in [Sending.intact(:b)] + round {
+        for id in ["elm", "oak"] { sending.send_to(id) }
+        sent.push(sending)
+      }
+
+      run = run_command("--once")
+      expect run.exit_code == 1
+      expect lines_about("elm", run.stdout) == lines_about("oak", run.stdout).filter(line => {
+        not refused.any(photo => line.starts_with("holding photo {photo.name}.jpg"))
+      })
+
+      arrived = Photo.all.filter(photo => sent.has(:intact(photo)))
+      taken = arrived.filter(photo => not refused.has(photo))
+      expect Peers.status("elm") == staged(taken.map(photo => jpg(photo.name)))
+      expect run.stderr.count("left elm for later") == arrived.size - taken.size
+      expect Peers.waiting_count()
+        == sent.count(sending => sending is :intact(photo) and refused.has(photo))
+    }
+  })
+}
