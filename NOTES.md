@@ -13,13 +13,16 @@
 7. Whether an inspection is committed, and with which pieces, depends only on its deadline and on what reached the inbox, when and in what order. A late worker, a kill, a failed or delayed call or a second worker may put that off, but never changes it.
 8. A replaced manifest is never filed, and never comes back.
 9. A skipped upload is never fetched or staged, so it never makes a run fail or holds up another upload. Without `--skip`, nothing is skipped.
+10. A refused piece never keeps the other pieces of an inspection that stays open from being staged, or its crew from hearing what's lacking.
 
 ## Other rules
 - An upload that's received exactly at the deadline is late.
 - Any first upload starts the clock, even a damaged or skipped one. Once a record is opened, neither later uploads nor another `--deadline` move its deadline.
 - The first usable manifest stands until a usable one with a higher revision comes intact and in time, and replaces it entirely. Numbers may be skipped. The deadline doesn't move.
 - An inspection becomes whole at the first upload after which every piece of the manifest then standing has arrived intact and in time. It's committed with that manifest, and a later correction changes nothing.
-- While an inspection stays open, an intact, in-time piece that isn't skipped is staged even if it's unlisted, so nothing needs sending twice. Failing to fetch or stage an unlisted one leaves the inspection for later, but an inspection that's whole or has expired is settled without trying.
+- While an inspection stays open, an intact, in-time piece that isn't skipped is staged even if it's unlisted, so nothing needs sending twice. Failing to fetch or stage an unlisted one ends the visit, unless it's a refusal. But an inspection that's whole or has expired is settled without trying.
+- A piece is refused if the last try at staging it gets any 4xx but 408, 409 or 429. While its inspection stays open, its intact, in-time uploads stay in the inbox with no `holding` line, and the other uploads are dealt with as usual. It counts as arrived, and is tried again at each visit.
+- Each refused piece gets its own `left ID for later` line, even if another call then fails. In a visit to a whole inspection, the first refusal ends the visit, as any other failure does.
 - An upload is skipped if it's an intact, in-time header, codes or photo whose whole name is exactly one that `--skip` gave, its inspection was found open, and that piece isn't staged. Other bytes under a staged piece's name are skipped. The one exception is in the open question.
 - A skipped upload stays in the inbox with no line while its inspection is open, so that inspection is visited at every poll. At a commit or a discard, each skipped upload, even a repeat, is cleared, and its only line is `ignored KIND NAME of ID: it's on the skip list`. A listed one is never `waiting for` or `missing`.
 - A name for `--skip` can't be empty. One that looks like an option is written as `--skip=-name`.
@@ -37,7 +40,7 @@
 - The worker never gives up on an inspection that may be whole. If no copy of a manifest can be fetched, or it's whole but a piece or the standing manifest can't be moved, it stays open past its deadline. It's reported and tried again at each poll, with no backing off.
 - A manifest isn't fetched, and so holds nothing up, if it came after the inspection was whole or is a copy of the one that stood when it came.
 - A visit that deals with intact, in-time uploads of the standing manifest, even repeats, first prints one `accepted revision N of ID`, if N is above 1. If the inspection stays open, it also prints `waiting for KIND NAME of ID` for each piece that's lacking. A correction that's replaced before the worker looks is only `ignored`.
-- Skipped uploads aside, each unlisted upload that's kept gets a `holding` line, even a repeat, unless there's no manifest yet. At a commit or a discard, each piece that the standing manifest doesn't list gets one `ignored` line, whether it's staged, in the inbox or both. `missing` lines go by that manifest too.
+- Skipped and refused uploads aside, each unlisted upload that's kept gets a `holding` line, even a repeat, unless there's no manifest yet. At a commit or a discard, each piece that the standing manifest doesn't list gets one `ignored` line, whether it's staged, in the inbox or both. `missing` lines go by that manifest too.
 - Any other intact, in-time manifest is `ignored`. The reason is `the inspection is already committed` if it came after the inspection was whole, or else `it isn't a usable manifest` if that's so, or else `the inspection has another manifest`.
 - Where SERVICES.md gives 204, any other 2xx is a failed call. It isn't tried again until the next visit.
 - A stalled call holds its job for `--attempts` times `--timeout`, which is about two minutes by default, and each copy that stalls adds that much again. So as many stalled inspections as there are jobs delay the others by that long at each turn.

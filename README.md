@@ -6,6 +6,7 @@ A worker that gathers the separately uploaded pieces of pipe inspections. It fet
 - **A crew can correct its manifest** by sending one with a higher `revision`, until the inspection is whole or its deadline passes. The order of arrival decides, however late the worker looks. Sending a manifest again asks what's lacking.
 - **An unlisted piece is held,** in case a correction lists it. If none does, it's reported and left out. It doesn't stop the commit.
 - **Stray files can be skipped by name.** With `--skip Thumbs.db`, an intact, in-time piece of exactly that name isn't fetched or staged. It waits in the inbox, and is reported and cleared at the commit or the discard. But if an inspection is whole and its manifest lists that piece, it's filed like any other.
+- **A piece that the records service refuses,** as with a 413, waits in the inbox and is reported at each visit. The other pieces are staged and the crew hears what's lacking. A correction can drop it until the inspection is whole. After that, the commit waits until the service takes it.
 - **Sending a piece again helps.** If an upload can't be fetched, a copy that came intact and in time stands in for it.
 - **The worker keeps no state.** You can kill it at any moment, and run several at once.
 
@@ -43,12 +44,13 @@ The numbers are those of the rules in [NOTES.md](NOTES.md). A *visit* is one tur
 - **Copies (1).** It fetches only uploads that came intact and in time. Given an upload's copies, it gives up only once the fetch of each has failed. That it finds all of the copies, and tries the oldest first, is only tested.
 - **Staging (1).** It stages only a piece that came intact and in time, with the bytes that its digest names, and if the inspection is whole, only a listed one.
 - **Skipping (9).** It fetches or stages a header, codes or a photo whose name is on the skip list only if the inspection is whole and its manifest lists that piece. Such a piece can still fail the run and hold up the commit. All the other points here hold whatever is on the list.
+- **Refusals (10).** If the inspection stays open, only a failed fetch, a failed print or a staging failure that isn't a refusal stops the staging and reporting. Otherwise every intact, in-time piece ends up staged, skipped or refused. Which statuses are refusals, and what the lines say, is only tested.
 - **Commits (1).** It asks to commit exactly the manifest's pieces, and only when every one has been staged.
 - **Settling (2).** It settles the inspection at most once, retries aside, and only if it found the record open.
 - **The deadline (3).** It opens a record only for this inspection. The deadline that it gives is the time of the first upload in the inbox's list, plus the time allowed.
 - **Discards (3, 4).** It asks for a discard only when the record's deadline has passed and the inspection isn't whole. It doesn't first store a manifest, stage or clear anything, so a refusal of those can't hold the discard up.
 - **Finishing (3, 4).** If it finds the record open and doesn't fail, it has committed the inspection if that was whole, and otherwise discarded it if its deadline had passed.
-- **Clearing (5).** It clears only this inspection's uploads from the inbox, and only after reading its record. If the inspection stays open, it leaves exactly the skipped uploads, and loses nothing that came intact and in time and may be needed. Each such piece is staged before it's cleared, listed or not, and a correction is cleared only once the record has a revision at least as high.
+- **Clearing (5).** It clears only this inspection's uploads from the inbox, and only after reading its record. If the inspection stays open, it leaves exactly the skipped and refused uploads, and loses nothing that came intact and in time and may be needed. Each such piece is staged before it's cleared, listed or not, and a correction is cleared only once the record has a revision at least as high.
 - **Late workers and stragglers (3, 4).** While the standing manifest and the record stay the same, more uploads or more time can't stop an inspection from being whole, and later uploads can't make an expired one whole.
 
 Only a visit calls the services, apart from the three calls that look for work. Storing a manifest, staging, committing, discarding and clearing count as done only if the service answered 204. The body of each write holds just the deadline, manifest, bytes, pieces or upload ids that it was given. The running worker prints to standard output only by a call that a stop can interrupt.
@@ -64,7 +66,8 @@ Only a visit calls the services, apart from the three calls that look for work. 
 - What the proofs stop at is tested against fakes that keep the services' promises, and that fail a test if a needed piece or manifest is cleared. The tests lose and delay calls, kill the worker at each call, and run two workers at once.
 - Generated histories of two inspections are compared with a model. They have late, damaged, repeated and unlisted uploads, digests in capitals, other bytes under a listed name, unusable, rival and corrected manifests, failing services, kills, and a skip list that changes from run to run.
 - Single runs are compared with another model while some calls always fail: fetching any of the uploads and their copies, storing a manifest or a correction, and staging the header. They have skip lists too.
+- Generated uploads to an inspection that has pieces refused are compared with the same uploads to one that has none. Staging is tried with every 4xx.
 - Rule 6 is tested with up to 76 inspections that stall at every poll, ahead of sound ones and behind them.
 - Finding work is tested with each of its calls refused, failing, stalled or garbled.
 - The options, timeouts, stopping and the printed lines. A failure's line is checked for each call that a visit makes.
-- test/run.py runs the built worker over real sockets, at size and through a kill. It then loses the reply to each kind of call, stalls each and lets it take effect late, cuts each read's reply short, and overstates each reply's size, once with a copy to stand in. It also sends all 999 revisions of a manifest, skips 1,000 stray files, and stops the worker while its output is unread.
+- test/run.py runs the built worker over real sockets, at size and through a kill. It then loses the reply to each kind of call, stalls each and lets it take effect late, cuts each read's reply short, and overstates each reply's size, once with a copy to stand in. It also sends all 999 revisions of a manifest, skips 1,000 stray files, has 1,000 photos refused, and stops the worker while its output is unread.

@@ -18,8 +18,13 @@ import ./service
 // the names of the stray files to leave alone.
 pub data Batcher { inbox: Inbox, records: Records, time_allowed: Duration, skip_list: Set<Text> }
 
-// Listing its failures keeps any call from failing without saying which service it asked.
-pub fn Batcher.visit(self, id: Str) fails service.Failure | io.Error {
+// `refused` has the pieces that the records service wouldn't stage, if the inspection stays open.
+data Outcome { verdict: Verdict, refused: Set<Piece> }
+
+// A refused piece of an inspection that stays open is passed to `on_refusal`, and the visit goes
+// on. Listing its failures keeps any call from failing without saying which service it asked.
+pub fn Batcher.visit(self, id: Str, on_refusal: fn(service.Failure))
+    fails service.Failure | io.Error {
   // No call can get round the claims here, or those of the helper that's responsible for it.
   claim never uses network except [
     Inbox.waiting,
@@ -72,20 +77,24 @@ pub fn Batcher.visit(self, id: Str) fails service.Failure | io.Error {
   // An open inspection's uploads are cleared only after those very uploads have been dealt with.
   claim before Inbox.clear(_, cleared) {
     if last Batcher.record_for returned :open(_) {
-      any Batcher.advance(_, _, _, handled) returned _ {
+      any Batcher.advance(_, _, _, handled, _) returned _ {
         every upload in cleared { handled.uploads.has(upload) }
       }
     }
   }
 
-  // It clears just what was listed for this inspection, less what's skipped if that stays open.
+  // It clears just what was listed for this inspection, less what's skipped or refused if that
+  // stays open.
   claim before Inbox.clear(_, cleared) {
     any Inbox.waiting(_, asked) returned listed {
       asked == id
         and any Batcher.record_for(_, _, _) returned record {
           if record is :open(found) and not is_settled(id) {
-            cleared
-              == listed.uploads.filter(upload => not rules.is_stray(found, upload, @skip_list))
+            any Batcher.advance(_, _, _, _, _) returned outcome {
+              cleared == listed.uploads.filter(
+                upload => not is_kept(found, upload, @skip_list, outcome.refused)
+              )
+            }
           } else {
             cleared == listed.uploads
           }
@@ -104,7 +113,7 @@ pub fn Batcher.visit(self, id: Str) fails service.Failure | io.Error {
   }
 
   // It's judged by just what the two services said.
-  claim before Batcher.advance(_, inspection, judged, listed) {
+  claim before Batcher.advance(_, inspection, judged, listed, _) {
     inspection == id
       and Inbox.waiting(_, id) returned listed
       and any Batcher.record_for(_, asked, _) returned record {
@@ -140,7 +149,7 @@ pub fn Batcher.visit(self, id: Str) fails service.Failure | io.Error {
   claim Inbox.waiting.calls.size <= 1
 
   // A visit that succeeds has done its work: it took an open inspection on, and emptied its inbox
-  // of all but the skipped uploads of one that stays open.
+  // of all but the skipped and refused uploads of one that stays open.
   claim if succeeds {
     Batcher.advance returned _ or Batcher.record_for returned :committed | :discarded
   }
@@ -152,7 +161,9 @@ pub fn Batcher.visit(self, id: Str) fails service.Failure | io.Error {
         or any Batcher.record_for(_, _, _) returned record {
           record is :open(found)
             and not is_settled(id)
-            and every upload in listed.uploads { rules.is_stray(found, upload, @skip_list) }
+            and any Batcher.advance(_, _, _, _, _) returned outcome {
+              every upload in listed.uploads { is_kept(found, upload, @skip_list, outcome.refused) }
+            }
         }
     }
   }
@@ -162,11 +173,13 @@ pub fn Batcher.visit(self, id: Str) fails service.Failure | io.Error {
     :open(found) => {
       review = @review(id, found, waiting.uploads)
       @store_manifest(id, found, review.draft, waiting)
-      if @advance(id, review, waiting) is :incomplete {
-        // What's skipped isn't cleared yet, since a correction may list it.
-        waiting.uploads.retain(
-          upload => not review.draft.skips(upload, @skip_list, is_whole: false)
-        )
+      outcome = @advance(id, review, waiting, on_refusal)
+      if outcome.verdict is :incomplete {
+        // What's skipped or refused isn't cleared yet, since a commit may need it.
+        waiting.uploads.retain(upload => {
+          not review.draft.skips(upload, @skip_list, is_whole: false)
+            and not review.draft.is_refused(upload, outcome.refused)
+        })
       }
     }
     :committed => report_stragglers(id, waiting.uploads, Objection.after_whole.message)
@@ -191,7 +204,13 @@ fn Batcher.record_for(self, id: Str, uploads: [Upload]) -> Record {
   @records.open(id, oldest.received_at + @time_allowed)
 }
 
-fn Batcher.advance(self, id: Str, review: Review, waiting: Waiting) -> Verdict {
+fn Batcher.advance(
+  self,
+  id: Str,
+  review: Review,
+  waiting: Waiting,
+  on_refusal: fn(service.Failure),
+) -> Outcome {
   // The city never gets part of an inspection.
   claim before Records.commit(_, inspection, manifest) {
     inspection == id and review.draft.manifest == manifest and every piece in manifest.pieces {
@@ -230,25 +249,44 @@ fn Batcher.advance(self, id: Str, review: Review, waiting: Waiting) -> Verdict {
     } else {
       every upload in waiting.uploads {
         if rules.may_belong(review.draft, upload, true) and not @skip_list.has(upload.piece.name) {
-          review.draft.staged.has(upload.piece) or Records.stage(_, id, upload.piece, _) returned _
+          review.draft.staged.has(upload.piece)
+            or Records.stage(_, id, upload.piece, _) returned _
+            or result.refused.has(upload.piece)
         }
       }
     }
   }
 
+  claim if succeeds {
+    every piece in result.refused { was_refused(id, piece) }
+  }
+
+  // While the inspection stays open, it takes more than a refusal to end the visit.
+  claim if fails
+      and not rules.is_whole(review.draft, waiting.uploads)
+      and waiting.as_of < review.draft.deadline {
+    Inbox.download_any failed _
+      or report_outcome failed _
+      or any Records.stage(_, _, _, _) failed failure { not failure.is_refusal() }
+  }
+
+  claim if succeeds { report_outcome returned _ }
+
   draft = review.draft
   verdict = draft.verdict(waiting)
+  var refused = Set<Piece>()
   match verdict {
-    :incomplete => @stage_needed(id, draft, waiting.uploads, stays_open: true)
+    :incomplete => refused = @stage_needed(id, draft, waiting.uploads, stays_open: true, on_refusal)
     :complete(manifest) => {
-      @stage_needed(id, draft, waiting.uploads, stays_open: false)
+      _ = @stage_needed(id, draft, waiting.uploads, stays_open: false, on_refusal)
       @records.commit(id, manifest)
     }
     :expired => @records.discard(id)
   }
 
-  report_outcome(id, review, waiting.uploads, verdict, @skip_list)
-  verdict
+  outcome = Outcome { verdict, refused }
+  report_outcome(id, review, waiting.uploads, outcome, @skip_list)
+  outcome
 }
 
 // Goes through the uploads in order of arrival, until the inspection is whole. It writes nothing.
@@ -382,14 +420,34 @@ fn Batcher.store_manifest(self, id: Str, found: Draft, draft: Draft, waiting: Wa
   }
 }
 
+// Returns the pieces that were refused. Unless the inspection stays open, it fails at the first.
 // One piece is held in memory at a time.
-fn Batcher.stage_needed(self, id: Str, draft: Draft, uploads: [Upload], stays_open: Bool) {
+fn Batcher.stage_needed(
+  self,
+  id: Str,
+  draft: Draft,
+  uploads: [Upload],
+  stays_open: Bool,
+  on_refusal: fn(service.Failure),
+) -> Set<Piece> {
   claim before Records.stage(_, _, piece, contents) { pieces.digest_of(contents) == piece.sha256 }
+  claim before Records.stage(_, _, piece, _) {
+    if @skip_list.has(piece.name) {
+      not stays_open and draft.manifest is some(manifest) and manifest.pieces.has(piece)
+    }
+  }
+
+  claim if succeeds {
+    every piece in result { was_refused(id, piece) }
+  }
+
   claim if succeeds {
     every upload in uploads {
       if rules.may_belong(draft, upload, stays_open)
           and not (stays_open and @skip_list.has(upload.piece.name)) {
-        draft.staged.has(upload.piece) or Records.stage(_, id, upload.piece, _) returned _
+        draft.staged.has(upload.piece)
+          or Records.stage(_, id, upload.piece, _) returned _
+          or (stays_open and result.has(upload.piece))
       }
     }
   }
@@ -399,24 +457,41 @@ fn Batcher.stage_needed(self, id: Str, draft: Draft, uploads: [Upload], stays_op
       and not draft.skips(upload, @skip_list, is_whole: not stays_open)
   })
 
-  for piece, copies in needed.group_by(upload => upload.piece) {
+  var refused = Set<Piece>()
+  by_piece = needed.group_by(upload => upload.piece)
+  for piece, copies in by_piece {
+    invariant every other in refused { stays_open and was_refused(id, other) }
+    invariant every upload in needed {
+      _rest.has(upload.piece)
+        or Records.stage(_, id, upload.piece, _) returned _
+        or refused.has(upload.piece)
+    }
+
     prove every upload in copies { upload.piece == piece and needed.has(upload) }
     prove if @skip_list.has(piece.name) {
       not stays_open and draft.manifest is some(manifest) and manifest.pieces.has(piece)
     }
 
-    @records.stage(id, piece, @inbox.download_any(copies))
+    contents = @inbox.download_any(copies)
+    @records.stage(id, piece, contents) catch e {
+      if not (stays_open and e.is_refusal()) { fail e }
+      refused.add(piece)
+      on_refusal(e)
+    }
   }
+
+  refused
 }
 
 fn report_outcome(
   id: Str,
   review: Review,
   uploads: [Upload],
-  verdict: Verdict,
+  outcome: Outcome,
   skip_list: Set<Text>,
 ) {
   draft = review.draft
+  verdict = outcome.verdict
   received = draft.manifest_among(uploads)
   if received is some(manifest) and manifest.revision > 1 {
     report("accepted revision {manifest.revision} of {id}")
@@ -445,7 +520,7 @@ fn report_outcome(
     objection = review.objection(at, upload) else continue
     if objection is not :unlisted {
       report_ignored(id, piece, objection.message)
-    } else if verdict is :incomplete {
+    } else if verdict is :incomplete and not outcome.refused.has(piece) {
       report("holding {piece.kind.name} {piece.name} of {id}: {objection.message}")
     }
   }
@@ -483,6 +558,18 @@ fn report(line: LogLine) {
 
 spec fn is_settled(id: Str) -> Bool {
   Records.commit(_, id, _) returned _ or Records.discard(_, id) returned _
+}
+
+spec fn was_refused(id: Str, piece: Piece) -> Bool {
+  any Records.stage(_, inspection, sent, _) failed failure {
+    inspection == id and sent == piece and failure.is_refusal()
+  }
+}
+
+// This upload stays in the inbox while its inspection is open.
+spec fn is_kept(found: Draft, upload: Upload, skip_list: Set<Text>, refused: Set<Piece>) -> Bool {
+  rules.is_stray(found, upload, skip_list)
+    or (rules.may_belong(found, upload, true) and refused.has(upload.piece))
 }
 
 // The inspection was found to be whole, and its manifest lists this piece.

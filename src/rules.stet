@@ -104,6 +104,14 @@ pub fn Draft.skips(self, upload: Upload, skip_list: Set<Text>, is_whole: Bool) -
     and not (is_whole and @manifest is some(manifest) and manifest.pieces.has(upload.piece))
 }
 
+// Whether this upload has to stay in the inbox because its piece is one of those that were refused.
+// A damaged upload doesn't, even if it has the same bytes.
+pub fn Draft.is_refused(self, upload: Upload, refused: Set<Piece>) -> Bool {
+  claim result == (may_belong(self, upload, true) and refused.has(upload.piece))
+
+  refused.has(upload.piece) and upload.is_sound_piece(@deadline)
+}
+
 // Returns the pieces that have arrived, that the manifest doesn't list and that aren't skipped.
 pub fn Draft.unlisted(
   self,

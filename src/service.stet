@@ -23,6 +23,13 @@ pub Failure is Shown {
   fn text(self) -> LogLine { "asking {@service} {@errand}: {@reason}" }
 }
 
+// Whether the service objects to what it was sent, so that other calls may well work. A 408 or a
+// 429 only says that it's busy, and a 409 that the record isn't open.
+pub fn Failure.is_refusal(self) -> Bool {
+  status = @reason.code.to_int() else return false
+  status is 400..=499 and status is not 408 | 409 | 429
+}
+
 // Nothing limits the size of a photo or of an inspection, so this lifts the client's own limit.
 // It's isolated so that a reply that's too large for memory is a failed call like any other.
 pub fn request_unlimited(

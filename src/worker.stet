@@ -115,9 +115,14 @@ fn find_work(batcher: Batcher, list: WorkList) -> List<Text> {
 
 // A visit is isolated so that even a piece too large for memory fails only its own inspection.
 fn visit(batcher: Batcher, id: Str) {
-  tasks.isolated(() => batcher.visit(id)) catch e { report_failure("left {id} for later: {e}") }
+  tasks.isolated(() => batcher.visit(id, refusal => report_left(id, "{refusal}"))) catch e {
+    report_left(id, "{e}")
+  }
+
   Progress.end(id)
 }
+
+fn report_left(id: Str, reason: LogLine) { report_failure("left {id} for later: {reason}") }
 
 fn report_failure(message: LogLine) {
   Progress.note_failure()

@@ -3,7 +3,7 @@
 # short ones. It's killed partway, started again, and stopped by SIGTERM. SCALE multiplies the sizes.
 # Then each kind of call has its reply lost or cut short, or stalls and takes effect much later.
 # Last, it has to outlast replies that claim a vast size, follow a manifest through every revision,
-# skip many stray files, and stop while its output is unread.
+# skip many stray files, get past many refused ones, and stop while its output is unread.
 import contextlib
 import functools
 import hashlib
@@ -103,6 +103,8 @@ def answer_records(route, query, body):
                 record["manifest"] = given
             if record["manifest"] != given:
                 return 409, b""
+        case ["open", "pieces", _, _] if query["name"].endswith(".raw"):
+            return 415, b""
         case ["open", "pieces", kind, sha256]:
             piece = piece_of(kind, query["name"], body)
             if piece["sha256"] != sha256:
@@ -315,6 +317,20 @@ expected["strays"] = as_set(kept)
 upload("strays", "manifest", "manifest.json", json.dumps({"inspection": "strays", "pieces": kept}).encode())
 skipped = ["ignored photo Thumbs.db of strays: it's on the skip list"] * stray_count
 assert run_once("--skip", "Thumbs.db").splitlines() == ["committed strays", *skipped] and not held
+
+# Each refused photo gets its own line, and keeps neither the header nor the crew waiting.
+refused = [upload("refused", "photo", f"{n}.raw", b"%d" % n) for n in range(1000 * SCALE)]
+kept = [upload("refused", "header", "pipe.json", b"{}")]
+listed = kept + refused + [piece_of("photo", "lost.jpg", b"")]
+upload("refused", "manifest", "m1", json.dumps({"inspection": "refused", "pieces": listed}).encode())
+run = subprocess.run([*command, "--once"], capture_output=True, text=True, timeout=60)
+assert (run.returncode, run.stdout) == (1, "waiting for photo lost.jpg of refused\n"), run.stdout
+assert re.findall(r"left refused for later: .* photo (\S+):", run.stderr) == [each["name"] for each in refused]
+assert set(records["refused"]["staged"]) == as_set(kept) and len(held) == len(refused)
+
+expected["refused"] = as_set(kept)
+upload("refused", "manifest", "m2", json.dumps({"inspection": "refused", "revision": 2, "pieces": kept}).encode())
+assert run_once().startswith("accepted revision 2 of refused\ncommitted refused\n") and not held
 
 # A worker that's waiting to print still stops when it's asked to, and the next run clears up.
 reader, writer = full_pipe()
