@@ -179,6 +179,27 @@ test "a manifest that can't be fetched may be a correction, so it's waited for p
   })
 }
 
+// To a visit, this looks just like a repeat that came before the standing manifest.
+test "a correction that can't be fetched isn't passed over for a later repeat" {
+  m2 = revised("m2", "2", [jpg("a")])
+  with_services(() => {
+    send([pipe(), m2])
+    expect run_once() == [accepted(2), waiting_for("a")]
+    Peers.upload_unfetchable("elm", revised("m3", "3", [jpg("b")]))
+    send([m2, jpg("a"), jpg("b")])
+    for elapsed in [0h, 24h] {
+      Peers.pass_time(elapsed)
+      expect_left_for_later(["the inbox", "manifest m3"])
+      expect Peers.status("elm") == staged([pipe()])
+    }
+
+    Peers.repair()
+    expect run_once().sorted()
+      == [accepted(3), "committed elm", ignored("m2", another), unlisted("ignored", "a")]
+    expect Peers.status("elm") == committed([pipe(), jpg("b")])
+  })
+}
+
 // ## Revisions
 
 test "a crew is told what's lacking, may ask again, and may drop it" {

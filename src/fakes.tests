@@ -111,6 +111,12 @@ pub fn Services.receive(edit self, inspection: Str, sent: File, contents: [u8]) 
   @held.push(Held { inspection, upload, contents })
 }
 
+// Until `repair`, every fetch of this one upload gets 500.
+pub fn Services.upload_unfetchable(edit self, inspection: Str, sent: File) {
+  @upload(inspection, [sent])
+  @break_call("GET /uploads/u{@upload_count}", FakeResponse { status: 500 })
+}
+
 pub fn Services.pass_time(edit self, elapsed: Duration) { @now += elapsed }
 
 // From now on, the records service lets every call about this inspection time out.

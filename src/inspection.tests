@@ -3,8 +3,8 @@
 import sim
 import tasks
 import server/scenarios {
-  Behavior, PeerResponse, Peers, checkpoint, run_command, set_peer, set_peer_behavior,
-  start_command, wait,
+  Behavior, CommandResult, PeerResponse, Peers, checkpoint, run_command, set_peer,
+  set_peer_behavior, start_command, wait,
 }
 import ./fakes {
   File, Services, Status, codes, committed, header, manifest, photo, skipping, with_services,
@@ -201,6 +201,68 @@ test "two workers agree, while corrections come" {
 
     Peers.upload("elm", [retaken_photo()])
     expect run_once() == 0 and Peers.status("elm") == committed([header(), retaken_photo()])
+  })
+}
+
+// ## Repeats
+
+// The inbox can't serve the repeat of the first manifest. The correction drops the codes, and may
+// list a photo that never comes.
+fn upload_repeated_and_corrected(is_whole: Bool) {
+  first = manifest("elm", [header(), photo(), codes()])
+  Peers.upload("elm", [header(), first])
+  expect run_once() == 0
+
+  lacking: List<File> = if is_whole { [] } else { [File { ..photo(), name: "lost.jpg" }] }
+  Peers.upload_unfetchable("elm", first)
+  Peers.upload("elm", [manifest("elm", [header(), photo()] + lacking).revised("2"), photo()])
+}
+
+fn expect_correction_decided(is_whole: Bool) {
+  expect run_once() == 0 and Peers.waiting_count() == 0
+  if is_whole {
+    expect Peers.status("elm") == committed([header(), photo()])
+  } else {
+    Peers.pass_time(1h)
+    expect run_command("--once")
+      == CommandResult { stdout: "discarded elm\nmissing photo lost.jpg of elm\n" }
+  }
+}
+
+test "a repeat that can't be fetched holds nothing up after a kill at any call" {
+  is_whole = each(true, false)
+  with_services(() => {
+    upload_repeated_and_corrected(is_whole)
+    call = each(0..=10)
+    is_killed = kill_during(call)
+    if call == 10 { expect not is_killed }
+
+    wait(1s)
+    expect_correction_decided(is_whole)
+  })
+}
+
+test "a repeat that can't be fetched holds nothing up after any call has failed" {
+  is_whole = each(true, false)
+  (peer, path) = each(
+    ("inbox", "/inspections/elm/uploads"),
+    ("inbox", "/uploads/u4"),
+    ("inbox", "/uploads/u5"),
+    ("inbox", "/uploads/clear"),
+    ("records", "/inspections/elm"),
+    ("records", "/inspections/elm/manifest"),
+    ("records", "/inspections/elm/pieces"),
+    ("records", "/inspections/elm/commit"),
+  )
+  if path.ends_with("commit") and not is_whole { return }
+
+  with_services(() => {
+    upload_repeated_and_corrected(is_whole)
+    set_peer_behavior(peer, Behavior { path, response: :status(503) })
+    expect run_once() == 1
+
+    set_peer(peer, :ok)
+    expect_correction_decided(is_whole)
   })
 }
 
