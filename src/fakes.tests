@@ -77,6 +77,7 @@ pub shared type Services {
   stalled: Set<Text> = Set(),
   broken: Map<Lookup, FakeResponse> = Map(),
   broken_calls: Map<Text, FakeResponse> = Map(),
+  writes_left: Map<Text, Int> = Map(),
 }
 
 pub fn Services.new() -> Services { Services {} }
@@ -135,6 +136,17 @@ pub fn Services.break_call(edit self, call: Str, take response: FakeResponse) {
 
 pub fn Services.repair(edit self) { @broken_calls.clear() }
 
+// Until `allow_all_writes`, both services fail any more than this many writes about the inspection.
+pub fn Services.allow_writes(edit self, inspection: Str, count: Int) {
+  @writes_left[inspection] = count
+}
+
+pub fn Services.allow_all_writes(edit self) { @writes_left.clear() }
+
+pub fn Services.waiting_count_of(self, inspection: Str) -> Int {
+  @held.count(held => held.inspection == inspection)
+}
+
 pub fn Services.waiting_count(self) -> Int { @held.size }
 pub fn Services.waiting_names(self) -> List<Text> { @held.map(held => held.upload.piece.name) }
 
@@ -172,6 +184,10 @@ pub Services is Peers {
 
     call = "{request.route[0]} /{request.route[1..].join("/")}"
     if @broken_calls.has(call) { return @broken_calls[call] }
+    if @written_by(request) is some(id) and @writes_left.has(id) {
+      if @writes_left[id] == 0 { return reply(503) }
+      @writes_left[id] -= 1
+    }
 
     (if request.peer == "inbox" {
       @answer_inbox(request)
@@ -192,6 +208,16 @@ fn lookup_of(request: PeerRequest) -> Lookup? {
     if is_first { :first_waiting_page } else { :later_waiting_page }
   } else {
     if is_first { :first_due_page } else { :later_due_page }
+  }
+}
+
+// Returns the inspection that this call would change.
+fn Services.written_by(self, request: PeerRequest) -> Text? {
+  match request.route {
+    ["PUT" | "POST", "inspections", id, ..] => id
+    ["POST", "uploads", "clear"] =>
+      @held.first_where(held => request.body.contains("\"{held.upload.id}\""))?.inspection
+    else => none
   }
 }
 

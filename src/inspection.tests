@@ -266,6 +266,68 @@ test "a repeat that can't be fetched holds nothing up after any call has failed"
   })
 }
 
+// Each manifest is a higher revision than the one before. The inbox can't serve a `lost_` upload.
+type Sent = first | lost_first | second | lost_second | third | lost_third | photo | codes
+
+fn Sent.send_to(self, id: Str) {
+  sent = match self {
+    :first | :lost_first => manifest(id, [header(), photo(), codes()])
+    :second | :lost_second => manifest(id, [header(), photo()]).revised("2")
+    :third | :lost_third => manifest(id, [header(), codes()]).revised("3")
+    :photo => photo()
+    :codes => codes()
+  }
+
+  if @name.starts_with("lost_") {
+    Peers.upload_unfetchable(id, sent)
+  } else {
+    Peers.upload(id, [sent])
+  }
+}
+
+// Sends the same uploads to several inspections. A visit to each is cut short after another number
+// of writes, but the last is allowed more than it can make.
+fn expect_cuts_change_nothing(is_first_stored: Bool, uploads: [Sent]) {
+  ids = List.filled_by(9, writes => "cut-{writes}")
+  with_services(() => {
+    for id in ids {
+      Peers.upload(id, [header()])
+      Sent.first.send_to(id)
+    }
+
+    if is_first_stored { expect run_once() == 0 }
+    for writes, id in ids {
+      for sent in uploads { sent.send_to(id) }
+      Peers.allow_writes(id, writes)
+    }
+
+    _ = run_with("--attempts 1")
+    Peers.allow_all_writes()
+    for elapsed in [0h, 1h] {
+      Peers.pass_time(elapsed)
+      _ = run_with("--attempts 1")
+      for id in ids {
+        expect Peers.status(id) == Peers.status("cut-8")
+        expect Peers.waiting_count_of(id) == Peers.waiting_count_of("cut-8")
+      }
+    }
+  })
+}
+
+test "wherever a visit is cut short, later runs reach the ending that it would have led to" (
+  is_first_stored: Bool,
+  earlier: [Sent?; 2],
+  later: [Sent?; 3],
+) {
+  uploads = earlier.filter_map(sent => sent) + [Sent.second] + later.filter_map(sent => sent)
+  expect_cuts_change_nothing(is_first_stored, uploads)
+}
+
+test "a cut changes nothing, whichever copies of a replaced manifest can be fetched" {
+  (earlier, later) = (each(Sent.first, :lost_first), each(Sent.first, :lost_first))
+  expect_cuts_change_nothing(each(true, false), [earlier, :second, later, each(Sent.photo, :codes)])
+}
+
 // ## Skipping
 
 test "whatever fails, a skipped piece is kept for a correction to list" {
