@@ -10,7 +10,9 @@
 4. Once an incomplete inspection has expired, nothing of it stays staged, and no straggler brings part of it back. A standing manifest that shows that a piece is missing is enough, whether or not it can be stored.
 5. An intact, in-time upload that its inspection may still need never leaves the inbox until the records service has answered 204 for it, or shown that it has it. That includes a piece that a correction may yet list.
 6. A slow or broken inspection takes up one of the `--jobs`, and never keeps another from its turn, even if it fails at every poll. The others wait only while every job is taken.
-7. Whether an inspection is committed, and with which pieces, depends only on its deadline and on what reached the inbox, when and in what order. A late worker, a kill, a failed or delayed call or a second worker may put that off, but never changes it.
+7. Whether an inspection is committed, and with which pieces, depends only on its deadline and on what reached the inbox, when and in what order. A late worker, a kill, a failed or delayed call or a second worker may put that off, but never changes it. Wherever a visit is cut short, later runs reach the ending that it would have led to, and a repeat that came while its manifest stood holds nothing up. A manifest that can't be fetched and may be a correction is never passed over.
+   - **The limit:** a repeat that came after its manifest was replaced looks like a correction. If no copy of it in the inbox can be fetched, the inspection stays open, though a worker that looked later might still have had the original to read.
+   - **With two workers,** an earlier repeat that can't be fetched can do the same. That takes one worker storing and clearing the original while the other, having read the record before that, stores the correction and is cut short.
 8. A replaced manifest is never filed, and never comes back.
 9. A skipped upload is never fetched or staged, so it never makes a run fail or holds up another upload. Without `--skip`, nothing is skipped.
 10. A refused piece never keeps the other pieces of an inspection that stays open from being staged, or its crew from hearing what's lacking.
@@ -39,6 +41,7 @@
 - A copy of a piece has the same kind, name and bytes. A copy of a manifest is an upload of the kind `manifest` with the same bytes, under any name. A different manifest never takes the place of an earlier one that can't be fetched.
 - The worker never gives up on an inspection that may be whole. If no copy of a manifest can be fetched, or it's whole but a piece or the standing manifest can't be moved, it stays open past its deadline. It's reported and tried again at each poll, with no backing off.
 - A manifest isn't fetched, and so holds nothing up, if it came after the inspection was whole or is a copy of the one that stood when it came.
+- Before a visit stores a correction, it prints the `accepted` line, and reports and clears any repeats of the manifest that the record has. If they can't be cleared, the correction waits for the next visit. With no such repeats, nothing is printed or cleared until the writes are done.
 - A visit that deals with intact, in-time uploads of the standing manifest, even repeats, first prints one `accepted revision N of ID`, if N is above 1. If the inspection stays open, it also prints `waiting for KIND NAME of ID` for each piece that's lacking. A correction that's replaced before the worker looks is only `ignored`.
 - Skipped and refused uploads aside, each unlisted upload that's kept gets a `holding` line, even a repeat, unless there's no manifest yet. At a commit or a discard, each piece that the standing manifest doesn't list gets one `ignored` line, whether it's staged, in the inbox or both. `missing` lines go by that manifest too.
 - Any other intact, in-time manifest is `ignored`. The reason is `the inspection is already committed` if it came after the inspection was whole, or else `it isn't a usable manifest` if that's so, or else `the inspection has another manifest`.

@@ -9,6 +9,7 @@ A worker that gathers the separately uploaded pieces of pipe inspections. It fet
 - **A piece that the records service refuses,** as with a 413, waits in the inbox and is reported at each visit. The other pieces are staged and the crew hears what's lacking. A correction can drop it until the inspection is whole. After that, the commit waits until the service takes it.
 - **Sending a piece again helps.** If an upload can't be fetched, a copy that came intact and in time stands in for it.
 - **The worker keeps no state.** You can kill it at any moment, and run several at once.
+- **A manifest that can't be fetched may be a correction,** so its inspection stays open, even past the deadline. A repeat that came while its manifest stood holds nothing up. But one that came after its manifest was replaced does, if no copy of it in the inbox can be fetched. Rule 7 in [NOTES.md](NOTES.md) gives that limit, and a rarer one that takes two workers.
 
 ## Running it
 `stet build` writes tmp/main.
@@ -40,6 +41,7 @@ The numbers are those of the rules in [NOTES.md](NOTES.md). A *visit* is one tur
 - **Corrections (1, 8).** The visit starts from the record's manifest, and takes the uploads in order. An upload becomes the standing manifest just when it's an intact, in-time, usable manifest that's the first or has a higher revision. A copy of the standing one changes nothing. Any other intact, in-time manifest that the visit takes is fetched before it's passed over.
 - **Order of arrival (7).** It stops taking uploads exactly when every piece of the manifest then standing is staged or has come, and judges by that manifest.
 - **Storing (7, 8).** It stores only the standing manifest, and only if the record has none or a lower revision. That's done before anything is staged or committed.
+- **Repeats (7).** Before it stores a manifest, every other intact, in-time manifest that it took has been fetched, or else cleared. All that it clears so early are copies of the record's manifest.
 - **Capitals (3).** A declared or listed digest means the same whichever of its letters are capitals.
 - **Copies (1).** It fetches only uploads that came intact and in time. Given an upload's copies, it gives up only once the fetch of each has failed. That it finds all of the copies, and tries the oldest first, is only tested.
 - **Staging (1).** It stages only a piece that came intact and in time, with the bytes that its digest names, and if the inspection is whole, only a listed one.
@@ -66,6 +68,7 @@ Only a visit calls the services, apart from the three calls that look for work. 
 - What the proofs stop at is tested against fakes that keep the services' promises, and that fail a test if a needed piece or manifest is cleared. The tests lose and delay calls, kill the worker at each call, and run two workers at once.
 - Generated histories of two inspections are compared with a model. They have late, damaged, repeated and unlisted uploads, digests in capitals, other bytes under a listed name, unusable, rival and corrected manifests, failing services, kills, and a skip list that changes from run to run.
 - Single runs are compared with another model while some calls always fail: fetching any of the uploads and their copies, storing a manifest or a correction, and staging the header. They have skip lists too.
+- Generated repeats and corrections, some of which can't be fetched, have their visit cut short after each write, and have to end as if it hadn't been.
 - Generated uploads to an inspection that has pieces refused are compared with the same uploads to one that has none. Staging is tried with every 4xx.
 - Rule 6 is tested with up to 76 inspections that stall at every poll, ahead of sound ones and behind them.
 - Finding work is tested with each of its calls refused, failing, stalled or garbled.

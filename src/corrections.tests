@@ -121,6 +121,26 @@ test "a copy of the standing manifest holds nothing up" {
   })
 }
 
+test "repeats of a replaced manifest are reported once, after the correction's line" {
+  is_due = each(false, true)
+  with_services(() => {
+    send([pipe(), m1()])
+    expect run_once() == [waiting_for("a"), waiting_for("b")]
+    send([m1(), revised("m2", "2", [jpg("a")]), m1()])
+    repeats: List<Text> = [ignored("m1", another), ignored("m1", another)]
+    if is_due {
+      Peers.pass_time(24h)
+      Peers.break_call("POST /uploads/clear", FakeResponse { status: 500 })
+      lines: List<Text> = [accepted(2), "discarded elm", "missing photo a.jpg of elm"]
+      expect_left_for_later(["the inbox"], printed: (lines + repeats).join("\n") + "\n")
+    } else {
+      send([jpg("a"), m1()])
+      expect run_once()
+        == [accepted(2)] + repeats + ["committed elm", ignored("m1", already_committed)]
+    }
+  })
+}
+
 test "a correction that can't be stored lets no later piece complete the manifest it replaces" {
   with_services(() => {
     send([pipe(), jpg("a"), m1()])
@@ -278,6 +298,22 @@ test "a record from before revisions can be corrected, and a dropped piece can b
       Peers.pass_time(1h)  // The deadline hasn't moved.
       expect run_once() == ["discarded elm", "missing photo c.jpg of elm", unlisted("ignored", "a")]
     }
+  })
+}
+
+// Without the copy, b.jpg would make the inspection whole under m2.
+test "a copy that replaces a manifest isn't cleared before its own replacement is stored" {
+  m5 = revised("m5", "5", [jpg("a")])
+  with_services(() => {
+    send([pipe(), m5])
+    expect run_once() == [accepted(5), waiting_for("a")]
+    Peers.forget_revision("elm")
+    send([revised("m2", "2", [jpg("b")]), m5, jpg("b"), revised("m7", "7", [jpg("c")]), jpg("c")])
+    Peers.break_call("PUT /inspections/elm/manifest", FakeResponse { status: 500 })
+    expect_left_for_later(["the records service", "manifest"])
+
+    Peers.repair()
+    expect run_once()[0] == accepted(7) and Peers.status("elm") == committed([pipe(), jpg("c")])
   })
 }
 

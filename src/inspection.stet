@@ -6,6 +6,10 @@
 //
 // The record doesn't say when a staged piece came, so a visit takes it to have come before any
 // correction that's yet to be stored. To keep that true, it stores a correction before it stages.
+//
+// Nor does the record say which manifest a correction replaced, so a later visit would have to
+// fetch a repeat of that one to tell it from another correction. Those repeats are the only uploads
+// that are cleared early, just before the correction is stored.
 import io
 import tasks
 import ./inbox { Inbox }
@@ -74,32 +78,34 @@ pub fn Batcher.visit(self, id: Str, on_refusal: fn(service.Failure))
     if @skip_list.has(piece.name) { is_to_be_filed(piece) }
   }
 
-  // An open inspection's uploads are cleared only after those very uploads have been dealt with.
+  // Repeats aside, an open inspection's uploads are cleared only after those very uploads have been
+  // dealt with.
   claim before Inbox.clear(_, cleared) {
-    if last Batcher.record_for returned :open(_) {
+    if last Batcher.record_for returned :open(_) and not are_early_repeats(id, cleared) {
       any Batcher.advance(_, _, _, handled, _) returned _ {
         every upload in cleared { handled.uploads.has(upload) }
       }
     }
   }
 
-  // It clears just what was listed for this inspection, less what's skipped or refused if that
-  // stays open.
+  // At the end it clears just what was listed for this inspection, less what's skipped or refused
+  // if that stays open.
   claim before Inbox.clear(_, cleared) {
-    any Inbox.waiting(_, asked) returned listed {
-      asked == id
-        and any Batcher.record_for(_, _, _) returned record {
-          if record is :open(found) and not is_settled(id) {
-            any Batcher.advance(_, _, _, _, _) returned outcome {
-              cleared == listed.uploads.filter(
-                upload => not is_kept(found, upload, @skip_list, outcome.refused)
-              )
+    are_early_repeats(id, cleared)
+      or any Inbox.waiting(_, asked) returned listed {
+        asked == id
+          and any Batcher.record_for(_, _, _) returned record {
+            if record is :open(found) and not is_settled(id) {
+              any Batcher.advance(_, _, _, _, _) returned outcome {
+                cleared == listed.uploads.filter(
+                  upload => not is_kept(found, upload, @skip_list, outcome.refused)
+                )
+              }
+            } else {
+              cleared == listed.uploads
             }
-          } else {
-            cleared == listed.uploads
           }
-        }
-    }
+      }
   }
 
   // Nothing that the inspection needs is lost, whatever is on the skip list.
@@ -133,6 +139,15 @@ pub fn Batcher.visit(self, id: Str, on_refusal: fn(service.Failure))
       }
   }
 
+  // Storing a manifest leaves no other in a later visit's way, unless this visit could fetch it.
+  claim before Records.set_manifest(_, _, manifest) {
+    any Batcher.review(_, _, found, uploads) returned review {
+      every at in 0..review.counted {
+        not is_passed_unread(id, found, uploads[at], manifest) or was_cleared(uploads[at])
+      }
+    }
+  }
+
   // A record is opened for this inspection alone, and has the time allowed from its first upload.
   claim before Records.open(_, inspection, deadline) {
     inspection == id
@@ -157,7 +172,8 @@ pub fn Batcher.visit(self, id: Str, on_refusal: fn(service.Failure))
   claim if succeeds {
     any Inbox.waiting(_, _) returned listed {
       listed.uploads.is_empty()
-        or Inbox.clear returned _
+        or (Inbox.clear returned _
+          and after Batcher.advance(_, _, _, _, _) returned _ { Inbox.clear returned _ })
         or any Batcher.record_for(_, _, _) returned record {
           record is :open(found)
             and not is_settled(id)
@@ -172,14 +188,41 @@ pub fn Batcher.visit(self, id: Str, on_refusal: fn(service.Failure))
   match @record_for(id, waiting.uploads) {
     :open(found) => {
       review = @review(id, found, waiting.uploads)
-      @store_manifest(id, found, review.draft, waiting)
+      @store_manifest(id, found, review, waiting)
       outcome = @advance(id, review, waiting, on_refusal)
       if outcome.verdict is :incomplete {
+        spec listed = waiting.uploads
+        prove review.counted == listed.size
+        prove is_stored(id, found, review.draft.manifest)
+        prove every upload in listed { is_outranked(id, found, upload, review.draft.manifest) }
+        prove identical(review.draft.manifest, found.manifest)
+          or any Records.set_manifest(_, inspection, stored) returned _ {
+            inspection == id and stored.revision == rules.rank(review.draft.manifest)
+          }
+
+        prove every upload in listed {
+          if rules.may_be_manifest(upload, found.deadline) { can_spare(id, found, upload) }
+        }
+
         // What's skipped or refused isn't cleared yet, since a commit may need it.
         waiting.uploads.retain(upload => {
           not review.draft.skips(upload, @skip_list, is_whole: false)
             and not review.draft.is_refused(upload, outcome.refused)
         })
+
+        prove waiting.uploads
+          == listed.filter(upload => not is_kept(found, upload, @skip_list, outcome.refused))
+        prove every upload in waiting.uploads {
+          listed.has(upload) and not is_kept(found, upload, @skip_list, outcome.refused)
+        }
+
+        prove every upload in waiting.uploads {
+          if rules.may_belong(found, upload, true) {
+            found.staged.has(upload.piece) or Records.stage(_, id, upload.piece, _) returned _
+          }
+        }
+
+        prove every upload in waiting.uploads { can_spare(id, found, upload) }
       }
     }
     :committed => report_stragglers(id, waiting.uploads, Objection.after_whole.message)
@@ -325,10 +368,22 @@ fn Batcher.review(self, id: Str, found: Draft, uploads: [Upload]) -> Review {
     every at in 0..result.counted { is_outranked(id, found, uploads[at], result.draft.manifest) }
   }
 
+  // Only copies of the record's manifest are stale, and only they were passed over unread.
+  claim if succeeds {
+    every upload in result.stale { uploads.has(upload) and found.is_manifest_copy(upload) }
+  }
+
+  claim if succeeds and result.draft.manifest is some(standing) {
+    every at in 0..result.counted {
+      if is_passed_unread(id, found, uploads[at], standing) { result.stale.has(uploads[at]) }
+    }
+  }
+
   // Copies of a manifest have the same bytes, whatever they're called, and are read just once.
   candidates = found.manifest_candidates(uploads)
   var unread = candidates.group_by(upload => upload.piece.sha256)
   var tally = Tally.new(found), counted = 0, unusable = Set<Digest>()
+  var repeats = Set<Upload>()
   spec var history: List<Manifest?> = [found.manifest]
   while counted < uploads.size and not tally.is_whole() {
     invariant 0 <= counted <= uploads.size and history.size == counted + 1
@@ -343,9 +398,11 @@ fn Batcher.review(self, id: Str, found: Draft, uploads: [Upload]) -> Review {
       or (tally.manifest is some(standing) and not unread.has(standing.sha256))
     invariant every at in 0..counted {
       not rules.may_be_manifest(uploads[at], found.deadline)
-        or found.manifest?.sha256 == uploads[at].piece.sha256
+        or repeats.has(uploads[at])
         or not unread.has(uploads[at].piece.sha256)
     }
+
+    invariant every other in repeats { uploads.has(other) and found.is_manifest_copy(other) }
 
     invariant tally.has_counted(found, uploads, counted)
     invariant every other in uploads {
@@ -363,6 +420,7 @@ fn Batcher.review(self, id: Str, found: Draft, uploads: [Upload]) -> Review {
     spec earlier = tally
     upload = uploads[counted]
     sha256 = upload.piece.sha256
+    revision = tally.manifest?.revision
     tally.add_upload(upload, found.deadline)
     if upload.is_sound_manifest(found.deadline)
         and tally.manifest?.sha256 != sha256
@@ -371,6 +429,11 @@ fn Batcher.review(self, id: Str, found: Draft, uploads: [Upload]) -> Review {
         some(manifest) => tally.offer(manifest)
         none => unusable.add(sha256)
       }
+    }
+
+    // A copy can be a correction too, if the record's manifest was stored without its revision.
+    if found.is_manifest_copy(upload) and tally.manifest?.revision == revision {
+      repeats.add(upload)
     }
 
     proof rules.tally_counts_on(earlier, tally, found, uploads, counted)
@@ -384,6 +447,7 @@ fn Batcher.review(self, id: Str, found: Draft, uploads: [Upload]) -> Review {
     draft: Draft { ..found, manifest: tally.manifest },
     counted,
     unusable,
+    stale: if tally.manifest?.sha256 == found.manifest?.sha256 { Set() } else { repeats },
     history: proof_only(history),
   }
 }
@@ -400,24 +464,41 @@ fn Batcher.read_manifest(self, id: Str, sha256: Digest, copies: [Upload]) -> Man
 
 // Gives the records service the standing manifest, if it's new. If that shows that the inspection
 // has expired it isn't stored, so that a refusal can't hold up the discard.
-fn Batcher.store_manifest(self, id: Str, found: Draft, draft: Draft, waiting: Waiting) {
-  proved require is_kept_or_raised(found.manifest, draft.manifest)
+fn Batcher.store_manifest(self, id: Str, found: Draft, review: Review, waiting: Waiting) {
+  proved require is_kept_or_raised(found.manifest, review.draft.manifest)
 
   claim before Records.set_manifest(_, inspection, manifest) {
     inspection == id
-      and draft.manifest == manifest
+      and review.draft.manifest == manifest
       and manifest.revision > rules.rank(found.manifest)
-      and not has_expired(draft, waiting)
+      and not has_expired(review.draft, waiting)
   }
 
   claim if succeeds {
-    is_stored(id, found, draft.manifest) or has_expired(draft, waiting)
+    is_stored(id, found, review.draft.manifest) or has_expired(review.draft, waiting)
   }
 
-  manifest = draft.manifest else return
-  if manifest.outranks(found.manifest) and draft.verdict(waiting) is not :expired {
-    @records.set_manifest(id, manifest)
+  claim before Records.set_manifest(_, _, _) {
+    every upload in review.stale { was_cleared(upload) }
   }
+
+  claim before Inbox.clear(_, cleared) {
+    not has_expired(review.draft, waiting) and every upload in cleared { review.stale.has(upload) }
+  }
+
+  manifest = review.draft.manifest else return
+  if not manifest.outranks(found.manifest) or review.draft.verdict(waiting) is :expired { return }
+
+  if not review.stale.is_empty() {
+    report_accepted(id, manifest)
+    for upload in review.stale {
+      report_ignored(id, upload.piece, Objection.other_manifest.message)
+    }
+
+    @inbox.clear(review.stale.keys())
+  }
+
+  @records.set_manifest(id, manifest)
 }
 
 // Returns the pieces that were refused. Unless the inspection stays open, it fails at the first.
@@ -492,10 +573,11 @@ fn report_outcome(
 ) {
   draft = review.draft
   verdict = outcome.verdict
+
+  // Stale repeats were reported when they were cleared, and the correction with them.
+  has_reported_stale = not review.stale.is_empty() and verdict is not :expired
   received = draft.manifest_among(uploads)
-  if received is some(manifest) and manifest.revision > 1 {
-    report("accepted revision {manifest.revision} of {id}")
-  }
+  if received is some(manifest) and not has_reported_stale { report_accepted(id, manifest) }
 
   match verdict {
     :incomplete => if received is some(manifest) {
@@ -511,6 +593,8 @@ fn report_outcome(
   }
 
   for at, upload in uploads {
+    if has_reported_stale and review.stale.has(upload) { continue }
+
     piece = upload.piece
     if draft.skips(upload, skip_list, is_whole: verdict is :complete(_)) {
       if verdict is not :incomplete { report_ignored(id, piece, Objection.skipped.message) }
@@ -524,6 +608,10 @@ fn report_outcome(
       report("holding {piece.kind.name} {piece.name} of {id}: {objection.message}")
     }
   }
+}
+
+fn report_accepted(id: Str, manifest: Manifest) {
+  if manifest.revision > 1 { report("accepted revision {manifest.revision} of {id}") }
 }
 
 fn report_discard(id: Str, draft: Draft, uploads: [Upload], skip_list: Set<Text>) {
@@ -572,6 +660,19 @@ spec fn is_kept(found: Draft, upload: Upload, skip_list: Set<Text>, refused: Set
     or (rules.may_belong(found, upload, true) and refused.has(upload.piece))
 }
 
+spec fn was_cleared(upload: Upload) -> Bool {
+  any Inbox.clear(_, cleared) returned _ { cleared.has(upload) }
+}
+
+// These are copies of the record's manifest, and the visit has yet to stage or settle anything.
+spec fn are_early_repeats(id: Str, cleared: [Upload]) -> Bool {
+  Batcher.advance never called
+    and any Batcher.review(_, inspection, found, uploads) returned _ {
+      inspection == id
+        and every upload in cleared { uploads.has(upload) and found.is_manifest_copy(upload) }
+    }
+}
+
 // The inspection was found to be whole, and its manifest lists this piece.
 spec fn is_to_be_filed(piece: Piece) -> Bool {
   any Batcher.review(_, _, _, uploads) returned review {
@@ -614,6 +715,13 @@ spec fn is_outranked(id: Str, found: Draft, upload: Upload, standing: Manifest?)
   not rules.may_be_manifest(upload, found.deadline)
     or found.manifest?.sha256 == upload.piece.sha256
     or is_no_correction(id, upload.piece.sha256, rules.rank(standing))
+}
+
+// This upload is a manifest other than the standing one, and no fetch has shown it to be outranked.
+spec fn is_passed_unread(id: Str, found: Draft, upload: Upload, standing: Manifest) -> Bool {
+  rules.may_be_manifest(upload, found.deadline)
+    and upload.piece.sha256 != standing.sha256
+    and not is_no_correction(id, upload.piece.sha256, standing.revision)
 }
 
 // An upload with this digest was fetched, and is unusable or has no higher a revision than this.

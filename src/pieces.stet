@@ -149,6 +149,7 @@ pub spec fn is_unusable(inspection: Str, contents: [u8]) -> Bool {
 
 // The bytes aren't a usable manifest of a higher revision than this.
 pub spec fn is_at_most(inspection: Str, contents: [u8], revision: Int) -> Bool {
+  opaque
   every uploaded: UploadedManifest {
     if says(contents, uploaded) and is_usable_for(inspection, uploaded) {
       (uploaded.revision?.units else 1) <= revision

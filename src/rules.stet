@@ -14,10 +14,12 @@ pub data Draft is Json { deadline: Moment, manifest: Manifest?, staged: Set<Piec
 // An open inspection, once its uploads have been gone through in order. `draft` has the manifest
 // that then stands. Only the first `counted` uploads could change that, since the rest came after
 // the inspection was whole. `unusable` has the digests of the unusable manifests among those.
+// If the record's manifest has been replaced, `stale` has the mere repeats of it among them.
 pub data Review {
   draft: Draft,
   counted: Int,
   unusable: Set<Digest>,
+  stale: Set<Upload> = Set(),
   history: ProofOnly<List<Manifest?>> = proof_only([]),  // each manifest that stood, for claims
 }
 
@@ -57,14 +59,17 @@ pub fn Draft.manifest_candidates(self, uploads: [Upload]) -> List<Upload> {
   uploads.filter(upload => upload.is_sound_manifest(@deadline))
 }
 
-// Returns the standing manifest, if one of these uploads is an intact, in-time copy of it.
+// Whether this upload is an intact, in-time copy of the draft's manifest.
+pub fn Draft.is_manifest_copy(self, upload: Upload) -> Bool {
+  claim result == (may_be_manifest(upload, @deadline) and @manifest?.sha256 == upload.piece.sha256)
+
+  upload.is_sound_manifest(@deadline) and @manifest?.sha256 == upload.piece.sha256
+}
+
+// Returns the standing manifest, if one of these uploads is a copy of it.
 pub fn Draft.manifest_among(self, uploads: [Upload]) -> read Manifest? {
   manifest = try @manifest
-  is_among = uploads.any(upload => {
-    upload.is_sound_manifest(@deadline) and upload.piece.sha256 == manifest.sha256
-  })
-
-  if is_among { manifest } else { none }
+  if uploads.any(upload => @is_manifest_copy(upload)) { manifest } else { none }
 }
 
 // `at` is the upload's position in the inbox's list. While there's no manifest, no piece is called
