@@ -77,6 +77,7 @@ pub shared type Services {
   stalled: Set<Text> = Set(),
   broken: Map<Lookup, FakeResponse> = Map(),
   broken_calls: Map<Text, FakeResponse> = Map(),
+  broken_once: Set<Text> = Set(),
   writes_left: Map<Text, Int> = Map(),
 }
 
@@ -134,6 +135,9 @@ pub fn Services.break_call(edit self, call: Str, take response: FakeResponse) {
   @broken_calls[call] = response
 }
 
+// The next call with this method and path gets 503.
+pub fn Services.break_once(edit self, call: Str) { @broken_once.add(call) }
+
 pub fn Services.repair(edit self) { @broken_calls.clear() }
 
 // Until `allow_all_writes`, both services fail any more than this many writes about the inspection.
@@ -184,6 +188,7 @@ pub Services is Peers {
 
     call = "{request.route[0]} /{request.route[1..].join("/")}"
     if @broken_calls.has(call) { return @broken_calls[call] }
+    if @broken_once.swap_remove(call) { return reply(503) }
     if @written_by(request) is some(id) and @writes_left.has(id) {
       if @writes_left[id] == 0 { return reply(503) }
       @writes_left[id] -= 1

@@ -3,7 +3,7 @@ import server/scenarios {
   Behavior, FakeResponse, Peers, becomes_true, checkpoint, run_command, set_peer, set_peer_behavior,
   start_command, wait,
 }
-import ./fakes { Lookup, Services, committed, header, manifest, photo, staged, with_services }
+import ./fakes { Lookup, Services, committed, file, header, manifest, photo, staged, with_services }
 
 with scenarios, Peers = Services.new()
 
@@ -123,6 +123,31 @@ test "a slow call is timed out and retried, and its inspection is kept past the 
 
     set_peer("inbox", :ok)
     expect run_command("--once").exit_code == 0 and is_committed("elm")
+  })
+}
+
+test "400 photos that each need a second fetch are all filed" {
+  with_services(() => {
+    pieces = [header()] + List.filled_by(400, number => file("photo", "{number}.jpg", "{number}"))
+    Peers.upload("elm", pieces + [manifest("elm", pieces)])
+    for number in 1..=402 { Peers.break_once("GET /uploads/u{number}") }
+    process = start_command("--once --attempts 2")
+    expect process.wait_for_exit(1m) == 0 and process.stdout() == "committed elm\n"
+    expect Peers.status("elm") == committed(pieces)
+  })
+}
+
+test "broken inspections don't use up the retries of sound ones" {
+  with_services(() => {
+    for number in 1..=200 { Peers.upload_unfetchable("broken-{number}", photo()) }
+
+    for number in 0..20 {
+      upload_whole("sound-{number}")
+      Peers.break_once("GET /uploads/u{201 + 3 * number}")
+    }
+
+    expect start_command("--once").wait_for_exit(2m) == 1
+    for number in 0..20 { expect is_committed("sound-{number}") }
   })
 }
 
