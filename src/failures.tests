@@ -1,6 +1,8 @@
 // These tests run the real main while certain calls fail every time. Uploads get the ids u1, u2 and
 // so on, in the order in which they're sent.
-import server/scenarios { CommandResult, FakeResponse, Peers, checkpoint, run_command }
+import server/scenarios {
+  CommandResult, FakeResponse, Peers, checkpoint, run_command, start_command,
+}
 import ./fakes {
   File, Services, Status, committed, file, header, manifest, photo, skipping, staged, with_services,
 }
@@ -180,6 +182,34 @@ test "clearing the inbox isn't done until it gets 204" {
     Peers.repair()
     expect run_once().exit_code == 0 and Peers.waiting_count() == 0
     expect Peers.status("elm") == committed([header(), photo()])
+  })
+}
+
+// ## Retries
+
+// One job takes about a minute to get through these inspections, failing all the while.
+test "each call of a visit gets all its attempts, however many others have failed" {
+  call = each(
+    "GET /inspections/ID/uploads",
+    "GET /uploads/UPLOAD",
+    "POST /uploads/clear",
+    "PUT /inspections/ID",
+    "PUT /inspections/ID/manifest",
+    "PUT /inspections/ID/pieces/header/{header().piece().sha256}"[..],
+    "POST /inspections/ID/commit",
+  )
+  (status, attempts) = each((429, 5), (503, 6))
+  with_services(() => {
+    var calls = Set<Text>()
+    for number in 1..=40 {
+      id = "pipe-{number + 100}"
+      Peers.upload(id, [header(), manifest(id, [header()])])
+      calls.add(call.replace("ID", id).replace("UPLOAD", "u{number * 2}"))
+    }
+
+    for broken in calls { Peers.break_call(broken, FakeResponse { status }) }
+    process = start_command("--once --jobs 1 --attempts {attempts}")
+    expect process.wait_for_exit(5m) == 1 and Peers.broken_call_count() == 40 * attempts
   })
 }
 

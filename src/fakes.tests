@@ -77,6 +77,7 @@ pub shared type Services {
   stalled: Set<Text> = Set(),
   broken: Map<Lookup, FakeResponse> = Map(),
   broken_calls: Map<Text, FakeResponse> = Map(),
+  broken_call_count: Int = 0,
   broken_once: Set<Text> = Set(),
   writes_left: Map<Text, Int> = Map(),
 }
@@ -139,6 +140,7 @@ pub fn Services.break_call(edit self, call: Str, take response: FakeResponse) {
 pub fn Services.break_once(edit self, call: Str) { @broken_once.add(call) }
 
 pub fn Services.repair(edit self) { @broken_calls.clear() }
+pub fn Services.broken_call_count(self) -> Int { @broken_call_count }
 
 // Until `allow_all_writes`, both services fail any more than this many writes about the inspection.
 pub fn Services.allow_writes(edit self, inspection: Str, count: Int) {
@@ -187,7 +189,11 @@ pub Services is Peers {
     if lookup_of(request) is some(lookup) and @broken.has(lookup) { return @broken[lookup] }
 
     call = "{request.route[0]} /{request.route[1..].join("/")}"
-    if @broken_calls.has(call) { return @broken_calls[call] }
+    if @broken_calls.has(call) {
+      @broken_call_count += 1
+      return @broken_calls[call]
+    }
+
     if @broken_once.swap_remove(call) { return reply(503) }
     if @written_by(request) is some(id) and @writes_left.has(id) {
       if @writes_left[id] == 0 { return reply(503) }
