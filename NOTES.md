@@ -45,6 +45,7 @@
 - A visit that deals with intact, in-time uploads of the standing manifest, even repeats, first prints one `accepted revision N of ID`, if N is above 1. If the inspection stays open, it also prints `waiting for KIND NAME of ID` for each piece that's lacking. A correction that's replaced before the worker looks is only `ignored`.
 - Skipped and refused uploads aside, each unlisted upload that's kept gets a `holding` line, even a repeat, unless there's no manifest yet. At a commit or a discard, each piece that the standing manifest doesn't list gets one `ignored` line, whether it's staged, in the inbox or both. `missing` lines go by that manifest too.
 - Any other intact, in-time manifest is `ignored`. The reason is `the inspection is already committed` if it came after the inspection was whole, or else `it isn't a usable manifest` if that's so, or else `the inspection has another manifest`.
+- A call that's lost, times out or gets 408, 429, 500, 502, 503 or 504 has all its `--attempts`, however many other calls have failed. It stops sooner only if the service says not to retry, or its `Retry-After`s add up to more than all the attempts could take.
 - Where SERVICES.md gives 204, any other 2xx is a failed call. It isn't tried again until the next visit.
 - A stalled call holds its job for `--attempts` times `--timeout`, which is about two minutes by default, and each copy that stalls adds that much again. So as many stalled inspections as there are jobs delay the others by that long at each turn.
 - If a page of a list of work can't be had, the pages before it are worked through once that call has given up. The other list isn't held up.

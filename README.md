@@ -62,7 +62,7 @@ Only a visit calls the services, apart from the three calls that look for work. 
 ### Where the proofs stop
 - **At one visit.** That nothing is committed twice, discarded after a commit or brought back by a straggler *across* retries, restarts and workers (2, 4) rests on the promises in SERVICES.md. So does the first upload in a list being the first that was ever sent. A visit takes whatever is staged to have come before the corrections that it finds. That this gives the same ending however visits are timed, cut short or overlapped (7), and that a replaced manifest never returns in a later one (8), is only tested.
 - **At the calls.** No claim covers a call's path or method, the names of JSON fields, or the reading of a service's reply. SHA-256 and the libraries' own claims about JSON are taken as given.
-- **At failure.** A worker whose every visit failed would meet the claims. That whole inspections do get committed, and expired ones discarded, is only tested. No claim says how often a call is tried, and a service that keeps failing gets fewer tries than `--attempts` (REVIEWS.md).
+- **At failure.** A worker whose every visit failed would meet the claims. That whole inspections do get committed, and expired ones discarded, is only tested. That a call gets all its `--attempts`, however many others have failed, is only tested too.
 
 ## What's only tested
 - What the proofs stop at is tested against fakes that keep the services' promises, and that fail a test if a needed piece or manifest is cleared. The tests lose and delay calls, kill the worker at each call, and run two workers at once.

@@ -10,9 +10,15 @@ pub type Attempts = Int where it >= 1
 // How long each attempt at a call may take, and how many there may be.
 pub data Patience { timeout: Duration, attempts: Attempts }
 
-// Every call in SERVICES.md is safe to repeat, so even a 500 is tried again.
+// Every call in SERVICES.md is safe to repeat, so even a 500 is tried again. The client's retry
+// budget is off, since it would let calls that keep failing use up the attempts of the others.
 pub fn Patience.apply_to(self, api: web.Client) -> web.Client {
-  retry = web.Retry { max_attempts: @attempts, statuses: [408, 429, 500, 502, 503, 504] }
+  retry = web.Retry {
+    max_attempts: @attempts,
+    statuses: [408, 429, 500, 502, 503, 504],
+    budget: false,
+  }
+
   web.Client { ..api, timeout: @timeout, retry }
 }
 
