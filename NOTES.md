@@ -1,7 +1,7 @@
 # Notes
 
 ## Open questions
-- What if a manifest lists a file that's on the skip list? Leaving it alone would mean filing part of an inspection or losing a whole one (rules 1, 3 and 7). So for now it counts as arrived, and is skipped only until the inspection is whole. Then it's fetched, staged and filed, with no `ignored` line. If that fails, so does the run, as without `--skip`.
+None.
 
 ## Rules that must always hold
 1. An inspection is committed only when its standing manifest and every piece listed there have arrived intact and in time. It then holds those pieces and no others. A late or damaged copy never counts.
@@ -14,7 +14,7 @@
    - **The limit:** a repeat that came after its manifest was replaced looks like a correction. If no copy of it in the inbox can be fetched, the inspection stays open, though a worker that looked later might still have had the original to read.
    - **With two workers,** an earlier repeat that can't be fetched can do the same. That takes one worker storing and clearing the original while the other, having read the record before that, stores the correction and is cut short.
 8. A replaced manifest is never filed, and never comes back.
-9. A skipped upload is never fetched or staged, so it never makes a run fail or holds up another upload. Without `--skip`, nothing is skipped.
+9. A skipped upload is never fetched or staged, so it never makes a run fail or holds up another upload. The one exception is a listed piece with a skipped name. It counts as arrived, and once the inspection is whole it's fetched, staged and filed like any other, so a failure to move it fails the run. Without `--skip`, nothing is skipped.
 10. A refused piece never keeps the other pieces of an inspection that stays open from being staged, or its crew from hearing what's lacking.
 
 ## Other rules
@@ -25,7 +25,7 @@
 - While an inspection stays open, an intact, in-time piece that isn't skipped is staged even if it's unlisted, so nothing needs sending twice. Failing to fetch or stage an unlisted one ends the visit, unless it's a refusal. But an inspection that's whole or has expired is settled without trying.
 - A piece is refused if the last try at staging it gets any 4xx but 408, 409 or 429. While its inspection stays open, its intact, in-time uploads stay in the inbox with no `holding` line, and the other uploads are dealt with as usual. It counts as arrived, and is tried again at each visit.
 - Each refused piece gets its own `left ID for later` line, even if another call then fails. In a visit to a whole inspection, the first refusal ends the visit, as any other failure does.
-- An upload is skipped if it's an intact, in-time header, codes or photo whose whole name is exactly one that `--skip` gave, its inspection was found open, and that piece isn't staged. Other bytes under a staged piece's name are skipped. The one exception is in the open question.
+- An upload is skipped if it's an intact, in-time header, codes or photo whose whole name is exactly one that `--skip` gave, its inspection was found open, and that piece isn't staged. Other bytes under a staged piece's name are skipped. The one exception is in rule 9, and that piece gets no `ignored` line.
 - A skipped upload stays in the inbox with no line while its inspection is open, so that inspection is visited at every poll. At a commit or a discard, each skipped upload, even a repeat, is cleared, and its only line is `ignored KIND NAME of ID: it's on the skip list`. A listed one is never `waiting for` or `missing`.
 - A name for `--skip` can't be empty. One that looks like an option is written as `--skip=-name`.
 - A damaged or late upload, or a manifest that doesn't stand, is reported and then cleared from the inbox. It isn't kept anywhere.
