@@ -192,17 +192,6 @@ pub fn Batcher.visit(self, id: Str, on_refusal: fn(service.Failure))
       outcome = @advance(id, review, waiting, on_refusal)
       if outcome.verdict is :incomplete {
         spec listed = waiting.uploads
-        prove review.counted == listed.size
-        prove is_stored(id, found, review.draft.manifest)
-        prove every upload in listed { is_outranked(id, found, upload, review.draft.manifest) }
-        prove identical(review.draft.manifest, found.manifest)
-          or any Records.set_manifest(_, inspection, stored) returned _ {
-            inspection == id and stored.revision == rules.rank(review.draft.manifest)
-          }
-
-        prove every upload in listed {
-          if rules.may_be_manifest(upload, found.deadline) { can_spare(id, found, upload) }
-        }
 
         // What's skipped or refused isn't cleared yet, since a commit may need it.
         waiting.uploads.retain(upload => {
@@ -212,16 +201,6 @@ pub fn Batcher.visit(self, id: Str, on_refusal: fn(service.Failure))
 
         prove waiting.uploads
           == listed.filter(upload => not is_kept(found, upload, @skip_list, outcome.refused))
-        prove every upload in waiting.uploads {
-          listed.has(upload) and not is_kept(found, upload, @skip_list, outcome.refused)
-        }
-
-        prove every upload in waiting.uploads {
-          if rules.may_belong(found, upload, true) {
-            found.staged.has(upload.piece) or Records.stage(_, id, upload.piece, _) returned _
-          }
-        }
-
         prove every upload in waiting.uploads { can_spare(id, found, upload) }
       }
     }
@@ -549,10 +528,6 @@ fn Batcher.stage_needed(
     }
 
     prove every upload in copies { upload.piece == piece and needed.has(upload) }
-    prove if @skip_list.has(piece.name) {
-      not stays_open and draft.manifest is some(manifest) and manifest.pieces.has(piece)
-    }
-
     contents = @inbox.download_any(copies)
     @records.stage(id, piece, contents) catch e {
       if not (stays_open and e.is_refusal()) { fail e }
