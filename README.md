@@ -37,7 +37,7 @@ When it's asked to stop, it starts on no more inspections, gives those under way
 
 ## What's proved
 The numbers are those of the rules in [NOTES.md](NOTES.md). A *visit* is one turn of work on one inspection. The *standing* manifest is the one in force, and an inspection is *whole* once every piece listed there has arrived intact and in time. These hold for each visit, going by what the two services told it:
-- **Reading a manifest (1).** One that the JSON library accepts is usable just when it meets the rules in SERVICES.md. It's read as exactly the revision and pieces that the crew gave, as long as their names are valid Unicode. Which ways of writing it are accepted is only tested, such as that a revision may be `2.00`, but not `2e0` or `"2"`.
+- **Reading a manifest (1).** One whose JSON is accepted is usable just when it meets the rules in SERVICES.md. It's read as exactly the revision and pieces that the crew gave, as long as their names are valid Unicode. Which ways of writing it are accepted is only tested, such as that a revision may be `2.00`, but not `2e0` or `"2"`.
 - **Corrections (1, 8).** The visit starts from the record's manifest, and takes the uploads in order. An upload becomes the standing manifest just when it's an intact, in-time, usable manifest that's the first or has a higher revision. A copy of the standing one changes nothing. Any other intact, in-time manifest that the visit takes is fetched before it's passed over.
 - **Order of arrival (7).** It stops taking uploads exactly when every piece of the manifest then standing is staged or has come, and judges by that manifest.
 - **Storing (7, 8).** It stores only the standing manifest, and only if the record has none or a lower revision. That's done before anything is staged or committed.
@@ -46,7 +46,7 @@ The numbers are those of the rules in [NOTES.md](NOTES.md). A *visit* is one tur
 - **Copies (1).** It fetches only uploads that came intact and in time. Given an upload's copies, it gives up only once the fetch of each has failed. That it finds all of the copies, and tries the oldest first, is only tested.
 - **Staging (1).** It stages only a piece that came intact and in time, with the bytes that its digest names, and if the inspection is whole, only a listed one.
 - **Skipping (9).** It fetches or stages a header, codes or a photo whose name is on the skip list only if the inspection is whole and its manifest lists that piece. Such a piece can still fail the run and hold up the commit. All the other points here hold whatever is on the list.
-- **Refusals (10).** If the inspection stays open, only a failed fetch, a failed print or a staging failure that isn't a refusal stops the staging and reporting. Otherwise every intact, in-time piece ends up staged, skipped or refused. Which statuses are refusals, and what the lines say, is only tested.
+- **Refusals (10).** If the inspection stays open, a refusal doesn't stop the staging or the reporting. Once those have begun, only another failure to fetch, stage or print does. Otherwise every intact, in-time piece ends up staged, skipped or refused. Which statuses are refusals, and what the lines say, is only tested.
 - **Commits (1).** It asks to commit exactly the manifest's pieces, and only when every one has been staged.
 - **Settling (2).** It settles the inspection at most once, retries aside, and only if it found the record open.
 - **The deadline (3).** It opens a record only for this inspection. The deadline that it gives is the time of the first upload in the inbox's list, plus the time allowed.

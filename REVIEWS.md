@@ -1,4 +1,5 @@
 # Reviews
+Each review is about the commit that it names. The three bugs below have since been fixed, and the owner has answered the questions. NOTES.md has today's rules.
 
 ## 2027-01-06, at 0c1c419
 I ran the built worker over sockets against fakes of my own, and found two bugs. Nothing was committed twice, discarded after a commit or brought back by a straggler.
