@@ -18,40 +18,51 @@ None.
 10. A refused piece never keeps the other pieces of an inspection that stays open from being staged, or its crew from hearing what's lacking.
 
 ## Other rules
+README.md has the main ones, and defines the terms. SERVICES.md says which manifests are usable.
+
+### Deadlines
+- Any first upload starts the clock, even a damaged or skipped one. Once a record is opened, no later upload, correction or `--deadline` moves its deadline.
 - An upload that's received exactly at the deadline is late.
-- Any first upload starts the clock, even a damaged or skipped one. Once a record is opened, neither later uploads nor another `--deadline` move its deadline.
-- The first usable manifest stands until a usable one with a higher revision comes intact and in time, and replaces it entirely. Numbers may be skipped. The deadline doesn't move.
-- An inspection becomes whole at the first upload after which every piece of the manifest then standing has arrived intact and in time. It's committed with that manifest, and a later correction changes nothing.
-- While an inspection stays open, an intact, in-time piece that isn't skipped is staged even if it's unlisted, so nothing needs sending twice. Failing to fetch or stage an unlisted one ends the visit, unless it's a refusal. But an inspection that's whole or has expired is settled without trying.
-- A piece is refused if the last try at staging it gets any 4xx but 408, 409 or 429. While its inspection stays open, its intact, in-time uploads stay in the inbox with no `holding` line, and the other uploads are dealt with as usual. It counts as arrived, and is tried again at each visit.
-- Each refused piece gets its own `left ID for later` line, even if another call then fails. In a visit to a whole inspection, the first refusal ends the visit, as any other failure does.
-- An upload is skipped if it's an intact, in-time header, codes or photo whose whole name is exactly one that `--skip` gave, its inspection was found open, and that piece isn't staged. Other bytes under a staged piece's name are skipped. The one exception is in rule 9, and that piece gets no `ignored` line.
-- A skipped upload stays in the inbox with no line while its inspection is open, so that inspection is visited at every poll. At a commit or a discard, each skipped upload, even a repeat, is cleared, and its only line is `ignored KIND NAME of ID: it's on the skip list`. A listed one is never `waiting for` or `missing`.
-- A name for `--skip` can't be empty. One that looks like an option is written as `--skip=-name`.
-- A damaged or late upload, or a manifest that doesn't stand, is reported and then cleared from the inbox. It isn't kept anywhere.
-- A manifest that was stored without a revision is revision 1, whatever its upload said, and a copy of it is just a repeat.
 - A discarded inspection's id is used up. The crew has to send it again under a new one.
-- A damaged piece or an unusable manifest may be sent again until the deadline.
-- A piece with a listed name but other bytes counts as unlisted.
-- A manifest is JSON in UTF-8, with or without a byte-order mark, so one in UTF-16 is unusable. Fields that SERVICES.md doesn't give it are skipped.
-- In a piece's name, half a surrogate pair (as Python writes for a file name that isn't UTF-8) is read and filed as U+FFFD. So a manifest with two names that differ only there lists a name twice.
 - A `--deadline` that ends after the year 9999 is sent in a form that isn't RFC 3339, which the records service may refuse.
-- Only a manifest's contents are read. A header, codes and photos are passed on as bytes.
-- When fetching an upload has failed for good, in any way, its other copies that came intact and in time are tried, oldest first. If one serves, that fetch isn't a failure. If none does, the oldest's failure is reported.
-- A copy of a piece has the same kind, name and bytes. A copy of a manifest is an upload of the kind `manifest` with the same bytes, under any name. A different manifest never takes the place of an earlier one that can't be fetched.
-- The worker never gives up on an inspection that may be whole. If no copy of a manifest can be fetched, or it's whole but a piece or the standing manifest can't be moved, it stays open past its deadline. It's reported and tried again at each poll, with no backing off.
+
+### Manifests
+- The first usable manifest stands until a usable one with a higher revision comes intact and in time, and replaces it entirely. Numbers may be skipped. A correction that comes after the upload that made the inspection whole changes nothing.
+- A manifest that was stored without a revision is revision 1, whatever its upload said, and a copy of it is just a repeat.
 - A manifest isn't fetched, and so holds nothing up, if it came after the inspection was whole or is a copy of the one that stood when it came.
-- Before a visit stores a correction, it prints the `accepted` line, and reports and clears any repeats of the manifest that the record has. If they can't be cleared, the correction waits for the next visit. With no such repeats, nothing is printed or cleared until the writes are done.
-- A visit that deals with intact, in-time uploads of the standing manifest, even repeats, first prints one `accepted revision N of ID`, if N is above 1. If the inspection stays open, it also prints `waiting for KIND NAME of ID` for each piece that's lacking. A correction that's replaced before the worker looks is only `ignored`.
-- Skipped and refused uploads aside, each unlisted upload that's kept gets a `holding` line, even a repeat, unless there's no manifest yet. At a commit or a discard, each piece that the standing manifest doesn't list gets one `ignored` line, whether it's staged, in the inbox or both. `missing` lines go by that manifest too.
-- Any other intact, in-time manifest is `ignored`. The reason is `the inspection is already committed` if it came after the inspection was whole, or else `it isn't a usable manifest` if that's so, or else `the inspection has another manifest`.
+- Before a visit stores a correction, it reports and clears any repeats of the manifest that the record has, which are called *stale repeats*. If they can't be cleared, the correction waits for the next visit.
+
+### Pieces
+- A header, codes and photos are passed on as bytes, without being read. A piece with a listed name but other bytes is unlisted.
+- While an inspection stays open, each intact, in-time piece that isn't skipped is staged, so nothing needs sending twice. Failing to fetch or stage even an unlisted one ends the visit, unless it's a refusal. An inspection that's whole or has expired is settled without trying its unlisted pieces.
+- A damaged or late upload, or a manifest that doesn't stand, is reported and cleared, and isn't kept anywhere. A damaged piece or an unusable manifest may be sent again until the deadline.
+
+### Skipping
+- An upload is skipped if it's an intact, in-time header, codes or photo whose whole name is exactly one that `--skip` gave, its inspection was found open, and that piece isn't staged. So other bytes under a staged piece's name are skipped. Rule 9 has the one exception.
+- A skipped upload stays in the inbox while its inspection is open, so that inspection is visited at every poll. It's cleared at the commit or the discard.
+- A name for `--skip` can't be empty. One that looks like an option is written as `--skip=-name`.
+
+### Refusals
+- A piece is refused if the last try at staging it gets any 4xx but 408, 409 or 429. It counts as arrived.
+- While its inspection stays open, its intact, in-time uploads stay in the inbox, and it's tried again at each visit. In a visit to a whole inspection, the first refusal ends the visit.
+
+### Failed calls
 - A call that's lost, times out or gets 408, 429, 500, 502, 503 or 504 has all its `--attempts`, however many other calls have failed. It stops sooner only if the service says not to retry, or its `Retry-After`s add up to more than all the attempts could take.
 - Where SERVICES.md gives 204, any other 2xx is a failed call. It isn't tried again until the next visit.
-- A stalled call holds its job for `--attempts` times `--timeout`, which is about two minutes by default, and each copy that stalls adds that much again. So as many stalled inspections as there are jobs delay the others by that long at each turn.
+- When fetching an upload has failed for good, in any way, its other intact, in-time copies are tried, oldest first. If none serves, the oldest's failure is reported. A copy of a piece has the same kind, name and bytes, and a copy of a manifest has the same kind and bytes, under any name.
+- The worker never gives up on an inspection that may be whole. If no copy of a manifest can be fetched, or it's whole but a piece or the standing manifest can't be moved, it stays open past its deadline. It's reported and tried again at each poll, with no backing off.
 - If a page of a list of work can't be had, the pages before it are worked through once that call has given up. The other list isn't held up.
+
+### Jobs and workers
 - Each job holds one piece in memory, and `--timeout` covers the whole transfer of a piece, so a slow link needs a longer one.
-- A `left ID for later` line for a failed call names `the inbox` or `the records service`, and then the reason. If the call was fetching or staging a piece, it names the piece as an `ignored` line does. If it was fetching or storing a manifest, it has the word `manifest`. It's always one line.
+- A stalled call holds its job for `--attempts` times `--timeout`, which is about two minutes by default, and each copy that stalls adds that much again. So as many stalled inspections as there are jobs delay the others by that long at each turn.
 - One worker is meant to run. A second is safe, but doesn't share the work.
-- The printed lines aren't a ledger. After a lost reply or a kill, or with two workers, one may be missing or repeated. The records service has the truth.
-- The record doesn't say when a piece or a manifest came. So if a visit to a whole inspection is cut short, the next may give `the inspection is already committed` as the reason for a manifest that came just before it was whole.
-- A visit waits for its lines to be read, so unread output holds up the work, but not a stop. If a line can't be written, as on a full disk, the visit fails and its uploads stay in the inbox. A closed pipe ends the worker with 141.
+
+### Printed lines
+- **When.** A visit prints to standard output once it has stored, staged and settled what it's going to, and before it clears the inbox. The exception is a visit that clears stale repeats, which prints its `accepted` line and their `ignored` lines before it clears them.
+- **`accepted` and `waiting for`.** A visit that deals with intact, in-time uploads of the standing manifest, even repeats, first prints one `accepted revision N of ID`, if N is above 1. If the inspection stays open, it also prints `waiting for KIND NAME of ID` for each piece that's lacking.
+- **`missing`.** At a discard, these lines go by the standing manifest. A listed piece that's skipped or refused has arrived, so it's never `waiting for` or `missing`.
+- **Unlisted pieces.** While the inspection stays open and has a manifest, each unlisted upload gets a `holding` line, even a repeat, unless it's skipped or refused. At a commit or a discard, each unlisted piece gets one `ignored` line, whether it's staged, in the inbox or both.
+- **Skipped uploads.** Each one, even a repeat, has just one line, at the commit or the discard: `ignored KIND NAME of ID: it's on the skip list`. A piece that's filed under rule 9 has none.
+- **Other manifests.** An intact, in-time manifest that doesn't stand is `ignored`, even a correction that was replaced before the worker looked. The reason is `the inspection is already committed` if it came after the inspection was whole, or else `it isn't a usable manifest` if that's so, or else `the inspection has another manifest`. The record doesn't say when things came, so after a visit to a whole inspection is cut short, one that came just before it was whole may get the first reason too.
+- **`left ID for later`.** This is always one line. For a failed call it names `the inbox` or `the records service`, and then the reason. If the call was fetching or staging a piece, it names the piece as an `ignored` line does, and if it was fetching or storing a manifest, it has the word `manifest`. Each refused piece gets its own, even if another call then fails.

@@ -35,6 +35,11 @@ It prints what it does, and reports failures on standard error.
 
 When it's asked to stop, it starts on no more inspections, gives those under way 8 seconds (`--grace`), and exits with 0. A second signal cuts them off at once. Either can take about 7 seconds longer if nobody is reading standard error. With `--once` it exits with 1 if a call failed for good or a stop left work undone. That includes losing a race with another worker, but not a fetch that a copy stood in for. A bad option or setting gives 2.
 
+### Limits of the output
+- **The lines aren't a ledger.** After a lost reply or a kill, or with two workers, one may be missing or repeated. If every reply to a discard is lost, or its lines can't be written, no later run prints its `discarded` or `missing` lines. The records service has the truth.
+- **Keep reading both streams.** A visit waits for its lines to be read, so unread output holds up the work, though not a stop. If nobody reads standard error, failure lines can fill it and halt all the work.
+- **If a line can't be written,** as on a full disk, the visit fails and its uploads stay in the inbox. A closed pipe ends the worker with 141.
+
 ## What's proved
 The numbers are those of the rules in [NOTES.md](NOTES.md). A *visit* is one turn of work on one inspection. The *standing* manifest is the one in force, and an inspection is *whole* once every piece listed there has arrived intact and in time. These hold for each visit, going by what the two services told it:
 - **Reading a manifest (1).** One whose JSON is accepted is usable just when it meets the rules in SERVICES.md. It's read as exactly the revision and pieces that the crew gave, as long as their names are valid Unicode. Which ways of writing it are accepted is only tested, such as that a revision may be `2.00`, but not `2e0` or `"2"`.

@@ -34,6 +34,10 @@ A crew uploads this as a piece of the kind `manifest`. It's usable if it names t
 
     {"inspection": "elm-st", "revision": 2, "pieces": [PIECE, …]}
 
+It's JSON in UTF-8, with or without a byte-order mark, so one in UTF-16 is unusable. So is one that gives one of its own fields twice, even with the same value, or that has `NaN` anywhere. Fields that aren't shown here are skipped, and may be repeated.
+
+In a piece's name, half a surrogate pair (as Python writes for a file name that isn't UTF-8) is read and filed as U+FFFD. So a manifest with two names that differ only there lists a name twice.
+
 ## The records service
 An inspection's *record* is one of these. `manifest` is left out until there is one. Its `revision` is 1 if it's absent.
 
