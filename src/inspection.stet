@@ -204,8 +204,8 @@ pub fn Batcher.visit(self, id: Str, on_refusal: fn(service.Failure))
         prove every upload in waiting.uploads { can_spare(id, found, upload) }
       }
     }
-    :committed => report_stragglers(id, waiting.uploads, Objection.after_whole.message)
-    :discarded => report_stragglers(id, waiting.uploads, "the inspection is already discarded")
+    :committed => report_stragglers(id, waiting.uploads, :already_committed)
+    :discarded => report_stragglers(id, waiting.uploads, :already_discarded)
   }
 
   if not waiting.uploads.is_empty() { @inbox.clear(waiting.uploads) }
@@ -470,9 +470,7 @@ fn Batcher.store_manifest(self, id: Str, found: Draft, review: Review, waiting: 
 
   if not review.stale.is_empty() {
     report_accepted(id, manifest)
-    for upload in review.stale {
-      report_ignored(id, upload.piece, Objection.other_manifest.message)
-    }
+    for upload in review.stale { report_ignored(id, upload.piece, :other_manifest) }
 
     @inbox.clear(review.stale.keys())
   }
@@ -572,13 +570,13 @@ fn report_outcome(
 
     piece = upload.piece
     if draft.skips(upload, skip_list, is_whole: verdict is :complete(_)) {
-      if verdict is not :incomplete { report_ignored(id, piece, Objection.skipped.message) }
+      if verdict is not :incomplete { report_ignored(id, piece, :skipped) }
       continue
     }
 
     objection = review.objection(at, upload) else continue
     if objection is not :unlisted {
-      report_ignored(id, piece, objection.message)
+      report_ignored(id, piece, objection)
     } else if verdict is :incomplete and not outcome.refused.has(piece) {
       report("holding {piece.kind.name} {piece.name} of {id}: {objection.message}")
     }
@@ -600,15 +598,15 @@ fn report_discard(id: Str, draft: Draft, uploads: [Upload], skip_list: Set<Text>
 }
 
 fn report_unlisted(id: Str, unlisted: Set<Piece>) {
-  for piece in unlisted { report_ignored(id, piece, Objection.unlisted.message) }
+  for piece in unlisted { report_ignored(id, piece, :unlisted) }
 }
 
-fn report_stragglers(id: Str, uploads: [Upload], reason: LogLine) {
-  for upload in uploads { report_ignored(id, upload.piece, reason) }
+fn report_stragglers(id: Str, uploads: [Upload], objection: Objection) {
+  for upload in uploads { report_ignored(id, upload.piece, objection) }
 }
 
-fn report_ignored(id: Str, piece: Piece, reason: LogLine) {
-  report("ignored {piece.kind.name} {piece.name} of {id}: {reason}")
+fn report_ignored(id: Str, piece: Piece, objection: Objection) {
+  report("ignored {piece.kind.name} {piece.name} of {id}: {objection.message}")
 }
 
 // Only this visit waits for a slow reader. If the line can't be written, the visit fails, so an

@@ -33,7 +33,8 @@ pub table Objection | message: LogLine {
   unlisted          | "the manifest doesn't list it"
   unusable_manifest | "it isn't a usable manifest"
   other_manifest    | "the inspection has another manifest"
-  after_whole       | "the inspection is already committed"
+  already_committed | "the inspection is already committed"
+  already_discarded | "the inspection is already discarded"
 }
 
 fn Upload.flaw(self, deadline: Moment) -> Objection? {
@@ -83,7 +84,7 @@ pub fn Review.objection(self, at: Int, upload: Upload) -> Objection? {
   }
 
   if @draft.manifest?.sha256 == upload.piece.sha256 { return none }
-  if at >= @counted { return :after_whole }
+  if at >= @counted { return :already_committed }
   if @unusable.has(upload.piece.sha256) { :unusable_manifest } else { :other_manifest }
 }
 
