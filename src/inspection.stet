@@ -12,21 +12,20 @@
 // that are cleared early, just before the correction is stored.
 import io
 import tasks
+import ./fates { Plan }
 import ./inbox { Inbox }
 import ./pieces { Digest, Manifest, Piece }
 import ./records { Record, Records }
-import ./rules { Draft, Objection, Review, Tally, Upload, Verdict, Waiting }
+import ./rules { Draft, Objection, Review, Tally, Upload, Waiting }
 import ./service
 
 // `time_allowed` runs from when the inbox received an inspection's first upload. `skip_list` has
 // the names of the stray files to leave alone.
 pub data Batcher { inbox: Inbox, records: Records, time_allowed: Duration, skip_list: Set<Text> }
 
-// `refused` has the pieces that the records service wouldn't stage, if the inspection stays open.
-data Outcome { verdict: Verdict, refused: Set<Piece> }
-
-// A refused piece of an inspection that stays open is passed to `on_refusal`, and the visit goes
-// on. Listing its failures keeps any call from failing without saying which service it asked.
+// A refused piece of an inspection that stays open doesn't end the visit. It's passed to
+// `on_refusal` at once, and not returned, so that it's reported even if a later call fails.
+// Listing the visit's failures keeps any call from failing without saying which service it asked.
 pub fn Batcher.visit(self, id: Str, on_refusal: fn(service.Failure))
     fails service.Failure | io.Error {
   // No call can get round the claims here, or those of the helper that's responsible for it.
@@ -96,9 +95,9 @@ pub fn Batcher.visit(self, id: Str, on_refusal: fn(service.Failure))
         asked == id
           and any Batcher.record_for(_, _, _) returned record {
             if record is :open(found) and not is_settled(id) {
-              any Batcher.advance(_, _, _, _, _) returned outcome {
+              any Batcher.advance(_, _, plan, _, _) returned _ {
                 cleared == listed.uploads.filter(
-                  upload => not is_kept(found, upload, @skip_list, outcome.refused)
+                  upload => not rules.is_kept(found, upload, @skip_list, plan.refused)
                 )
               }
             } else {
@@ -119,14 +118,15 @@ pub fn Batcher.visit(self, id: Str, on_refusal: fn(service.Failure))
   }
 
   // It's judged by just what the two services said.
-  claim before Batcher.advance(_, inspection, judged, listed, _) {
+  claim before Batcher.advance(_, inspection, plan, listed, _) {
     inspection == id
       and Inbox.waiting(_, id) returned listed
       and any Batcher.record_for(_, asked, _) returned record {
         asked == id
           and record is :open(found)
-          and Batcher.review(_, id, found, listed.uploads) returned judged
-          and (is_stored(id, found, judged.draft.manifest) or has_expired(judged.draft, listed))
+          and Batcher.review(_, id, found, listed.uploads) returned plan.review
+          and (is_stored(id, found, plan.review.draft.manifest)
+            or has_expired(plan.review.draft, listed))
       }
   }
 
@@ -177,8 +177,10 @@ pub fn Batcher.visit(self, id: Str, on_refusal: fn(service.Failure))
         or any Batcher.record_for(_, _, _) returned record {
           record is :open(found)
             and not is_settled(id)
-            and any Batcher.advance(_, _, _, _, _) returned outcome {
-              every upload in listed.uploads { is_kept(found, upload, @skip_list, outcome.refused) }
+            and any Batcher.advance(_, _, plan, _, _) returned _ {
+              every upload in listed.uploads {
+                rules.is_kept(found, upload, @skip_list, plan.refused)
+              }
             }
         }
     }
@@ -187,20 +189,14 @@ pub fn Batcher.visit(self, id: Str, on_refusal: fn(service.Failure))
   var waiting = @inbox.waiting(id)
   match @record_for(id, waiting.uploads) {
     :open(found) => {
-      review = @review(id, found, waiting.uploads)
-      @store_manifest(id, found, review, waiting)
-      outcome = @advance(id, review, waiting, on_refusal)
-      if outcome.verdict is :incomplete {
+      var plan = Plan(@review(id, found, waiting.uploads), waiting, @skip_list)
+      @store_manifest(id, found, plan, waiting)
+      @advance(id, edit plan, waiting, on_refusal)
+      if plan.verdict is :incomplete {
         spec listed = waiting.uploads
-
-        // What's skipped or refused isn't cleared yet, since a commit may need it.
-        waiting.uploads.retain(upload => {
-          not review.draft.skips(upload, @skip_list, is_whole: false)
-            and not review.draft.is_refused(upload, outcome.refused)
-        })
-
+        waiting.uploads.retain(upload => plan.fate(upload) is not :kept)
         prove waiting.uploads
-          == listed.filter(upload => not is_kept(found, upload, @skip_list, outcome.refused))
+          == listed.filter(upload => not rules.is_kept(found, upload, @skip_list, plan.refused))
         prove every upload in waiting.uploads { can_spare(id, found, upload) }
       }
     }
@@ -226,18 +222,22 @@ fn Batcher.record_for(self, id: Str, uploads: [Upload]) -> Record {
   @records.open(id, oldest.received_at + @time_allowed)
 }
 
+// Stages what the plan calls for, commits or discards the inspection if it's time, and says so.
 fn Batcher.advance(
   self,
   id: Str,
-  review: Review,
+  edit plan: Plan,
   waiting: Waiting,
   on_refusal: fn(service.Failure),
-) -> Outcome {
+) {
+  proved require is_fresh(plan, waiting, @skip_list)
+  spec draft = old plan.review.draft
+
   // The city never gets part of an inspection.
   claim before Records.commit(_, inspection, manifest) {
-    inspection == id and review.draft.manifest == manifest and every piece in manifest.pieces {
-      review.draft.staged.has(piece) or Records.stage(_, id, piece, _) returned _
-    }
+    inspection == id
+      and draft.manifest == manifest
+      and every piece in manifest.pieces { is_staged(id, draft, piece) }
   }
 
   // Later visits take whatever is staged to have arrived, so a late or damaged piece never is. An
@@ -247,46 +247,35 @@ fn Batcher.advance(
       and pieces.digest_of(contents) == piece.sha256
       and any upload in waiting.uploads {
         upload.piece == piece
-          and rules.may_belong(
-            review.draft,
-            upload,
-            not rules.is_whole(review.draft, waiting.uploads),
-          )
+          and rules.may_be_piece(upload, draft.deadline)
+          and (rules.belongs(draft, upload) or not rules.is_whole(draft, waiting.uploads))
       }
   }
 
   // A crew never loses an inspection that's whole, or that still has time.
-  claim before Records.discard(_, inspection) {
-    inspection == id
-      and waiting.as_of >= review.draft.deadline
-      and not rules.is_whole(review.draft, waiting.uploads)
-  }
+  claim before Records.discard(_, inspection) { inspection == id and has_expired(draft, waiting) }
 
   // Nothing is left undone.
   claim if succeeds {
-    if rules.is_whole(review.draft, waiting.uploads) {
+    if rules.is_whole(draft, waiting.uploads) {
       Records.commit returned _
-    } else if waiting.as_of >= review.draft.deadline {
+    } else if waiting.as_of >= draft.deadline {
       Records.discard returned _
     } else {
       every upload in waiting.uploads {
-        if rules.may_belong(review.draft, upload, true) and not @skip_list.has(upload.piece.name) {
-          review.draft.staged.has(upload.piece)
-            or Records.stage(_, id, upload.piece, _) returned _
-            or result.refused.has(upload.piece)
+        if rules.may_be_piece(upload, draft.deadline) and not @skip_list.has(upload.piece.name) {
+          is_staged(id, draft, upload.piece) or plan.refused.has(upload.piece)
         }
       }
     }
   }
 
   claim if succeeds {
-    every piece in result.refused { was_refused(id, piece) }
+    every piece in plan.refused { was_refused(id, piece) }
   }
 
   // While the inspection stays open, it takes more than a refusal to end the visit.
-  claim if fails
-      and not rules.is_whole(review.draft, waiting.uploads)
-      and waiting.as_of < review.draft.deadline {
+  claim if fails and not rules.is_whole(draft, waiting.uploads) and waiting.as_of < draft.deadline {
     Inbox.download_any failed _
       or report_outcome failed _
       or any Records.stage(_, _, _, _) failed failure { not failure.is_refusal() }
@@ -294,21 +283,14 @@ fn Batcher.advance(
 
   claim if succeeds { report_outcome returned _ }
 
-  draft = review.draft
-  verdict = draft.verdict(waiting)
-  var refused = Set<Piece>()
-  match verdict {
-    :incomplete => refused = @stage_needed(id, draft, waiting.uploads, stays_open: true, on_refusal)
-    :complete(manifest) => {
-      _ = @stage_needed(id, draft, waiting.uploads, stays_open: false, on_refusal)
-      @records.commit(id, manifest)
-    }
+  if plan.verdict is not :expired { @stage_needed(id, edit plan, waiting.uploads, on_refusal) }
+  match plan.verdict {
+    :incomplete => {}
+    :complete(manifest) => @records.commit(id, manifest)
     :expired => @records.discard(id)
   }
 
-  outcome = Outcome { verdict, refused }
-  report_outcome(id, review, waiting.uploads, outcome, @skip_list)
-  outcome
+  report_outcome(id, plan, waiting.uploads)
 }
 
 // Goes through the uploads in order of arrival, until the inspection is whole. It writes nothing.
@@ -426,6 +408,7 @@ fn Batcher.review(self, id: Str, found: Draft, uploads: [Upload]) -> Review {
     draft: Draft { ..found, manifest: tally.manifest },
     counted,
     unusable,
+    after_whole: Set.of(found.manifest_candidates(uploads[counted..])),
     stale: if tally.manifest?.sha256 == found.manifest?.sha256 { Set() } else { repeats },
     history: proof_only(history),
   }
@@ -443,116 +426,108 @@ fn Batcher.read_manifest(self, id: Str, sha256: Digest, copies: [Upload]) -> Man
 
 // Gives the records service the standing manifest, if it's new. If that shows that the inspection
 // has expired it isn't stored, so that a refusal can't hold up the discard.
-fn Batcher.store_manifest(self, id: Str, found: Draft, review: Review, waiting: Waiting) {
-  proved require is_kept_or_raised(found.manifest, review.draft.manifest)
+fn Batcher.store_manifest(self, id: Str, found: Draft, plan: Plan, waiting: Waiting) {
+  proved require is_fresh(plan, waiting, @skip_list)
+  proved require is_kept_or_raised(found.manifest, plan.review.draft.manifest)
 
   claim before Records.set_manifest(_, inspection, manifest) {
     inspection == id
-      and review.draft.manifest == manifest
+      and plan.review.draft.manifest == manifest
       and manifest.revision > rules.rank(found.manifest)
-      and not has_expired(review.draft, waiting)
+      and not has_expired(plan.review.draft, waiting)
   }
 
   claim if succeeds {
-    is_stored(id, found, review.draft.manifest) or has_expired(review.draft, waiting)
+    is_stored(id, found, plan.review.draft.manifest) or has_expired(plan.review.draft, waiting)
   }
 
   claim before Records.set_manifest(_, _, _) {
-    every upload in review.stale { was_cleared(upload) }
+    every upload in plan.review.stale { was_cleared(upload) }
   }
 
   claim before Inbox.clear(_, cleared) {
-    not has_expired(review.draft, waiting) and every upload in cleared { review.stale.has(upload) }
+    not has_expired(plan.review.draft, waiting)
+      and every upload in cleared { plan.review.stale.has(upload) }
   }
 
-  manifest = review.draft.manifest else return
-  if not manifest.outranks(found.manifest) or review.draft.verdict(waiting) is :expired { return }
+  manifest = plan.review.draft.manifest else return
+  if not manifest.outranks(found.manifest) or plan.verdict is :expired { return }
 
-  if not review.stale.is_empty() {
+  if plan.clears_stale_repeats() {
     report_accepted(id, manifest)
-    for upload in review.stale { report_ignored(id, upload.piece, :other_manifest) }
+    for upload in plan.review.stale { report_ignored(id, upload.piece, :other_manifest) }
 
-    @inbox.clear(review.stale.keys())
+    @inbox.clear(plan.review.stale.keys())
   }
 
   @records.set_manifest(id, manifest)
 }
 
-// Returns the pieces that were refused. Unless the inspection stays open, it fails at the first.
-// One piece is held in memory at a time.
+// A refusal ends the visit unless the inspection stays open. One piece is held in memory at a time.
 fn Batcher.stage_needed(
   self,
   id: Str,
-  draft: Draft,
+  edit plan: Plan,
   uploads: [Upload],
-  stays_open: Bool,
   on_refusal: fn(service.Failure),
-) -> Set<Piece> {
+) {
+  proved require plan.refused.is_empty() and plan.skip_list == @skip_list
+  spec draft = old plan.review.draft
+  spec verdict = old plan.verdict
+
   claim before Records.stage(_, _, piece, contents) { pieces.digest_of(contents) == piece.sha256 }
   claim before Records.stage(_, _, piece, _) {
     if @skip_list.has(piece.name) {
-      not stays_open and draft.manifest is some(manifest) and manifest.pieces.has(piece)
+      verdict is :complete(_) and draft.manifest is some(manifest) and manifest.pieces.has(piece)
     }
   }
 
   claim if succeeds {
-    every piece in result { was_refused(id, piece) }
+    every piece in plan.refused { was_refused(id, piece) }
   }
 
-  claim if succeeds {
+  claim if succeeds and verdict is :incomplete {
     every upload in uploads {
-      if rules.may_belong(draft, upload, stays_open)
-          and not (stays_open and @skip_list.has(upload.piece.name)) {
-        draft.staged.has(upload.piece)
-          or Records.stage(_, id, upload.piece, _) returned _
-          or (stays_open and result.has(upload.piece))
+      if rules.may_be_piece(upload, draft.deadline) and not @skip_list.has(upload.piece.name) {
+        is_staged(id, draft, upload.piece) or plan.refused.has(upload.piece)
       }
     }
   }
 
-  needed = uploads.filter(upload => {
-    draft.needs(upload, stays_open)
-      and not draft.skips(upload, @skip_list, is_whole: not stays_open)
-  })
+  claim if succeeds and verdict is :complete(_) {
+    every upload in uploads {
+      if rules.belongs(draft, upload) { is_staged(id, draft, upload.piece) }
+    }
+  }
 
-  var refused = Set<Piece>()
+  needed = plan.to_stage(uploads)
   by_piece = needed.group_by(upload => upload.piece)
   for piece, copies in by_piece {
-    invariant every other in refused { stays_open and was_refused(id, other) }
+    invariant every other in plan.refused { verdict is :incomplete and was_refused(id, other) }
     invariant every upload in needed {
       _rest.has(upload.piece)
         or Records.stage(_, id, upload.piece, _) returned _
-        or refused.has(upload.piece)
+        or plan.refused.has(upload.piece)
     }
 
     prove every upload in copies { upload.piece == piece and needed.has(upload) }
     contents = @inbox.download_any(copies)
     @records.stage(id, piece, contents) catch e {
-      if not (stays_open and e.is_refusal()) { fail e }
-      refused.add(piece)
+      if not (plan.verdict is :incomplete and e.is_refusal()) { fail e }
+      plan.note_refusal(piece)
       on_refusal(e)
     }
   }
-
-  refused
 }
 
-fn report_outcome(
-  id: Str,
-  review: Review,
-  uploads: [Upload],
-  outcome: Outcome,
-  skip_list: Set<Text>,
-) {
-  draft = review.draft
-  verdict = outcome.verdict
-
-  // Stale repeats were reported when they were cleared, and the correction with them.
-  has_reported_stale = not review.stale.is_empty() and verdict is not :expired
+fn report_outcome(id: Str, plan: Plan, uploads: [Upload]) {
+  draft = plan.review.draft
   received = draft.manifest_among(uploads)
-  if received is some(manifest) and not has_reported_stale { report_accepted(id, manifest) }
+  if received is some(manifest) and not plan.clears_stale_repeats() {
+    report_accepted(id, manifest)
+  }
 
-  match verdict {
+  match plan.verdict {
     :incomplete => if received is some(manifest) {
       for piece in draft.missing(manifest, uploads) {
         report("waiting for {piece.kind.name} {piece.name} of {id}")
@@ -560,25 +535,19 @@ fn report_outcome(
     }
     :complete(manifest) => {
       report("committed {id}")
-      report_unlisted(id, draft.unlisted(manifest, uploads, skip_list))
+      report_unlisted(id, plan.left_out(manifest, uploads))
     }
-    :expired => report_discard(id, draft, uploads, skip_list)
+    :expired => report_discard(id, plan, uploads)
   }
 
-  for at, upload in uploads {
-    if has_reported_stale and review.stale.has(upload) { continue }
-
+  for upload in uploads {
     piece = upload.piece
-    if draft.skips(upload, skip_list, is_whole: verdict is :complete(_)) {
-      if verdict is not :incomplete { report_ignored(id, piece, :skipped) }
-      continue
-    }
-
-    objection = review.objection(at, upload) else continue
-    if objection is not :unlisted {
-      report_ignored(id, piece, objection)
-    } else if verdict is :incomplete and not outcome.refused.has(piece) {
-      report("holding {piece.kind.name} {piece.name} of {id}: {objection.message}")
+    match plan.fate(upload) {
+      :held =>
+        report("holding {piece.kind.name} {piece.name} of {id}: {Objection.unlisted.message}")
+      :ignored(objection) => report_ignored(id, piece, objection)
+      :left_out | :stale_repeat => {}  // These have had their lines.
+      :needed | :kept | :spent => {}
     }
   }
 }
@@ -587,14 +556,15 @@ fn report_accepted(id: Str, manifest: Manifest) {
   if manifest.revision > 1 { report("accepted revision {manifest.revision} of {id}") }
 }
 
-fn report_discard(id: Str, draft: Draft, uploads: [Upload], skip_list: Set<Text>) {
+fn report_discard(id: Str, plan: Plan, uploads: [Upload]) {
+  draft = plan.review.draft
   report("discarded {id}")
   manifest = draft.manifest else return report("missing the manifest of {id}")
   for piece in draft.missing(manifest, uploads) {
     report("missing {piece.kind.name} {piece.name} of {id}")
   }
 
-  report_unlisted(id, draft.unlisted(manifest, uploads, skip_list))
+  report_unlisted(id, plan.left_out(manifest, uploads))
 }
 
 fn report_unlisted(id: Str, unlisted: Set<Piece>) {
@@ -627,10 +597,17 @@ spec fn was_refused(id: Str, piece: Piece) -> Bool {
   }
 }
 
-// This upload stays in the inbox while its inspection is open.
-spec fn is_kept(found: Draft, upload: Upload, skip_list: Set<Text>, refused: Set<Piece>) -> Bool {
-  rules.is_stray(found, upload, skip_list)
-    or (rules.may_belong(found, upload, true) and refused.has(upload.piece))
+// This plan is for these uploads and this skip list, and nothing has been refused yet.
+spec fn is_fresh(plan: Plan, waiting: Waiting, skip_list: Set<Text>) -> Bool {
+  (plan.verdict is :complete(_)) == rules.is_whole(plan.review.draft, waiting.uploads)
+    and (plan.verdict is :expired) == has_expired(plan.review.draft, waiting)
+    and plan.skip_list == skip_list
+    and plan.refused.is_empty()
+}
+
+// The record had this piece, or has been given it.
+spec fn is_staged(id: Str, found: Draft, piece: Piece) -> Bool {
+  found.staged.has(piece) or Records.stage(_, id, piece, _) returned _
 }
 
 spec fn was_cleared(upload: Upload) -> Bool {
@@ -663,9 +640,7 @@ spec fn can_spare(id: Str, found: Draft, upload: Upload) -> Bool {
         inspection == id and is_outranked(id, found, upload, stored)
       }
   } else {
-    not rules.may_belong(found, upload, true)
-      or found.staged.has(upload.piece)
-      or Records.stage(_, id, upload.piece, _) returned _
+    not rules.may_be_piece(upload, found.deadline) or is_staged(id, found, upload.piece)
   }
 }
 

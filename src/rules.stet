@@ -1,5 +1,5 @@
-// Decides what becomes of an inspection and of each upload. Every time here is by the inbox's
-// clock, so neither the worker's clock nor its being late can change a decision.
+// Decides whether an inspection is whole, has expired or stays open. Every time here is by the
+// inbox's clock, so neither the worker's clock nor its being late can change a decision.
 import json { Json }
 import ./pieces { Digest, Manifest, Piece }
 
@@ -13,12 +13,14 @@ pub data Draft is Json { deadline: Moment, manifest: Manifest?, staged: Set<Piec
 
 // An open inspection, once its uploads have been gone through in order. `draft` has the manifest
 // that then stands. Only the first `counted` uploads could change that, since the rest came after
-// the inspection was whole. `unusable` has the digests of the unusable manifests among those.
-// If the record's manifest has been replaced, `stale` has the mere repeats of it among them.
+// the inspection was whole. `unusable` has the digests of the unusable manifests among the counted
+// uploads, and `after_whole` has the intact, in-time manifests among the rest.
+// If the record's manifest has been replaced, `stale` has the mere repeats of it that were counted.
 pub data Review {
   draft: Draft,
   counted: Int,
   unusable: Set<Digest>,
+  after_whole: Set<Upload> = Set(),
   stale: Set<Upload> = Set(),
   history: ProofOnly<List<Manifest?>> = proof_only([]),  // each manifest that stood, for claims
 }
@@ -37,7 +39,7 @@ pub table Objection | message: LogLine {
   already_discarded | "the inspection is already discarded"
 }
 
-fn Upload.flaw(self, deadline: Moment) -> Objection? {
+pub fn Upload.flaw(self, deadline: Moment) -> Objection? {
   if @received_at >= deadline { return :late }
   if @declared_sha256.lower_ascii() != @piece.sha256 { return :damaged }
   none
@@ -73,68 +75,9 @@ pub fn Draft.manifest_among(self, uploads: [Upload]) -> read Manifest? {
   if uploads.any(upload => @is_manifest_copy(upload)) { manifest } else { none }
 }
 
-// `at` is the upload's position in the inbox's list. While there's no manifest, no piece is called
-// unlisted.
-pub fn Review.objection(self, at: Int, upload: Upload) -> Objection? {
-  if upload.flaw(@draft.deadline) is some(flaw) { return flaw }
-
-  if upload.piece.kind is not :manifest {
-    manifest = try @draft.manifest
-    return if manifest.pieces.has(upload.piece) { none } else { :unlisted }
-  }
-
-  if @draft.manifest?.sha256 == upload.piece.sha256 { return none }
-  if at >= @counted { return :already_committed }
-  if @unusable.has(upload.piece.sha256) { :unusable_manifest } else { :other_manifest }
-}
-
-// Whether this upload has to be staged before it's cleared from the inbox. While the inspection
-// stays open, a correction may yet list any piece.
-pub fn Draft.needs(self, upload: Upload, stays_open: Bool) -> Bool {
-  claim result == (may_belong(self, upload, stays_open) and not @staged.has(upload.piece))
-
-  upload.is_sound_piece(@deadline)
-    and not @staged.has(upload.piece)
-    and (stays_open or (@manifest is some(manifest) and manifest.pieces.has(upload.piece)))
-}
-
-// Whether this upload is left alone. A whole inspection can't be committed without a piece that its
-// manifest lists, and mustn't be discarded, so that piece is staged whatever it's called.
-pub fn Draft.skips(self, upload: Upload, skip_list: Set<Text>, is_whole: Bool) -> Bool {
-  claim result
-    == (is_stray(self, upload, skip_list) and not (is_whole and may_belong(self, upload, false)))
-
-  skip_list.has(upload.piece.name)
-    and upload.is_sound_piece(@deadline)
-    and not @staged.has(upload.piece)
-    and not (is_whole and @manifest is some(manifest) and manifest.pieces.has(upload.piece))
-}
-
-// Whether this upload has to stay in the inbox because its piece is one of those that were refused.
-// A damaged upload doesn't, even if it has the same bytes.
-pub fn Draft.is_refused(self, upload: Upload, refused: Set<Piece>) -> Bool {
-  claim result == (may_belong(self, upload, true) and refused.has(upload.piece))
-
-  refused.has(upload.piece) and upload.is_sound_piece(@deadline)
-}
-
-// Returns the pieces that have arrived, that the manifest doesn't list and that aren't skipped.
-pub fn Draft.unlisted(
-  self,
-  manifest: Manifest,
-  uploads: [Upload],
-  skip_list: Set<Text>,
-) -> Set<Piece> {
-  var unlisted = @staged.difference(manifest.pieces)
-  for upload in uploads {
-    if upload.is_sound_piece(@deadline)
-        and not manifest.pieces.has(upload.piece)
-        and not skip_list.has(upload.piece.name) {
-      unlisted.add(upload.piece)
-    }
-  }
-
-  unlisted
+// Whether there's a manifest, and it doesn't list this piece.
+pub fn Draft.leaves_out(self, piece: Piece) -> Bool {
+  @manifest is some(manifest) and not manifest.pieces.has(piece)
 }
 
 // Returns the listed pieces that haven't arrived. One that's still in the inbox has arrived, so an
@@ -231,17 +174,33 @@ pub spec fn may_be_manifest(upload: Upload, deadline: Moment) -> Bool {
   upload.piece.kind is :manifest and is_intact_and_in_time(upload, deadline)
 }
 
-pub spec fn may_belong(draft: Draft, upload: Upload, stays_open: Bool) -> Bool {
-  is_intact_and_in_time(upload, draft.deadline)
-    and upload.piece.kind is not :manifest
-    and (stays_open or (draft.manifest is some(manifest) and manifest.pieces.has(upload.piece)))
+pub spec fn may_be_piece(upload: Upload, deadline: Moment) -> Bool {
+  upload.piece.kind is not :manifest and is_intact_and_in_time(upload, deadline)
+}
+
+// This upload is an intact, in-time copy of a piece that the manifest lists.
+pub spec fn belongs(draft: Draft, upload: Upload) -> Bool {
+  may_be_piece(upload, draft.deadline)
+    and draft.manifest is some(manifest)
+    and manifest.pieces.has(upload.piece)
 }
 
 // The skip list applies to this upload, unless a whole inspection needs it.
 pub spec fn is_stray(draft: Draft, upload: Upload, skip_list: Set<Text>) -> Bool {
   skip_list.has(upload.piece.name)
-    and may_belong(draft, upload, true)
+    and may_be_piece(upload, draft.deadline)
     and not draft.staged.has(upload.piece)
+}
+
+// This upload stays in the inbox while its inspection is open.
+pub spec fn is_kept(
+  draft: Draft,
+  upload: Upload,
+  skip_list: Set<Text>,
+  refused: Set<Piece>,
+) -> Bool {
+  is_stray(draft, upload, skip_list)
+    or (may_be_piece(upload, draft.deadline) and refused.has(upload.piece))
 }
 
 spec fn has_arrived(draft: Draft, uploads: [Upload], piece: Piece) -> Bool {

@@ -1,3 +1,5 @@
+import ./fates { Fate, Plan }
+
 const deadline = Moment.epoch() + 1h
 
 fn piece(kind: pieces.Kind, name: Str) -> Piece {
@@ -17,8 +19,10 @@ fn lacking_photo() -> Draft {
   Draft { deadline, manifest, staged: Set.of([header()]) }
 }
 
-fn objection_to(upload: Upload) -> Objection? {
-  Review { draft: lacking_photo(), counted: 1, unusable: Set() }.objection(0, upload)
+// The fate of this upload, if it's the only one that a visit at this time finds.
+fn fate_of(upload: Upload, as_of: Moment, draft: Draft = lacking_photo()) -> Fate {
+  review = Review { draft, counted: 1, unusable: Set() }
+  Plan(review, Waiting { as_of, uploads: [upload] }, Set<Text>()).fate(upload)
 }
 
 test "an inspection expires exactly at its deadline" {
@@ -41,27 +45,31 @@ test "nothing is complete without a manifest" {
 
 test "only the listed bytes, name and kind satisfy a manifest" {
   other = pieces.digest_of("other")
-  (upload, objection) = each(
-    (Upload { ..upload_of(photo()), declared_sha256: other }, Objection.damaged),
-    (upload_of(Piece { ..photo(), sha256: other }), Objection.unlisted),
-    (upload_of(Piece { ..photo(), name: "other" }), Objection.unlisted),
-    (upload_of(Piece { ..photo(), kind: :codes }), Objection.unlisted),
-    (upload_of(photo(), deadline), Objection.late),
+  (upload, fate) = each(
+    (Upload { ..upload_of(photo()), declared_sha256: other }, Fate.ignored(:damaged)),
+    (upload_of(Piece { ..photo(), sha256: other }), Fate.left_out),
+    (upload_of(Piece { ..photo(), name: "other" }), Fate.left_out),
+    (upload_of(Piece { ..photo(), kind: :codes }), Fate.left_out),
+    (upload_of(photo(), deadline), Fate.ignored(:late)),
   )
-  expect objection_to(upload) == objection
+  expect fate_of(upload, deadline) == fate
   expect lacking_photo().verdict(Waiting { as_of: deadline, uploads: [upload] }) is :expired
 }
 
 test "a repeat is neither staged nor objected to" {
-  repeat = upload_of(each(header(), piece(:manifest, "list")))
-  expect not lacking_photo().needs(repeat, stays_open: true) and objection_to(repeat) is none
+  (repeat, fate) = each((header(), Fate.needed), (piece(:manifest, "list"), Fate.spent))
+  waiting = Waiting { as_of: Moment.epoch(), uploads: [upload_of(repeat)] }
+  no_skips = Set<Text>()
+  plan = Plan(Review { draft: lacking_photo(), counted: 1, unusable: Set() }, waiting, no_skips)
+  expect plan.to_stage(waiting.uploads).is_empty() and plan.fate(upload_of(repeat)) == fate
 }
 
 test "any sound piece is needed while the inspection stays open" {
   stray = upload_of(piece(:photo, "lunch"))
-  expect Draft { ..lacking_photo(), manifest: none }.needs(stray, stays_open: true)
-  expect lacking_photo().needs(stray, stays_open: true)
-  expect not lacking_photo().needs(stray, stays_open: false)
+  whole = Draft { ..lacking_photo(), staged: Set.of([header(), photo()]) }
+  expect fate_of(stray, Moment.epoch(), Draft { ..lacking_photo(), manifest: none }) is :needed
+  expect fate_of(stray, Moment.epoch()) is :held
+  expect fate_of(stray, Moment.epoch(), whole) is :left_out
 }
 
 test "only a manifest that's intact and in time is a candidate" {
