@@ -33,7 +33,7 @@ pub fn Plan.note_refusal(edit self, piece: Piece) { @refused.add(piece) }
 
 // An expired inspection's correction is never stored, so its repeats go with the other uploads.
 pub fn Plan.clears_stale_repeats(self) -> Bool {
-  not @review.stale.is_empty() and @verdict is not :expired
+  not @review.stale_repeats.is_empty() and @verdict is not :expired
 }
 
 pub fn Plan.fate(self, upload: Upload) -> Fate {
@@ -61,7 +61,7 @@ pub fn Plan.fate(self, upload: Upload) -> Fate {
 fn Plan.manifest_fate(self, upload: Upload) -> Fate {
   sha256 = upload.piece.sha256
   if @review.draft.manifest?.sha256 == sha256 { return :spent }
-  if @clears_stale_repeats() and @review.stale.has(upload) { return :stale_repeat }
+  if @clears_stale_repeats() and @review.stale_repeats.has(upload) { return :stale_repeat }
   if @review.after_whole.has(upload) { return :ignored(:already_committed) }
   :ignored(if @review.unusable.has(sha256) { :unusable_manifest } else { :other_manifest })
 }

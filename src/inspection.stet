@@ -8,8 +8,8 @@
 // correction that's yet to be stored. To keep that true, it stores a correction before it stages.
 //
 // Nor does the record say which manifest a correction replaced, so a later visit would have to
-// fetch a repeat of that one to tell it from another correction. Those repeats are the only uploads
-// that are cleared early, just before the correction is stored.
+// fetch a repeat of that one to tell it from another correction. Those stale repeats are the only
+// uploads that are cleared early, just before the correction is stored.
 import io
 import tasks
 import ./fates { Plan }
@@ -80,7 +80,7 @@ pub fn Batcher.visit(self, id: Str, on_refusal: fn(service.Failure))
   // Repeats aside, an open inspection's uploads are cleared only after those very uploads have been
   // dealt with.
   claim before Inbox.clear(_, cleared) {
-    if last Batcher.record_for returned :open(_) and not are_early_repeats(id, cleared) {
+    if last Batcher.record_for returned :open(_) and not are_stale_repeats(id, cleared) {
       any Batcher.advance(_, _, _, handled, _) returned _ {
         every upload in cleared { handled.uploads.has(upload) }
       }
@@ -90,7 +90,7 @@ pub fn Batcher.visit(self, id: Str, on_refusal: fn(service.Failure))
   // At the end it clears just what was listed for this inspection, less what's skipped or refused
   // if that stays open.
   claim before Inbox.clear(_, cleared) {
-    are_early_repeats(id, cleared)
+    are_stale_repeats(id, cleared)
       or any Inbox.waiting(_, asked) returned listed {
         asked == id
           and any Batcher.record_for(_, _, _) returned record {
@@ -148,6 +148,13 @@ pub fn Batcher.visit(self, id: Str, on_refusal: fn(service.Failure))
     }
   }
 
+  // The stale repeats have all been cleared by then.
+  claim before Records.set_manifest(_, _, _) {
+    any Batcher.review(_, _, _, _) returned review {
+      every upload in review.stale_repeats { was_cleared(upload) }
+    }
+  }
+
   // A record is opened for this inspection alone, and has the time allowed from its first upload.
   claim before Records.open(_, inspection, deadline) {
     inspection == id
@@ -190,6 +197,7 @@ pub fn Batcher.visit(self, id: Str, on_refusal: fn(service.Failure))
   match @record_for(id, waiting.uploads) {
     :open(found) => {
       var plan = Plan(@review(id, found, waiting.uploads), waiting, @skip_list)
+      @clear_stale_repeats(id, plan)
       @store_manifest(id, found, plan, waiting)
       @advance(id, edit plan, waiting, on_refusal)
       if plan.verdict is :incomplete {
@@ -331,12 +339,14 @@ fn Batcher.review(self, id: Str, found: Draft, uploads: [Upload]) -> Review {
 
   // Only copies of the record's manifest are stale, and only they were passed over unread.
   claim if succeeds {
-    every upload in result.stale { uploads.has(upload) and found.is_manifest_copy(upload) }
+    every upload in result.stale_repeats { uploads.has(upload) and found.is_manifest_copy(upload) }
   }
 
   claim if succeeds and result.draft.manifest is some(standing) {
     every at in 0..result.counted {
-      if is_passed_unread(id, found, uploads[at], standing) { result.stale.has(uploads[at]) }
+      if is_passed_unread(id, found, uploads[at], standing) {
+        result.stale_repeats.has(uploads[at])
+      }
     }
   }
 
@@ -344,7 +354,7 @@ fn Batcher.review(self, id: Str, found: Draft, uploads: [Upload]) -> Review {
   candidates = found.manifest_candidates(uploads)
   var unread = candidates.group_by(upload => upload.piece.sha256)
   var tally = Tally.new(found), counted = 0, unusable = Set<Digest>()
-  var repeats = Set<Upload>()
+  var accepted = Set<Upload>()
   spec var history: List<Manifest?> = [found.manifest]
   while counted < uploads.size and not tally.is_whole() {
     invariant 0 <= counted <= uploads.size and history.size == counted + 1
@@ -359,11 +369,11 @@ fn Batcher.review(self, id: Str, found: Draft, uploads: [Upload]) -> Review {
       or (tally.manifest is some(standing) and not unread.has(standing.sha256))
     invariant every at in 0..counted {
       not rules.may_be_manifest(uploads[at], found.deadline)
-        or repeats.has(uploads[at])
+        or found.is_manifest_copy(uploads[at])
         or not unread.has(uploads[at].piece.sha256)
     }
 
-    invariant every other in repeats { uploads.has(other) and found.is_manifest_copy(other) }
+    invariant every other in accepted { not unread.has(other.piece.sha256) }
 
     invariant tally.has_counted(found, uploads, counted)
     invariant every other in uploads {
@@ -381,20 +391,14 @@ fn Batcher.review(self, id: Str, found: Draft, uploads: [Upload]) -> Review {
     spec earlier = tally
     upload = uploads[counted]
     sha256 = upload.piece.sha256
-    revision = tally.manifest?.revision
     tally.add_upload(upload, found.deadline)
     if upload.is_sound_manifest(found.deadline)
         and tally.manifest?.sha256 != sha256
         and unread.swap_remove(sha256) is some(copies) {
       match @read_manifest(id, sha256, copies) {
-        some(manifest) => tally.offer(manifest)
+        some(manifest) => if tally.offer(manifest) { accepted.add(upload) }
         none => unusable.add(sha256)
       }
-    }
-
-    // A copy can be a correction too, if the record's manifest was stored without its revision.
-    if found.is_manifest_copy(upload) and tally.manifest?.revision == revision {
-      repeats.add(upload)
     }
 
     proof rules.tally_counts_on(earlier, tally, found, uploads, counted)
@@ -409,9 +413,21 @@ fn Batcher.review(self, id: Str, found: Draft, uploads: [Upload]) -> Review {
     counted,
     unusable,
     after_whole: Set.of(found.manifest_candidates(uploads[counted..])),
-    stale: if tally.manifest?.sha256 == found.manifest?.sha256 { Set() } else { repeats },
+    stale_repeats: stale_repeats(found, tally.manifest, uploads[..counted], accepted),
     history: proof_only(history),
   }
+}
+
+// Returns the repeats of the record's manifest, if another now stands. A copy that was accepted
+// isn't a repeat but a correction, as it can be if that manifest was stored without its revision.
+fn stale_repeats(
+  found: Draft,
+  standing: Manifest?,
+  uploads: [Upload],
+  accepted: Set<Upload>,
+) -> Set<Upload> {
+  if standing?.sha256 == found.manifest?.sha256 { return Set() }
+  Set.of(uploads.filter(upload => found.is_manifest_copy(upload) and not accepted.has(upload)))
 }
 
 // Returns none if the manifest that these are copies of is unusable.
@@ -422,6 +438,22 @@ fn Batcher.read_manifest(self, id: Str, sha256: Digest, copies: [Upload]) -> Man
   claim if succeeds and result is some(manifest) { was_read_as(id, sha256, manifest) }
 
   pieces.parse_manifest(id, @inbox.download_any(copies))
+}
+
+// Reports any stale repeats and clears them from the inbox, ahead of the correction's being stored.
+fn Batcher.clear_stale_repeats(self, id: Str, plan: Plan) {
+  claim before Inbox.clear(_, cleared) {
+    plan.verdict is not :expired
+      and every upload in cleared { plan.review.stale_repeats.has(upload) }
+  }
+
+  claim if succeeds and plan.verdict is not :expired {
+    every upload in plan.review.stale_repeats { was_cleared(upload) }
+  }
+
+  if not plan.clears_stale_repeats() { return }
+  report_stale_repeats(id, plan.review)
+  @inbox.clear(plan.review.stale_repeats.keys())
 }
 
 // Gives the records service the standing manifest, if it's new. If that shows that the inspection
@@ -441,25 +473,8 @@ fn Batcher.store_manifest(self, id: Str, found: Draft, plan: Plan, waiting: Wait
     is_stored(id, found, plan.review.draft.manifest) or has_expired(plan.review.draft, waiting)
   }
 
-  claim before Records.set_manifest(_, _, _) {
-    every upload in plan.review.stale { was_cleared(upload) }
-  }
-
-  claim before Inbox.clear(_, cleared) {
-    not has_expired(plan.review.draft, waiting)
-      and every upload in cleared { plan.review.stale.has(upload) }
-  }
-
   manifest = plan.review.draft.manifest else return
   if not manifest.outranks(found.manifest) or plan.verdict is :expired { return }
-
-  if plan.clears_stale_repeats() {
-    report_accepted(id, manifest)
-    for upload in plan.review.stale { report_ignored(id, upload.piece, :other_manifest) }
-
-    @inbox.clear(plan.review.stale.keys())
-  }
-
   @records.set_manifest(id, manifest)
 }
 
@@ -520,6 +535,13 @@ fn Batcher.stage_needed(
   }
 }
 
+// The correction's line comes first, since it explains the others.
+fn report_stale_repeats(id: Str, review: Review) {
+  if review.draft.manifest is some(correction) { report_accepted(id, correction) }
+  for upload in review.stale_repeats { report_ignored(id, upload.piece, :other_manifest) }
+}
+
+// Prints all of a visit's lines, other than those of `report_stale_repeats`.
 fn report_outcome(id: Str, plan: Plan, uploads: [Upload]) {
   draft = plan.review.draft
   received = draft.manifest_among(uploads)
@@ -615,7 +637,7 @@ spec fn was_cleared(upload: Upload) -> Bool {
 }
 
 // These are copies of the record's manifest, and the visit has yet to stage or settle anything.
-spec fn are_early_repeats(id: Str, cleared: [Upload]) -> Bool {
+spec fn are_stale_repeats(id: Str, cleared: [Upload]) -> Bool {
   Batcher.advance never called
     and any Batcher.review(_, inspection, found, uploads) returned _ {
       inspection == id

@@ -15,13 +15,13 @@ pub data Draft is Json { deadline: Moment, manifest: Manifest?, staged: Set<Piec
 // that then stands. Only the first `counted` uploads could change that, since the rest came after
 // the inspection was whole. `unusable` has the digests of the unusable manifests among the counted
 // uploads, and `after_whole` has the intact, in-time manifests among the rest.
-// If the record's manifest has been replaced, `stale` has the mere repeats of it that were counted.
+// If the record's manifest has been replaced, `stale_repeats` has the counted repeats of it.
 pub data Review {
   draft: Draft,
   counted: Int,
   unusable: Set<Digest>,
   after_whole: Set<Upload> = Set(),
-  stale: Set<Upload> = Set(),
+  stale_repeats: Set<Upload> = Set(),
   history: ProofOnly<List<Manifest?>> = proof_only([]),  // each manifest that stood, for claims
 }
 
@@ -146,17 +146,20 @@ pub fn Tally.add_upload(edit self, upload: Upload, deadline: Moment) {
   }
 }
 
-// Takes a usable manifest if it's the first, or has a higher revision than the one that stands.
-pub fn Tally.offer(edit self, take manifest: Manifest) {
+// Takes a usable manifest if it's the first, or has a higher revision than the one that stands, and
+// returns whether it did.
+pub fn Tally.offer(edit self, take manifest: Manifest) -> Bool {
+  claim result == ((old manifest).revision > rank(old @manifest))
   claim identical(@arrived, old @arrived)
   claim identical(
     @manifest,
     if (old manifest).revision > rank(old @manifest) { some(old manifest) } else { old @manifest },
   )
 
-  if not manifest.outranks(@manifest) { return }
+  if not manifest.outranks(@manifest) { return false }
   @lacking = manifest.pieces.difference(@arrived)
   @manifest = manifest
+  true
 }
 
 // ## Terms for claims
