@@ -11,12 +11,12 @@
 // fetch a repeat of that one to tell it from another correction. Those stale repeats are the only
 // uploads that are cleared early, just before the correction is stored.
 import io
-import tasks
 import ./fates { Plan }
 import ./inbox { Inbox }
 import ./pieces { Digest, Manifest, Piece }
 import ./records { Record, Records }
-import ./rules { Draft, Objection, Review, Tally, Upload, Waiting }
+import ./report
+import ./rules { Draft, Review, Tally, Upload, Waiting }
 import ./service
 
 // `time_allowed` runs from when the inbox received an inspection's first upload. `skip_list` has
@@ -208,8 +208,8 @@ pub fn Batcher.visit(self, id: Str, on_refusal: fn(service.Failure))
         prove every upload in waiting.uploads { can_spare(id, found, upload) }
       }
     }
-    :committed => report_stragglers(id, waiting.uploads, :already_committed)
-    :discarded => report_stragglers(id, waiting.uploads, :already_discarded)
+    :committed => report.stragglers(id, waiting.uploads, :already_committed)
+    :discarded => report.stragglers(id, waiting.uploads, :already_discarded)
   }
 
   if not waiting.uploads.is_empty() { @inbox.clear(waiting.uploads) }
@@ -285,11 +285,11 @@ fn Batcher.advance(
   // While the inspection stays open, it takes more than a refusal to end the visit.
   claim if fails and not rules.is_whole(draft, waiting.uploads) and waiting.as_of < draft.deadline {
     Inbox.download_any failed _
-      or report_outcome failed _
+      or report.outcome failed _
       or any Records.stage(_, _, _, _) failed failure { not failure.is_refusal() }
   }
 
-  claim if succeeds { report_outcome returned _ }
+  claim if succeeds { report.outcome returned _ }
 
   if plan.verdict is not :expired { @stage_needed(id, edit plan, waiting.uploads, on_refusal) }
   match plan.verdict {
@@ -298,7 +298,7 @@ fn Batcher.advance(
     :expired => @records.discard(id)
   }
 
-  report_outcome(id, plan, waiting.uploads)
+  report.outcome(id, plan, waiting.uploads)
 }
 
 // Goes through the uploads in order of arrival, until the inspection is whole. It writes nothing.
@@ -452,7 +452,7 @@ fn Batcher.clear_stale_repeats(self, id: Str, plan: Plan) {
   }
 
   if not plan.clears_stale_repeats() { return }
-  report_stale_repeats(id, plan.review)
+  report.stale_repeats(id, plan.review)
   @inbox.clear(plan.review.stale_repeats.keys())
 }
 
@@ -533,78 +533,6 @@ fn Batcher.stage_needed(
       on_refusal(e)
     }
   }
-}
-
-// The correction's line comes first, since it explains the others.
-fn report_stale_repeats(id: Str, review: Review) {
-  if review.draft.manifest is some(correction) { report_accepted(id, correction) }
-  for upload in review.stale_repeats { report_ignored(id, upload.piece, :other_manifest) }
-}
-
-// Prints all of a visit's lines, other than those of `report_stale_repeats`.
-fn report_outcome(id: Str, plan: Plan, uploads: [Upload]) {
-  draft = plan.review.draft
-  received = draft.manifest_among(uploads)
-  if received is some(manifest) and not plan.clears_stale_repeats() {
-    report_accepted(id, manifest)
-  }
-
-  match plan.verdict {
-    :incomplete => if received is some(manifest) {
-      for piece in draft.missing(manifest, uploads) {
-        report("waiting for {piece.kind.name} {piece.name} of {id}")
-      }
-    }
-    :complete(manifest) => {
-      report("committed {id}")
-      report_unlisted(id, plan.left_out(manifest, uploads))
-    }
-    :expired => report_discard(id, plan, uploads)
-  }
-
-  for upload in uploads {
-    piece = upload.piece
-    match plan.fate(upload) {
-      :held =>
-        report("holding {piece.kind.name} {piece.name} of {id}: {Objection.unlisted.message}")
-      :ignored(objection) => report_ignored(id, piece, objection)
-      :left_out | :stale_repeat => {}  // These have had their lines.
-      :needed | :kept | :spent => {}
-    }
-  }
-}
-
-fn report_accepted(id: Str, manifest: Manifest) {
-  if manifest.revision > 1 { report("accepted revision {manifest.revision} of {id}") }
-}
-
-fn report_discard(id: Str, plan: Plan, uploads: [Upload]) {
-  draft = plan.review.draft
-  report("discarded {id}")
-  manifest = draft.manifest else return report("missing the manifest of {id}")
-  for piece in draft.missing(manifest, uploads) {
-    report("missing {piece.kind.name} {piece.name} of {id}")
-  }
-
-  report_unlisted(id, plan.left_out(manifest, uploads))
-}
-
-fn report_unlisted(id: Str, unlisted: Set<Piece>) {
-  for piece in unlisted { report_ignored(id, piece, :unlisted) }
-}
-
-fn report_stragglers(id: Str, uploads: [Upload], objection: Objection) {
-  for upload in uploads { report_ignored(id, upload.piece, objection) }
-}
-
-fn report_ignored(id: Str, piece: Piece, objection: Objection) {
-  report("ignored {piece.kind.name} {piece.name} of {id}: {objection.message}")
-}
-
-// Only this visit waits for a slow reader. If the line can't be written, the visit fails, so an
-// upload isn't cleared without a word. A closed pipe ends the worker, as SIGPIPE would.
-fn report(line: LogLine) {
-  io.write_stdout(concat([line, "\n"])) catch io.Error { reason: :closed, .. } { tasks.quit(141) }
 }
 
 // ## Terms for claims
