@@ -1,7 +1,8 @@
 // Decides what a visit does with each upload of an open inspection. Staging, printing and clearing
 // all go by `Plan.fate`, and make no such decision of their own.
+import ./manifests { Review }
 import ./pieces { Manifest, Piece }
-import ./rules { Objection, Review, Upload, Verdict, Waiting }
+import ./rules { Objection, Upload, Verdict, Waiting }
 
 // Every upload that isn't `kept` is cleared from the inbox by the end of the visit.
 pub type Fate =

@@ -13,10 +13,11 @@
 import io
 import ./fates { Plan }
 import ./inbox { Inbox }
-import ./pieces { Digest, Manifest, Piece }
+import ./manifests
+import ./pieces { Manifest, Piece }
 import ./records { Record, Records }
 import ./report
-import ./rules { Draft, Review, Tally, Upload, Waiting }
+import ./rules { Draft, Upload, Waiting }
 import ./service
 
 // `time_allowed` runs from when the inbox received an inspection's first upload. `skip_list` has
@@ -124,7 +125,7 @@ pub fn Batcher.visit(self, id: Str, on_refusal: fn(service.Failure))
       and any Batcher.record_for(_, asked, _) returned record {
         asked == id
           and record is :open(found)
-          and Batcher.review(_, id, found, listed.uploads) returned plan.review
+          and manifests.review(_, id, found, listed.uploads) returned plan.review
           and (is_stored(id, found, plan.review.draft.manifest)
             or has_expired(plan.review.draft, listed))
       }
@@ -134,23 +135,23 @@ pub fn Batcher.visit(self, id: Str, on_refusal: fn(service.Failure))
   claim before Records.set_manifest(_, inspection, manifest) {
     inspection == id
       and Records.stage never called
-      and any Batcher.review(_, _, found, _) returned review {
+      and any manifests.review(_, _, found, _) returned review {
         review.draft.manifest == manifest and manifest.revision > rules.rank(found.manifest)
       }
   }
 
   // Storing a manifest leaves no other in a later visit's way, unless this visit could fetch it.
   claim before Records.set_manifest(_, _, manifest) {
-    any Batcher.review(_, _, found, uploads) returned review {
+    any manifests.review(_, _, found, uploads) returned review {
       every at in 0..review.counted {
-        not is_passed_unread(id, found, uploads[at], manifest) or was_cleared(uploads[at])
+        not manifests.is_passed_unread(id, found, uploads[at], manifest) or was_cleared(uploads[at])
       }
     }
   }
 
   // The stale repeats have all been cleared by then.
   claim before Records.set_manifest(_, _, _) {
-    any Batcher.review(_, _, _, _) returned review {
+    any manifests.review(_, _, _, _) returned review {
       every upload in review.stale_repeats { was_cleared(upload) }
     }
   }
@@ -196,7 +197,7 @@ pub fn Batcher.visit(self, id: Str, on_refusal: fn(service.Failure))
   var waiting = @inbox.waiting(id)
   match @record_for(id, waiting.uploads) {
     :open(found) => {
-      var plan = Plan(@review(id, found, waiting.uploads), waiting, @skip_list)
+      var plan = Plan(manifests.review(@inbox, id, found, waiting.uploads), waiting, @skip_list)
       @clear_stale_repeats(id, plan)
       @store_manifest(id, found, plan, waiting)
       @advance(id, edit plan, waiting, on_refusal)
@@ -301,145 +302,6 @@ fn Batcher.advance(
   report.outcome(id, plan, waiting.uploads)
 }
 
-// Goes through the uploads in order of arrival, until the inspection is whole. It writes nothing.
-fn Batcher.review(self, id: Str, found: Draft, uploads: [Upload]) -> Review {
-  // The history runs from the record's manifest to the one that stands.
-  claim if succeeds {
-    0 <= result.counted <= uploads.size
-      and result.history.size == result.counted + 1
-      and identical(result.history[0], found.manifest)
-      and identical(result.draft, Draft { ..found, manifest: result.history[result.counted] })
-  }
-
-  claim if succeeds {
-    every at in 0..result.counted {
-      follows(id, found.deadline, result.history[at], uploads[at], result.history[at + 1])
-    }
-  }
-
-  // It stops at the first upload after which the manifest then standing has all its pieces.
-  claim if succeeds {
-    every at in 0..result.counted {
-      not rules.is_whole_by(found, result.history[at], uploads, at)
-    }
-  }
-
-  claim if succeeds {
-    result.counted == uploads.size
-      or rules.is_whole_by(found, result.draft.manifest, uploads, result.counted)
-  }
-
-  claim if succeeds and result.counted < uploads.size { rules.is_whole(result.draft, uploads) }
-
-  // A replaced manifest never comes back, and no correction that counts is passed over.
-  claim if succeeds { is_kept_or_raised(found.manifest, result.draft.manifest) }
-  claim if succeeds {
-    every at in 0..result.counted { is_outranked(id, found, uploads[at], result.draft.manifest) }
-  }
-
-  // Only copies of the record's manifest are stale, and only they were passed over unread.
-  claim if succeeds {
-    every upload in result.stale_repeats { uploads.has(upload) and found.is_manifest_copy(upload) }
-  }
-
-  claim if succeeds and result.draft.manifest is some(standing) {
-    every at in 0..result.counted {
-      if is_passed_unread(id, found, uploads[at], standing) {
-        result.stale_repeats.has(uploads[at])
-      }
-    }
-  }
-
-  // Copies of a manifest have the same bytes, whatever they're called, and are read just once.
-  candidates = found.manifest_candidates(uploads)
-  var unread = candidates.group_by(upload => upload.piece.sha256)
-  var tally = Tally.new(found), counted = 0, unusable = Set<Digest>()
-  var accepted = Set<Upload>()
-  spec var history: List<Manifest?> = [found.manifest]
-  while counted < uploads.size and not tally.is_whole() {
-    invariant 0 <= counted <= uploads.size and history.size == counted + 1
-    invariant identical(history[0], found.manifest) and identical(history[counted], tally.manifest)
-    invariant every at in 0..counted { not rules.is_whole_by(found, history[at], uploads, at) }
-    invariant every at in 0..counted {
-      follows(id, found.deadline, history[at], uploads[at], history[at + 1])
-    }
-
-    invariant is_kept_or_raised(found.manifest, tally.manifest)
-    invariant identical(tally.manifest, found.manifest)
-      or (tally.manifest is some(standing) and not unread.has(standing.sha256))
-    invariant every at in 0..counted {
-      not rules.may_be_manifest(uploads[at], found.deadline)
-        or found.is_manifest_copy(uploads[at])
-        or not unread.has(uploads[at].piece.sha256)
-    }
-
-    invariant every other in accepted { not unread.has(other.piece.sha256) }
-
-    invariant tally.has_counted(found, uploads, counted)
-    invariant every other in uploads {
-      if rules.may_be_manifest(other, found.deadline) and not unread.has(other.piece.sha256) {
-        is_no_correction(id, other.piece.sha256, rules.rank(tally.manifest))
-      }
-    }
-
-    invariant every digest, copies in unread {
-      not copies.is_empty()
-        and every other in copies { candidates.has(other) and other.piece.sha256 == digest }
-    }
-
-    proof rules.tally_is_right(tally, found, uploads, counted)
-    spec earlier = tally
-    upload = uploads[counted]
-    sha256 = upload.piece.sha256
-    tally.add_upload(upload, found.deadline)
-    if upload.is_sound_manifest(found.deadline)
-        and tally.manifest?.sha256 != sha256
-        and unread.swap_remove(sha256) is some(copies) {
-      match @read_manifest(id, sha256, copies) {
-        some(manifest) => if tally.offer(manifest) { accepted.add(upload) }
-        none => unusable.add(sha256)
-      }
-    }
-
-    proof rules.tally_counts_on(earlier, tally, found, uploads, counted)
-    prove follows(id, found.deadline, earlier.manifest, upload, tally.manifest)
-    counted += 1
-    spec history = history + [tally.manifest]
-  }
-
-  proof rules.tally_is_right(tally, found, uploads, counted)
-  Review {
-    draft: Draft { ..found, manifest: tally.manifest },
-    counted,
-    unusable,
-    after_whole: Set.of(found.manifest_candidates(uploads[counted..])),
-    stale_repeats: stale_repeats(found, tally.manifest, uploads[..counted], accepted),
-    history: proof_only(history),
-  }
-}
-
-// Returns the repeats of the record's manifest, if another now stands. A copy that was accepted
-// isn't a repeat but a correction, as it can be if that manifest was stored without its revision.
-fn stale_repeats(
-  found: Draft,
-  standing: Manifest?,
-  uploads: [Upload],
-  accepted: Set<Upload>,
-) -> Set<Upload> {
-  if standing?.sha256 == found.manifest?.sha256 { return Set() }
-  Set.of(uploads.filter(upload => found.is_manifest_copy(upload) and not accepted.has(upload)))
-}
-
-// Returns none if the manifest that these are copies of is unusable.
-fn Batcher.read_manifest(self, id: Str, sha256: Digest, copies: [Upload]) -> Manifest? {
-  proved require not copies.is_empty() and every upload in copies { upload.piece.sha256 == sha256 }
-
-  claim if succeeds { is_no_correction(id, sha256, rules.rank(result)) }
-  claim if succeeds and result is some(manifest) { was_read_as(id, sha256, manifest) }
-
-  pieces.parse_manifest(id, @inbox.download_any(copies))
-}
-
 // Reports any stale repeats and clears them from the inbox, ahead of the correction's being stored.
 fn Batcher.clear_stale_repeats(self, id: Str, plan: Plan) {
   claim before Inbox.clear(_, cleared) {
@@ -460,7 +322,7 @@ fn Batcher.clear_stale_repeats(self, id: Str, plan: Plan) {
 // has expired it isn't stored, so that a refusal can't hold up the discard.
 fn Batcher.store_manifest(self, id: Str, found: Draft, plan: Plan, waiting: Waiting) {
   proved require is_fresh(plan, waiting, @skip_list)
-  proved require is_kept_or_raised(found.manifest, plan.review.draft.manifest)
+  proved require manifests.is_kept_or_raised(found.manifest, plan.review.draft.manifest)
 
   claim before Records.set_manifest(_, inspection, manifest) {
     inspection == id
@@ -566,16 +428,15 @@ spec fn was_cleared(upload: Upload) -> Bool {
 
 // These are copies of the record's manifest, and the visit has yet to stage or settle anything.
 spec fn are_stale_repeats(id: Str, cleared: [Upload]) -> Bool {
-  Batcher.advance never called
-    and any Batcher.review(_, inspection, found, uploads) returned _ {
-      inspection == id
-        and every upload in cleared { uploads.has(upload) and found.is_manifest_copy(upload) }
-    }
+  Batcher.advance never called and any manifests.review(_, inspection, found, uploads) returned _ {
+    inspection == id
+      and every upload in cleared { uploads.has(upload) and found.is_manifest_copy(upload) }
+  }
 }
 
 // The inspection was found to be whole, and its manifest lists this piece.
 spec fn is_to_be_filed(piece: Piece) -> Bool {
-  any Batcher.review(_, _, _, uploads) returned review {
+  any manifests.review(_, _, _, uploads) returned review {
     rules.is_whole(review.draft, uploads)
       and review.draft.manifest is some(manifest)
       and manifest.pieces.has(piece)
@@ -585,9 +446,9 @@ spec fn is_to_be_filed(piece: Piece) -> Bool {
 // The open record either has what it needs from this upload, or can never have a use for it.
 spec fn can_spare(id: Str, found: Draft, upload: Upload) -> Bool {
   if rules.may_be_manifest(upload, found.deadline) {
-    is_outranked(id, found, upload, found.manifest)
+    manifests.is_outranked(id, found, upload, found.manifest)
       or any Records.set_manifest(_, inspection, stored) returned _ {
-        inspection == id and is_outranked(id, found, upload, stored)
+        inspection == id and manifests.is_outranked(id, found, upload, stored)
       }
   } else {
     not rules.may_be_piece(upload, found.deadline) or is_staged(id, found, upload.piece)
@@ -602,54 +463,4 @@ spec fn has_expired(draft: Draft, waiting: Waiting) -> Bool {
 spec fn is_stored(id: Str, found: Draft, standing: Manifest?) -> Bool {
   identical(standing, found.manifest)
     or (standing is some(manifest) and Records.set_manifest(_, id, manifest) returned _)
-}
-
-spec fn is_kept_or_raised(earlier: Manifest?, later: Manifest?) -> Bool {
-  identical(later, earlier) or rules.rank(later) > rules.rank(earlier)
-}
-
-// This upload can't replace the standing manifest.
-spec fn is_outranked(id: Str, found: Draft, upload: Upload, standing: Manifest?) -> Bool {
-  not rules.may_be_manifest(upload, found.deadline)
-    or found.manifest?.sha256 == upload.piece.sha256
-    or is_no_correction(id, upload.piece.sha256, rules.rank(standing))
-}
-
-// This upload is a manifest other than the standing one, and no fetch has shown it to be outranked.
-spec fn is_passed_unread(id: Str, found: Draft, upload: Upload, standing: Manifest) -> Bool {
-  rules.may_be_manifest(upload, found.deadline)
-    and upload.piece.sha256 != standing.sha256
-    and not is_no_correction(id, upload.piece.sha256, standing.revision)
-}
-
-// An upload with this digest was fetched, and is unusable or has no higher a revision than this.
-spec fn is_no_correction(id: Str, sha256: Digest, revision: Int) -> Bool {
-  any Inbox.download(_, fetched) returned contents {
-    fetched.piece.sha256 == sha256 and pieces.is_at_most(id, contents, revision)
-  }
-}
-
-// An upload with this digest was fetched and read as this manifest.
-spec fn was_read_as(id: Str, sha256: Digest, manifest: Manifest) -> Bool {
-  manifest.sha256 == sha256
-    and any Inbox.download(_, fetched) returned contents {
-      fetched.piece.sha256 == sha256 and pieces.reads_as(id, contents, manifest)
-    }
-}
-
-// An upload replaces the standing manifest just when it's intact, in time, usable and higher.
-spec fn follows(
-  id: Str,
-  deadline: Moment,
-  earlier: Manifest?,
-  upload: Upload,
-  later: Manifest?,
-) -> Bool {
-  if not rules.may_be_manifest(upload, deadline) or earlier?.sha256 == upload.piece.sha256 {
-    identical(later, earlier)
-  } else if later is some(manifest) and manifest.revision > rules.rank(earlier) {
-    was_read_as(id, upload.piece.sha256, manifest)
-  } else {
-    identical(later, earlier) and is_no_correction(id, upload.piece.sha256, rules.rank(earlier))
-  }
 }

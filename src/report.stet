@@ -2,8 +2,9 @@
 import io
 import tasks
 import ./fates { Plan }
+import ./manifests { Review }
 import ./pieces { Manifest, Piece }
-import ./rules { Objection, Review, Upload }
+import ./rules { Objection, Upload }
 
 // The correction's line comes first, since it explains the others.
 pub fn stale_repeats(id: Str, review: Review) {

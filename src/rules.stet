@@ -1,7 +1,7 @@
 // Decides whether an inspection is whole, has expired or stays open. Every time here is by the
 // inbox's clock, so neither the worker's clock nor its being late can change a decision.
 import json { Json }
-import ./pieces { Digest, Manifest, Piece }
+import ./pieces { Manifest, Piece }
 
 pub data Upload is Json { id: Text, piece: Piece, declared_sha256: Text, received_at: Moment }
 
@@ -10,20 +10,6 @@ pub data Waiting is Json { as_of: Moment, uploads: List<Upload> }
 
 // What the records service has of an inspection that's still open.
 pub data Draft is Json { deadline: Moment, manifest: Manifest?, staged: Set<Piece> }
-
-// An open inspection, once its uploads have been gone through in order. `draft` has the manifest
-// that then stands. Only the first `counted` uploads could change that, since the rest came after
-// the inspection was whole. `unusable` has the digests of the unusable manifests among the counted
-// uploads, and `after_whole` has the intact, in-time manifests among the rest.
-// If the record's manifest has been replaced, `stale_repeats` has the counted repeats of it.
-pub data Review {
-  draft: Draft,
-  counted: Int,
-  unusable: Set<Digest>,
-  after_whole: Set<Upload> = Set(),
-  stale_repeats: Set<Upload> = Set(),
-  history: ProofOnly<List<Manifest?>> = proof_only([]),  // each manifest that stood, for claims
-}
 
 pub type Verdict = complete(Manifest) | incomplete | expired
 

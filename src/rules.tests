@@ -1,4 +1,5 @@
 import ./fates { Fate, Plan }
+import ./manifests { Review }
 
 const deadline = Moment.epoch() + 1h
 
