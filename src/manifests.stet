@@ -3,23 +3,38 @@ import ./inbox { Inbox }
 import ./pieces { Digest, Manifest }
 import ./rules { Draft, Tally, Upload }
 
-// An open inspection, once its uploads have been gone through in order. `draft` has the manifest
-// that then stands. Only the first `counted` uploads could change that, since the rest came after
-// the inspection was whole. `unusable` has the digests of the unusable manifests among the counted
-// uploads, and `after_whole` has the intact, in-time manifests among the rest.
-// If the record's manifest has been replaced, `stale_repeats` has the counted repeats of it.
+// An open inspection, once its uploads have been gone through in order. Only the first `counted` of
+// them could change its manifest, since the rest came after it was whole.
 pub data Review {
+  // The record, but with the manifest that now stands.
   draft: Draft,
   counted: Int,
+  // The unusable manifests that were counted.
   unusable: Set<Digest>,
+  // The intact, in-time manifests that weren't counted.
   after_whole: Set<Upload> = Set(),
+  // The counted repeats of the record's manifest, if that has been replaced.
   stale_repeats: Set<Upload> = Set(),
-  history: ProofOnly<List<Manifest?>> = proof_only([]),  // each manifest that stood, for claims
+  // Each manifest that stood, for claims.
+  history: ProofOnly<List<Manifest?>> = proof_only([]),
 }
+
+// What's known partway through the uploads. Copies of a manifest have the same bytes, whatever
+// they're called, so they're read just once.
+type Walk {
+  tally: Tally,
+  unread: Map<Digest, List<Upload>>,  // the copies of each manifest that hasn't been fetched
+  accepted: Set<Upload> = Set(),      // the uploads that became the standing manifest
+  unusable: Set<Digest> = Set(),
+}
+  claim every digest, copies in @unread {
+    not copies.is_empty() and every upload in copies { upload.piece.sha256 == digest }
+  }
 
 // Goes through the uploads in order of arrival, until the inspection is whole. It writes nothing.
 pub fn review(inbox: Inbox, id: Str, found: Draft, uploads: [Upload]) -> Review {
-  // The history runs from the record's manifest to the one that stands.
+  // Rules 1 and 8: the history runs from the record's manifest to the one that stands, and each
+  // upload that's counted has the effect on it that it should.
   claim if succeeds {
     0 <= result.counted <= uploads.size
       and result.history.size == result.counted + 1
@@ -33,7 +48,7 @@ pub fn review(inbox: Inbox, id: Str, found: Draft, uploads: [Upload]) -> Review 
     }
   }
 
-  // It stops at the first upload after which the manifest then standing has all its pieces.
+  // Rule 7: it stops at the first upload after which the manifest then standing has all its pieces.
   claim if succeeds {
     every at in 0..result.counted {
       not rules.is_whole_by(found, result.history[at], uploads, at)
@@ -47,13 +62,8 @@ pub fn review(inbox: Inbox, id: Str, found: Draft, uploads: [Upload]) -> Review 
 
   claim if succeeds and result.counted < uploads.size { rules.is_whole(result.draft, uploads) }
 
-  // A replaced manifest never comes back, and no correction that counts is passed over.
-  claim if succeeds { is_kept_or_raised(found.manifest, result.draft.manifest) }
-  claim if succeeds {
-    every at in 0..result.counted { is_outranked(id, found, uploads[at], result.draft.manifest) }
-  }
-
-  // Only copies of the record's manifest are stale, and only they were passed over unread.
+  // Rule 7: only copies of the record's manifest are stale repeats, and only they were passed over
+  // unread.
   claim if succeeds {
     every upload in result.stale_repeats { uploads.has(upload) and found.is_manifest_copy(upload) }
   }
@@ -66,84 +76,65 @@ pub fn review(inbox: Inbox, id: Str, found: Draft, uploads: [Upload]) -> Review 
     }
   }
 
-  // Copies of a manifest have the same bytes, whatever they're called, and are read just once.
-  candidates = found.manifest_candidates(uploads)
-  var unread = candidates.group_by(upload => upload.piece.sha256)
-  var tally = Tally.new(found), counted = 0, unusable = Set<Digest>()
-  var accepted = Set<Upload>()
-  spec var history: List<Manifest?> = [found.manifest]
-  while counted < uploads.size and not tally.is_whole() {
-    invariant 0 <= counted <= uploads.size and history.size == counted + 1
-    invariant identical(history[0], found.manifest) and identical(history[counted], tally.manifest)
-    invariant every at in 0..counted { not rules.is_whole_by(found, history[at], uploads, at) }
-    invariant every at in 0..counted {
-      follows(id, found.deadline, history[at], uploads[at], history[at + 1])
-    }
-
-    invariant is_kept_or_raised(found.manifest, tally.manifest)
-    invariant identical(tally.manifest, found.manifest)
-      or (tally.manifest is some(standing) and not unread.has(standing.sha256))
-    invariant every at in 0..counted {
-      not rules.may_be_manifest(uploads[at], found.deadline)
-        or found.is_manifest_copy(uploads[at])
-        or not unread.has(uploads[at].piece.sha256)
-    }
-
-    invariant every other in accepted { not unread.has(other.piece.sha256) }
-
-    invariant tally.has_counted(found, uploads, counted)
-    invariant every other in uploads {
-      if rules.may_be_manifest(other, found.deadline) and not unread.has(other.piece.sha256) {
-        is_no_correction(id, other.piece.sha256, rules.rank(tally.manifest))
-      }
-    }
-
-    invariant every digest, copies in unread {
-      not copies.is_empty()
-        and every other in copies { candidates.has(other) and other.piece.sha256 == digest }
-    }
-
-    proof rules.tally_is_right(tally, found, uploads, counted)
-    spec earlier = tally
-    upload = uploads[counted]
-    sha256 = upload.piece.sha256
-    tally.add_upload(upload, found.deadline)
-    if upload.is_sound_manifest(found.deadline)
-        and tally.manifest?.sha256 != sha256
-        and unread.swap_remove(sha256) is some(copies) {
-      match read_manifest(inbox, id, sha256, copies) {
-        some(manifest) => if tally.offer(manifest) { accepted.add(upload) }
-        none => unusable.add(sha256)
-      }
-    }
-
-    proof rules.tally_counts_on(earlier, tally, found, uploads, counted)
-    prove follows(id, found.deadline, earlier.manifest, upload, tally.manifest)
-    counted += 1
-    spec history = history + [tally.manifest]
+  // Rule 8: a replaced manifest never comes back, and no correction that counts is passed over.
+  claim if succeeds { is_kept_or_raised(found.manifest, result.draft.manifest) }
+  claim if succeeds {
+    every at in 0..result.counted { is_outranked(id, found, uploads[at], result.draft.manifest) }
   }
 
-  proof rules.tally_is_right(tally, found, uploads, counted)
+  var walk = Walk(found, uploads), counted = 0
+  spec var history: List<Manifest?> = [found.manifest]
+  while counted < uploads.size and not walk.tally.is_whole() {
+    invariant walk.has_followed(id, found, uploads, counted, history)
+    invariant walk.has_read_enough(id, found, uploads, counted)
+    invariant walk.tally.has_counted(found, uploads, counted)
+
+    proof rules.tally_is_right(walk.tally, found, uploads, counted)
+    spec earlier = walk.tally
+
+    walk.step(inbox, id, uploads[counted], found.deadline)
+
+    proof rules.tally_counts_on(earlier, walk.tally, found, uploads, counted)
+    prove follows(id, found.deadline, earlier.manifest, uploads[counted], walk.tally.manifest)
+    spec history = history + [walk.tally.manifest]
+    counted += 1
+  }
+
+  proof rules.tally_is_right(walk.tally, found, uploads, counted)
+  stale_repeats = walk.stale_repeats(found, uploads[..counted])
   Review {
-    draft: Draft { ..found, manifest: tally.manifest },
+    draft: Draft { ..found, manifest: walk.tally.manifest },
     counted,
-    unusable,
+    unusable: walk.unusable,
     after_whole: Set.of(found.manifest_candidates(uploads[counted..])),
-    stale_repeats: stale_repeats(found, tally.manifest, uploads[..counted], accepted),
+    stale_repeats,
     history: proof_only(history),
+  }
+}
+
+fn Walk.new(found: Draft, uploads: [Upload]) -> Walk {
+  unread = found.manifest_candidates(uploads).group_by(upload => upload.piece.sha256)
+  Walk { tally: Tally.new(found), unread }
+}
+
+// Counts the next upload. A manifest is fetched unless it's the one that stands, or has been read.
+fn Walk.step(edit self, inbox: Inbox, id: Str, upload: Upload, deadline: Moment) {
+  @tally.add_upload(upload, deadline)
+  sha256 = upload.piece.sha256
+  if not upload.is_sound_manifest(deadline) or @tally.manifest?.sha256 == sha256 { return }
+
+  copies = @unread.swap_remove(sha256) else return
+  match read_manifest(inbox, id, sha256, copies) {
+    some(manifest) => if @tally.offer(manifest) { @accepted.add(upload) }
+    none => @unusable.add(sha256)
   }
 }
 
 // Returns the repeats of the record's manifest, if another now stands. A copy that was accepted
 // isn't a repeat but a correction, as it can be if that manifest was stored without its revision.
-fn stale_repeats(
-  found: Draft,
-  standing: Manifest?,
-  uploads: [Upload],
-  accepted: Set<Upload>,
-) -> Set<Upload> {
-  if standing?.sha256 == found.manifest?.sha256 { return Set() }
-  Set.of(uploads.filter(upload => found.is_manifest_copy(upload) and not accepted.has(upload)))
+fn Walk.stale_repeats(self, found: Draft, counted: [Upload]) -> Set<Upload> {
+  if @tally.manifest?.sha256 == found.manifest?.sha256 { return Set() }
+  Set.of(counted.filter(upload => found.is_manifest_copy(upload) and not @accepted.has(upload)))
 }
 
 // Returns none if the manifest that these are copies of is unusable.
@@ -206,4 +197,50 @@ spec fn follows(
   } else {
     identical(later, earlier) and is_no_correction(id, upload.piece.sha256, rules.rank(earlier))
   }
+}
+
+// ## The walk's invariants
+
+// `history` has the manifest that stood after each upload so far, and none of them was whole.
+spec fn Walk.has_followed(
+  self,
+  id: Str,
+  found: Draft,
+  uploads: [Upload],
+  counted: Int,
+  history: [Manifest?],
+) -> Bool {
+  0 <= counted <= uploads.size
+    and history.size == counted + 1
+    and identical(history[0], found.manifest)
+    and identical(history[counted], @tally.manifest)
+    and is_kept_or_raised(found.manifest, @tally.manifest)
+    and every at in 0..counted { not rules.is_whole_by(found, history[at], uploads, at) }
+    and every at in 0..counted {
+      follows(id, found.deadline, history[at], uploads[at], history[at + 1])
+    }
+}
+
+// Every manifest so far has been read, unless it's a copy of the record's. None that has been read
+// outranks the one that stands, and `unread` has only intact, in-time manifests.
+spec fn Walk.has_read_enough(self, id: Str, found: Draft, uploads: [Upload], counted: Int) -> Bool {
+  0 <= counted <= uploads.size
+    and every at in 0..counted {
+      not rules.may_be_manifest(uploads[at], found.deadline)
+        or found.manifest?.sha256 == uploads[at].piece.sha256
+        or not @unread.has(uploads[at].piece.sha256)
+    }
+    and every upload in @accepted { not @unread.has(upload.piece.sha256) }
+    and (identical(@tally.manifest, found.manifest)
+      or (@tally.manifest is some(standing) and not @unread.has(standing.sha256)))
+    and every upload in uploads {
+      if rules.may_be_manifest(upload, found.deadline) and not @unread.has(upload.piece.sha256) {
+        is_no_correction(id, upload.piece.sha256, rules.rank(@tally.manifest))
+      }
+    }
+    and every _, copies in @unread {
+      every upload in copies {
+        uploads.has(upload) and rules.may_be_manifest(upload, found.deadline)
+      }
+    }
 }
