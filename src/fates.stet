@@ -38,7 +38,7 @@ pub fn Plan.clears_stale_repeats(self) -> Bool {
 }
 
 pub fn Plan.fate(self, upload: Upload) -> Fate {
-  // While the inspection stays open, a correction may yet list any piece.
+  // Rules 1 and 5: while the inspection stays open, a correction may yet list any piece.
   claim (result is :needed | :held) == match @verdict {
     :incomplete => rules.may_be_piece(upload, @review.draft.deadline)
       and not rules.is_kept(@review.draft, upload, @skip_list, @refused)
@@ -46,6 +46,7 @@ pub fn Plan.fate(self, upload: Upload) -> Fate {
     :expired => false
   }
 
+  // Rules 9 and 10: a skipped or refused upload waits just as long as the inspection stays open.
   claim (result is :kept)
     == (@verdict is :incomplete and rules.is_kept(@review.draft, upload, @skip_list, @refused))
   claim (result is :ignored(:skipped))

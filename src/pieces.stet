@@ -26,7 +26,8 @@ pub fn Manifest.outranks(self, standing: Manifest?) -> Bool {
 type ListedDigest = Text
   where it.size == 64 and it.bytes.all(c => c is '0'..='9' | 'a'..='f' | 'A'..='F')
 
-// The claims on a manifest go by this type, so they wouldn't notice if it refused a spelling.
+// Rule 3: the claims on a manifest go by this type, so they wouldn't notice if it refused a
+// spelling.
 pub proof fn every_spelling_may_be_listed(written: Text, digest: Digest) {
   claim if spells(written, digest) { ListedDigest.of(written) is not none }
 }
@@ -62,7 +63,7 @@ pub fn digest_of(contents: [u8]) -> Digest { codec.hex(sha256.sha256(contents)) 
 
 // Returns none unless this is a usable manifest for that inspection.
 pub fn parse_manifest(inspection: Str, contents: [u8]) -> Manifest? {
-  // No usable manifest is turned down, and no piece that the crew listed is left out or changed.
+  // Rules 1 and 3: no usable manifest is turned down, and no listed piece is left out or changed.
   claim if result is some(manifest) {
     reads_as(inspection, contents, manifest)
       and manifest.sha256 == digest_of(contents)

@@ -249,14 +249,15 @@ pub proof fn tally_counts_on(
   claim later.has_counted(found, uploads, count + 1)
 }
 
-// A crew that got everything in can't lose its work by sending more, or by the worker being late.
+// Rule 3: a crew that got everything in can't lose its work by sending more, or by the worker being
+// late.
 pub proof fn complete_work_is_never_lost(draft: Draft, earlier: Waiting, later: Waiting) {
   require every upload in earlier.uploads { later.uploads.has(upload) }
 
   claim if draft.verdict(earlier) is :complete(_) { draft.verdict(later) is :complete(_) }
 }
 
-// Once an inspection has expired, nothing that the inbox receives afterward changes that.
+// Rule 4: once an inspection has expired, nothing that the inbox receives afterward changes that.
 pub proof fn stragglers_change_nothing(draft: Draft, earlier: Waiting, later: Waiting) {
   require later.as_of >= earlier.as_of
   require every upload in later.uploads {
