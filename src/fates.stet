@@ -38,13 +38,8 @@ pub fn Plan.clears_stale_repeats(self) -> Bool {
 }
 
 pub fn Plan.fate(self, upload: Upload) -> Fate {
-  // Rules 1 and 5: while the inspection stays open, a correction may yet list any piece.
-  claim (result is :needed | :held) == match @verdict {
-    :incomplete => rules.may_be_piece(upload, @review.draft.deadline)
-      and not rules.is_kept(@review.draft, upload, @skip_list, @refused)
-    :complete(_) => rules.belongs(@review.draft, upload)
-    :expired => false
-  }
+  // Rules 1 and 5: just what the inspection may need is staged.
+  claim (result is :needed | :held) == @calls_for(upload)
 
   // Rules 9 and 10: a skipped or refused upload waits just as long as the inspection stays open.
   claim (result is :kept)
@@ -85,6 +80,10 @@ fn Plan.piece_fate(self, piece: Piece) -> Fate {
 
 // Returns the uploads whose pieces have yet to be staged.
 pub fn Plan.to_stage(self, uploads: [Upload]) -> List<Upload> {
+  claim result == uploads.filter(upload => {
+    @calls_for(upload) and not @review.draft.staged.has(upload.piece)
+  })
+
   uploads.filter(upload => {
     not @review.draft.staged.has(upload.piece) and @fate(upload) is :needed | :held
   })
@@ -98,4 +97,17 @@ pub fn Plan.left_out(self, manifest: Manifest, uploads: [Upload]) -> Set<Piece> 
   }
 
   unlisted
+}
+
+// ## Terms for claims
+
+// This upload's piece has to be staged before it's cleared. While the inspection stays open, a
+// correction may yet list any piece.
+pub spec fn Plan.calls_for(self, upload: Upload) -> Bool {
+  match @verdict {
+    :incomplete => rules.may_be_piece(upload, @review.draft.deadline)
+      and not rules.is_kept(@review.draft, upload, @skip_list, @refused)
+    :complete(_) => rules.belongs(@review.draft, upload)
+    :expired => false
+  }
 }

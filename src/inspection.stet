@@ -156,11 +156,12 @@ fn Batcher.clear_stale_repeats(self, id: Str, plan: Plan) {
   // Rules 4 and 7: it clears just the stale repeats, and all of them unless the inspection has
   // expired.
   claim before Inbox.clear(_, cleared) {
-    plan.verdict is not :expired
-      and every upload in cleared { plan.review.stale_repeats.has(upload) }
+    every upload in cleared { plan.review.stale_repeats.has(upload) }
   }
 
-  claim if succeeds and plan.verdict is not :expired {
+  claim if plan.verdict is :expired {
+    Inbox.clear never called
+  } else if succeeds {
     every upload in plan.review.stale_repeats { was_cleared(upload) }
   }
 
@@ -186,6 +187,8 @@ fn Batcher.store_manifest(self, id: Str, found: Draft, plan: Plan, waiting: Wait
   claim if succeeds {
     is_stored(id, found, plan.review.draft.manifest) or has_expired(plan.review.draft, waiting)
   }
+
+  claim if plan.verdict is :expired { Records.set_manifest never called }
 
   manifest = plan.review.draft.manifest else return
   if not manifest.outranks(found.manifest) or plan.verdict is :expired { return }

@@ -33,6 +33,11 @@ type Walk {
 
 // Goes through the uploads in order of arrival, until the inspection is whole. It writes nothing.
 pub fn review(inbox: Inbox, id: Str, found: Draft, uploads: [Upload]) -> Review {
+  // Rules 1 and 9: it fetches nothing but these uploads' intact, in-time manifests.
+  claim before Inbox.download(_, fetched) {
+    uploads.has(fetched) and rules.may_be_manifest(fetched, found.deadline)
+  }
+
   // Rules 1 and 8: the history runs from the record's manifest to the one that stands, and each
   // upload that's counted has the effect on it that it should.
   claim if succeeds {
@@ -119,6 +124,10 @@ fn Walk.new(found: Draft, uploads: [Upload]) -> Walk {
 
 // Counts the next upload. A manifest is fetched unless it's the one that stands, or has been read.
 fn Walk.step(edit self, inbox: Inbox, id: Str, upload: Upload, deadline: Moment) {
+  claim before Inbox.download(_, fetched) {
+    (old @unread).get(upload.piece.sha256) is some(copies) and copies.has(fetched)
+  }
+
   @tally.add_upload(upload, deadline)
   sha256 = upload.piece.sha256
   if not upload.is_sound_manifest(deadline) or @tally.manifest?.sha256 == sha256 { return }
