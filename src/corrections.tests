@@ -1,7 +1,7 @@
 // These tests run the real main while a crew puts the inspection elm right. Uploads get the ids u1,
 // u2 and so on, in the order in which they're sent.
-import server/scenarios { FakeResponse, Peers, run_command }
-import ./fakes { File, Services, committed, file, manifest, staged, with_services }
+import server/scenarios { Peers, run_command }
+import ./fakes { File, Services, committed, file, manifest, reply, staged, with_services }
 
 with scenarios, Peers = Services.new()
 
@@ -76,7 +76,7 @@ test "an unlisted piece that can't be moved stays in the inbox, but doesn't hold
   call = each("PUT /inspections/elm/pieces/photo/{jpg("x").piece().sha256}", "GET /uploads/u4")
   with_services(() => {
     send([pipe(), jpg("a"), m1(), jpg("x")])
-    Peers.break_call(call, FakeResponse { status: 413 })
+    Peers.break_calls(:route(call), reply(413))
     if call.starts_with("GET") {
       expect_left_for_later(["photo x.jpg", "413"])
       expect Peers.waiting_count() == 4
@@ -101,9 +101,7 @@ test "an unlisted piece that can't be moved stays in the inbox, but doesn't hold
 test "a correction that comes once the inspection is whole changes nothing, and isn't fetched" {
   with_services(() => {
     send([pipe(), jpg("a"), m1(), jpg("b"), revised("m2", "2", [jpg("a"), jpg("c")])])
-    if each(false, true) {
-      Peers.break_call("GET /uploads/u5", FakeResponse { status: 500 })
-    }
+    if each(false, true) { Peers.break_calls(:route("GET /uploads/u5"), reply(500)) }
 
     Peers.pass_time(each(24h, 48h))
     expect run_once() == ["committed elm", ignored("m2", already_committed)]
@@ -116,7 +114,7 @@ test "a copy of the standing manifest holds nothing up" {
     send([pipe(), jpg("a"), m1()])
     expect run_once() == [waiting_for("b")]
     send([m1(), jpg("b")])
-    Peers.break_call("GET /uploads/u4", FakeResponse { status: 500 })
+    Peers.break_calls(:route("GET /uploads/u4"), reply(500))
     expect run_once() == ["committed elm"]
   })
 }
@@ -130,7 +128,7 @@ test "repeats of a replaced manifest are reported once, after the correction's l
     repeats: List<Text> = [ignored("m1", another), ignored("m1", another)]
     if is_due {
       Peers.pass_time(24h)
-      Peers.break_call("POST /uploads/clear", FakeResponse { status: 500 })
+      Peers.break_calls(:route("POST /uploads/clear"), reply(500))
       lines: List<Text> = [accepted(2), "discarded elm", "missing photo a.jpg of elm"]
       expect_left_for_later(["the inbox"], printed: (lines + repeats).join("\n") + "\n")
     } else {
@@ -146,7 +144,7 @@ test "a correction that can't be stored lets no later piece complete the manifes
     send([pipe(), jpg("a"), m1()])
     expect run_once() == [waiting_for("b")]
     send([revised("m2", "2", [jpg("a"), jpg("c")]), jpg("b")])
-    Peers.break_call("PUT /inspections/elm/manifest", FakeResponse { status: 413 })
+    Peers.break_calls(:route("PUT /inspections/elm/manifest"), reply(413))
     for _ in 0..2 {
       expect_left_for_later(["the records service", "manifest", "413"])
     }
@@ -188,7 +186,7 @@ test "a manifest that can't be fetched may be a correction, so it's waited for p
     send([pipe(), jpg("a"), m1()])
     expect run_once() == [waiting_for("b")]
     send([revised("m2", "2", [jpg("a")]), jpg("b")])
-    Peers.break_call("GET /uploads/u4", FakeResponse { status: 500 })
+    Peers.break_calls(:route("GET /uploads/u4"), reply(500))
     Peers.pass_time(24h)
     expect_left_for_later(["the inbox", "manifest"])
     expect Peers.status("elm") == staged([pipe(), jpg("a")]) and Peers.waiting_count() == 2
@@ -309,7 +307,7 @@ test "a copy that replaces a manifest isn't cleared before its own replacement i
     expect run_once() == [accepted(5), waiting_for("a")]
     Peers.forget_revision("elm")
     send([revised("m2", "2", [jpg("b")]), m5, jpg("b"), revised("m7", "7", [jpg("c")]), jpg("c")])
-    Peers.break_call("PUT /inspections/elm/manifest", FakeResponse { status: 500 })
+    Peers.break_calls(:route("PUT /inspections/elm/manifest"), reply(500))
     expect_left_for_later(["the records service", "manifest"])
 
     Peers.repair()

@@ -4,7 +4,8 @@ import server/scenarios {
   CommandResult, FakeResponse, Peers, checkpoint, run_command, start_command,
 }
 import ./fakes {
-  File, Services, Status, committed, file, header, manifest, photo, skipping, staged, with_services,
+  File, Services, Status, committed, file, header, manifest, photo, reply, skipping, staged, stall,
+  with_services,
 }
 
 with scenarios, Peers = Services.new()
@@ -12,12 +13,12 @@ with scenarios, Peers = Services.new()
 type Fault = error | not_found | too_large | stall | drop | spoiled
 
 fn break_call(call: Str, fault: Fault) {
-  Peers.break_call(call, match fault {
-    :error => FakeResponse { status: 500 }
-    :not_found => FakeResponse { status: 404 }
-    :too_large => FakeResponse { status: 413 }
-    :stall => FakeResponse { status: 504, delay_ms: 60_000 }
-    :drop => FakeResponse { status: 0 }
+  Peers.break_calls(:route(call), match fault {
+    :error => reply(500)
+    :not_found => reply(404)
+    :too_large => reply(413)
+    :stall => stall()
+    :drop => reply(0)
     :spoiled => FakeResponse { body: "<html>" }
   })
 }
@@ -100,7 +101,7 @@ test "copies are tried oldest first, and only until one serves" {
   })
 }
 
-// ## Refused writes
+// ## Writes that fail
 
 test "an expired inspection is discarded although its manifest can't be stored" {
   with_services(() => {
@@ -146,7 +147,7 @@ test "a survey isn't lost if a write on the way to its commit gets a 2xx other t
   )
   with_services(() => {
     Peers.upload("elm", [header(), photo(), full_manifest()])
-    Peers.break_call(call, false_success())
+    Peers.break_calls(:route(call), false_success())
     run = run_once()
     expect complaint_of(run).contains(phrase) and run.stdout == "" and Peers.waiting_count() == 3
 
@@ -161,7 +162,7 @@ test "a discard isn't done until it gets 204" {
   with_services(() => {
     Peers.upload("elm", [header(), full_manifest()])
     Peers.pass_time(24h)
-    Peers.break_call("POST /inspections/elm/discard", false_success())
+    Peers.break_calls(:route("POST /inspections/elm/discard"), false_success())
     run = run_once()
     expect complaint_of(run).contains("the records service") and run.stdout == ""
     expect Peers.waiting_count() == 2
@@ -175,7 +176,7 @@ test "a discard isn't done until it gets 204" {
 test "clearing the inbox isn't done until it gets 204" {
   with_services(() => {
     Peers.upload("elm", [header(), photo(), full_manifest()])
-    Peers.break_call("POST /uploads/clear", false_success())
+    Peers.break_calls(:route("POST /uploads/clear"), false_success())
     run = run_once()
     expect complaint_of(run).contains("the inbox") and run.stdout == "committed elm\n"
 
@@ -207,7 +208,7 @@ test "each call of a visit gets all its attempts, however many others have faile
       calls.add(call.replace("ID", id).replace("UPLOAD", "u{number * 2}"))
     }
 
-    for broken in calls { Peers.break_call(broken, FakeResponse { status }) }
+    for broken in calls { Peers.break_calls(:route(broken), reply(status)) }
     process = start_command("--once --jobs 1 --attempts {attempts}")
     expect process.wait_for_exit(5m) == 1 and Peers.broken_call_count() == 40 * attempts
   })
@@ -298,7 +299,7 @@ type Flaw = late | damaged
 data Sending { item: Item, flaw: Flaw? = none, fault: Fault? }
 
 // What goes wrong with storing any manifest, and with staging the header.
-data Refusals { manifest: Fault?, header: Fault? }
+data WriteFaults { manifest: Fault?, header: Fault? }
 
 fn Item.listed_photo(self) -> Item {
   if self is :correction { :retaken_photo } else { :photo }
@@ -324,12 +325,12 @@ fn Item.is_piece_named_in(self, skips: [File]) -> Bool {
   sent.kind != "manifest" and skips.any(skip => skip.name == sent.name)
 }
 
-fn Refusals.refuses_header(self) -> Bool { @header is some(:not_found | :too_large) }
+fn WriteFaults.refuses_header(self) -> Bool { @header is some(:not_found | :too_large) }
 
 // How one run has to leave the inspection, or none if a failed call has to end the visit.
 fn expected_status(
   sendings: [Sending],
-  refusals: Refusals,
+  write_faults: WriteFaults,
   is_due: Bool,
   skips: [File],
 ) -> Status? {
@@ -352,7 +353,7 @@ fn expected_status(
   }
 
   if is_due and not is_whole { return some(:discarded) }
-  if standing is not none and refusals.manifest is not none { return none }
+  if standing is not none and write_faults.manifest is not none { return none }
 
   needed = sound.map(sending => sending.item).filter(item => {
     if is_whole { return item is :header or item == standing?.listed_photo() }
@@ -360,12 +361,13 @@ fn expected_status(
   })
 
   if not needed.all(item => served.has(item.original)) { return none }
-  if needed.has(:header) and refusals.header is not none {
-    if is_whole or not refusals.refuses_header() { return none }
+  if needed.has(:header) and write_faults.header is not none {
+    if is_whole or not write_faults.refuses_header() { return none }
   }
 
-  files =
-    needed.filter(item => item is not :header or refusals.header is none).map(item => item.file())
+  files = needed
+    .filter(item => item is not :header or write_faults.header is none)
+    .map(item => item.file())
   if is_whole { committed(files) } else { staged(files) }
 }
 
@@ -394,7 +396,7 @@ test "a run goes as far as the calls that work allow" (
   photo_flaw: Flaw?,
   faults: [Fault?; 3],
   later: List<Sending>,
-  refusals: Refusals,
+  write_faults: WriteFaults,
   is_due: Bool,
   skip_list: [Item?; 3],
 ) {
@@ -406,14 +408,14 @@ test "a run goes as far as the calls that work allow" (
       Sending { item: :manifest, fault: faults[2] },
     ]
     sent = send_all(earlier + survey + later, is_due)
-    if refusals.manifest is some(fault) { break_call("PUT /inspections/elm/manifest", fault) }
-    if refusals.header is some(fault) { break_call(staging(header()), fault) }
+    if write_faults.manifest is some(fault) { break_call("PUT /inspections/elm/manifest", fault) }
+    if write_faults.header is some(fault) { break_call(staging(header()), fault) }
 
     run = run_once(skipping(skips))
-    if expected_status(sent, refusals, is_due, skips) is some(status) {
+    if expected_status(sent, write_faults, is_due, skips) is some(status) {
       refused = sent.count(sending => {
         status is :staged(_)
-          and refusals.refuses_header()
+          and write_faults.refuses_header()
           and sending.item is :header
           and sending.flaw is none
           and not sending.item.is_piece_named_in(skips)

@@ -1,6 +1,6 @@
-// The two services on a good day. They're written from SERVICES.md, and share no code with the
-// worker. Each `expect` is something that the worker must never ask for, even where a real service
-// would refuse it.
+// The two services, which work until a test breaks some of their calls. They're written from
+// SERVICES.md, and share no code with the worker. Each `expect` is something that the worker must
+// never ask for, even where a real service would refuse it.
 import codec
 import json { Json }
 import sha256
@@ -67,6 +67,15 @@ Record is Json { tag = :member("state") }
 // The calls by which the worker looks for work.
 pub type Lookup = first_waiting_page | later_waiting_page | clock | first_due_page | later_due_page
 
+// Some of the calls that the worker makes.
+pub type Calls =
+  | route(Text)      // those with this method and path, as in "POST /uploads/clear"
+  | lookup(Lookup)   // those that look for work in this way
+  | record_of(Text)  // those to the records service about this inspection
+  | writes_to(Text)  // those that would change this inspection, in either service
+
+data Breakage { calls: Calls, response: FakeResponse, after: Int, times: Int?, seen: Int = 0 }
+
 // The inbox's clock is decades off the worker's, and only moves when a test moves it.
 pub shared type Services {
   now: Moment = Moment.epoch(),
@@ -74,12 +83,8 @@ pub shared type Services {
   held: List<Held> = [],
   records: Map<Text, Record> = Map(),
   filed: Map<Text, Set<Piece>> = Map(),
-  stalled: Set<Text> = Set(),
-  broken: Map<Lookup, FakeResponse> = Map(),
-  broken_calls: Map<Text, FakeResponse> = Map(),
+  breakages: List<Breakage> = [],
   broken_call_count: Int = 0,
-  broken_once: Set<Text> = Set(),
-  writes_left: Map<Text, Int> = Map(),
 }
 
 pub fn Services.new() -> Services { Services {} }
@@ -117,37 +122,35 @@ pub fn Services.receive(edit self, inspection: Str, sent: File, contents: [u8]) 
 // Until `repair`, every fetch of this one upload gets 500.
 pub fn Services.upload_unfetchable(edit self, inspection: Str, sent: File) {
   @upload(inspection, [sent])
-  @break_call("GET /uploads/u{@upload_count}", FakeResponse { status: 500 })
+  @break_calls(:route("GET /uploads/u{@upload_count}"), reply(500))
 }
 
 pub fn Services.pass_time(edit self, elapsed: Duration) { @now += elapsed }
 
-// From now on, the records service lets every call about this inspection time out.
-pub fn Services.stall(edit self, inspection: Str) { @stalled.add(inspection) }
-
-// From now on, every call of this kind gets this response.
-pub fn Services.break_lookup(edit self, lookup: Lookup, take response: FakeResponse) {
-  @broken[lookup] = response
+// Until `repair`, these calls get this response and have no effect. The first `after` of them are
+// let through, and `times` limits how many are broken. If several breakages fit, the oldest
+// applies.
+pub fn Services.break_calls(
+  edit self,
+  take calls: Calls,
+  take response: FakeResponse,
+  after: Int = 0,
+  times: Int? = none,
+) {
+  @breakages.push(Breakage { calls, response, after, times })
 }
 
-// Until `repair`, every call with this method and path, as in "GET /uploads/u1", gets this
-// response.
-pub fn Services.break_call(edit self, call: Str, take response: FakeResponse) {
-  @broken_calls[call] = response
+// Undoes every `break_calls`, or just those that were given `only`.
+pub fn Services.repair(edit self, only: Calls? = none) {
+  @breakages.retain(breakage => only is some(calls) and breakage.calls != calls)
 }
 
-// The next call with this method and path gets 503.
-pub fn Services.break_once(edit self, call: Str) { @broken_once.add(call) }
-
-pub fn Services.repair(edit self) { @broken_calls.clear() }
 pub fn Services.broken_call_count(self) -> Int { @broken_call_count }
 
-// Until `allow_all_writes`, both services fail any more than this many writes about the inspection.
-pub fn Services.allow_writes(edit self, inspection: Str, count: Int) {
-  @writes_left[inspection] = count
-}
+pub fn reply(status: Int) -> FakeResponse { FakeResponse { status } }
 
-pub fn Services.allow_all_writes(edit self) { @writes_left.clear() }
+// A response that comes after any timeout.
+pub fn stall() -> FakeResponse { FakeResponse { status: 504, delay_ms: 60_000 } }
 
 pub fn Services.waiting_count_of(self, inspection: Str) -> Int {
   @held.count(held => held.inspection == inspection)
@@ -186,18 +189,9 @@ pub fn Services.status(self, id: Str) -> Status {
 pub Services is Peers {
   fn respond(edit self, request: PeerRequest) -> FakeResponse {
     if request.header("authorization") != "Bearer {request.peer}-token" { return reply(401) }
-    if lookup_of(request) is some(lookup) and @broken.has(lookup) { return @broken[lookup] }
-
-    call = "{request.route[0]} /{request.route[1..].join("/")}"
-    if @broken_calls.has(call) {
+    if @broken_response(request) is some(response) {
       @broken_call_count += 1
-      return @broken_calls[call]
-    }
-
-    if @broken_once.swap_remove(call) { return reply(503) }
-    if @written_by(request) is some(id) and @writes_left.has(id) {
-      if @writes_left[id] == 0 { return reply(503) }
-      @writes_left[id] -= 1
+      return response
     }
 
     (if request.peer == "inbox" {
@@ -208,6 +202,31 @@ pub Services is Peers {
       panic("the worker sent a malformed body: {e}")
     }
   }
+}
+
+fn Services.broken_response(edit self, request: PeerRequest) -> FakeResponse? {
+  kinds = @kinds_of(request)
+  for edit breakage in @breakages {
+    if not kinds.has(breakage.calls) { continue }
+
+    breakage.seen += 1
+    is_used_up = breakage.times is some(times) and breakage.seen > breakage.after + times
+    if breakage.seen > breakage.after and not is_used_up { return breakage.response }
+  }
+
+  none
+}
+
+// Returns each way in which a test can name this call.
+fn Services.kinds_of(self, request: PeerRequest) -> List<Calls> {
+  var kinds: List<Calls> = [:route("{request.route[0]} /{request.route[1..].join("/")}")]
+  if lookup_of(request) is some(lookup) { kinds.push(:lookup(lookup)) }
+  if @written_by(request) is some(id) { kinds.push(:writes_to(id)) }
+  if request.peer == "records" and request.route is [_, "inspections", id, ..] {
+    kinds.push(:record_of(id))
+  }
+
+  kinds
 }
 
 fn lookup_of(request: PeerRequest) -> Lookup? {
@@ -231,8 +250,6 @@ fn Services.written_by(self, request: PeerRequest) -> Text? {
     else => none
   }
 }
-
-fn reply(status: Int) -> FakeResponse { FakeResponse { status } }
 
 // Pages are short, so that tests need several.
 fn page(ids: [Text], request: PeerRequest) -> FakeResponse {
@@ -318,7 +335,6 @@ fn Held.as_manifest(self) -> Manifest? {
 
 fn Services.answer_records(edit self, request: PeerRequest) -> FakeResponse fails json.Error {
   match request.route {
-    [_, "inspections", id, ..] if @stalled.has(id) => FakeResponse { status: 504, delay_ms: 60_000 }
     ["GET", "inspections"] => {
       due_by = time.parse(request.query["due_by"]) else panic("due_by isn't a time")
       due = @records.keys().filter(id => @records[id] is :open(draft) and draft.deadline <= due_by)

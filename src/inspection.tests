@@ -7,7 +7,7 @@ import server/scenarios {
   set_peer_behavior, start_command, wait,
 }
 import ./fakes {
-  File, Services, Status, codes, committed, header, manifest, photo, skipping, with_services,
+  File, Services, Status, codes, committed, header, manifest, photo, reply, skipping, with_services,
 }
 
 with scenarios, Peers = Services.new()
@@ -298,11 +298,11 @@ fn expect_cuts_change_nothing(is_first_stored: Bool, uploads: [Sent]) {
     if is_first_stored { expect run_once() == 0 }
     for writes, id in ids {
       for sent in uploads { sent.send_to(id) }
-      Peers.allow_writes(id, writes)
+      Peers.break_calls(:writes_to(id), reply(503), after: writes)
     }
 
     _ = run_with("--attempts 1")
-    Peers.allow_all_writes()
+    for id in ids { Peers.repair(only: :writes_to(id)) }
     for elapsed in [0h, 1h] {
       Peers.pass_time(elapsed)
       _ = run_with("--attempts 1")

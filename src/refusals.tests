@@ -1,6 +1,6 @@
 // These tests run the real main while the records service refuses pieces of the inspection elm.
-import server/scenarios { FakeResponse, Peers, run_command }
-import ./fakes { File, Services, committed, file, manifest, staged, with_services }
+import server/scenarios { Peers, run_command }
+import ./fakes { File, Services, committed, file, manifest, reply, staged, with_services }
 
 with scenarios, Peers = Services.new()
 
@@ -11,7 +11,7 @@ fn send(files: [File]) { Peers.upload("elm", files) }
 
 fn answer_staging(sent: File, status: Int) {
   call = "PUT /inspections/elm/pieces/{sent.kind}/{sent.piece().sha256}"
-  Peers.break_call(call, FakeResponse { status })
+  Peers.break_calls(:route(call), reply(status))
 }
 
 // Returns the lines of a run that has one `left elm for later` line for each of these phrases.
@@ -83,7 +83,7 @@ test "a refusal is still reported if another call then fails" {
   with_services(() => {
     send([jpg("big"), pipe()])
     answer_staging(jpg("big"), 413)
-    Peers.break_call(call, FakeResponse { status: 403 })
+    Peers.break_calls(:route(call), reply(403))
     expect run_once(["photo big.jpg", "the inbox"]) == [] and Peers.waiting_count() == 2
   })
 }

@@ -1,7 +1,7 @@
 // These tests run the real main while stray files come along with the inspection elm. Uploads get
 // the ids u1, u2 and so on, in the order in which they're sent.
-import server/scenarios { FakeResponse, Peers, checkpoint, run_command }
-import ./fakes { File, Services, committed, file, manifest, staged, with_services }
+import server/scenarios { Peers, checkpoint, run_command }
+import ./fakes { File, Services, committed, file, manifest, reply, staged, with_services }
 
 with scenarios, Peers = Services.new()
 
@@ -24,7 +24,7 @@ fn run_once(skips: Str = usual_skips) -> List<Text> {
 
 fn refuse_to_stage(sent: File) {
   call = "PUT /inspections/elm/pieces/{sent.kind}/{sent.piece().sha256}"
-  Peers.break_call(call, FakeResponse { status: 415 })
+  Peers.break_calls(:route(call), reply(415))
 }
 
 fn holding(name: Str) -> Text { "holding photo {name} of elm: the manifest doesn't list it" }
@@ -53,7 +53,7 @@ test "a skipped upload starts the clock, and each gets its line at the discard" 
   with_services(() => {
     send([thumbs(), thumbs(), file("codes", ".DS_Store", "icons")])
     for number in 1..=3 {
-      Peers.break_call("GET /uploads/u{number}", FakeResponse { status: 500 })
+      Peers.break_calls(:route("GET /uploads/u{number}"), reply(500))
     }
 
     if each(false, true) { expect run_once() == [] }

@@ -3,7 +3,9 @@ import server/scenarios {
   Behavior, FakeResponse, Peers, becomes_true, checkpoint, run_command, set_peer, set_peer_behavior,
   start_command, wait,
 }
-import ./fakes { Lookup, Services, committed, file, header, manifest, photo, staged, with_services }
+import ./fakes {
+  Lookup, Services, committed, file, header, manifest, photo, reply, staged, stall, with_services,
+}
 
 with scenarios, Peers = Services.new()
 
@@ -66,7 +68,7 @@ test "inspections that stall at every poll never keep the others from their turn
 
     for number in 0..stalled_count {
       Peers.upload("pipe-{number}", [header()])
-      Peers.stall("pipe-{number}")
+      Peers.break_calls(:record_of("pipe-{number}"), stall())
     }
 
     process = start_command("--jobs 4 --timeout 1s --attempts 4 --poll {poll}")
@@ -100,7 +102,7 @@ test "overdue inspections that keep the queue full leave the inbox's list its tu
     for id in ids { Peers.upload(id, [header()]) }
     expect run_command("--once --deadline 1h").exit_code == 0
 
-    for id in ids { Peers.stall(id) }
+    for id in ids { Peers.break_calls(:record_of(id), stall()) }
     Peers.pass_time(1h)
     _ = start_command("--jobs 4 --timeout 1s --attempts 4 --poll 100ms")
     wait(10s)
@@ -130,7 +132,10 @@ test "400 photos that each need a second fetch are all filed" {
   with_services(() => {
     pieces = [header()] + List.filled_by(400, number => file("photo", "{number}.jpg", "{number}"))
     Peers.upload("elm", pieces + [manifest("elm", pieces)])
-    for number in 1..=402 { Peers.break_once("GET /uploads/u{number}") }
+    for number in 1..=402 {
+      Peers.break_calls(:route("GET /uploads/u{number}"), reply(503), times: 1)
+    }
+
     process = start_command("--once --attempts 2")
     expect process.wait_for_exit(1m) == 0 and process.stdout() == "committed elm\n"
     expect Peers.status("elm") == committed(pieces)
@@ -143,7 +148,7 @@ test "broken inspections don't use up the retries of sound ones" {
 
     for number in 0..20 {
       upload_whole("sound-{number}")
-      Peers.break_once("GET /uploads/u{201 + 3 * number}")
+      Peers.break_calls(:route("GET /uploads/u{201 + 3 * number}"), reply(503), times: 1)
     }
 
     expect start_command("--once").wait_for_exit(2m) == 1
@@ -186,7 +191,7 @@ test "a running worker outlasts an outage of either service" {
 test "a page that can't be had doesn't cost the pages before it" {
   with_services(() => {
     for id in ["ash", "elm", "oak"] { upload_whole(id) }
-    Peers.break_lookup(:later_waiting_page, FakeResponse { status: 500 })
+    Peers.break_calls(:lookup(:later_waiting_page), reply(500))
     expect run_command("--once").exit_code == 1
     expect is_committed("ash") and is_committed("elm")
   })
@@ -195,7 +200,7 @@ test "a page that can't be had doesn't cost the pages before it" {
 test "a stalled list of what's due doesn't hold up a commit" {
   with_services(() => {
     upload_whole("elm")
-    Peers.break_lookup(:first_due_page, FakeResponse { status: 504, delay_ms: 60_000 })
+    Peers.break_calls(:lookup(:first_due_page), stall())
     _ = start_command("")
     expect becomes_true(10s, () => is_committed("elm"))
   })
@@ -205,9 +210,9 @@ test "a stalled list of what's due doesn't hold up a commit" {
 test "a broken call for work costs only the work that it would have found" {
   lookup = each(Lookup.all)
   response = each(
-    FakeResponse { status: 414 },
-    FakeResponse { status: 500 },
-    FakeResponse { status: 504, delay_ms: 60_000 },
+    reply(414),
+    reply(500),
+    stall(),
     FakeResponse { body: "<html>" },
     FakeResponse { body: `{"inspections": [], "has_more": true}` },
   )
@@ -215,7 +220,7 @@ test "a broken call for work costs only the work that it would have found" {
     for number in 0..5 { Peers.upload("yew-{number}", [header()]) }
     expect run_command("--once --deadline 1h").exit_code == 0
 
-    Peers.break_lookup(lookup, response)
+    Peers.break_calls(:lookup(lookup), response)
     process = start_command("")
     wait(1s)
     for number in 0..5 { upload_whole("elm-{number}") }
