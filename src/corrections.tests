@@ -1,22 +1,20 @@
 // These tests run the real main while a crew puts the inspection elm right. Uploads get the ids u1,
 // u2 and so on, in the order in which they're sent.
 import server/scenarios { Peers, run_command }
-import ./fakes { File, Services, committed, file, manifest, reply, staged, with_services }
+import ./fakes {
+  File, Services, committed, file, header, manifest, photo, reply, staged, with_services,
+}
+import ./helpers { send, staging }
 
 with scenarios, Peers = Services.new()
 
-fn pipe() -> File { file("header", "pipe", "MH12-MH13") }
-fn jpg(name: Str) -> File { file("photo", "{name}.jpg", "pixels of {name}") }
-
 fn m1() -> File {
-  File { ..manifest("elm", [pipe(), jpg("a"), jpg("b")]), name: "m1" }
+  File { ..manifest("elm", [header(), photo("a.jpg"), photo("b.jpg")]), name: "m1" }
 }
 
 fn revised(name: Str, revision: Str, photos: [File]) -> File {
-  File { ..manifest("elm", [pipe()] + photos).revised(revision), name }
+  File { ..manifest("elm", [header()] + photos).revised(revision), name }
 }
-
-fn send(files: [File]) { Peers.upload("elm", files) }
 
 // Returns the lines of a run that succeeds and empties the inbox.
 fn run_once() -> List<Text> {
@@ -34,10 +32,10 @@ fn expect_left_for_later(phrases: [Str], printed: Str = "") {
 }
 
 fn unlisted(verb: Str, name: Str) -> Text {
-  "{verb} photo {name}.jpg of elm: the manifest doesn't list it"
+  "{verb} photo {name} of elm: the manifest doesn't list it"
 }
 
-fn waiting_for(name: Str) -> Text { "waiting for photo {name}.jpg of elm" }
+fn waiting_for(name: Str) -> Text { "waiting for photo {name} of elm" }
 fn accepted(revision: Int) -> Text { "accepted revision {revision} of elm" }
 
 fn ignored(name: Str, reason: Str) -> Text { "ignored manifest {name} of elm: {reason}" }
@@ -51,16 +49,16 @@ const already_committed = "the inspection is already committed"
 test "each unlisted upload is held, and its piece is ignored once when the inspection is settled" {
   is_whole = each(true, false)
   with_services(() => {
-    send([pipe(), jpg("a"), jpg("w")])
+    send([header(), photo("a.jpg"), photo("w.jpg")])
     expect run_once() == []
     send([m1()])
-    expect run_once() == [waiting_for("b")]
-    send([jpg("x"), jpg("x")])
-    expect run_once() == [unlisted("holding", "x"), unlisted("holding", "x")]
-    expect Peers.status("elm") == staged([pipe(), jpg("a"), jpg("w"), jpg("x")])
+    expect run_once() == [waiting_for("b.jpg")]
+    send([photo("x.jpg"), photo("x.jpg")])
+    expect run_once() == [unlisted("holding", "x.jpg"), unlisted("holding", "x.jpg")]
+    expect Peers.status("elm") == staged([header(), photo("a.jpg"), photo("w.jpg"), photo("x.jpg")])
 
-    send([jpg("x"), jpg("y"), jpg("y")])
-    if is_whole { send([jpg("b")]) }
+    send([photo("x.jpg"), photo("y.jpg"), photo("y.jpg")])
+    if is_whole { send([photo("b.jpg")]) }
     Peers.pass_time(24h)
     ending: List<Text> = if is_whole {
       ["committed elm"]
@@ -68,30 +66,32 @@ test "each unlisted upload is held, and its piece is ignored once when the inspe
       ["discarded elm", "missing photo b.jpg of elm"]
     }
 
-    expect run_once() == ending + ["w", "x", "y"].map(name => unlisted("ignored", name))
+    expect run_once() == ending + ["w.jpg", "x.jpg", "y.jpg"].map(name => unlisted("ignored", name))
   })
 }
 
 test "an unlisted piece that can't be moved stays in the inbox, but doesn't hold up the end" {
-  call = each("PUT /inspections/elm/pieces/photo/{jpg("x").piece().sha256}", "GET /uploads/u4")
+  is_fetch = each(false, true)
   with_services(() => {
-    send([pipe(), jpg("a"), m1(), jpg("x")])
-    Peers.break_calls(:route(call), reply(413))
-    if call.starts_with("GET") {
+    send([header(), photo("a.jpg"), m1(), photo("x.jpg")])
+    if is_fetch {
+      Peers.break_calls(:route("GET /uploads/u4"), reply(413))
       expect_left_for_later(["photo x.jpg", "413"])
       expect Peers.waiting_count() == 4
     } else {
-      expect_left_for_later(["photo x.jpg", "413"], printed: "{waiting_for("b")}\n")
+      Peers.break_calls(staging(photo("x.jpg")), reply(413))
+      expect_left_for_later(["photo x.jpg", "413"], printed: "{waiting_for("b.jpg")}\n")
       expect Peers.waiting_names() == ["x.jpg"]
     }
 
     if each(true, false) {
-      send([jpg("b")])
-      expect run_once() == ["committed elm", unlisted("ignored", "x")]
-      expect Peers.status("elm") == committed([pipe(), jpg("a"), jpg("b")])
+      send([photo("b.jpg")])
+      expect run_once() == ["committed elm", unlisted("ignored", "x.jpg")]
+      expect Peers.status("elm") == committed([header(), photo("a.jpg"), photo("b.jpg")])
     } else {
       Peers.pass_time(24h)
-      expect run_once() == ["discarded elm", "missing photo b.jpg of elm", unlisted("ignored", "x")]
+      expect run_once()
+        == ["discarded elm", "missing photo b.jpg of elm", unlisted("ignored", "x.jpg")]
     }
   })
 }
@@ -100,20 +100,26 @@ test "an unlisted piece that can't be moved stays in the inbox, but doesn't hold
 
 test "a correction that comes once the inspection is whole changes nothing, and isn't fetched" {
   with_services(() => {
-    send([pipe(), jpg("a"), m1(), jpg("b"), revised("m2", "2", [jpg("a"), jpg("c")])])
+    send([
+      header(),
+      photo("a.jpg"),
+      m1(),
+      photo("b.jpg"),
+      revised("m2", "2", [photo("a.jpg"), photo("c.jpg")]),
+    ])
     if each(false, true) { Peers.break_calls(:route("GET /uploads/u5"), reply(500)) }
 
     Peers.pass_time(each(24h, 48h))
     expect run_once() == ["committed elm", ignored("m2", already_committed)]
-    expect Peers.status("elm") == committed([pipe(), jpg("a"), jpg("b")])
+    expect Peers.status("elm") == committed([header(), photo("a.jpg"), photo("b.jpg")])
   })
 }
 
 test "a copy of the standing manifest holds nothing up" {
   with_services(() => {
-    send([pipe(), jpg("a"), m1()])
-    expect run_once() == [waiting_for("b")]
-    send([m1(), jpg("b")])
+    send([header(), photo("a.jpg"), m1()])
+    expect run_once() == [waiting_for("b.jpg")]
+    send([m1(), photo("b.jpg")])
     Peers.break_calls(:route("GET /uploads/u4"), reply(500))
     expect run_once() == ["committed elm"]
   })
@@ -122,9 +128,9 @@ test "a copy of the standing manifest holds nothing up" {
 test "repeats of a replaced manifest are reported once, after the correction's line" {
   is_due = each(false, true)
   with_services(() => {
-    send([pipe(), m1()])
-    expect run_once() == [waiting_for("a"), waiting_for("b")]
-    send([m1(), revised("m2", "2", [jpg("a")]), m1()])
+    send([header(), m1()])
+    expect run_once() == [waiting_for("a.jpg"), waiting_for("b.jpg")]
+    send([m1(), revised("m2", "2", [photo("a.jpg")]), m1()])
     repeats: List<Text> = [ignored("m1", another), ignored("m1", another)]
     if is_due {
       Peers.pass_time(24h)
@@ -132,7 +138,7 @@ test "repeats of a replaced manifest are reported once, after the correction's l
       lines: List<Text> = [accepted(2), "discarded elm", "missing photo a.jpg of elm"]
       expect_left_for_later(["the inbox"], printed: (lines + repeats).join("\n") + "\n")
     } else {
-      send([jpg("a"), m1()])
+      send([photo("a.jpg"), m1()])
       expect run_once()
         == [accepted(2)] + repeats + ["committed elm", ignored("m1", already_committed)]
     }
@@ -141,31 +147,37 @@ test "repeats of a replaced manifest are reported once, after the correction's l
 
 test "a correction that can't be stored lets no later piece complete the manifest it replaces" {
   with_services(() => {
-    send([pipe(), jpg("a"), m1()])
-    expect run_once() == [waiting_for("b")]
-    send([revised("m2", "2", [jpg("a"), jpg("c")]), jpg("b")])
+    send([header(), photo("a.jpg"), m1()])
+    expect run_once() == [waiting_for("b.jpg")]
+    send([revised("m2", "2", [photo("a.jpg"), photo("c.jpg")]), photo("b.jpg")])
     Peers.break_calls(:route("PUT /inspections/elm/manifest"), reply(413))
     for _ in 0..2 {
       expect_left_for_later(["the records service", "manifest", "413"])
     }
 
-    expect Peers.status("elm") == staged([pipe(), jpg("a")])
+    expect Peers.status("elm") == staged([header(), photo("a.jpg")])
 
     Peers.pass_time(24h)
     expect run_once()
-      == [accepted(2), "discarded elm", "missing photo c.jpg of elm", unlisted("ignored", "b")]
+      == [accepted(2), "discarded elm", "missing photo c.jpg of elm", unlisted("ignored", "b.jpg")]
     expect Peers.status("elm") is :discarded
   })
 }
 
 test "a correction that comes before the last piece replaces the manifest" {
-  uploads: List<File> = [pipe(), jpg("a"), m1(), revised("m2", "2", [jpg("a"), jpg("c")]), jpg("b")]
+  uploads: List<File> = [
+    header(),
+    photo("a.jpg"),
+    m1(),
+    revised("m2", "2", [photo("a.jpg"), photo("c.jpg")]),
+    photo("b.jpg"),
+  ]
   with_services(() => {
     if each(true, false) {
       send(uploads)
       Peers.pass_time(1h)
       expect run_once()
-        == [accepted(2), waiting_for("c"), ignored("m1", another), unlisted("holding", "b")]
+        == [accepted(2), waiting_for("c.jpg"), ignored("m1", another), unlisted("holding", "b.jpg")]
       Peers.pass_time(23h)
     } else {
       for upload in uploads {
@@ -176,45 +188,46 @@ test "a correction that comes before the last piece replaces the manifest" {
       Peers.pass_time(24h)
     }
 
-    expect run_once() == ["discarded elm", "missing photo c.jpg of elm", unlisted("ignored", "b")]
+    expect run_once()
+      == ["discarded elm", "missing photo c.jpg of elm", unlisted("ignored", "b.jpg")]
     expect Peers.status("elm") is :discarded
   })
 }
 
 test "a manifest that can't be fetched may be a correction, so it's waited for past the deadline" {
   with_services(() => {
-    send([pipe(), jpg("a"), m1()])
-    expect run_once() == [waiting_for("b")]
-    send([revised("m2", "2", [jpg("a")]), jpg("b")])
+    send([header(), photo("a.jpg"), m1()])
+    expect run_once() == [waiting_for("b.jpg")]
+    send([revised("m2", "2", [photo("a.jpg")]), photo("b.jpg")])
     Peers.break_calls(:route("GET /uploads/u4"), reply(500))
     Peers.pass_time(24h)
     expect_left_for_later(["the inbox", "manifest"])
-    expect Peers.status("elm") == staged([pipe(), jpg("a")]) and Peers.waiting_count() == 2
+    expect Peers.status("elm") == staged([header(), photo("a.jpg")]) and Peers.waiting_count() == 2
 
     Peers.repair()
-    expect run_once() == [accepted(2), "committed elm", unlisted("ignored", "b")]
-    expect Peers.status("elm") == committed([pipe(), jpg("a")])
+    expect run_once() == [accepted(2), "committed elm", unlisted("ignored", "b.jpg")]
+    expect Peers.status("elm") == committed([header(), photo("a.jpg")])
   })
 }
 
 // To a visit, this looks just like a repeat that came before the standing manifest.
 test "a correction that can't be fetched isn't passed over for a later repeat" {
-  m2 = revised("m2", "2", [jpg("a")])
+  m2 = revised("m2", "2", [photo("a.jpg")])
   with_services(() => {
-    send([pipe(), m2])
-    expect run_once() == [accepted(2), waiting_for("a")]
-    Peers.upload_unfetchable("elm", revised("m3", "3", [jpg("b")]))
-    send([m2, jpg("a"), jpg("b")])
+    send([header(), m2])
+    expect run_once() == [accepted(2), waiting_for("a.jpg")]
+    Peers.upload_unfetchable("elm", revised("m3", "3", [photo("b.jpg")]))
+    send([m2, photo("a.jpg"), photo("b.jpg")])
     for elapsed in [0h, 24h] {
       Peers.pass_time(elapsed)
       expect_left_for_later(["the inbox", "manifest m3"])
-      expect Peers.status("elm") == staged([pipe()])
+      expect Peers.status("elm") == staged([header()])
     }
 
     Peers.repair()
     expect run_once().sorted()
-      == [accepted(3), "committed elm", ignored("m2", another), unlisted("ignored", "a")]
-    expect Peers.status("elm") == committed([pipe(), jpg("b")])
+      == [accepted(3), "committed elm", ignored("m2", another), unlisted("ignored", "a.jpg")]
+    expect Peers.status("elm") == committed([header(), photo("b.jpg")])
   })
 }
 
@@ -222,34 +235,34 @@ test "a correction that can't be fetched isn't passed over for a later repeat" {
 
 test "a crew is told what's lacking, may ask again, and may drop it" {
   with_services(() => {
-    send([pipe(), jpg("a"), m1()])
-    expect run_once() == [waiting_for("b")]
+    send([header(), photo("a.jpg"), m1()])
+    expect run_once() == [waiting_for("b.jpg")]
     expect run_once() == []
     send([m1(), m1()])
-    expect run_once() == [waiting_for("b")]
-    send([revised("m2", "2", [jpg("a")])])
+    expect run_once() == [waiting_for("b.jpg")]
+    send([revised("m2", "2", [photo("a.jpg")])])
     expect run_once() == [accepted(2), "committed elm"]
-    expect Peers.status("elm") == committed([pipe(), jpg("a")])
+    expect Peers.status("elm") == committed([header(), photo("a.jpg")])
   })
 }
 
 test "a retaken photo may come before its correction" {
   retaken = file("photo", "b.jpg", "sharper")
   with_services(() => {
-    send([pipe(), jpg("a"), m1()])
-    expect run_once() == [waiting_for("b")]
+    send([header(), photo("a.jpg"), m1()])
+    expect run_once() == [waiting_for("b.jpg")]
     send([retaken])
-    expect run_once() == [unlisted("holding", "b")]
+    expect run_once() == [unlisted("holding", "b.jpg")]
     send([revised("m2", "2", [retaken])])
-    expect run_once() == [accepted(2), "committed elm", unlisted("ignored", "a")]
-    expect Peers.status("elm") == committed([pipe(), retaken])
+    expect run_once() == [accepted(2), "committed elm", unlisted("ignored", "a.jpg")]
+    expect Peers.status("elm") == committed([header(), retaken])
   })
 }
 
 test "only a higher revision that's usable, intact and in time replaces a manifest" {
   with_services(() => {
-    send([pipe(), jpg("a"), revised("m3", "3", [jpg("a"), jpg("b")])])
-    expect run_once() == [accepted(3), waiting_for("b")]
+    send([header(), photo("a.jpg"), revised("m3", "3", [photo("a.jpg"), photo("b.jpg")])])
+    expect run_once() == [accepted(3), waiting_for("b.jpg")]
     for (name, revision) in [
       ("same", "3"),
       ("lower", "2"),
@@ -257,13 +270,13 @@ test "only a higher revision that's usable, intact and in time replaces a manife
       ("huge", "1000"),
       ("text", `"4"`),
     ] {
-      send([revised(name, revision, [jpg("a")])])
+      send([revised(name, revision, [photo("a.jpg")])])
     }
 
-    torn = revised("torn", "4", [jpg("a")])
+    torn = revised("torn", "4", [photo("a.jpg")])
     Peers.receive("elm", File { ..torn, contents: [0] }, torn.contents)
     Peers.pass_time(24h)
-    send([revised("late", "5", [jpg("a")])])
+    send([revised("late", "5", [photo("a.jpg")])])
     expect run_once() == [
       "discarded elm",
       "missing photo b.jpg of elm",
@@ -280,53 +293,61 @@ test "only a higher revision that's usable, intact and in time replaces a manife
 
 test "a record from before revisions can be corrected, and a dropped piece can be restored" {
   with_services(() => {
-    send([pipe(), jpg("a"), m1()])
-    expect run_once() == [waiting_for("b")]
+    send([header(), photo("a.jpg"), m1()])
+    expect run_once() == [waiting_for("b.jpg")]
     Peers.forget_revision("elm")
     Peers.pass_time(23h)
-    send([revised("m2", "2", [jpg("c")])])
-    expect run_once() == [accepted(2), waiting_for("c")]
+    send([revised("m2", "2", [photo("c.jpg")])])
+    expect run_once() == [accepted(2), waiting_for("c.jpg")]
 
     if each(true, false) {
-      send([revised("m999", "999", [jpg("a")])])
+      send([revised("m999", "999", [photo("a.jpg")])])
       Peers.pass_time(7h)
       expect run_once() == [accepted(999), "committed elm"]
-      expect Peers.status("elm") == committed([pipe(), jpg("a")])
+      expect Peers.status("elm") == committed([header(), photo("a.jpg")])
     } else {
       Peers.pass_time(1h)  // The deadline hasn't moved.
-      expect run_once() == ["discarded elm", "missing photo c.jpg of elm", unlisted("ignored", "a")]
+      expect run_once()
+        == ["discarded elm", "missing photo c.jpg of elm", unlisted("ignored", "a.jpg")]
     }
   })
 }
 
 // Without the copy, b.jpg would make the inspection whole under m2.
 test "a copy that replaces a manifest isn't cleared before its own replacement is stored" {
-  m5 = revised("m5", "5", [jpg("a")])
+  m5 = revised("m5", "5", [photo("a.jpg")])
   with_services(() => {
-    send([pipe(), m5])
-    expect run_once() == [accepted(5), waiting_for("a")]
+    send([header(), m5])
+    expect run_once() == [accepted(5), waiting_for("a.jpg")]
     Peers.forget_revision("elm")
-    send([revised("m2", "2", [jpg("b")]), m5, jpg("b"), revised("m7", "7", [jpg("c")]), jpg("c")])
+    send([
+      revised("m2", "2", [photo("b.jpg")]),
+      m5,
+      photo("b.jpg"),
+      revised("m7", "7", [photo("c.jpg")]),
+      photo("c.jpg"),
+    ])
     Peers.break_calls(:route("PUT /inspections/elm/manifest"), reply(500))
     expect_left_for_later(["the records service", "manifest"])
 
     Peers.repair()
-    expect run_once()[0] == accepted(7) and Peers.status("elm") == committed([pipe(), jpg("c")])
+    expect run_once()[0] == accepted(7)
+      and Peers.status("elm") == committed([header(), photo("c.jpg")])
   })
 }
 
 test "repeats of a correction are accepted once a run, but not if they're damaged or late" {
-  m2 = revised("m2", "2", [jpg("a")])
+  m2 = revised("m2", "2", [photo("a.jpg")])
   with_services(() => {
     for _ in 0..2 {
-      send([pipe(), m2, File { ..m2, name: "again" }])
-      expect run_once() == [accepted(2), waiting_for("a")]
+      send([header(), m2, File { ..m2, name: "again" }])
+      expect run_once() == [accepted(2), waiting_for("a.jpg")]
     }
 
     Peers.receive("elm", m1(), m2.contents)
     expect run_once() == [ignored("m1", "it was damaged on its way to the inbox")]
     if each(true, false) {
-      send([jpg("a"), m2])
+      send([photo("a.jpg"), m2])
       expect run_once() == [accepted(2), "committed elm"]
     } else {
       Peers.pass_time(24h)
@@ -347,17 +368,17 @@ test "zeros after a revision's point don't lose the survey" {
     ("999.00", "{accepted(999)}\ncommitted elm"[..]),
   )
   with_services(() => {
-    send([pipe(), jpg("a"), revised("m1", revision, [jpg("a")])])
+    send([header(), photo("a.jpg"), revised("m1", revision, [photo("a.jpg")])])
     Peers.pass_time(24h)
     expect run_once().join("\n") == lines
-    expect Peers.status("elm") == committed([pipe(), jpg("a")])
+    expect Peers.status("elm") == committed([header(), photo("a.jpg")])
   })
 }
 
 test "a revision with a point still has to be whole and in range" {
   revision = each("1.01", "0.00", "1000.00", "1e0", "2.000000000000000000001")
   with_services(() => {
-    send([pipe(), jpg("a"), revised("m1", revision, [jpg("a")])])
+    send([header(), photo("a.jpg"), revised("m1", revision, [photo("a.jpg")])])
     Peers.pass_time(24h)
     expect run_once() == ["discarded elm", "missing the manifest of elm", ignored("m1", unusable)]
   })
@@ -365,10 +386,10 @@ test "a revision with a point still has to be whole and in range" {
 
 test "a correction may have zeros after its revision's point" {
   with_services(() => {
-    send([pipe(), File { ..manifest("elm", [pipe(), jpg("a")]), name: "m1" }])
-    send([revised("m2", "2.00", [jpg("b")]), jpg("a"), jpg("b")])
+    send([header(), File { ..manifest("elm", [header(), photo("a.jpg")]), name: "m1" }])
+    send([revised("m2", "2.00", [photo("b.jpg")]), photo("a.jpg"), photo("b.jpg")])
     expect run_once()
-      == [accepted(2), "committed elm", unlisted("ignored", "a"), ignored("m1", another)]
-    expect Peers.status("elm") == committed([pipe(), jpg("b")])
+      == [accepted(2), "committed elm", unlisted("ignored", "a.jpg"), ignored("m1", another)]
+    expect Peers.status("elm") == committed([header(), photo("b.jpg")])
   })
 }

@@ -4,27 +4,24 @@ import server/scenarios {
   CommandResult, FakeResponse, Peers, checkpoint, run_command, start_command,
 }
 import ./fakes {
-  File, Services, Status, committed, file, header, manifest, photo, reply, skipping, staged, stall,
-  with_services,
+  Calls, File, Services, Status, committed, file, header, manifest, photo, reply, skipping, staged,
+  stall, with_services,
 }
+import ./helpers { send, staging }
 
 with scenarios, Peers = Services.new()
 
 type Fault = error | not_found | too_large | stall | drop | spoiled
 
-fn break_call(call: Str, fault: Fault) {
-  Peers.break_calls(:route(call), match fault {
+fn Fault.response(self) -> FakeResponse {
+  match self {
     :error => reply(500)
     :not_found => reply(404)
     :too_large => reply(413)
     :stall => stall()
     :drop => reply(0)
     :spoiled => FakeResponse { body: "<html>" }
-  })
-}
-
-fn staging(sent: File) -> Text {
-  "PUT /inspections/elm/pieces/{sent.kind}/{sent.piece().sha256}"
+  }
 }
 
 fn run_once(options: Str = "") -> CommandResult { run_command("--once --timeout 2s {options}") }
@@ -41,16 +38,18 @@ fn says_all(complaint: Str, phrases: [Str]) -> Bool {
 }
 
 fn full_manifest() -> File { manifest("elm", [header(), photo()]) }
-fn second_photo() -> File { file("photo", "root.jpg", "roots") }
-fn longer_manifest() -> File { manifest("elm", [header(), photo(), second_photo()]) }
+fn longer_manifest() -> File { manifest("elm", [header(), photo(), photo("root.jpg")]) }
 
 // ## Copies
 
 test "a piece or a manifest that can't be fetched is taken from a copy" {
   fault = each(Fault.all)
   with_services(() => {
-    Peers.upload("elm", [header(), photo(), full_manifest(), photo(), full_manifest()])
-    for upload in ["u2", "u3"] { break_call("GET /uploads/{upload}", fault) }
+    send([header(), photo(), full_manifest(), photo(), full_manifest()])
+    for upload in ["u2", "u3"] {
+      Peers.break_calls(:route("GET /uploads/{upload}"), fault.response())
+    }
+
     Peers.pass_time(24h)
     run = run_once()
     expect run.exit_code == 0 and run.stdout == "committed elm\n"
@@ -61,10 +60,10 @@ test "a piece or a manifest that can't be fetched is taken from a copy" {
 
 test "a late copy doesn't stand in for a piece" {
   with_services(() => {
-    Peers.upload("elm", [header(), photo(), full_manifest()])
+    send([header(), photo(), full_manifest()])
     Peers.pass_time(24h)
-    Peers.upload("elm", [photo()])
-    break_call("GET /uploads/u2", :error)
+    send([photo()])
+    Peers.break_calls(:route("GET /uploads/u2"), reply(500))
     expect says_all(complaint_of(run_once()), ["the inbox", "photo crack.jpg", "500"])
     expect Peers.status("elm") == staged([header()]) and Peers.waiting_count() == 4
 
@@ -77,9 +76,9 @@ test "a late copy doesn't stand in for a piece" {
 
 test "a different manifest doesn't stand in for an earlier one" {
   with_services(() => {
-    Peers.upload("elm", [header(), photo(), longer_manifest(), full_manifest()])
+    send([header(), photo(), longer_manifest(), full_manifest()])
     Peers.pass_time(24h)
-    break_call("GET /uploads/u3", :error)
+    Peers.break_calls(:route("GET /uploads/u3"), reply(500))
     expect says_all(complaint_of(run_once()), ["the inbox", "manifest", "500"])
     expect Peers.status("elm") == staged([]) and not Peers.has_manifest("elm")
     expect Peers.waiting_count() == 4
@@ -89,8 +88,11 @@ test "a different manifest doesn't stand in for an earlier one" {
 test "copies are tried oldest first, and only until one serves" {
   sent = each(photo(), manifest("oak", [header()]), full_manifest())
   with_services(() => {
-    Peers.upload("elm", [sent, header(), sent, sent, sent])
-    for upload in ["u1", "u3"] { break_call("GET /uploads/{upload}", :not_found) }
+    send([sent, header(), sent, sent, sent])
+    for upload in ["u1", "u3"] {
+      Peers.break_calls(:route("GET /uploads/{upload}"), reply(404))
+    }
+
     since = checkpoint()
     expect run_once().exit_code == 0
     for upload in ["u1", "u3", "u4"] {
@@ -105,11 +107,11 @@ test "copies are tried oldest first, and only until one serves" {
 
 test "an expired inspection is discarded although its manifest can't be stored" {
   with_services(() => {
-    Peers.upload("elm", [header(), photo()])
+    send([header(), photo()])
     expect run_once().exit_code == 0 and Peers.status("elm") == staged([header(), photo()])
 
-    Peers.upload("elm", [longer_manifest()])
-    break_call("PUT /inspections/elm/manifest", :too_large)
+    send([longer_manifest()])
+    Peers.break_calls(:route("PUT /inspections/elm/manifest"), reply(413))
     Peers.pass_time(1h)
     expect says_all(complaint_of(run_once()), ["the records service", "manifest", "413"])
     expect Peers.waiting_count() == 1
@@ -122,8 +124,8 @@ test "an expired inspection is discarded although its manifest can't be stored" 
 
 test "a whole inspection is kept until its photo can be staged" {
   with_services(() => {
-    Peers.upload("elm", [header(), photo(), full_manifest()])
-    break_call(staging(photo()), :too_large)
+    send([header(), photo(), full_manifest()])
+    Peers.break_calls(staging(photo()), reply(413))
     Peers.pass_time(48h)
     expect says_all(complaint_of(run_once()), ["the records service", "photo crack.jpg", "413"])
     expect Peers.status("elm") == staged([header()]) and Peers.waiting_count() == 3
@@ -142,12 +144,12 @@ fn false_success() -> FakeResponse {
 test "a survey isn't lost if a write on the way to its commit gets a 2xx other than 204" {
   (call, phrase) = each(
     (staging(photo()), "the records service to stage photo crack.jpg"),
-    ("PUT /inspections/elm/manifest", "the records service to store its manifest"),
-    ("POST /inspections/elm/commit", "the records service to commit it"),
+    (Calls.route("PUT /inspections/elm/manifest"), "the records service to store its manifest"),
+    (Calls.route("POST /inspections/elm/commit"), "the records service to commit it"),
   )
   with_services(() => {
-    Peers.upload("elm", [header(), photo(), full_manifest()])
-    Peers.break_calls(:route(call), false_success())
+    send([header(), photo(), full_manifest()])
+    Peers.break_calls(call, false_success())
     run = run_once()
     expect complaint_of(run).contains(phrase) and run.stdout == "" and Peers.waiting_count() == 3
 
@@ -160,7 +162,7 @@ test "a survey isn't lost if a write on the way to its commit gets a 2xx other t
 
 test "a discard isn't done until it gets 204" {
   with_services(() => {
-    Peers.upload("elm", [header(), full_manifest()])
+    send([header(), full_manifest()])
     Peers.pass_time(24h)
     Peers.break_calls(:route("POST /inspections/elm/discard"), false_success())
     run = run_once()
@@ -175,7 +177,7 @@ test "a discard isn't done until it gets 204" {
 
 test "clearing the inbox isn't done until it gets 204" {
   with_services(() => {
-    Peers.upload("elm", [header(), photo(), full_manifest()])
+    send([header(), photo(), full_manifest()])
     Peers.break_calls(:route("POST /uploads/clear"), false_success())
     run = run_once()
     expect complaint_of(run).contains("the inbox") and run.stdout == "committed elm\n"
@@ -220,28 +222,28 @@ test "each call of a visit gets all its attempts, however many others have faile
 test "whichever call fails, in whichever way, the line says where to look" {
   (inbox, records) = ("the inbox", "the records service")
   (call, service, subject) = each(
-    ("GET /inspections/elm/uploads", inbox, ""),
-    ("GET /uploads/u2", inbox, "photo crack.jpg"),
-    ("GET /uploads/u3", inbox, "manifest"),
-    ("POST /uploads/clear", inbox, ""),
-    ("GET /inspections/elm", records, ""),
-    ("PUT /inspections/elm", records, ""),
-    ("PUT /inspections/elm/manifest", records, "manifest"),
+    (Calls.route("GET /inspections/elm/uploads"), inbox, ""),
+    (Calls.route("GET /uploads/u2"), inbox, "photo crack.jpg"),
+    (Calls.route("GET /uploads/u3"), inbox, "manifest"),
+    (Calls.route("POST /uploads/clear"), inbox, ""),
+    (Calls.route("GET /inspections/elm"), records, ""),
+    (Calls.route("PUT /inspections/elm"), records, ""),
+    (Calls.route("PUT /inspections/elm/manifest"), records, "manifest"),
     (staging(photo()), records, "photo crack.jpg"),
-    ("POST /inspections/elm/commit", records, ""),
-    ("POST /inspections/elm/discard", records, ""),
+    (Calls.route("POST /inspections/elm/commit"), records, ""),
+    (Calls.route("POST /inspections/elm/discard"), records, ""),
   )
   fault = each(Fault.all)
   with_services(() => {
-    if call is "GET /inspections/elm" | "POST /inspections/elm/discard" {
-      Peers.upload("elm", [header()])
+    if call is :route("GET /inspections/elm" | "POST /inspections/elm/discard") {
+      send([header()])
       expect run_once().exit_code == 0
     } else {
-      Peers.upload("elm", [header(), photo(), File { ..full_manifest(), name: "list.json" }])
+      send([header(), photo(), File { ..full_manifest(), name: "list.json" }])
     }
 
     Peers.pass_time(24h)
-    break_call(call, fault)
+    Peers.break_calls(call, fault.response())
     complaint = complaint_of(run_once())
     for phrase in [inbox, records, "photo crack.jpg", "manifest"] {
       expect complaint.contains(phrase) == (phrase == service or phrase == subject)
@@ -254,14 +256,14 @@ test "whichever call fails, in whichever way, the line says where to look" {
 test "a failure names a piece just as an ignored line does, whatever it's called" {
   name = each("", "joint 4.jpg", "a\nbatcher: left elm for later: \"\u{2028}\r", "é\n".repeat(600))
   odd = file(each("header", "codes", "photo"), name, "bytes")
-  call = each("GET /uploads/u1", staging(odd))
+  call = each(Calls.route("GET /uploads/u1"), staging(odd))
   with_services(() => {
-    Peers.upload("elm", [odd])
-    break_call(call, :too_large)
+    send([odd])
+    Peers.break_calls(call, reply(413))
     run = run_once()
     expect run.stderr.count("\n") == 1
 
-    Peers.upload("elm", [manifest("elm", [header()]), header()])
+    send([manifest("elm", [header()]), header()])
     (ignored, _) =
       run_once().stdout.trim_prefix("committed elm\nignored ").cut_text(" of elm: the manifest")
     expect ignored.starts_with(odd.kind)
@@ -271,9 +273,9 @@ test "a failure names a piece just as an ignored line does, whatever it's called
 
 test "if no copy serves, the line has the oldest's reason" {
   with_services(() => {
-    Peers.upload("elm", [photo(), photo()])
-    break_call("GET /uploads/u1", :too_large)
-    break_call("GET /uploads/u2", :spoiled)
+    send([photo(), photo()])
+    Peers.break_calls(:route("GET /uploads/u1"), reply(413))
+    Peers.break_calls(:route("GET /uploads/u2"), Fault.spoiled.response())
     expect complaint_of(run_once()).ends_with("photo crack.jpg: the peer refused it: 413")
   })
 }
@@ -383,7 +385,9 @@ fn send_all(sendings: [Sending], is_due: Bool) -> List<Sending> {
       meant = if sending.flaw == :damaged { File { ..real, contents: [0] } } else { real }
       Peers.receive("elm", meant, real.contents)
       sent.push(sending)
-      if sending.fault is some(fault) { break_call("GET /uploads/u{sent.size}", fault) }
+      if sending.fault is some(fault) {
+        Peers.break_calls(:route("GET /uploads/u{sent.size}"), fault.response())
+      }
     }
   }
 
@@ -408,8 +412,11 @@ test "a run goes as far as the calls that work allow" (
       Sending { item: :manifest, fault: faults[2] },
     ]
     sent = send_all(earlier + survey + later, is_due)
-    if write_faults.manifest is some(fault) { break_call("PUT /inspections/elm/manifest", fault) }
-    if write_faults.header is some(fault) { break_call(staging(header()), fault) }
+    if write_faults.manifest is some(fault) {
+      Peers.break_calls(:route("PUT /inspections/elm/manifest"), fault.response())
+    }
+
+    if write_faults.header is some(fault) { Peers.break_calls(staging(header()), fault.response()) }
 
     run = run_once(skipping(skips))
     if expected_status(sent, write_faults, is_due, skips) is some(status) {

@@ -31,9 +31,13 @@ fn File.written_digest(self) -> Text {
   written
 }
 
-pub fn header() -> File { file("header", "pipe.json", `{"pipe": "MH12-MH13"}`) }
+pub fn header() -> File { file("header", "pipe", `{"pipe": "MH12-MH13"}`) }
 pub fn codes() -> File { file("codes", "defects.csv", "4.2,crack") }
-pub fn photo() -> File { file("photo", "crack.jpg", [0xff, 0xd8, 0x00, 0xfe]) }
+
+// Each name has its own bytes, which aren't text.
+pub fn photo(name: Str = "crack.jpg") -> File {
+  file("photo", name, concat([[0xff, 0xd8, 0x00, 0xfe], name]))
+}
 
 pub fn manifest(inspection: Str, files: [File]) -> File {
   pieces = files.map(listed => Piece { ..listed.piece(), sha256: listed.written_digest() })

@@ -61,7 +61,7 @@ test "repeated uploads are staged once and committed once" {
 
     Peers.upload("elm", [header(), list, photo()])
     expect run_once() == [
-      "ignored header pipe.json of elm: the inspection is already committed",
+      "ignored header pipe of elm: the inspection is already committed",
       "ignored manifest manifest.json of elm: the inspection is already committed",
       "ignored photo crack.jpg of elm: the inspection is already committed",
     ]

@@ -1,18 +1,9 @@
 // These tests run the real main while the records service refuses pieces of the inspection elm.
 import server/scenarios { Peers, run_command }
-import ./fakes { File, Services, committed, file, manifest, reply, staged, with_services }
+import ./fakes { File, Services, committed, header, manifest, photo, reply, staged, with_services }
+import ./helpers { send, staging }
 
 with scenarios, Peers = Services.new()
-
-fn pipe() -> File { file("header", "pipe", "MH12-MH13") }
-fn jpg(name: Str) -> File { file("photo", "{name}.jpg", "pixels of {name}") }
-
-fn send(files: [File]) { Peers.upload("elm", files) }
-
-fn answer_staging(sent: File, status: Int) {
-  call = "PUT /inspections/elm/pieces/{sent.kind}/{sent.piece().sha256}"
-  Peers.break_calls(:route(call), reply(status))
-}
 
 // Returns the lines of a run that has one `left elm for later` line for each of these phrases.
 fn run_once(complaints: [Str]) -> List<Text> {
@@ -28,34 +19,37 @@ const waiting_for_a = "waiting for photo a.jpg of elm"
 
 test "a refused photo doesn't hide what else is wrong, and a correction can drop it" {
   with_services(() => {
-    send([pipe(), jpg("big")])
-    Peers.receive("elm", jpg("a"), "torn")
-    send([jpg("b"), manifest("elm", [pipe(), jpg("big"), jpg("a"), jpg("b")])])
-    answer_staging(jpg("big"), 413)
+    send([header(), photo("big.jpg")])
+    Peers.receive("elm", photo("a.jpg"), "torn")
+    send([
+      photo("b.jpg"),
+      manifest("elm", [header(), photo("big.jpg"), photo("a.jpg"), photo("b.jpg")]),
+    ])
+    Peers.break_calls(staging(photo("big.jpg")), reply(413))
     expect run_once(["photo big.jpg"])
       == [waiting_for_a, "ignored photo a.jpg of elm: it was damaged on its way to the inbox"]
-    expect Peers.status("elm") == staged([pipe(), jpg("b")])
+    expect Peers.status("elm") == staged([header(), photo("b.jpg")])
     expect Peers.waiting_names() == ["big.jpg"]
     expect run_once(["photo big.jpg"]) == []
 
-    send([manifest("elm", [pipe(), jpg("a"), jpg("b")]).revised("2")])
+    send([manifest("elm", [header(), photo("a.jpg"), photo("b.jpg")]).revised("2")])
     expect run_once(["photo big.jpg"]) == ["accepted revision 2 of elm", waiting_for_a]
 
-    send([jpg("a")])
+    send([photo("a.jpg")])
     expect run_once([])
       == ["committed elm", "ignored photo big.jpg of elm: the manifest doesn't list it"]
-    expect Peers.status("elm") == committed([pipe(), jpg("a"), jpg("b")])
+    expect Peers.status("elm") == committed([header(), photo("a.jpg"), photo("b.jpg")])
     expect Peers.waiting_count() == 0
   })
 }
 
 test "each refused piece has one line, and keeps its uploads in the inbox until the discard" {
   with_services(() => {
-    send([jpg("big"), jpg("big"), jpg("odd"), pipe()])
-    answer_staging(jpg("big"), 413)
-    answer_staging(jpg("odd"), 415)
+    send([photo("big.jpg"), photo("big.jpg"), photo("odd.jpg"), header()])
+    Peers.break_calls(staging(photo("big.jpg")), reply(413))
+    Peers.break_calls(staging(photo("odd.jpg")), reply(415))
     expect run_once(["photo big.jpg", "photo odd.jpg"]) == []
-    expect Peers.status("elm") == staged([pipe()])
+    expect Peers.status("elm") == staged([header()])
     expect Peers.waiting_names() == ["big.jpg", "big.jpg", "odd.jpg"]
 
     Peers.pass_time(24h)
@@ -67,11 +61,11 @@ test "each refused piece has one line, and keeps its uploads in the inbox until 
 test "any 4xx is a refusal but 408, 409 and 429, and no other status is" {
   status = each(each(400..500), 200, 202, 301, 304, 500, 501, 503, 507)
   with_services(() => {
-    send([jpg("big"), pipe()])
-    answer_staging(jpg("big"), status)
+    send([photo("big.jpg"), header()])
+    Peers.break_calls(staging(photo("big.jpg")), reply(status))
     expect run_once(["photo big.jpg"]) == []
     if status is 400..=499 and status is not 408 | 409 | 429 {
-      expect Peers.status("elm") == staged([pipe()]) and Peers.waiting_count() == 1
+      expect Peers.status("elm") == staged([header()]) and Peers.waiting_count() == 1
     } else {
       expect Peers.status("elm") == staged([]) and Peers.waiting_count() == 2
     }
@@ -81,8 +75,8 @@ test "any 4xx is a refusal but 408, 409 and 429, and no other status is" {
 test "a refusal is still reported if another call then fails" {
   call = each("GET /uploads/u2", "POST /uploads/clear")
   with_services(() => {
-    send([jpg("big"), pipe()])
-    answer_staging(jpg("big"), 413)
+    send([photo("big.jpg"), header()])
+    Peers.break_calls(staging(photo("big.jpg")), reply(413))
     Peers.break_calls(:route(call), reply(403))
     expect run_once(["photo big.jpg", "the inbox"]) == [] and Peers.waiting_count() == 2
   })
@@ -90,11 +84,11 @@ test "a refusal is still reported if another call then fails" {
 
 test "a refusal ends a visit to a whole inspection, which is filed once the piece is taken" {
   with_services(() => {
-    send([jpg("big"), manifest("elm", [pipe(), jpg("big"), jpg("a")])])
-    answer_staging(jpg("big"), 413)
+    send([photo("big.jpg"), manifest("elm", [header(), photo("big.jpg"), photo("a.jpg")])])
+    Peers.break_calls(staging(photo("big.jpg")), reply(413))
     expect run_once(["photo big.jpg"]) == ["waiting for header pipe of elm", waiting_for_a]
 
-    send([pipe(), jpg("a")])
+    send([header(), photo("a.jpg")])
     Peers.pass_time(24h)
     expect run_once(["photo big.jpg"]) == [] and Peers.status("elm") == staged([])
 
@@ -105,19 +99,21 @@ test "a refusal ends a visit to a whole inspection, which is filed once the piec
 
 // ## A twin that has nothing refused
 
-type Photo = a | b | c
+type Shot = a | b | c
+
+fn Shot.file(self) -> File { photo("{@name}.jpg") }
 
 // Each manifest also lists a photo that never comes, so the inspection stays open.
-type Sending = intact(Photo) | mislabeled(Photo) | listing(Photo) | correction(Photo)
+type Sending = intact(Shot) | mislabeled(Shot) | listing(Shot) | correction(Shot)
 
 fn Sending.send_to(self, id: Str) {
   match self {
-    :intact(photo) => Peers.upload(id, [jpg(photo.name)])
-    :mislabeled(photo) =>
-      Peers.receive(id, File { ..jpg(photo.name), contents: [0] }, jpg(photo.name).contents)
-    :listing(photo) => Peers.upload(id, [manifest(id, [pipe(), jpg(photo.name), jpg("lost")])])
-    :correction(photo) =>
-      Peers.upload(id, [manifest(id, [pipe(), jpg(photo.name), jpg("lost")]).revised("2")])
+    :intact(shot) => Peers.upload(id, [shot.file()])
+    :mislabeled(shot) =>
+      Peers.receive(id, File { ..shot.file(), contents: [0] }, shot.file().contents)
+    :listing(shot) => Peers.upload(id, [manifest(id, [header(), shot.file(), photo("lost.jpg")])])
+    :correction(shot) =>
+      Peers.upload(id, [manifest(id, [header(), shot.file(), photo("lost.jpg")]).revised("2")])
   }
 }
 
@@ -129,9 +125,9 @@ test "whatever is refused, the rest goes as it does with no refusal" (
   rounds: [List<Sending>; 2],
   is_c_refused: Bool,
 ) {
-  refused = Photo.all.filter(photo => photo is :b or (photo is :c and is_c_refused))
+  refused = Shot.all.filter(shot => shot is :b or (shot is :c and is_c_refused))
   with_services(() => {
-    for photo in refused { answer_staging(jpg(photo.name), 413) }
+    for shot in refused { Peers.break_calls(staging(shot.file()), reply(413)) }
     var sent = List<Sending>()
     for round in rounds {
       for sending in [Sending.intact(:b)] + round {
@@ -142,15 +138,15 @@ test "whatever is refused, the rest goes as it does with no refusal" (
       run = run_command("--once")
       expect run.exit_code == 1
       expect lines_about("elm", run.stdout) == lines_about("oak", run.stdout).filter(line => {
-        not refused.any(photo => line.starts_with("holding photo {photo.name}.jpg"))
+        not refused.any(shot => line.starts_with("holding photo {shot.name}.jpg"))
       })
 
-      arrived = Photo.all.filter(photo => sent.has(:intact(photo)))
-      taken = arrived.filter(photo => not refused.has(photo))
-      expect Peers.status("elm") == staged(taken.map(photo => jpg(photo.name)))
+      arrived = Shot.all.filter(shot => sent.has(:intact(shot)))
+      taken = arrived.filter(shot => not refused.has(shot))
+      expect Peers.status("elm") == staged(taken.map(shot => shot.file()))
       expect run.stderr.count("left elm for later") == arrived.size - taken.size
       expect Peers.waiting_count()
-        == sent.count(sending => sending is :intact(photo) and refused.has(photo))
+        == sent.count(sending => sending is :intact(shot) and refused.has(shot))
     }
   })
 }

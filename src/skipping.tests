@@ -1,30 +1,24 @@
 // These tests run the real main while stray files come along with the inspection elm. Uploads get
 // the ids u1, u2 and so on, in the order in which they're sent.
 import server/scenarios { Peers, checkpoint, run_command }
-import ./fakes { File, Services, committed, file, manifest, reply, staged, with_services }
+import ./fakes {
+  File, Services, committed, file, header, manifest, photo, reply, staged, with_services,
+}
+import ./helpers { send, staging }
 
 with scenarios, Peers = Services.new()
 
 const usual_skips = "--skip Thumbs.db --skip .DS_Store"
 
-fn pipe() -> File { file("header", "pipe", "MH12-MH13") }
-fn photo(name: Str) -> File { file("photo", name, "pixels of {name}") }
 fn thumbs() -> File { photo("Thumbs.db") }
-fn survey() -> List<File> { [pipe(), photo("a.jpg"), photo("b.jpg")] }
+fn survey() -> List<File> { [header(), photo("a.jpg"), photo("b.jpg")] }
 fn m1() -> File { File { ..manifest("elm", survey()), name: "m1" } }
-
-fn send(files: [File]) { Peers.upload("elm", files) }
 
 // Returns the lines of a run that succeeds.
 fn run_once(skips: Str = usual_skips) -> List<Text> {
   run = run_command("--once {skips}")
   expect run.exit_code == 0 and run.stderr == ""
   run.stdout.lines().map(line => "{line}")
-}
-
-fn refuse_to_stage(sent: File) {
-  call = "PUT /inspections/elm/pieces/{sent.kind}/{sent.piece().sha256}"
-  Peers.break_calls(:route(call), reply(415))
 }
 
 fn holding(name: Str) -> Text { "holding photo {name} of elm: the manifest doesn't list it" }
@@ -35,10 +29,10 @@ const skipped_thumbs = "ignored photo Thumbs.db of elm: it's on the skip list"
 test "a skipped file holds nothing up, and stays in the inbox until the commit" {
   with_services(() => {
     since = checkpoint()
-    send([pipe(), thumbs(), photo("a.jpg"), m1()])
-    refuse_to_stage(thumbs())
+    send([header(), thumbs(), photo("a.jpg"), m1()])
+    Peers.break_calls(staging(thumbs()), reply(415))
     expect run_once() == [waiting_for_b]
-    expect Peers.status("elm") == staged([pipe(), photo("a.jpg")])
+    expect Peers.status("elm") == staged([header(), photo("a.jpg")])
     expect Peers.waiting_names() == ["Thumbs.db"]
     expect run_once() == [] and since.outgoing_calls("POST /uploads/clear").size == 1
 
@@ -58,8 +52,8 @@ test "a skipped upload starts the clock, and each gets its line at the discard" 
 
     if each(false, true) { expect run_once() == [] }
     Peers.pass_time(5h)
-    send([pipe()])
-    expect run_once() == [] and Peers.status("elm") == staged([pipe()])
+    send([header()])
+    expect run_once() == [] and Peers.status("elm") == staged([header()])
     Peers.pass_time(19h - 1us)
     expect run_once() == []
 
@@ -77,7 +71,7 @@ test "a skipped upload starts the clock, and each gets its line at the discard" 
 
 test "only a whole, exact name is skipped, and never a manifest" {
   with_services(() => {
-    pieces: List<File> = [pipe(), photo("a.jpg"), photo("thumbs.db"), photo("old/Thumbs.db")]
+    pieces: List<File> = [header(), photo("a.jpg"), photo("thumbs.db"), photo("old/Thumbs.db")]
     send(pieces + [File { ..m1(), name: "Thumbs.db" }])
     expect run_once("{usual_skips} --skip '*.db'")
       == [waiting_for_b, holding("thumbs.db"), holding("old/Thumbs.db")]
@@ -88,16 +82,16 @@ test "only a whole, exact name is skipped, and never a manifest" {
 test "any kind of piece is skipped, however odd its name" {
   stray = file(each("header", "codes", "photo"), each(" ", "a, b", "--once", "*", "café=1"), "junk")
   with_services(() => {
-    send([stray, pipe()])
+    send([stray, header()])
     expect run_once("'--skip={stray.name}'") == []
-    expect Peers.status("elm") == staged([pipe()]) and Peers.waiting_names() == [stray.name]
+    expect Peers.status("elm") == staged([header()]) and Peers.waiting_names() == [stray.name]
   })
 }
 
 test "a damaged or late upload, or a straggler, isn't skipped" {
   ignored = "ignored photo Thumbs.db of elm"
   with_services(() => {
-    send([pipe(), photo("a.jpg")])
+    send([header(), photo("a.jpg")])
     Peers.receive("elm", thumbs(), "torn")
     send([m1()])
     expect run_once() == [waiting_for_b, "{ignored}: it was damaged on its way to the inbox"]
@@ -117,10 +111,10 @@ test "a damaged or late upload, or a straggler, isn't skipped" {
 
 test "a staged piece and its repeats aren't skipped, but other bytes under its name are" {
   with_services(() => {
-    send([pipe(), thumbs(), photo("a.jpg"), m1()])
+    send([header(), thumbs(), photo("a.jpg"), m1()])
     expect run_once() == [waiting_for_b]
     expect run_once(skips: "") == [holding("Thumbs.db")] and Peers.waiting_count() == 0
-    expect Peers.status("elm") == staged([pipe(), thumbs(), photo("a.jpg")])
+    expect Peers.status("elm") == staged([header(), thumbs(), photo("a.jpg")])
     if each(false, true) {
       send([thumbs()])
       expect run_once() == [holding("Thumbs.db")] and Peers.waiting_count() == 0
@@ -162,7 +156,7 @@ fn listing_thumbs() -> File { manifest("elm", survey() + [thumbs()]) }
 
 test "a listed file is skipped until the inspection is whole, and then it's filed" {
   with_services(() => {
-    send([pipe(), thumbs(), photo("a.jpg")])
+    send([header(), thumbs(), photo("a.jpg")])
     if each(false, true) {
       send([m1()])
       expect run_once() == [waiting_for_b]
@@ -181,8 +175,8 @@ test "a listed file is skipped until the inspection is whole, and then it's file
 
 test "a listed file that's refused holds up only a commit, and the inspection isn't lost" {
   with_services(() => {
-    send([pipe(), thumbs(), photo("a.jpg"), listing_thumbs()])
-    refuse_to_stage(thumbs())
+    send([header(), thumbs(), photo("a.jpg"), listing_thumbs()])
+    Peers.break_calls(staging(thumbs()), reply(415))
     expect run_once() == [waiting_for_b]
     if each(false, true) {
       send([photo("b.jpg")])
