@@ -1,10 +1,9 @@
-// These tests run the real main while a crew puts the inspection elm right. Uploads get the ids u1,
-// u2 and so on, in the order in which they're sent.
+// These tests run the real main while a crew puts the inspection elm right.
 import server/scenarios { Peers, run_command }
 import ./fakes {
   File, Services, committed, file, header, manifest, photo, reply, staged, with_services,
 }
-import ./helpers { send, staging }
+import ./helpers { fetching, send, staging }
 
 with scenarios, Peers = Services.new()
 
@@ -75,7 +74,7 @@ test "an unlisted piece that can't be moved stays in the inbox, but doesn't hold
   with_services(() => {
     send([header(), photo("a.jpg"), m1(), photo("x.jpg")])
     if is_fetch {
-      Peers.break_calls(:route("GET /uploads/u4"), reply(413))
+      Peers.break_calls(fetching(photo("x.jpg")), reply(413))
       expect_left_for_later(["photo x.jpg", "413"])
       expect Peers.waiting_count() == 4
     } else {
@@ -99,15 +98,10 @@ test "an unlisted piece that can't be moved stays in the inbox, but doesn't hold
 // ## Order of arrival
 
 test "a correction that comes once the inspection is whole changes nothing, and isn't fetched" {
+  m2 = revised("m2", "2", [photo("a.jpg"), photo("c.jpg")])
   with_services(() => {
-    send([
-      header(),
-      photo("a.jpg"),
-      m1(),
-      photo("b.jpg"),
-      revised("m2", "2", [photo("a.jpg"), photo("c.jpg")]),
-    ])
-    if each(false, true) { Peers.break_calls(:route("GET /uploads/u5"), reply(500)) }
+    send([header(), photo("a.jpg"), m1(), photo("b.jpg"), m2])
+    if each(false, true) { Peers.break_calls(fetching(m2), reply(500)) }
 
     Peers.pass_time(each(24h, 48h))
     expect run_once() == ["committed elm", ignored("m2", already_committed)]
@@ -120,7 +114,7 @@ test "a copy of the standing manifest holds nothing up" {
     send([header(), photo("a.jpg"), m1()])
     expect run_once() == [waiting_for("b.jpg")]
     send([m1(), photo("b.jpg")])
-    Peers.break_calls(:route("GET /uploads/u4"), reply(500))
+    Peers.break_calls(fetching(m1(), nth: 2), reply(500))
     expect run_once() == ["committed elm"]
   })
 }
@@ -198,8 +192,8 @@ test "a manifest that can't be fetched may be a correction, so it's waited for p
   with_services(() => {
     send([header(), photo("a.jpg"), m1()])
     expect run_once() == [waiting_for("b.jpg")]
-    send([revised("m2", "2", [photo("a.jpg")]), photo("b.jpg")])
-    Peers.break_calls(:route("GET /uploads/u4"), reply(500))
+    Peers.upload_unfetchable("elm", revised("m2", "2", [photo("a.jpg")]))
+    send([photo("b.jpg")])
     Peers.pass_time(24h)
     expect_left_for_later(["the inbox", "manifest"])
     expect Peers.status("elm") == staged([header(), photo("a.jpg")]) and Peers.waiting_count() == 2

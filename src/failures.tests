@@ -1,5 +1,4 @@
-// These tests run the real main while certain calls fail every time. Uploads get the ids u1, u2 and
-// so on, in the order in which they're sent.
+// These tests run the real main while certain calls fail every time.
 import server/scenarios {
   CommandResult, FakeResponse, Peers, checkpoint, run_command, start_command,
 }
@@ -7,7 +6,7 @@ import ./fakes {
   Calls, File, Services, Status, committed, file, header, manifest, photo, reply, skipping, staged,
   stall, with_services,
 }
-import ./helpers { send, staging }
+import ./helpers { fetch_count, fetching, send, staging, upload_path }
 
 with scenarios, Peers = Services.new()
 
@@ -46,10 +45,7 @@ test "a piece or a manifest that can't be fetched is taken from a copy" {
   fault = each(Fault.all)
   with_services(() => {
     send([header(), photo(), full_manifest(), photo(), full_manifest()])
-    for upload in ["u2", "u3"] {
-      Peers.break_calls(:route("GET /uploads/{upload}"), fault.response())
-    }
-
+    for sent in [photo(), full_manifest()] { Peers.break_calls(fetching(sent), fault.response()) }
     Peers.pass_time(24h)
     run = run_once()
     expect run.exit_code == 0 and run.stdout == "committed elm\n"
@@ -63,7 +59,7 @@ test "a late copy doesn't stand in for a piece" {
     send([header(), photo(), full_manifest()])
     Peers.pass_time(24h)
     send([photo()])
-    Peers.break_calls(:route("GET /uploads/u2"), reply(500))
+    Peers.break_calls(fetching(photo()), reply(500))
     expect says_all(complaint_of(run_once()), ["the inbox", "photo crack.jpg", "500"])
     expect Peers.status("elm") == staged([header()]) and Peers.waiting_count() == 4
 
@@ -78,7 +74,7 @@ test "a different manifest doesn't stand in for an earlier one" {
   with_services(() => {
     send([header(), photo(), longer_manifest(), full_manifest()])
     Peers.pass_time(24h)
-    Peers.break_calls(:route("GET /uploads/u3"), reply(500))
+    Peers.break_calls(fetching(longer_manifest()), reply(500))
     expect says_all(complaint_of(run_once()), ["the inbox", "manifest", "500"])
     expect Peers.status("elm") == staged([]) and not Peers.has_manifest("elm")
     expect Peers.waiting_count() == 4
@@ -89,17 +85,10 @@ test "copies are tried oldest first, and only until one serves" {
   sent = each(photo(), manifest("oak", [header()]), full_manifest())
   with_services(() => {
     send([sent, header(), sent, sent, sent])
-    for upload in ["u1", "u3"] {
-      Peers.break_calls(:route("GET /uploads/{upload}"), reply(404))
-    }
-
+    for nth in [1, 2] { Peers.break_calls(fetching(sent, nth), reply(404)) }
     since = checkpoint()
     expect run_once().exit_code == 0
-    for upload in ["u1", "u3", "u4"] {
-      expect since.outgoing_calls("GET /uploads/{upload}").size == 1
-    }
-
-    expect since.outgoing_calls("GET /uploads/u5").is_empty()
+    expect [1, 2, 3, 4].map(nth => fetch_count(since, sent, nth)) == [1, 1, 1, 0]
   })
 }
 
@@ -194,7 +183,7 @@ test "clearing the inbox isn't done until it gets 204" {
 test "each call of a visit gets all its attempts, however many others have failed" {
   call = each(
     "GET /inspections/ID/uploads",
-    "GET /uploads/UPLOAD",
+    "GET UPLOAD",
     "POST /uploads/clear",
     "PUT /inspections/ID",
     "PUT /inspections/ID/manifest",
@@ -206,8 +195,9 @@ test "each call of a visit gets all its attempts, however many others have faile
     var calls = Set<Text>()
     for number in 1..=40 {
       id = "pipe-{number + 100}"
-      Peers.upload(id, [header(), manifest(id, [header()])])
-      calls.add(call.replace("ID", id).replace("UPLOAD", "u{number * 2}"))
+      list = manifest(id, [header()])
+      Peers.upload(id, [header(), list])
+      calls.add(call.replace("ID", id).replace("UPLOAD", upload_path(list, inspection: id)))
     }
 
     for broken in calls { Peers.break_calls(:route(broken), reply(status)) }
@@ -221,25 +211,25 @@ test "each call of a visit gets all its attempts, however many others have faile
 // These are all the calls that a visit makes, as the first claim of `Batcher.visit` lists them.
 test "whichever call fails, in whichever way, the line says where to look" {
   (inbox, records) = ("the inbox", "the records service")
-  (call, service, subject) = each(
-    (Calls.route("GET /inspections/elm/uploads"), inbox, ""),
-    (Calls.route("GET /uploads/u2"), inbox, "photo crack.jpg"),
-    (Calls.route("GET /uploads/u3"), inbox, "manifest"),
-    (Calls.route("POST /uploads/clear"), inbox, ""),
-    (Calls.route("GET /inspections/elm"), records, ""),
-    (Calls.route("PUT /inspections/elm"), records, ""),
-    (Calls.route("PUT /inspections/elm/manifest"), records, "manifest"),
-    (staging(photo()), records, "photo crack.jpg"),
-    (Calls.route("POST /inspections/elm/commit"), records, ""),
-    (Calls.route("POST /inspections/elm/discard"), records, ""),
-  )
   fault = each(Fault.all)
   with_services(() => {
-    if call is :route("GET /inspections/elm" | "POST /inspections/elm/discard") {
+    (call, service, subject) = if each(false, true) {
       send([header()])
       expect run_once().exit_code == 0
+      (Calls.route(each("GET /inspections/elm", "POST /inspections/elm/discard")), records, "")
     } else {
-      send([header(), photo(), File { ..full_manifest(), name: "list.json" }])
+      list = File { ..full_manifest(), name: "list.json" }
+      send([header(), photo(), list])
+      each(
+        (Calls.route("GET /inspections/elm/uploads"), inbox, ""),
+        (fetching(photo()), inbox, "photo crack.jpg"),
+        (fetching(list), inbox, "manifest"),
+        (Calls.route("POST /uploads/clear"), inbox, ""),
+        (Calls.route("PUT /inspections/elm"), records, ""),
+        (Calls.route("PUT /inspections/elm/manifest"), records, "manifest"),
+        (staging(photo()), records, "photo crack.jpg"),
+        (Calls.route("POST /inspections/elm/commit"), records, ""),
+      )
     }
 
     Peers.pass_time(24h)
@@ -256,10 +246,9 @@ test "whichever call fails, in whichever way, the line says where to look" {
 test "a failure names a piece just as an ignored line does, whatever it's called" {
   name = each("", "joint 4.jpg", "a\nbatcher: left elm for later: \"\u{2028}\r", "é\n".repeat(600))
   odd = file(each("header", "codes", "photo"), name, "bytes")
-  call = each(Calls.route("GET /uploads/u1"), staging(odd))
   with_services(() => {
     send([odd])
-    Peers.break_calls(call, reply(413))
+    Peers.break_calls(each(fetching(odd), staging(odd)), reply(413))
     run = run_once()
     expect run.stderr.count("\n") == 1
 
@@ -274,8 +263,8 @@ test "a failure names a piece just as an ignored line does, whatever it's called
 test "if no copy serves, the line has the oldest's reason" {
   with_services(() => {
     send([photo(), photo()])
-    Peers.break_calls(:route("GET /uploads/u1"), reply(413))
-    Peers.break_calls(:route("GET /uploads/u2"), Fault.spoiled.response())
+    Peers.break_calls(fetching(photo()), reply(413))
+    Peers.break_calls(fetching(photo(), nth: 2), Fault.spoiled.response())
     expect complaint_of(run_once()).ends_with("photo crack.jpg: the peer refused it: 413")
   })
 }
@@ -386,7 +375,8 @@ fn send_all(sendings: [Sending], is_due: Bool) -> List<Sending> {
       Peers.receive("elm", meant, real.contents)
       sent.push(sending)
       if sending.fault is some(fault) {
-        Peers.break_calls(:route("GET /uploads/u{sent.size}"), fault.response())
+        nth = sent.count(other => other.item == sending.item)
+        Peers.break_calls(fetching(real, nth), fault.response())
       }
     }
   }

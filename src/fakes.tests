@@ -83,7 +83,7 @@ data Breakage { calls: Calls, response: FakeResponse, after: Int, times: Int?, s
 // The inbox's clock is decades off the worker's, and only moves when a test moves it.
 pub shared type Services {
   now: Moment = Moment.epoch(),
-  upload_count: Int = 0,
+  received: List<(Text, Piece)> = [],
   held: List<Held> = [],
   records: Map<Text, Record> = Map(),
   filed: Map<Text, Set<Piece>> = Map(),
@@ -112,10 +112,11 @@ pub fn Services.upload(edit self, inspection: Str, files: [File]) {
 
 // Takes an upload of `sent`, of which `contents` is what got through.
 pub fn Services.receive(edit self, inspection: Str, sent: File, contents: [u8]) {
-  @upload_count += 1
+  piece = File { ..sent, contents }.piece()
+  @received.push((inspection, piece))
   upload = Upload {
-    id: "u{@upload_count}",
-    piece: File { ..sent, contents }.piece(),
+    id: upload_id(@received.size),
+    piece,
     declared_sha256: sent.written_digest(),
     received_at: @now,
   }
@@ -123,10 +124,23 @@ pub fn Services.receive(edit self, inspection: Str, sent: File, contents: [u8]) 
   @held.push(Held { inspection, upload, contents })
 }
 
+fn upload_id(number: Int) -> Text { "u{number}" }
+
+// Returns the ids of this file's uploads so far, oldest first, even those that have been cleared.
+pub fn Services.upload_ids(self, inspection: Str, sent: File) -> List<Text> {
+  piece = sent.piece()
+  var ids = List<Text>()
+  for at, (to, received) in @received {
+    if to == inspection and received == piece { ids.push(upload_id(at + 1)) }
+  }
+
+  ids
+}
+
 // Until `repair`, every fetch of this one upload gets 500.
 pub fn Services.upload_unfetchable(edit self, inspection: Str, sent: File) {
   @upload(inspection, [sent])
-  @break_calls(:route("GET /uploads/u{@upload_count}"), reply(500))
+  @break_calls(:route("GET /uploads/{upload_id(@received.size)}"), reply(500))
 }
 
 pub fn Services.pass_time(edit self, elapsed: Duration) { @now += elapsed }

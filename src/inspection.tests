@@ -7,8 +7,10 @@ import server/scenarios {
   set_peer_behavior, start_command, wait,
 }
 import ./fakes {
-  File, Services, Status, codes, committed, header, manifest, photo, reply, skipping, with_services,
+  File, Services, Status, codes, committed, file, header, manifest, photo, reply, skipping,
+  with_services,
 }
+import ./helpers { send, upload_path }
 
 with scenarios, Peers = Services.new()
 
@@ -22,7 +24,7 @@ fn whole(id: Str) -> List<File> { [photo(), manifest(id, [header(), photo()]), h
 
 test "whatever fails, a complete inspection is committed, before its deadline or after" {
   with_services(() => {
-    Peers.upload("elm", whole("elm"))
+    send(whole("elm"))
     _ = simulate(run_once)
 
     Peers.pass_time(each(0s, 2h))
@@ -33,20 +35,20 @@ test "whatever fails, a complete inspection is committed, before its deadline or
 
 test "whatever fails, a piece that comes before its manifest isn't lost" {
   with_services(() => {
-    Peers.upload("elm", [photo()])
+    send([photo()])
     _ = simulate(run_once)
 
-    Peers.upload("elm", whole("elm")[1..])
+    send(whole("elm")[1..])
     expect run_once() == 0 and Peers.status("elm") == committed([header(), photo()])
   })
 }
 
 test "whatever fails, a manifest that comes before its pieces isn't lost" {
   with_services(() => {
-    Peers.upload("elm", [manifest("oak", [header()]), manifest("elm", [header(), photo()])])
+    send([manifest("oak", [header()]), manifest("elm", [header(), photo()])])
     _ = simulate(run_once)
 
-    Peers.upload("elm", [manifest("elm", [header()]), header(), photo()])
+    send([manifest("elm", [header()]), header(), photo()])
     expect run_once() == 0 and Peers.status("elm") == committed([header(), photo()])
   })
 }
@@ -54,7 +56,7 @@ test "whatever fails, a manifest that comes before its pieces isn't lost" {
 test "a manifest that can't be stored stays in the inbox, even past the deadline" {
   response = each(PeerResponse.status(409), :status(413), :status(500), :stall, :drop)
   with_services(() => {
-    Peers.upload("elm", whole("elm"))
+    send(whole("elm"))
     Peers.pass_time(each(0s, 2h))
     set_peer_behavior("records", Behavior { path: "/inspections/elm/manifest", response })
     expect run_once() == 1 and Peers.waiting_count() == 3
@@ -66,10 +68,10 @@ test "a manifest that can't be stored stays in the inbox, even past the deadline
 
 test "whatever fails, an expired inspection is discarded despite a straggler" {
   with_services(() => {
-    Peers.upload("elm", whole("elm")[1..])
+    send(whole("elm")[1..])
     expect run_once() == 0
     Peers.pass_time(1h)
-    Peers.upload("elm", [photo()])
+    send([photo()])
     _ = simulate(run_once)
 
     expect run_once() == 0 and Peers.status("elm") is :discarded and Peers.waiting_count() == 0
@@ -81,7 +83,7 @@ test "two workers agree, while the last piece comes and the deadline passes" {
     for id in ["elm", "oak"] { Peers.upload(id, whole(id)[1..]) }
     _ = simulate(only: [], () => tasks.all(run_once, () => {
       wait(1ms * Sim.below(100))
-      Peers.upload("elm", [photo()])
+      send([photo()])
       Peers.pass_time(1h)
       Peers.upload("oak", [photo()])
       run_once()
@@ -95,7 +97,7 @@ test "two workers agree, while the last piece comes and the deadline passes" {
 
 test "a commit whose replies are all lost is neither sent again by the next run nor discarded" {
   with_services(() => {
-    Peers.upload("elm", whole("elm"))
+    send(whole("elm"))
     set_peer_behavior("records", Behavior { path: "/inspections/elm/commit", delay: 3s })
     expect run_once() == 1
     wait(5s)
@@ -109,7 +111,7 @@ test "a commit whose replies are all lost is neither sent again by the next run 
 
 test "a photo that's held up on the network until after the discard isn't staged" {
   with_services(() => {
-    Peers.upload("elm", [photo()])
+    send([photo()])
     set_peer_behavior("records", Behavior { path: "/inspections/elm/pieces", response: :late(20s) })
     expect run_once() == 1
 
@@ -133,7 +135,7 @@ fn kill_during(call: Int, jobs: Int = 1, options: Str = "") -> Bool {
 
 test "a worker may be killed at any call" {
   with_services(() => {
-    Peers.upload("elm", whole("elm"))
+    send(whole("elm"))
     Peers.upload("oak", whole("oak")[1..])
 
     // It makes 1 call to list the inbox, 10 to commit elm, and 7 to stage what there is of oak.
@@ -158,7 +160,7 @@ fn upload_corrected() {
   for id in ["elm", "oak"] { Peers.upload(id, whole(id)[1..]) }
   if each(true, false) { expect run_once() == 0 }
 
-  Peers.upload("elm", [photo(), manifest("elm", [header(), codes()]).revised("2")])
+  send([photo(), manifest("elm", [header(), codes()]).revised("2")])
   Peers.upload("oak", [manifest("oak", [header(), codes()]).revised("2"), photo()])
 }
 
@@ -191,31 +193,35 @@ test "a worker may be killed at any call of a correction" {
 
 test "two workers agree, while corrections come" {
   with_services(() => {
-    Peers.upload("elm", whole("elm")[1..] + [manifest("elm", [header(), codes()]).revised("2")])
+    send(whole("elm")[1..] + [manifest("elm", [header(), codes()]).revised("2")])
     _ = simulate(only: [], () => tasks.all(run_once, () => {
       wait(1ms * Sim.below(100))
-      Peers.upload("elm", [manifest("elm", [header(), retaken_photo()]).revised("3")])
-      Peers.upload("elm", [photo(), codes()])
+      send([manifest("elm", [header(), retaken_photo()]).revised("3")])
+      send([photo(), codes()])
       run_once()
     }))
 
-    Peers.upload("elm", [retaken_photo()])
+    send([retaken_photo()])
     expect run_once() == 0 and Peers.status("elm") == committed([header(), retaken_photo()])
   })
 }
 
 // ## Repeats
 
-// The inbox can't serve the repeat of the first manifest. The correction drops the codes, and may
-// list a photo that never comes.
+// This drops the codes, and may list a photo that never comes.
+fn correction(is_whole: Bool) -> File {
+  lacking: List<File> = if is_whole { [] } else { [photo("lost.jpg")] }
+  manifest("elm", [header(), photo()] + lacking).revised("2")
+}
+
+// The inbox can't serve the repeat of the first manifest.
 fn upload_repeated_and_corrected(is_whole: Bool) {
   first = manifest("elm", [header(), photo(), codes()])
-  Peers.upload("elm", [header(), first])
+  send([header(), first])
   expect run_once() == 0
 
-  lacking: List<File> = if is_whole { [] } else { [File { ..photo(), name: "lost.jpg" }] }
   Peers.upload_unfetchable("elm", first)
-  Peers.upload("elm", [manifest("elm", [header(), photo()] + lacking).revised("2"), photo()])
+  send([correction(is_whole), photo()])
 }
 
 fn expect_correction_decided(is_whole: Bool) {
@@ -244,20 +250,20 @@ test "a repeat that can't be fetched holds nothing up after a kill at any call" 
 
 test "a repeat that can't be fetched holds nothing up after any call has failed" {
   is_whole = each(true, false)
-  (peer, path) = each(
-    ("inbox", "/inspections/elm/uploads"),
-    ("inbox", "/uploads/u4"),
-    ("inbox", "/uploads/u5"),
-    ("inbox", "/uploads/clear"),
-    ("records", "/inspections/elm"),
-    ("records", "/inspections/elm/manifest"),
-    ("records", "/inspections/elm/pieces"),
-    ("records", "/inspections/elm/commit"),
-  )
-  if path.ends_with("commit") and not is_whole { return }
-
   with_services(() => {
     upload_repeated_and_corrected(is_whole)
+    (peer, path) = each(
+      ("inbox", "/inspections/elm/uploads"),
+      ("inbox", upload_path(correction(is_whole))[..]),
+      ("inbox", upload_path(photo())[..]),
+      ("inbox", "/uploads/clear"),
+      ("records", "/inspections/elm"),
+      ("records", "/inspections/elm/manifest"),
+      ("records", "/inspections/elm/pieces"),
+      ("records", "/inspections/elm/commit"),
+    )
+    if path.ends_with("commit") and not is_whole { return }
+
     set_peer_behavior(peer, Behavior { path, response: :status(503) })
     expect run_once() == 1
 
@@ -333,10 +339,10 @@ test "a cut changes nothing, whichever copies of a replaced manifest can be fetc
 test "whatever fails, a skipped piece is kept for a correction to list" {
   skips = skipping([codes()])
   with_services(() => {
-    Peers.upload("elm", [codes()] + whole("elm")[1..])
+    send([codes()] + whole("elm")[1..])
     _ = simulate(() => run_with(skips))
 
-    Peers.upload("elm", [manifest("elm", [header(), codes()]).revised("2")])
+    send([manifest("elm", [header(), codes()]).revised("2")])
     expect run_with(skips) == 0 and Peers.waiting_count() == 0
     expect Peers.status("elm") == committed([header(), codes()])
   })
@@ -346,14 +352,14 @@ test "two workers agree, though only one skips a listed piece" {
   skips = skipping([photo()])
   (first, second) = if each(true, false) { (skips[..], "") } else { ("", skips[..]) }
   with_services(() => {
-    Peers.upload("elm", whole("elm")[..2])
+    send(whole("elm")[..2])
     _ = simulate(
       only: [],
       () => tasks.all(
         () => run_with(first),
         () => {
           wait(1ms * Sim.below(100))
-          Peers.upload("elm", [header(), manifest("elm", [header()]).revised("2")])
+          send([header(), manifest("elm", [header()]).revised("2")])
           run_with(second)
         },
       ),

@@ -3,6 +3,7 @@ import server/scenarios { CommandResult, Peers, checkpoint, run_command }
 import ./fakes {
   File, Services, codes, committed, file, header, manifest, photo, staged, with_services,
 }
+import ./helpers { send }
 
 with scenarios, Peers = Services.new()
 
@@ -17,11 +18,11 @@ fn run_once() -> List<Text> {
 
 test "an inspection is staged, and committed when its last piece comes" {
   with_services(() => {
-    Peers.upload("elm", [photo(), manifest("elm", [header(), codes(), photo()]), header()])
+    send([photo(), manifest("elm", [header(), codes(), photo()]), header()])
     expect run_once() == ["waiting for codes defects.csv of elm"]
     expect Peers.status("elm") == staged([header(), photo()]) and Peers.waiting_count() == 0
 
-    Peers.upload("elm", [codes()])
+    send([codes()])
     expect run_once() == ["committed elm"]
     expect Peers.status("elm") == committed([header(), codes(), photo()])
     expect Peers.waiting_count() == 0
@@ -34,7 +35,7 @@ test "pieces may come in any order" (order: [u8; 4]) {
     var unsent = listed + [manifest("elm", listed)]
     for choice in order {
       sent = unsent.remove(Int(choice) % unsent.size)
-      Peers.upload("elm", [sent])
+      send([sent])
       lacking = unsent.map(piece => "waiting for {piece.kind} {piece.name} of elm")
       expect run_once()
         == if unsent.is_empty() {
@@ -54,12 +55,12 @@ test "repeated uploads are staged once and committed once" {
   with_services(() => {
     since = checkpoint()
     list = manifest("elm", [header(), photo()])
-    Peers.upload("elm", [header(), header(), list, list])
+    send([header(), header(), list, list])
     expect run_once() == [waiting_for_photo]
-    Peers.upload("elm", [header(), list, photo()])
+    send([header(), list, photo()])
     expect run_once() == ["committed elm"]
 
-    Peers.upload("elm", [header(), list, photo()])
+    send([header(), list, photo()])
     expect run_once() == [
       "ignored header pipe of elm: the inspection is already committed",
       "ignored manifest manifest.json of elm: the inspection is already committed",
@@ -72,9 +73,9 @@ test "repeated uploads are staged once and committed once" {
 
 test "an unlisted piece is left out, whether it comes before the manifest or after" {
   with_services(() => {
-    Peers.upload("elm", [photo()])
+    send([photo()])
     expect run_once() == []
-    Peers.upload("elm", [manifest("elm", [header()]), codes(), header()])
+    send([manifest("elm", [header()]), codes(), header()])
     expect run_once() == [
       "committed elm",
       "ignored photo crack.jpg of elm: the manifest doesn't list it",
@@ -86,13 +87,9 @@ test "an unlisted piece is left out, whether it comes before the manifest or aft
 
 test "other bytes under a listed name don't displace the listed ones" {
   with_services(() => {
-    Peers.upload("elm", [
-      file("photo", "crack.jpg", "dark"),
-      photo(),
-      file("photo", "crack.jpg", ""),
-    ])
+    send([file("photo", "crack.jpg", "dark"), photo(), file("photo", "crack.jpg", "")])
     expect run_once() == []
-    Peers.upload("elm", [manifest("elm", [header(), photo()]), header()])
+    send([manifest("elm", [header(), photo()]), header()])
     _ = run_once()
     expect Peers.status("elm") == committed([header(), photo()])
   })
@@ -100,13 +97,13 @@ test "other bytes under a listed name don't displace the listed ones" {
 
 test "a damaged piece has to be uploaded again" {
   with_services(() => {
-    Peers.upload("elm", [manifest("elm", [header(), photo()]), header()])
+    send([manifest("elm", [header(), photo()]), header()])
     Peers.receive("elm", photo(), photo().contents[..2])
     expect run_once() == [
       waiting_for_photo,
       "ignored photo crack.jpg of elm: it was damaged on its way to the inbox",
     ]
-    Peers.upload("elm", [photo()])
+    send([photo()])
     expect run_once() == ["committed elm"]
   })
 }
@@ -115,13 +112,13 @@ test "the first manifest that's intact and usable stands" {
   with_services(() => {
     (full, short) = (manifest("elm", [header(), photo()]), manifest("elm", [header()]))
     Peers.receive("elm", full, short.contents)
-    Peers.upload("elm", [header(), manifest("oak", [header()])])
+    send([header(), manifest("oak", [header()])])
     expect run_once() == [
       "ignored manifest manifest.json of elm: it was damaged on its way to the inbox",
       "ignored manifest manifest.json of elm: it isn't a usable manifest",
     ]
 
-    Peers.upload("elm", [manifest("elm", []), full, short])
+    send([manifest("elm", []), full, short])
     expect run_once() == [
       waiting_for_photo,
       "ignored manifest manifest.json of elm: it isn't a usable manifest",
@@ -134,8 +131,8 @@ test "the first manifest that's intact and usable stands" {
 test "a manifest may begin with a byte-order mark" {
   with_services(() => {
     list = manifest("elm", [header(), photo()])
-    Peers.upload("elm", [File { ..list, contents: concat(["\u{feff}", list.contents]) }])
-    Peers.upload("elm", [header(), photo()])
+    send([File { ..list, contents: concat(["\u{feff}", list.contents]) }])
+    send([header(), photo()])
     Peers.pass_time(each(1h, 0s))
     expect run_once() == ["committed elm"]
   })
@@ -144,7 +141,7 @@ test "a manifest may begin with a byte-order mark" {
 test "digests may be in capitals" {
   with_services(() => {
     list = manifest("elm", [header().in_capitals(), photo().in_capitals(0x5555_5555_5555_5555)])
-    Peers.upload("elm", [header().in_capitals(), photo().in_capitals(), list.in_capitals()])
+    send([header().in_capitals(), photo().in_capitals(), list.in_capitals()])
     Peers.pass_time(24h)
     expect run_command("--once") == CommandResult { stdout: "committed elm\n" }
     expect Peers.status("elm") == committed([header(), photo()]) and Peers.waiting_count() == 0
@@ -155,7 +152,7 @@ test "any digit of any digest may be a capital" (declared: [u64; 3], listed: [u6
   with_services(() => {
     list = manifest("elm", [header().in_capitals(listed[0]), photo().in_capitals(listed[1])])
     for at, sent in [header(), list, photo()] {
-      Peers.upload("elm", [sent.in_capitals(declared[at])])
+      send([sent.in_capitals(declared[at])])
       expect run_once()
         == if at == 2 { ["committed elm"] } else if at == 1 { [waiting_for_photo] } else { [] }
     }
@@ -168,7 +165,7 @@ test "a name or an id in capitals is another one" {
   with_services(() => {
     renamed = File { ..photo(), name: "CRACK.jpg" }
     list = each(manifest("elm", [header(), renamed]), manifest("ELM", [header(), photo()]))
-    Peers.upload("elm", [header(), photo(), list])
+    send([header(), photo(), list])
     Peers.pass_time(1h)
     expect run_once()[0] == "discarded elm"
   })
@@ -176,11 +173,9 @@ test "a name or an id in capitals is another one" {
 
 test "a digest in capitals doesn't hide damage" {
   with_services(() => {
-    Peers.upload("elm", [header()])
+    send([header()])
     Peers.receive("elm", photo().in_capitals(), "other bytes")
-    Peers.upload("elm", [
-      manifest("elm", [header(), photo().in_capitals(each(0, u64.max_value()))]),
-    ])
+    send([manifest("elm", [header(), photo().in_capitals(each(0, u64.max_value()))])])
     Peers.pass_time(24h)
     expect run_command("--once") == CommandResult {
       stdout: """
@@ -196,7 +191,7 @@ test "a digest in capitals doesn't hide damage" {
 test "a piece may have any name" {
   odd = file("photo", each("", "..", "a/b?c=d&e#f", "50% + café\n"), "pixels")
   with_services(() => {
-    Peers.upload("elm", [manifest("elm", [header(), odd]), header(), odd])
+    send([manifest("elm", [header(), odd]), header(), odd])
     expect run_once() == ["committed elm"]
   })
 }
@@ -204,16 +199,16 @@ test "a piece may have any name" {
 test "an incomplete inspection is discarded at its deadline, and a straggler can't revive it" {
   with_services(() => {
     list = manifest("elm", [header(), photo()])
-    Peers.upload("elm", [list, header()])
+    send([list, header()])
     Peers.pass_time(1h - 1ms)
     expect run_once() == [waiting_for_photo]
 
     Peers.pass_time(1ms)
     expect run_once() == ["discarded elm", "missing photo crack.jpg of elm"]
 
-    Peers.upload("elm", [photo()])
+    send([photo()])
     expect run_once() == ["ignored photo crack.jpg of elm: the inspection is already discarded"]
-    Peers.upload("elm", [list, header(), photo()])
+    send([list, header(), photo()])
     expect run_once().size == 3
     expect Peers.status("elm") is :discarded and Peers.waiting_count() == 0
   })
@@ -224,7 +219,7 @@ test "each inspection has 24 hours from its own first upload, even a damaged one
     Peers.receive("elm", photo(), each(photo().contents, []))
     Peers.pass_time(1500us)
     Peers.upload("oak", [header()])
-    Peers.upload("elm", [header()])
+    send([header()])
     if each(true, false) { expect run_command("--once").exit_code == 0 }
 
     Peers.pass_time(24h - 1501us)
@@ -239,12 +234,12 @@ test "each inspection has 24 hours from its own first upload, even a damaged one
 
 test "neither a later upload nor another --deadline moves a deadline" {
   with_services(() => {
-    Peers.upload("elm", [header()])
+    send([header()])
     Peers.pass_time(30m)
-    Peers.upload("elm", [codes()])
+    send([codes()])
     expect run_once() == []
 
-    Peers.upload("elm", [photo()])
+    send([photo()])
     expect run_command("--once --deadline {each("1s", "9h")}") == CommandResult {}
     Peers.pass_time(30m)
     expect run_once() == ["discarded elm", "missing the manifest of elm"]
@@ -262,7 +257,7 @@ test "a worker that was away for days goes by when the pieces came" {
     }
 
     Peers.pass_time(1h - 1ms)
-    Peers.upload("elm", [photo()])
+    send([photo()])
     Peers.pass_time(1ms)
     Peers.upload("oak", [photo()])
     Peers.pass_time(72h)
@@ -277,7 +272,7 @@ test "a worker that was away for days goes by when the pieces came" {
 
 test "a deadline that's absurdly far off never comes" {
   with_services(() => {
-    Peers.upload("elm", [header()])
+    send([header()])
     Peers.pass_time(72h)
     expect run_command("--once --deadline {each("1000000h", "100000000h", "300000000h")}")
       == CommandResult {}

@@ -1,7 +1,7 @@
 // These tests run the real main while the records service refuses pieces of the inspection elm.
 import server/scenarios { Peers, run_command }
 import ./fakes { File, Services, committed, header, manifest, photo, reply, staged, with_services }
-import ./helpers { send, staging }
+import ./helpers { fetching, send, staging }
 
 with scenarios, Peers = Services.new()
 
@@ -73,11 +73,10 @@ test "any 4xx is a refusal but 408, 409 and 429, and no other status is" {
 }
 
 test "a refusal is still reported if another call then fails" {
-  call = each("GET /uploads/u2", "POST /uploads/clear")
   with_services(() => {
     send([photo("big.jpg"), header()])
     Peers.break_calls(staging(photo("big.jpg")), reply(413))
-    Peers.break_calls(:route(call), reply(403))
+    Peers.break_calls(each(fetching(header()), :route("POST /uploads/clear")), reply(403))
     expect run_once(["photo big.jpg", "the inbox"]) == [] and Peers.waiting_count() == 2
   })
 }

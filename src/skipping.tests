@@ -1,10 +1,9 @@
-// These tests run the real main while stray files come along with the inspection elm. Uploads get
-// the ids u1, u2 and so on, in the order in which they're sent.
+// These tests run the real main while stray files come along with the inspection elm.
 import server/scenarios { Peers, checkpoint, run_command }
 import ./fakes {
   File, Services, committed, file, header, manifest, photo, reply, staged, with_services,
 }
-import ./helpers { send, staging }
+import ./helpers { fetch_count, send, staging }
 
 with scenarios, Peers = Services.new()
 
@@ -39,15 +38,14 @@ test "a skipped file holds nothing up, and stays in the inbox until the commit" 
     send([photo("b.jpg")])
     expect run_once() == ["committed elm", skipped_thumbs]
     expect Peers.status("elm") == committed(survey()) and Peers.waiting_count() == 0
-    expect since.outgoing_calls("GET /uploads/u2").is_empty()
+    expect fetch_count(since, thumbs()) == 0
   })
 }
 
 test "a skipped upload starts the clock, and each gets its line at the discard" {
   with_services(() => {
-    send([thumbs(), thumbs(), file("codes", ".DS_Store", "icons")])
-    for number in 1..=3 {
-      Peers.break_calls(:route("GET /uploads/u{number}"), reply(500))
+    for stray in [thumbs(), thumbs(), file("codes", ".DS_Store", "icons")] {
+      Peers.upload_unfetchable("elm", stray)
     }
 
     if each(false, true) { expect run_once() == [] }

@@ -6,10 +6,10 @@ import server/scenarios {
 import ./fakes {
   Lookup, Services, committed, file, header, manifest, photo, reply, staged, stall, with_services,
 }
+import ./helpers { fetch_count, fetching, send, upload_path }
 
 with scenarios, Peers = Services.new()
 
-// The first inspection that's uploaded gets the upload ids u1 to u3, of which u3 is its photo.
 fn upload_whole(id: Str) {
   Peers.upload(id, [manifest(id, [header(), photo()]), header(), photo()])
 }
@@ -47,13 +47,13 @@ test "it works on as many inspections at once as --jobs says" {
 test "a stalled inspection has one visit, and doesn't hold up one that comes later" {
   with_services(() => {
     upload_whole("elm")
-    set_peer_behavior("inbox", Behavior { path: "/uploads/u3", response: :stall })
+    set_peer_behavior("inbox", Behavior { path: upload_path(photo()), response: :stall })
     since = checkpoint()
     _ = start_command("--poll 1s --jobs 2")
     wait(5s)
     upload_whole("oak")
     expect becomes_true(3s, () => is_committed("oak"))
-    expect since.outgoing_calls("GET /uploads/u3").size == 1
+    expect fetch_count(since, photo()) == 1
   })
 }
 
@@ -116,11 +116,11 @@ test "a slow call is timed out and retried, and its inspection is kept past the 
     upload_whole("elm")
     upload_whole("oak")
     Peers.pass_time(48h)
-    set_peer_behavior("inbox", Behavior { path: "/uploads/u3", response: :stall })
+    set_peer_behavior("inbox", Behavior { path: upload_path(photo()), response: :stall })
     since = checkpoint()
     process = start_command("--once --timeout 2s --attempts 3")
     expect process.wait_for_exit(10s) == 1 and process.stderr().contains("left elm for later")
-    expect since.outgoing_calls("GET /uploads/u3").size == 3
+    expect fetch_count(since, photo()) == 3
     expect Peers.status("elm") == staged([header()]) and is_committed("oak")
 
     set_peer("inbox", :ok)
@@ -131,11 +131,9 @@ test "a slow call is timed out and retried, and its inspection is kept past the 
 test "400 photos that each need a second fetch are all filed" {
   with_services(() => {
     pieces = [header()] + List.filled_by(400, number => file("photo", "{number}.jpg", "{number}"))
-    Peers.upload("elm", pieces + [manifest("elm", pieces)])
-    for number in 1..=402 {
-      Peers.break_calls(:route("GET /uploads/u{number}"), reply(503), times: 1)
-    }
-
+    sent = pieces + [manifest("elm", pieces)]
+    send(sent)
+    for upload in sent { Peers.break_calls(fetching(upload), reply(503), times: 1) }
     process = start_command("--once --attempts 2")
     expect process.wait_for_exit(1m) == 0 and process.stdout() == "committed elm\n"
     expect Peers.status("elm") == committed(pieces)
@@ -147,8 +145,10 @@ test "broken inspections don't use up the retries of sound ones" {
     for number in 1..=200 { Peers.upload_unfetchable("broken-{number}", photo()) }
 
     for number in 0..20 {
-      upload_whole("sound-{number}")
-      Peers.break_calls(:route("GET /uploads/u{201 + 3 * number}"), reply(503), times: 1)
+      id = "sound-{number}"
+      upload_whole(id)
+      list = manifest(id, [header(), photo()])
+      Peers.break_calls(fetching(list, inspection: id), reply(503), times: 1)
     }
 
     expect start_command("--once").wait_for_exit(2m) == 1
@@ -159,7 +159,8 @@ test "broken inspections don't use up the retries of sound ones" {
 test "a spoiled download is neither staged nor dropped" {
   with_services(() => {
     upload_whole("elm")
-    set_peer_behavior("inbox", Behavior { path: "/uploads/u{each(1, 3)}", body: "<html>" })
+    spoiled = each(manifest("elm", [header(), photo()]), photo())
+    set_peer_behavior("inbox", Behavior { path: upload_path(spoiled), body: "<html>" })
     run = run_command("--once")
     expect run.exit_code == 1 and run.stderr.contains("doesn't match its digest")
     expect Peers.waiting_count() == 3
@@ -261,7 +262,7 @@ test "a stop finishes the visit that's under way, and starts no other" {
     upload_whole("elm")
     backlog = each(1, queue_size + 5)
     for number in 0..backlog { Peers.upload("oak-{number}", [header()]) }
-    set_peer_behavior("inbox", Behavior { path: "/uploads/u3", delay: 10s })
+    set_peer_behavior("inbox", Behavior { path: upload_path(photo()), delay: 10s })
     process = start_command("--jobs 1 {option}")
     wait(5s)
     process.signal(:term)
@@ -273,7 +274,7 @@ test "a stop finishes the visit that's under way, and starts no other" {
 test "the grace period or a second signal cuts a visit off, and the next run finishes it" {
   with_services(() => {
     upload_whole("elm")
-    set_peer_behavior("inbox", Behavior { path: "/uploads/u3", response: :stall })
+    set_peer_behavior("inbox", Behavior { path: upload_path(photo()), response: :stall })
     process = start_command("--grace 3s")
     wait(1s)
     process.signal(:term)
@@ -291,13 +292,13 @@ test "the grace period or a second signal cuts a visit off, and the next run fin
 test "a visit that's cut off during a fetch doesn't go on to a copy" {
   with_services(() => {
     upload_whole("elm")
-    Peers.upload("elm", [photo()])
-    set_peer_behavior("inbox", Behavior { path: "/uploads/u3", response: :stall })
+    send([photo()])
+    set_peer_behavior("inbox", Behavior { path: upload_path(photo()), response: :stall })
     since = checkpoint()
     process = start_command("--grace 1s")
     wait(1s)
     process.signal(:term)
     expect process.wait_for_exit(1100ms) == 0 and process.stderr() == "batcher: stopping\n"
-    expect since.outgoing_calls("GET /uploads/u4").is_empty() and Peers.waiting_count() == 4
+    expect fetch_count(since, photo(), nth: 2) == 0 and Peers.waiting_count() == 4
   })
 }
