@@ -1,9 +1,9 @@
 // These tests run the real main while a crew puts the inspection elm right.
-import server/scenarios { Peers, run_command }
+import server/scenarios { Peers }
 import ./fakes {
   File, Services, committed, file, header, manifest, photo, reply, staged, with_services,
 }
-import ./helpers { fetching, send, staging }
+import ./helpers { complaint_of, emptying_run, fetching, run_once, says_all, send, staging }
 
 with scenarios, Peers = Services.new()
 
@@ -15,19 +15,9 @@ fn revised(name: Str, revision: Str, photos: [File]) -> File {
   File { ..manifest("elm", [header()] + photos).revised(revision), name }
 }
 
-// Returns the lines of a run that succeeds and empties the inbox.
-fn run_once() -> List<Text> {
-  run = run_command("--once")
-  expect run.exit_code == 0 and Peers.waiting_count() == 0
-  run.stdout.lines().map(line => "{line}")
-}
-
 fn expect_left_for_later(phrases: [Str], printed: Str = "") {
-  run = run_command("--once")
-  expect run.exit_code == 1 and run.stdout == printed
-  expect run.stderr.lines().any(line => {
-    line.contains("left elm for later") and phrases.all(phrase => line.contains(phrase))
-  })
+  run = run_once()
+  expect says_all(complaint_of(run), phrases) and run.stdout == printed
 }
 
 fn unlisted(verb: Str, name: Str) -> Text {
@@ -49,11 +39,11 @@ test "each unlisted upload is held, and its piece is ignored once when the inspe
   is_whole = each(true, false)
   with_services(() => {
     send([header(), photo("a.jpg"), photo("w.jpg")])
-    expect run_once() == []
+    expect emptying_run() == []
     send([m1()])
-    expect run_once() == [waiting_for("b.jpg")]
+    expect emptying_run() == [waiting_for("b.jpg")]
     send([photo("x.jpg"), photo("x.jpg")])
-    expect run_once() == [unlisted("holding", "x.jpg"), unlisted("holding", "x.jpg")]
+    expect emptying_run() == [unlisted("holding", "x.jpg"), unlisted("holding", "x.jpg")]
     expect Peers.status("elm") == staged([header(), photo("a.jpg"), photo("w.jpg"), photo("x.jpg")])
 
     send([photo("x.jpg"), photo("y.jpg"), photo("y.jpg")])
@@ -65,7 +55,8 @@ test "each unlisted upload is held, and its piece is ignored once when the inspe
       ["discarded elm", "missing photo b.jpg of elm"]
     }
 
-    expect run_once() == ending + ["w.jpg", "x.jpg", "y.jpg"].map(name => unlisted("ignored", name))
+    expect emptying_run()
+      == ending + ["w.jpg", "x.jpg", "y.jpg"].map(name => unlisted("ignored", name))
   })
 }
 
@@ -85,11 +76,11 @@ test "an unlisted piece that can't be moved stays in the inbox, but doesn't hold
 
     if each(true, false) {
       send([photo("b.jpg")])
-      expect run_once() == ["committed elm", unlisted("ignored", "x.jpg")]
+      expect emptying_run() == ["committed elm", unlisted("ignored", "x.jpg")]
       expect Peers.status("elm") == committed([header(), photo("a.jpg"), photo("b.jpg")])
     } else {
       Peers.pass_time(24h)
-      expect run_once()
+      expect emptying_run()
         == ["discarded elm", "missing photo b.jpg of elm", unlisted("ignored", "x.jpg")]
     }
   })
@@ -104,7 +95,7 @@ test "a correction that comes once the inspection is whole changes nothing, and 
     if each(false, true) { Peers.break_calls(fetching(m2), reply(500)) }
 
     Peers.pass_time(each(24h, 48h))
-    expect run_once() == ["committed elm", ignored("m2", already_committed)]
+    expect emptying_run() == ["committed elm", ignored("m2", already_committed)]
     expect Peers.status("elm") == committed([header(), photo("a.jpg"), photo("b.jpg")])
   })
 }
@@ -112,10 +103,10 @@ test "a correction that comes once the inspection is whole changes nothing, and 
 test "a copy of the standing manifest holds nothing up" {
   with_services(() => {
     send([header(), photo("a.jpg"), m1()])
-    expect run_once() == [waiting_for("b.jpg")]
+    expect emptying_run() == [waiting_for("b.jpg")]
     send([m1(), photo("b.jpg")])
     Peers.break_calls(fetching(m1(), nth: 2), reply(500))
-    expect run_once() == ["committed elm"]
+    expect emptying_run() == ["committed elm"]
   })
 }
 
@@ -123,7 +114,7 @@ test "repeats of a replaced manifest are reported once, after the correction's l
   is_due = each(false, true)
   with_services(() => {
     send([header(), m1()])
-    expect run_once() == [waiting_for("a.jpg"), waiting_for("b.jpg")]
+    expect emptying_run() == [waiting_for("a.jpg"), waiting_for("b.jpg")]
     send([m1(), revised("m2", "2", [photo("a.jpg")]), m1()])
     repeats: List<Text> = [ignored("m1", another), ignored("m1", another)]
     if is_due {
@@ -133,7 +124,7 @@ test "repeats of a replaced manifest are reported once, after the correction's l
       expect_left_for_later(["the inbox"], printed: (lines + repeats).join("\n") + "\n")
     } else {
       send([photo("a.jpg"), m1()])
-      expect run_once()
+      expect emptying_run()
         == [accepted(2)] + repeats + ["committed elm", ignored("m1", already_committed)]
     }
   })
@@ -142,7 +133,7 @@ test "repeats of a replaced manifest are reported once, after the correction's l
 test "a correction that can't be stored lets no later piece complete the manifest it replaces" {
   with_services(() => {
     send([header(), photo("a.jpg"), m1()])
-    expect run_once() == [waiting_for("b.jpg")]
+    expect emptying_run() == [waiting_for("b.jpg")]
     send([revised("m2", "2", [photo("a.jpg"), photo("c.jpg")]), photo("b.jpg")])
     Peers.break_calls(:route("PUT /inspections/elm/manifest"), reply(413))
     for _ in 0..2 {
@@ -152,7 +143,7 @@ test "a correction that can't be stored lets no later piece complete the manifes
     expect Peers.status("elm") == staged([header(), photo("a.jpg")])
 
     Peers.pass_time(24h)
-    expect run_once()
+    expect emptying_run()
       == [accepted(2), "discarded elm", "missing photo c.jpg of elm", unlisted("ignored", "b.jpg")]
     expect Peers.status("elm") is :discarded
   })
@@ -170,19 +161,19 @@ test "a correction that comes before the last piece replaces the manifest" {
     if each(true, false) {
       send(uploads)
       Peers.pass_time(1h)
-      expect run_once()
+      expect emptying_run()
         == [accepted(2), waiting_for("c.jpg"), ignored("m1", another), unlisted("holding", "b.jpg")]
       Peers.pass_time(23h)
     } else {
       for upload in uploads {
         send([upload])
-        _ = run_once()
+        _ = emptying_run()
       }
 
       Peers.pass_time(24h)
     }
 
-    expect run_once()
+    expect emptying_run()
       == ["discarded elm", "missing photo c.jpg of elm", unlisted("ignored", "b.jpg")]
     expect Peers.status("elm") is :discarded
   })
@@ -191,7 +182,7 @@ test "a correction that comes before the last piece replaces the manifest" {
 test "a manifest that can't be fetched may be a correction, so it's waited for past the deadline" {
   with_services(() => {
     send([header(), photo("a.jpg"), m1()])
-    expect run_once() == [waiting_for("b.jpg")]
+    expect emptying_run() == [waiting_for("b.jpg")]
     Peers.upload_unfetchable("elm", revised("m2", "2", [photo("a.jpg")]))
     send([photo("b.jpg")])
     Peers.pass_time(24h)
@@ -199,7 +190,7 @@ test "a manifest that can't be fetched may be a correction, so it's waited for p
     expect Peers.status("elm") == staged([header(), photo("a.jpg")]) and Peers.waiting_count() == 2
 
     Peers.repair()
-    expect run_once() == [accepted(2), "committed elm", unlisted("ignored", "b.jpg")]
+    expect emptying_run() == [accepted(2), "committed elm", unlisted("ignored", "b.jpg")]
     expect Peers.status("elm") == committed([header(), photo("a.jpg")])
   })
 }
@@ -209,7 +200,7 @@ test "a correction that can't be fetched isn't passed over for a later repeat" {
   m2 = revised("m2", "2", [photo("a.jpg")])
   with_services(() => {
     send([header(), m2])
-    expect run_once() == [accepted(2), waiting_for("a.jpg")]
+    expect emptying_run() == [accepted(2), waiting_for("a.jpg")]
     Peers.upload_unfetchable("elm", revised("m3", "3", [photo("b.jpg")]))
     send([m2, photo("a.jpg"), photo("b.jpg")])
     for elapsed in [0h, 24h] {
@@ -219,7 +210,7 @@ test "a correction that can't be fetched isn't passed over for a later repeat" {
     }
 
     Peers.repair()
-    expect run_once().sorted()
+    expect emptying_run().sorted()
       == [accepted(3), "committed elm", ignored("m2", another), unlisted("ignored", "a.jpg")]
     expect Peers.status("elm") == committed([header(), photo("b.jpg")])
   })
@@ -230,12 +221,12 @@ test "a correction that can't be fetched isn't passed over for a later repeat" {
 test "a crew is told what's lacking, may ask again, and may drop it" {
   with_services(() => {
     send([header(), photo("a.jpg"), m1()])
-    expect run_once() == [waiting_for("b.jpg")]
-    expect run_once() == []
+    expect emptying_run() == [waiting_for("b.jpg")]
+    expect emptying_run() == []
     send([m1(), m1()])
-    expect run_once() == [waiting_for("b.jpg")]
+    expect emptying_run() == [waiting_for("b.jpg")]
     send([revised("m2", "2", [photo("a.jpg")])])
-    expect run_once() == [accepted(2), "committed elm"]
+    expect emptying_run() == [accepted(2), "committed elm"]
     expect Peers.status("elm") == committed([header(), photo("a.jpg")])
   })
 }
@@ -244,11 +235,11 @@ test "a retaken photo may come before its correction" {
   retaken = file("photo", "b.jpg", "sharper")
   with_services(() => {
     send([header(), photo("a.jpg"), m1()])
-    expect run_once() == [waiting_for("b.jpg")]
+    expect emptying_run() == [waiting_for("b.jpg")]
     send([retaken])
-    expect run_once() == [unlisted("holding", "b.jpg")]
+    expect emptying_run() == [unlisted("holding", "b.jpg")]
     send([revised("m2", "2", [retaken])])
-    expect run_once() == [accepted(2), "committed elm", unlisted("ignored", "a.jpg")]
+    expect emptying_run() == [accepted(2), "committed elm", unlisted("ignored", "a.jpg")]
     expect Peers.status("elm") == committed([header(), retaken])
   })
 }
@@ -256,7 +247,7 @@ test "a retaken photo may come before its correction" {
 test "only a higher revision that's usable, intact and in time replaces a manifest" {
   with_services(() => {
     send([header(), photo("a.jpg"), revised("m3", "3", [photo("a.jpg"), photo("b.jpg")])])
-    expect run_once() == [accepted(3), waiting_for("b.jpg")]
+    expect emptying_run() == [accepted(3), waiting_for("b.jpg")]
     for (name, revision) in [
       ("same", "3"),
       ("lower", "2"),
@@ -271,7 +262,7 @@ test "only a higher revision that's usable, intact and in time replaces a manife
     Peers.receive("elm", File { ..torn, contents: [0] }, torn.contents)
     Peers.pass_time(24h)
     send([revised("late", "5", [photo("a.jpg")])])
-    expect run_once() == [
+    expect emptying_run() == [
       "discarded elm",
       "missing photo b.jpg of elm",
       ignored("same", another),
@@ -288,20 +279,20 @@ test "only a higher revision that's usable, intact and in time replaces a manife
 test "a record from before revisions can be corrected, and a dropped piece can be restored" {
   with_services(() => {
     send([header(), photo("a.jpg"), m1()])
-    expect run_once() == [waiting_for("b.jpg")]
+    expect emptying_run() == [waiting_for("b.jpg")]
     Peers.forget_revision("elm")
     Peers.pass_time(23h)
     send([revised("m2", "2", [photo("c.jpg")])])
-    expect run_once() == [accepted(2), waiting_for("c.jpg")]
+    expect emptying_run() == [accepted(2), waiting_for("c.jpg")]
 
     if each(true, false) {
       send([revised("m999", "999", [photo("a.jpg")])])
       Peers.pass_time(7h)
-      expect run_once() == [accepted(999), "committed elm"]
+      expect emptying_run() == [accepted(999), "committed elm"]
       expect Peers.status("elm") == committed([header(), photo("a.jpg")])
     } else {
       Peers.pass_time(1h)  // The deadline hasn't moved.
-      expect run_once()
+      expect emptying_run()
         == ["discarded elm", "missing photo c.jpg of elm", unlisted("ignored", "a.jpg")]
     }
   })
@@ -312,7 +303,7 @@ test "a copy that replaces a manifest isn't cleared before its own replacement i
   m5 = revised("m5", "5", [photo("a.jpg")])
   with_services(() => {
     send([header(), m5])
-    expect run_once() == [accepted(5), waiting_for("a.jpg")]
+    expect emptying_run() == [accepted(5), waiting_for("a.jpg")]
     Peers.forget_revision("elm")
     send([
       revised("m2", "2", [photo("b.jpg")]),
@@ -325,7 +316,7 @@ test "a copy that replaces a manifest isn't cleared before its own replacement i
     expect_left_for_later(["the records service", "manifest"])
 
     Peers.repair()
-    expect run_once()[0] == accepted(7)
+    expect emptying_run()[0] == accepted(7)
       and Peers.status("elm") == committed([header(), photo("c.jpg")])
   })
 }
@@ -335,18 +326,18 @@ test "repeats of a correction are accepted once a run, but not if they're damage
   with_services(() => {
     for _ in 0..2 {
       send([header(), m2, File { ..m2, name: "again" }])
-      expect run_once() == [accepted(2), waiting_for("a.jpg")]
+      expect emptying_run() == [accepted(2), waiting_for("a.jpg")]
     }
 
     Peers.receive("elm", m1(), m2.contents)
-    expect run_once() == [ignored("m1", "it was damaged on its way to the inbox")]
+    expect emptying_run() == [ignored("m1", "it was damaged on its way to the inbox")]
     if each(true, false) {
       send([photo("a.jpg"), m2])
-      expect run_once() == [accepted(2), "committed elm"]
+      expect emptying_run() == [accepted(2), "committed elm"]
     } else {
       Peers.pass_time(24h)
       send([m2])
-      expect run_once() == [
+      expect emptying_run() == [
         "discarded elm",
         "missing photo a.jpg of elm",
         ignored("m2", "it came after the deadline"),
@@ -364,7 +355,7 @@ test "zeros after a revision's point don't lose the survey" {
   with_services(() => {
     send([header(), photo("a.jpg"), revised("m1", revision, [photo("a.jpg")])])
     Peers.pass_time(24h)
-    expect run_once().join("\n") == lines
+    expect emptying_run().join("\n") == lines
     expect Peers.status("elm") == committed([header(), photo("a.jpg")])
   })
 }
@@ -374,7 +365,8 @@ test "a revision with a point still has to be whole and in range" {
   with_services(() => {
     send([header(), photo("a.jpg"), revised("m1", revision, [photo("a.jpg")])])
     Peers.pass_time(24h)
-    expect run_once() == ["discarded elm", "missing the manifest of elm", ignored("m1", unusable)]
+    expect emptying_run()
+      == ["discarded elm", "missing the manifest of elm", ignored("m1", unusable)]
   })
 }
 
@@ -382,7 +374,7 @@ test "a correction may have zeros after its revision's point" {
   with_services(() => {
     send([header(), File { ..manifest("elm", [header(), photo("a.jpg")]), name: "m1" }])
     send([revised("m2", "2.00", [photo("b.jpg")]), photo("a.jpg"), photo("b.jpg")])
-    expect run_once()
+    expect emptying_run()
       == [accepted(2), "committed elm", unlisted("ignored", "a.jpg"), ignored("m1", another)]
     expect Peers.status("elm") == committed([header(), photo("b.jpg")])
   })

@@ -1,12 +1,12 @@
 // These tests run the real main while certain calls fail every time.
-import server/scenarios {
-  CommandResult, FakeResponse, Peers, checkpoint, run_command, start_command,
-}
+import server/scenarios { CommandResult, FakeResponse, Peers, checkpoint, start_command }
 import ./fakes {
   Calls, File, Services, Status, committed, file, header, manifest, photo, reply, skipping, staged,
   stall, with_services,
 }
-import ./helpers { fetch_count, fetching, send, staging, upload_path }
+import ./helpers {
+  complaint_of, fetch_count, fetching, run_once, says_all, send, staging, upload_path,
+}
 
 with scenarios, Peers = Services.new()
 
@@ -23,18 +23,7 @@ fn Fault.response(self) -> FakeResponse {
   }
 }
 
-fn run_once(options: Str = "") -> CommandResult { run_command("--once --timeout 2s {options}") }
-
-// Checks that the run failed, and returns what its one line about that says went wrong.
-fn complaint_of(run: CommandResult) -> Text {
-  lines = run.stderr.lines().filter_map(line => line.strip_prefix("batcher: left elm for later: "))
-  expect run.exit_code == 1 and lines.size == 1
-  lines[0]
-}
-
-fn says_all(complaint: Str, phrases: [Str]) -> Bool {
-  phrases.all(phrase => complaint.contains(phrase))
-}
+const short_timeout = "--timeout 2s"
 
 fn full_manifest() -> File { manifest("elm", [header(), photo()]) }
 fn longer_manifest() -> File { manifest("elm", [header(), photo(), photo("root.jpg")]) }
@@ -47,7 +36,7 @@ test "a piece or a manifest that can't be fetched is taken from a copy" {
     send([header(), photo(), full_manifest(), photo(), full_manifest()])
     for sent in [photo(), full_manifest()] { Peers.break_calls(fetching(sent), fault.response()) }
     Peers.pass_time(24h)
-    run = run_once()
+    run = run_once(short_timeout)
     expect run.exit_code == 0 and run.stdout == "committed elm\n"
     expect not run.stderr.contains("for later")
     expect Peers.status("elm") == committed([header(), photo()]) and Peers.waiting_count() == 0
@@ -60,11 +49,11 @@ test "a late copy doesn't stand in for a piece" {
     Peers.pass_time(24h)
     send([photo()])
     Peers.break_calls(fetching(photo()), reply(500))
-    expect says_all(complaint_of(run_once()), ["the inbox", "photo crack.jpg", "500"])
+    expect says_all(complaint_of(run_once(short_timeout)), ["the inbox", "photo crack.jpg", "500"])
     expect Peers.status("elm") == staged([header()]) and Peers.waiting_count() == 4
 
     Peers.repair()
-    expect run_once() == CommandResult {
+    expect run_once(short_timeout) == CommandResult {
       stdout: "committed elm\nignored photo crack.jpg of elm: it came after the deadline\n",
     }
   })
@@ -75,7 +64,7 @@ test "a different manifest doesn't stand in for an earlier one" {
     send([header(), photo(), longer_manifest(), full_manifest()])
     Peers.pass_time(24h)
     Peers.break_calls(fetching(longer_manifest()), reply(500))
-    expect says_all(complaint_of(run_once()), ["the inbox", "manifest", "500"])
+    expect says_all(complaint_of(run_once(short_timeout)), ["the inbox", "manifest", "500"])
     expect Peers.status("elm") == staged([]) and not Peers.has_manifest("elm")
     expect Peers.waiting_count() == 4
   })
@@ -87,7 +76,7 @@ test "copies are tried oldest first, and only until one serves" {
     send([sent, header(), sent, sent, sent])
     for nth in [1, 2] { Peers.break_calls(fetching(sent, nth), reply(404)) }
     since = checkpoint()
-    expect run_once().exit_code == 0
+    expect run_once(short_timeout).exit_code == 0
     expect [1, 2, 3, 4].map(nth => fetch_count(since, sent, nth)) == [1, 1, 1, 0]
   })
 }
@@ -97,16 +86,22 @@ test "copies are tried oldest first, and only until one serves" {
 test "an expired inspection is discarded although its manifest can't be stored" {
   with_services(() => {
     send([header(), photo()])
-    expect run_once().exit_code == 0 and Peers.status("elm") == staged([header(), photo()])
+    expect run_once(short_timeout).exit_code == 0
+      and Peers.status("elm") == staged([header(), photo()])
 
     send([longer_manifest()])
     Peers.break_calls(:route("PUT /inspections/elm/manifest"), reply(413))
     Peers.pass_time(1h)
-    expect says_all(complaint_of(run_once()), ["the records service", "manifest", "413"])
+    expect says_all(complaint_of(run_once(short_timeout)), [
+      "the records service",
+      "manifest",
+      "413",
+    ])
     expect Peers.waiting_count() == 1
 
     Peers.pass_time(23h)
-    expect run_once() == CommandResult { stdout: "discarded elm\nmissing photo root.jpg of elm\n" }
+    expect run_once(short_timeout)
+      == CommandResult { stdout: "discarded elm\nmissing photo root.jpg of elm\n" }
     expect Peers.status("elm") is :discarded and Peers.waiting_count() == 0
   })
 }
@@ -116,11 +111,15 @@ test "a whole inspection is kept until its photo can be staged" {
     send([header(), photo(), full_manifest()])
     Peers.break_calls(staging(photo()), reply(413))
     Peers.pass_time(48h)
-    expect says_all(complaint_of(run_once()), ["the records service", "photo crack.jpg", "413"])
+    expect says_all(complaint_of(run_once(short_timeout)), [
+      "the records service",
+      "photo crack.jpg",
+      "413",
+    ])
     expect Peers.status("elm") == staged([header()]) and Peers.waiting_count() == 3
 
     Peers.repair()
-    expect run_once() == CommandResult { stdout: "committed elm\n" }
+    expect run_once(short_timeout) == CommandResult { stdout: "committed elm\n" }
   })
 }
 
@@ -139,12 +138,12 @@ test "a survey isn't lost if a write on the way to its commit gets a 2xx other t
   with_services(() => {
     send([header(), photo(), full_manifest()])
     Peers.break_calls(call, false_success())
-    run = run_once()
+    run = run_once(short_timeout)
     expect complaint_of(run).contains(phrase) and run.stdout == "" and Peers.waiting_count() == 3
 
     Peers.repair()
     Peers.pass_time(24h)
-    expect run_once() == CommandResult { stdout: "committed elm\n" }
+    expect run_once(short_timeout) == CommandResult { stdout: "committed elm\n" }
     expect Peers.status("elm") == committed([header(), photo()]) and Peers.waiting_count() == 0
   })
 }
@@ -154,12 +153,13 @@ test "a discard isn't done until it gets 204" {
     send([header(), full_manifest()])
     Peers.pass_time(24h)
     Peers.break_calls(:route("POST /inspections/elm/discard"), false_success())
-    run = run_once()
+    run = run_once(short_timeout)
     expect complaint_of(run).contains("the records service") and run.stdout == ""
     expect Peers.waiting_count() == 2
 
     Peers.repair()
-    expect run_once() == CommandResult { stdout: "discarded elm\nmissing photo crack.jpg of elm\n" }
+    expect run_once(short_timeout)
+      == CommandResult { stdout: "discarded elm\nmissing photo crack.jpg of elm\n" }
     expect Peers.status("elm") is :discarded and Peers.waiting_count() == 0
   })
 }
@@ -168,11 +168,11 @@ test "clearing the inbox isn't done until it gets 204" {
   with_services(() => {
     send([header(), photo(), full_manifest()])
     Peers.break_calls(:route("POST /uploads/clear"), false_success())
-    run = run_once()
+    run = run_once(short_timeout)
     expect complaint_of(run).contains("the inbox") and run.stdout == "committed elm\n"
 
     Peers.repair()
-    expect run_once().exit_code == 0 and Peers.waiting_count() == 0
+    expect run_once(short_timeout).exit_code == 0 and Peers.waiting_count() == 0
     expect Peers.status("elm") == committed([header(), photo()])
   })
 }
@@ -215,7 +215,7 @@ test "whichever call fails, in whichever way, the line says where to look" {
   with_services(() => {
     (call, service, subject) = if each(false, true) {
       send([header()])
-      expect run_once().exit_code == 0
+      expect run_once(short_timeout).exit_code == 0
       (Calls.route(each("GET /inspections/elm", "POST /inspections/elm/discard")), records, "")
     } else {
       list = File { ..full_manifest(), name: "list.json" }
@@ -234,7 +234,7 @@ test "whichever call fails, in whichever way, the line says where to look" {
 
     Peers.pass_time(24h)
     Peers.break_calls(call, fault.response())
-    complaint = complaint_of(run_once())
+    complaint = complaint_of(run_once(short_timeout))
     for phrase in [inbox, records, "photo crack.jpg", "manifest"] {
       expect complaint.contains(phrase) == (phrase == service or phrase == subject)
     }
@@ -249,12 +249,13 @@ test "a failure names a piece just as an ignored line does, whatever it's called
   with_services(() => {
     send([odd])
     Peers.break_calls(each(fetching(odd), staging(odd)), reply(413))
-    run = run_once()
+    run = run_once(short_timeout)
     expect run.stderr.count("\n") == 1
 
     send([manifest("elm", [header()]), header()])
-    (ignored, _) =
-      run_once().stdout.trim_prefix("committed elm\nignored ").cut_text(" of elm: the manifest")
+    (ignored, _) = run_once(short_timeout).stdout
+      .trim_prefix("committed elm\nignored ")
+      .cut_text(" of elm: the manifest")
     expect ignored.starts_with(odd.kind)
     expect complaint_of(run).ends_with(" {ignored}: the peer refused it: 413")
   })
@@ -265,7 +266,8 @@ test "if no copy serves, the line has the oldest's reason" {
     send([photo(), photo()])
     Peers.break_calls(fetching(photo()), reply(413))
     Peers.break_calls(fetching(photo(), nth: 2), Fault.spoiled.response())
-    expect complaint_of(run_once()).ends_with("photo crack.jpg: the peer refused it: 413")
+    expect complaint_of(run_once(short_timeout))
+      .ends_with("photo crack.jpg: the peer refused it: 413")
   })
 }
 
@@ -408,7 +410,7 @@ test "a run goes as far as the calls that work allow" (
 
     if write_faults.header is some(fault) { Peers.break_calls(staging(header()), fault.response()) }
 
-    run = run_once(skipping(skips))
+    run = run_once("{short_timeout} {skipping(skips)}")
     if expected_status(sent, write_faults, is_due, skips) is some(status) {
       refused = sent.count(sending => {
         status is :staged(_)

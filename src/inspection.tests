@@ -3,32 +3,27 @@
 import sim
 import tasks
 import server/scenarios {
-  Behavior, CommandResult, PeerResponse, Peers, checkpoint, run_command, set_peer,
-  set_peer_behavior, start_command, wait,
+  Behavior, CommandResult, PeerResponse, Peers, checkpoint, set_peer, set_peer_behavior,
+  start_command, wait,
 }
 import ./fakes {
-  File, Services, Status, codes, committed, file, header, manifest, photo, reply, skipping,
-  with_services,
+  File, Services, Status, codes, committed, header, manifest, photo, reply, skipping, with_services,
 }
-import ./helpers { send, upload_path }
+import ./helpers { run_once, send, upload_path }
 
 with scenarios, Peers = Services.new()
 
-fn run_once() -> Int { run_with("") }
-
-fn run_with(options: Str) -> Int {
-  run_command("--once --deadline 1h --timeout 2s {options}").exit_code
-}
+const short_limits = "--deadline 1h --timeout 2s"
 
 fn whole(id: Str) -> List<File> { [photo(), manifest(id, [header(), photo()]), header()] }
 
 test "whatever fails, a complete inspection is committed, before its deadline or after" {
   with_services(() => {
     send(whole("elm"))
-    _ = simulate(run_once)
+    _ = simulate(() => run_once(short_limits))
 
     Peers.pass_time(each(0s, 2h))
-    expect run_once() == 0
+    expect run_once(short_limits).exit_code == 0
     expect Peers.status("elm") == committed([header(), photo()]) and Peers.waiting_count() == 0
   })
 }
@@ -36,20 +31,22 @@ test "whatever fails, a complete inspection is committed, before its deadline or
 test "whatever fails, a piece that comes before its manifest isn't lost" {
   with_services(() => {
     send([photo()])
-    _ = simulate(run_once)
+    _ = simulate(() => run_once(short_limits))
 
     send(whole("elm")[1..])
-    expect run_once() == 0 and Peers.status("elm") == committed([header(), photo()])
+    expect run_once(short_limits).exit_code == 0
+      and Peers.status("elm") == committed([header(), photo()])
   })
 }
 
 test "whatever fails, a manifest that comes before its pieces isn't lost" {
   with_services(() => {
     send([manifest("oak", [header()]), manifest("elm", [header(), photo()])])
-    _ = simulate(run_once)
+    _ = simulate(() => run_once(short_limits))
 
     send([manifest("elm", [header()]), header(), photo()])
-    expect run_once() == 0 and Peers.status("elm") == committed([header(), photo()])
+    expect run_once(short_limits).exit_code == 0
+      and Peers.status("elm") == committed([header(), photo()])
   })
 }
 
@@ -59,37 +56,46 @@ test "a manifest that can't be stored stays in the inbox, even past the deadline
     send(whole("elm"))
     Peers.pass_time(each(0s, 2h))
     set_peer_behavior("records", Behavior { path: "/inspections/elm/manifest", response })
-    expect run_once() == 1 and Peers.waiting_count() == 3
+    expect run_once(short_limits).exit_code == 1 and Peers.waiting_count() == 3
 
     set_peer("records", :ok)
-    expect run_once() == 0 and Peers.status("elm") == committed([header(), photo()])
+    expect run_once(short_limits).exit_code == 0
+      and Peers.status("elm") == committed([header(), photo()])
   })
 }
 
 test "whatever fails, an expired inspection is discarded despite a straggler" {
   with_services(() => {
     send(whole("elm")[1..])
-    expect run_once() == 0
+    expect run_once(short_limits).exit_code == 0
     Peers.pass_time(1h)
     send([photo()])
-    _ = simulate(run_once)
+    _ = simulate(() => run_once(short_limits))
 
-    expect run_once() == 0 and Peers.status("elm") is :discarded and Peers.waiting_count() == 0
+    expect run_once(short_limits).exit_code == 0
+      and Peers.status("elm") is :discarded
+      and Peers.waiting_count() == 0
   })
 }
 
 test "two workers agree, while the last piece comes and the deadline passes" {
   with_services(() => {
     for id in ["elm", "oak"] { Peers.upload(id, whole(id)[1..]) }
-    _ = simulate(only: [], () => tasks.all(run_once, () => {
-      wait(1ms * Sim.below(100))
-      send([photo()])
-      Peers.pass_time(1h)
-      Peers.upload("oak", [photo()])
-      run_once()
-    }))
+    _ = simulate(
+      only: [],
+      () => tasks.all(
+        () => run_once(short_limits),
+        () => {
+          wait(1ms * Sim.below(100))
+          send([photo()])
+          Peers.pass_time(1h)
+          Peers.upload("oak", [photo()])
+          run_once(short_limits)
+        },
+      ),
+    )
 
-    expect run_once() == 0 and Peers.waiting_count() == 0
+    expect run_once(short_limits).exit_code == 0 and Peers.waiting_count() == 0
     expect Peers.status("elm") == committed([header(), photo()])
       and Peers.status("oak") is :discarded
   })
@@ -99,12 +105,13 @@ test "a commit whose replies are all lost is neither sent again by the next run 
   with_services(() => {
     send(whole("elm"))
     set_peer_behavior("records", Behavior { path: "/inspections/elm/commit", delay: 3s })
-    expect run_once() == 1
+    expect run_once(short_limits).exit_code == 1
     wait(5s)
 
     Peers.pass_time(2h)
     since = checkpoint()
-    expect run_once() == 0 and since.outgoing_calls("POST /inspections").is_empty()
+    expect run_once(short_limits).exit_code == 0
+      and since.outgoing_calls("POST /inspections").is_empty()
     expect Peers.status("elm") == committed([header(), photo()]) and Peers.waiting_count() == 0
   })
 }
@@ -113,12 +120,14 @@ test "a photo that's held up on the network until after the discard isn't staged
   with_services(() => {
     send([photo()])
     set_peer_behavior("records", Behavior { path: "/inspections/elm/pieces", response: :late(20s) })
-    expect run_once() == 1
+    expect run_once(short_limits).exit_code == 1
 
     Peers.pass_time(1h)
-    expect run_once() == 0 and Peers.status("elm") is :discarded
+    expect run_once(short_limits).exit_code == 0 and Peers.status("elm") is :discarded
     wait(30s)
-    expect run_once() == 0 and Peers.status("elm") is :discarded and Peers.waiting_count() == 0
+    expect run_once(short_limits).exit_code == 0
+      and Peers.status("elm") is :discarded
+      and Peers.waiting_count() == 0
   })
 }
 
@@ -144,10 +153,10 @@ test "a worker may be killed at any call" {
     expect kill_during(call) == (call < 18)
 
     wait(each(0s, 1s))  // The next worker starts before that call arrives, or after.
-    _ = run_once()
+    _ = run_once(short_limits)
     Peers.pass_time(1h)
     Peers.upload("oak", [photo()])
-    expect run_once() == 0 and Peers.waiting_count() == 0
+    expect run_once(short_limits).exit_code == 0 and Peers.waiting_count() == 0
     expect Peers.status("elm") == committed([header(), photo()])
       and Peers.status("oak") is :discarded
   })
@@ -158,7 +167,7 @@ test "a worker may be killed at any call" {
 // The photo would make either whole under its first manifest. It comes too late for oak's.
 fn upload_corrected() {
   for id in ["elm", "oak"] { Peers.upload(id, whole(id)[1..]) }
-  if each(true, false) { expect run_once() == 0 }
+  if each(true, false) { expect run_once(short_limits).exit_code == 0 }
 
   send([photo(), manifest("elm", [header(), codes()]).revised("2")])
   Peers.upload("oak", [manifest("oak", [header(), codes()]).revised("2"), photo()])
@@ -166,14 +175,14 @@ fn upload_corrected() {
 
 fn expect_order_decided() {
   Peers.pass_time(1h)
-  expect run_once() == 0 and Peers.waiting_count() == 0
+  expect run_once(short_limits).exit_code == 0 and Peers.waiting_count() == 0
   expect Peers.status("elm") == committed([header(), photo()]) and Peers.status("oak") is :discarded
 }
 
 test "whatever fails, the order of a correction and the last piece decides" {
   with_services(() => {
     upload_corrected()
-    _ = simulate(run_once)
+    _ = simulate(() => run_once(short_limits))
     expect_order_decided()
   })
 }
@@ -186,7 +195,7 @@ test "a worker may be killed at any call of a correction" {
     if call == 23 { expect not is_killed }
 
     wait(each(0s, 1s))
-    _ = run_once()
+    _ = run_once(short_limits)
     expect_order_decided()
   })
 }
@@ -194,15 +203,22 @@ test "a worker may be killed at any call of a correction" {
 test "two workers agree, while corrections come" {
   with_services(() => {
     send(whole("elm")[1..] + [manifest("elm", [header(), codes()]).revised("2")])
-    _ = simulate(only: [], () => tasks.all(run_once, () => {
-      wait(1ms * Sim.below(100))
-      send([manifest("elm", [header(), retaken_photo()]).revised("3")])
-      send([photo(), codes()])
-      run_once()
-    }))
+    _ = simulate(
+      only: [],
+      () => tasks.all(
+        () => run_once(short_limits),
+        () => {
+          wait(1ms * Sim.below(100))
+          send([manifest("elm", [header(), retaken_photo()]).revised("3")])
+          send([photo(), codes()])
+          run_once(short_limits)
+        },
+      ),
+    )
 
     send([retaken_photo()])
-    expect run_once() == 0 and Peers.status("elm") == committed([header(), retaken_photo()])
+    expect run_once(short_limits).exit_code == 0
+      and Peers.status("elm") == committed([header(), retaken_photo()])
   })
 }
 
@@ -218,20 +234,19 @@ fn correction(is_whole: Bool) -> File {
 fn upload_repeated_and_corrected(is_whole: Bool) {
   first = manifest("elm", [header(), photo(), codes()])
   send([header(), first])
-  expect run_once() == 0
+  expect run_once(short_limits).exit_code == 0
 
   Peers.upload_unfetchable("elm", first)
   send([correction(is_whole), photo()])
 }
 
 fn expect_correction_decided(is_whole: Bool) {
-  expect run_once() == 0 and Peers.waiting_count() == 0
+  expect run_once(short_limits).exit_code == 0 and Peers.waiting_count() == 0
   if is_whole {
     expect Peers.status("elm") == committed([header(), photo()])
   } else {
     Peers.pass_time(1h)
-    expect run_command("--once")
-      == CommandResult { stdout: "discarded elm\nmissing photo lost.jpg of elm\n" }
+    expect run_once() == CommandResult { stdout: "discarded elm\nmissing photo lost.jpg of elm\n" }
   }
 }
 
@@ -265,7 +280,7 @@ test "a repeat that can't be fetched holds nothing up after any call has failed"
     if path.ends_with("commit") and not is_whole { return }
 
     set_peer_behavior(peer, Behavior { path, response: :status(503) })
-    expect run_once() == 1
+    expect run_once(short_limits).exit_code == 1
 
     set_peer(peer, :ok)
     expect_correction_decided(is_whole)
@@ -301,17 +316,17 @@ fn expect_cuts_change_nothing(is_first_stored: Bool, uploads: [Sent]) {
       Sent.first.send_to(id)
     }
 
-    if is_first_stored { expect run_once() == 0 }
+    if is_first_stored { expect run_once(short_limits).exit_code == 0 }
     for writes, id in ids {
       for sent in uploads { sent.send_to(id) }
       Peers.break_calls(:writes_to(id), reply(503), after: writes)
     }
 
-    _ = run_with("--attempts 1")
+    _ = run_once("{short_limits} --attempts 1")
     for id in ids { Peers.repair(only: :writes_to(id)) }
     for elapsed in [0h, 1h] {
       Peers.pass_time(elapsed)
-      _ = run_with("--attempts 1")
+      _ = run_once("{short_limits} --attempts 1")
       for id in ids {
         expect Peers.status(id) == Peers.status("cut-8")
         expect Peers.waiting_count_of(id) == Peers.waiting_count_of("cut-8")
@@ -340,10 +355,10 @@ test "whatever fails, a skipped piece is kept for a correction to list" {
   skips = skipping([codes()])
   with_services(() => {
     send([codes()] + whole("elm")[1..])
-    _ = simulate(() => run_with(skips))
+    _ = simulate(() => run_once("{short_limits} {skips}"))
 
     send([manifest("elm", [header(), codes()]).revised("2")])
-    expect run_with(skips) == 0 and Peers.waiting_count() == 0
+    expect run_once("{short_limits} {skips}").exit_code == 0 and Peers.waiting_count() == 0
     expect Peers.status("elm") == committed([header(), codes()])
   })
 }
@@ -356,16 +371,16 @@ test "two workers agree, though only one skips a listed piece" {
     _ = simulate(
       only: [],
       () => tasks.all(
-        () => run_with(first),
+        () => run_once("{short_limits} {first}"),
         () => {
           wait(1ms * Sim.below(100))
           send([header(), manifest("elm", [header()]).revised("2")])
-          run_with(second)
+          run_once("{short_limits} {second}")
         },
       ),
     )
 
-    expect run_with(skips) == 0 and Peers.waiting_count() == 0
+    expect run_once("{short_limits} {skips}").exit_code == 0 and Peers.waiting_count() == 0
     expect Peers.status("elm") == committed([header(), photo()])
   })
 }
@@ -485,10 +500,10 @@ fn Step.play(self) {
   )
   match @then {
     :no_run => {}
-    :clean => _ = run_with(skips)
+    :clean => _ = run_once("{short_limits} {skips}")
     :flaky_pair => {
       for peer in ["inbox", "records"] { set_peer(peer, :flaky(40), optional: true) }
-      _ = tasks.map_index(2, _ => run_with("--attempts 2 {skips}"))
+      _ = tasks.map_index(2, _ => run_once("{short_limits} --attempts 2 {skips}"))
       for peer in ["inbox", "records"] { set_peer(peer, :ok) }
     }
     :killed(call) => _ = kill_during(call, jobs: 2, options: skips)
@@ -500,14 +515,14 @@ test "any history of uploads ends as the model says" (steps: List<Step>) {
     for step in steps { step.play() }
 
     wait(31s)  // Calls that were held up have all arrived by now.
-    expect run_once() == 0 and Peers.waiting_count() == 0
+    expect run_once(short_limits).exit_code == 0 and Peers.waiting_count() == 0
     for street in Street.all {
       is_whole = expected_ending(street, steps) is :committed(_)
       expect (Peers.status(street.name) is :committed(_)) == is_whole
     }
 
     Peers.pass_time(1h)
-    expect run_once() == 0
+    expect run_once(short_limits).exit_code == 0
     for street in Street.all {
       expect Peers.status(street.name) == expected_ending(street, steps)
     }

@@ -3,27 +3,21 @@ import server/scenarios { CommandResult, Peers, checkpoint, run_command }
 import ./fakes {
   File, Services, codes, committed, file, header, manifest, photo, staged, with_services,
 }
-import ./helpers { send }
+import ./helpers { clean_run, run_once, send }
 
 with scenarios, Peers = Services.new()
 
+const one_hour = "--deadline 1h"
 const waiting_for_photo = "waiting for photo crack.jpg of elm"
-
-// Has the worker deal with what's waiting, and returns the lines that it printed.
-fn run_once() -> List<Text> {
-  run = run_command("--once --deadline 1h")
-  expect run.exit_code == 0 and run.stderr == ""
-  run.stdout.lines().map(line => "{line}")
-}
 
 test "an inspection is staged, and committed when its last piece comes" {
   with_services(() => {
     send([photo(), manifest("elm", [header(), codes(), photo()]), header()])
-    expect run_once() == ["waiting for codes defects.csv of elm"]
+    expect clean_run(one_hour) == ["waiting for codes defects.csv of elm"]
     expect Peers.status("elm") == staged([header(), photo()]) and Peers.waiting_count() == 0
 
     send([codes()])
-    expect run_once() == ["committed elm"]
+    expect clean_run(one_hour) == ["committed elm"]
     expect Peers.status("elm") == committed([header(), codes(), photo()])
     expect Peers.waiting_count() == 0
   })
@@ -37,7 +31,7 @@ test "pieces may come in any order" (order: [u8; 4]) {
       sent = unsent.remove(Int(choice) % unsent.size)
       send([sent])
       lacking = unsent.map(piece => "waiting for {piece.kind} {piece.name} of elm")
-      expect run_once()
+      expect clean_run(one_hour)
         == if unsent.is_empty() {
           ["committed elm"]
         } else if sent.kind == "manifest" {
@@ -56,12 +50,12 @@ test "repeated uploads are staged once and committed once" {
     since = checkpoint()
     list = manifest("elm", [header(), photo()])
     send([header(), header(), list, list])
-    expect run_once() == [waiting_for_photo]
+    expect clean_run(one_hour) == [waiting_for_photo]
     send([header(), list, photo()])
-    expect run_once() == ["committed elm"]
+    expect clean_run(one_hour) == ["committed elm"]
 
     send([header(), list, photo()])
-    expect run_once() == [
+    expect clean_run(one_hour) == [
       "ignored header pipe of elm: the inspection is already committed",
       "ignored manifest manifest.json of elm: the inspection is already committed",
       "ignored photo crack.jpg of elm: the inspection is already committed",
@@ -74,9 +68,9 @@ test "repeated uploads are staged once and committed once" {
 test "an unlisted piece is left out, whether it comes before the manifest or after" {
   with_services(() => {
     send([photo()])
-    expect run_once() == []
+    expect clean_run(one_hour) == []
     send([manifest("elm", [header()]), codes(), header()])
-    expect run_once() == [
+    expect clean_run(one_hour) == [
       "committed elm",
       "ignored photo crack.jpg of elm: the manifest doesn't list it",
       "ignored codes defects.csv of elm: the manifest doesn't list it",
@@ -88,9 +82,9 @@ test "an unlisted piece is left out, whether it comes before the manifest or aft
 test "other bytes under a listed name don't displace the listed ones" {
   with_services(() => {
     send([file("photo", "crack.jpg", "dark"), photo(), file("photo", "crack.jpg", "")])
-    expect run_once() == []
+    expect clean_run(one_hour) == []
     send([manifest("elm", [header(), photo()]), header()])
-    _ = run_once()
+    _ = clean_run(one_hour)
     expect Peers.status("elm") == committed([header(), photo()])
   })
 }
@@ -99,12 +93,12 @@ test "a damaged piece has to be uploaded again" {
   with_services(() => {
     send([manifest("elm", [header(), photo()]), header()])
     Peers.receive("elm", photo(), photo().contents[..2])
-    expect run_once() == [
+    expect clean_run(one_hour) == [
       waiting_for_photo,
       "ignored photo crack.jpg of elm: it was damaged on its way to the inbox",
     ]
     send([photo()])
-    expect run_once() == ["committed elm"]
+    expect clean_run(one_hour) == ["committed elm"]
   })
 }
 
@@ -113,13 +107,13 @@ test "the first manifest that's intact and usable stands" {
     (full, short) = (manifest("elm", [header(), photo()]), manifest("elm", [header()]))
     Peers.receive("elm", full, short.contents)
     send([header(), manifest("oak", [header()])])
-    expect run_once() == [
+    expect clean_run(one_hour) == [
       "ignored manifest manifest.json of elm: it was damaged on its way to the inbox",
       "ignored manifest manifest.json of elm: it isn't a usable manifest",
     ]
 
     send([manifest("elm", []), full, short])
-    expect run_once() == [
+    expect clean_run(one_hour) == [
       waiting_for_photo,
       "ignored manifest manifest.json of elm: it isn't a usable manifest",
       "ignored manifest manifest.json of elm: the inspection has another manifest",
@@ -134,7 +128,7 @@ test "a manifest may begin with a byte-order mark" {
     send([File { ..list, contents: concat(["\u{feff}", list.contents]) }])
     send([header(), photo()])
     Peers.pass_time(each(1h, 0s))
-    expect run_once() == ["committed elm"]
+    expect clean_run(one_hour) == ["committed elm"]
   })
 }
 
@@ -143,7 +137,7 @@ test "digests may be in capitals" {
     list = manifest("elm", [header().in_capitals(), photo().in_capitals(0x5555_5555_5555_5555)])
     send([header().in_capitals(), photo().in_capitals(), list.in_capitals()])
     Peers.pass_time(24h)
-    expect run_command("--once") == CommandResult { stdout: "committed elm\n" }
+    expect run_once() == CommandResult { stdout: "committed elm\n" }
     expect Peers.status("elm") == committed([header(), photo()]) and Peers.waiting_count() == 0
   })
 }
@@ -153,7 +147,7 @@ test "any digit of any digest may be a capital" (declared: [u64; 3], listed: [u6
     list = manifest("elm", [header().in_capitals(listed[0]), photo().in_capitals(listed[1])])
     for at, sent in [header(), list, photo()] {
       send([sent.in_capitals(declared[at])])
-      expect run_once()
+      expect clean_run(one_hour)
         == if at == 2 { ["committed elm"] } else if at == 1 { [waiting_for_photo] } else { [] }
     }
 
@@ -167,7 +161,7 @@ test "a name or an id in capitals is another one" {
     list = each(manifest("elm", [header(), renamed]), manifest("ELM", [header(), photo()]))
     send([header(), photo(), list])
     Peers.pass_time(1h)
-    expect run_once()[0] == "discarded elm"
+    expect clean_run(one_hour)[0] == "discarded elm"
   })
 }
 
@@ -177,7 +171,7 @@ test "a digest in capitals doesn't hide damage" {
     Peers.receive("elm", photo().in_capitals(), "other bytes")
     send([manifest("elm", [header(), photo().in_capitals(each(0, u64.max_value()))])])
     Peers.pass_time(24h)
-    expect run_command("--once") == CommandResult {
+    expect run_once() == CommandResult {
       stdout: """
         discarded elm
         missing photo crack.jpg of elm
@@ -192,7 +186,7 @@ test "a piece may have any name" {
   odd = file("photo", each("", "..", "a/b?c=d&e#f", "50% + café\n"), "pixels")
   with_services(() => {
     send([manifest("elm", [header(), odd]), header(), odd])
-    expect run_once() == ["committed elm"]
+    expect clean_run(one_hour) == ["committed elm"]
   })
 }
 
@@ -201,15 +195,16 @@ test "an incomplete inspection is discarded at its deadline, and a straggler can
     list = manifest("elm", [header(), photo()])
     send([list, header()])
     Peers.pass_time(1h - 1ms)
-    expect run_once() == [waiting_for_photo]
+    expect clean_run(one_hour) == [waiting_for_photo]
 
     Peers.pass_time(1ms)
-    expect run_once() == ["discarded elm", "missing photo crack.jpg of elm"]
+    expect clean_run(one_hour) == ["discarded elm", "missing photo crack.jpg of elm"]
 
     send([photo()])
-    expect run_once() == ["ignored photo crack.jpg of elm: the inspection is already discarded"]
+    expect clean_run(one_hour)
+      == ["ignored photo crack.jpg of elm: the inspection is already discarded"]
     send([list, header(), photo()])
-    expect run_once().size == 3
+    expect clean_run(one_hour).size == 3
     expect Peers.status("elm") is :discarded and Peers.waiting_count() == 0
   })
 }
@@ -220,12 +215,12 @@ test "each inspection has 24 hours from its own first upload, even a damaged one
     Peers.pass_time(1500us)
     Peers.upload("oak", [header()])
     send([header()])
-    if each(true, false) { expect run_command("--once").exit_code == 0 }
+    if each(true, false) { expect run_once().exit_code == 0 }
 
     Peers.pass_time(24h - 1501us)
     for (step, discarded) in [(0us, 0), (1us, 1), (1499us, 1), (1us, 2)] {
       Peers.pass_time(step)
-      expect run_command("--once").exit_code == 0
+      expect run_once().exit_code == 0
       expect (Peers.status("elm") is :discarded) == (discarded >= 1)
       expect (Peers.status("oak") is :discarded) == (discarded == 2)
     }
@@ -237,12 +232,12 @@ test "neither a later upload nor another --deadline moves a deadline" {
     send([header()])
     Peers.pass_time(30m)
     send([codes()])
-    expect run_once() == []
+    expect clean_run(one_hour) == []
 
     send([photo()])
-    expect run_command("--once --deadline {each("1s", "9h")}") == CommandResult {}
+    expect run_once("--deadline {each("1s", "9h")}") == CommandResult {}
     Peers.pass_time(30m)
-    expect run_once() == ["discarded elm", "missing the manifest of elm"]
+    expect clean_run(one_hour) == ["discarded elm", "missing the manifest of elm"]
   })
 }
 
@@ -253,7 +248,8 @@ test "a worker that was away for days goes by when the pieces came" {
     }
 
     if each(true, false) {
-      expect run_once().sorted() == [waiting_for_photo, "waiting for photo crack.jpg of oak"]
+      expect clean_run(one_hour).sorted()
+        == [waiting_for_photo, "waiting for photo crack.jpg of oak"]
     }
 
     Peers.pass_time(1h - 1ms)
@@ -261,7 +257,7 @@ test "a worker that was away for days goes by when the pieces came" {
     Peers.pass_time(1ms)
     Peers.upload("oak", [photo()])
     Peers.pass_time(72h)
-    expect run_once().sorted() == [
+    expect clean_run(one_hour).sorted() == [
       "committed elm",
       "discarded oak",
       "ignored photo crack.jpg of oak: it came after the deadline",
@@ -274,8 +270,7 @@ test "a deadline that's absurdly far off never comes" {
   with_services(() => {
     send([header()])
     Peers.pass_time(72h)
-    expect run_command("--once --deadline {each("1000000h", "100000000h", "300000000h")}")
-      == CommandResult {}
+    expect run_once("--deadline {each("1000000h", "100000000h", "300000000h")}") == CommandResult {}
     expect Peers.status("elm") == staged([header()])
   })
 }

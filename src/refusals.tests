@@ -1,19 +1,9 @@
 // These tests run the real main while the records service refuses pieces of the inspection elm.
-import server/scenarios { Peers, run_command }
+import server/scenarios { Peers }
 import ./fakes { File, Services, committed, header, manifest, photo, reply, staged, with_services }
-import ./helpers { fetching, send, staging }
+import ./helpers { clean_run, failing_run, fetching, run_once, send, staging }
 
 with scenarios, Peers = Services.new()
-
-// Returns the lines of a run that has one `left elm for later` line for each of these phrases.
-fn run_once(complaints: [Str]) -> List<Text> {
-  run = run_command("--once")
-  left = run.stderr.lines().filter(line => line.starts_with("batcher: left elm for later: "))
-  expect run.exit_code == if complaints.is_empty() { 0 } else { 1 }
-  expect left.size == complaints.size
-  for at, phrase in complaints { expect left[at].contains(phrase) }
-  run.stdout.lines().map(line => "{line}")
-}
 
 const waiting_for_a = "waiting for photo a.jpg of elm"
 
@@ -26,17 +16,17 @@ test "a refused photo doesn't hide what else is wrong, and a correction can drop
       manifest("elm", [header(), photo("big.jpg"), photo("a.jpg"), photo("b.jpg")]),
     ])
     Peers.break_calls(staging(photo("big.jpg")), reply(413))
-    expect run_once(["photo big.jpg"])
+    expect failing_run(["photo big.jpg"])
       == [waiting_for_a, "ignored photo a.jpg of elm: it was damaged on its way to the inbox"]
     expect Peers.status("elm") == staged([header(), photo("b.jpg")])
     expect Peers.waiting_names() == ["big.jpg"]
-    expect run_once(["photo big.jpg"]) == []
+    expect failing_run(["photo big.jpg"]) == []
 
     send([manifest("elm", [header(), photo("a.jpg"), photo("b.jpg")]).revised("2")])
-    expect run_once(["photo big.jpg"]) == ["accepted revision 2 of elm", waiting_for_a]
+    expect failing_run(["photo big.jpg"]) == ["accepted revision 2 of elm", waiting_for_a]
 
     send([photo("a.jpg")])
-    expect run_once([])
+    expect clean_run()
       == ["committed elm", "ignored photo big.jpg of elm: the manifest doesn't list it"]
     expect Peers.status("elm") == committed([header(), photo("a.jpg"), photo("b.jpg")])
     expect Peers.waiting_count() == 0
@@ -48,12 +38,12 @@ test "each refused piece has one line, and keeps its uploads in the inbox until 
     send([photo("big.jpg"), photo("big.jpg"), photo("odd.jpg"), header()])
     Peers.break_calls(staging(photo("big.jpg")), reply(413))
     Peers.break_calls(staging(photo("odd.jpg")), reply(415))
-    expect run_once(["photo big.jpg", "photo odd.jpg"]) == []
+    expect failing_run(["photo big.jpg", "photo odd.jpg"]) == []
     expect Peers.status("elm") == staged([header()])
     expect Peers.waiting_names() == ["big.jpg", "big.jpg", "odd.jpg"]
 
     Peers.pass_time(24h)
-    expect run_once([]) == ["discarded elm", "missing the manifest of elm"]
+    expect clean_run() == ["discarded elm", "missing the manifest of elm"]
     expect Peers.waiting_count() == 0
   })
 }
@@ -63,7 +53,7 @@ test "any 4xx is a refusal but 408, 409 and 429, and no other status is" {
   with_services(() => {
     send([photo("big.jpg"), header()])
     Peers.break_calls(staging(photo("big.jpg")), reply(status))
-    expect run_once(["photo big.jpg"]) == []
+    expect failing_run(["photo big.jpg"]) == []
     if status is 400..=499 and status is not 408 | 409 | 429 {
       expect Peers.status("elm") == staged([header()]) and Peers.waiting_count() == 1
     } else {
@@ -77,7 +67,7 @@ test "a refusal is still reported if another call then fails" {
     send([photo("big.jpg"), header()])
     Peers.break_calls(staging(photo("big.jpg")), reply(413))
     Peers.break_calls(each(fetching(header()), :route("POST /uploads/clear")), reply(403))
-    expect run_once(["photo big.jpg", "the inbox"]) == [] and Peers.waiting_count() == 2
+    expect failing_run(["photo big.jpg", "the inbox"]) == [] and Peers.waiting_count() == 2
   })
 }
 
@@ -85,14 +75,14 @@ test "a refusal ends a visit to a whole inspection, which is filed once the piec
   with_services(() => {
     send([photo("big.jpg"), manifest("elm", [header(), photo("big.jpg"), photo("a.jpg")])])
     Peers.break_calls(staging(photo("big.jpg")), reply(413))
-    expect run_once(["photo big.jpg"]) == ["waiting for header pipe of elm", waiting_for_a]
+    expect failing_run(["photo big.jpg"]) == ["waiting for header pipe of elm", waiting_for_a]
 
     send([header(), photo("a.jpg")])
     Peers.pass_time(24h)
-    expect run_once(["photo big.jpg"]) == [] and Peers.status("elm") == staged([])
+    expect failing_run(["photo big.jpg"]) == [] and Peers.status("elm") == staged([])
 
     Peers.repair()
-    expect run_once([]) == ["committed elm"]
+    expect clean_run() == ["committed elm"]
   })
 }
 
@@ -134,7 +124,7 @@ test "whatever is refused, the rest goes as it does with no refusal" (
         sent.push(sending)
       }
 
-      run = run_command("--once")
+      run = run_once()
       expect run.exit_code == 1
       expect lines_about("elm", run.stdout) == lines_about("oak", run.stdout).filter(line => {
         not refused.any(shot => line.starts_with("holding photo {shot.name}.jpg"))

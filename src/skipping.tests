@@ -3,7 +3,7 @@ import server/scenarios { Peers, checkpoint, run_command }
 import ./fakes {
   File, Services, committed, file, header, manifest, photo, reply, staged, with_services,
 }
-import ./helpers { fetch_count, send, staging }
+import ./helpers { clean_run, fetch_count, run_once, send, staging }
 
 with scenarios, Peers = Services.new()
 
@@ -12,13 +12,6 @@ const usual_skips = "--skip Thumbs.db --skip .DS_Store"
 fn thumbs() -> File { photo("Thumbs.db") }
 fn survey() -> List<File> { [header(), photo("a.jpg"), photo("b.jpg")] }
 fn m1() -> File { File { ..manifest("elm", survey()), name: "m1" } }
-
-// Returns the lines of a run that succeeds.
-fn run_once(skips: Str = usual_skips) -> List<Text> {
-  run = run_command("--once {skips}")
-  expect run.exit_code == 0 and run.stderr == ""
-  run.stdout.lines().map(line => "{line}")
-}
 
 fn holding(name: Str) -> Text { "holding photo {name} of elm: the manifest doesn't list it" }
 
@@ -30,13 +23,13 @@ test "a skipped file holds nothing up, and stays in the inbox until the commit" 
     since = checkpoint()
     send([header(), thumbs(), photo("a.jpg"), m1()])
     Peers.break_calls(staging(thumbs()), reply(415))
-    expect run_once() == [waiting_for_b]
+    expect clean_run(usual_skips) == [waiting_for_b]
     expect Peers.status("elm") == staged([header(), photo("a.jpg")])
     expect Peers.waiting_names() == ["Thumbs.db"]
-    expect run_once() == [] and since.outgoing_calls("POST /uploads/clear").size == 1
+    expect clean_run(usual_skips) == [] and since.outgoing_calls("POST /uploads/clear").size == 1
 
     send([photo("b.jpg")])
-    expect run_once() == ["committed elm", skipped_thumbs]
+    expect clean_run(usual_skips) == ["committed elm", skipped_thumbs]
     expect Peers.status("elm") == committed(survey()) and Peers.waiting_count() == 0
     expect fetch_count(since, thumbs()) == 0
   })
@@ -48,15 +41,15 @@ test "a skipped upload starts the clock, and each gets its line at the discard" 
       Peers.upload_unfetchable("elm", stray)
     }
 
-    if each(false, true) { expect run_once() == [] }
+    if each(false, true) { expect clean_run(usual_skips) == [] }
     Peers.pass_time(5h)
     send([header()])
-    expect run_once() == [] and Peers.status("elm") == staged([header()])
+    expect clean_run(usual_skips) == [] and Peers.status("elm") == staged([header()])
     Peers.pass_time(19h - 1us)
-    expect run_once() == []
+    expect clean_run(usual_skips) == []
 
     Peers.pass_time(1us)
-    expect run_once() == [
+    expect clean_run(usual_skips) == [
       "discarded elm",
       "missing the manifest of elm",
       skipped_thumbs,
@@ -71,7 +64,7 @@ test "only a whole, exact name is skipped, and never a manifest" {
   with_services(() => {
     pieces: List<File> = [header(), photo("a.jpg"), photo("thumbs.db"), photo("old/Thumbs.db")]
     send(pieces + [File { ..m1(), name: "Thumbs.db" }])
-    expect run_once("{usual_skips} --skip '*.db'")
+    expect clean_run("{usual_skips} --skip '*.db'")
       == [waiting_for_b, holding("thumbs.db"), holding("old/Thumbs.db")]
     expect Peers.status("elm") == staged(pieces) and Peers.waiting_count() == 0
   })
@@ -81,7 +74,7 @@ test "any kind of piece is skipped, however odd its name" {
   stray = file(each("header", "codes", "photo"), each(" ", "a, b", "--once", "*", "café=1"), "junk")
   with_services(() => {
     send([stray, header()])
-    expect run_once("'--skip={stray.name}'") == []
+    expect clean_run("'--skip={stray.name}'") == []
     expect Peers.status("elm") == staged([header()]) and Peers.waiting_names() == [stray.name]
   })
 }
@@ -92,17 +85,18 @@ test "a damaged or late upload, or a straggler, isn't skipped" {
     send([header(), photo("a.jpg")])
     Peers.receive("elm", thumbs(), "torn")
     send([m1()])
-    expect run_once() == [waiting_for_b, "{ignored}: it was damaged on its way to the inbox"]
+    expect clean_run(usual_skips)
+      == [waiting_for_b, "{ignored}: it was damaged on its way to the inbox"]
     expect Peers.waiting_count() == 0
 
     Peers.pass_time(24h)
     send([thumbs()])
-    expect run_once()
+    expect clean_run(usual_skips)
       == ["discarded elm", "missing photo b.jpg of elm", "{ignored}: it came after the deadline"]
     expect Peers.waiting_count() == 0
 
     send([thumbs()])
-    expect run_once() == ["{ignored}: the inspection is already discarded"]
+    expect clean_run(usual_skips) == ["{ignored}: the inspection is already discarded"]
     expect Peers.waiting_count() == 0
   })
 }
@@ -110,12 +104,12 @@ test "a damaged or late upload, or a straggler, isn't skipped" {
 test "a staged piece and its repeats aren't skipped, but other bytes under its name are" {
   with_services(() => {
     send([header(), thumbs(), photo("a.jpg"), m1()])
-    expect run_once() == [waiting_for_b]
-    expect run_once(skips: "") == [holding("Thumbs.db")] and Peers.waiting_count() == 0
+    expect clean_run(usual_skips) == [waiting_for_b]
+    expect clean_run() == [holding("Thumbs.db")] and Peers.waiting_count() == 0
     expect Peers.status("elm") == staged([header(), thumbs(), photo("a.jpg")])
     if each(false, true) {
       send([thumbs()])
-      expect run_once() == [holding("Thumbs.db")] and Peers.waiting_count() == 0
+      expect clean_run(usual_skips) == [holding("Thumbs.db")] and Peers.waiting_count() == 0
     }
 
     var lines: List<Text> = [
@@ -128,7 +122,7 @@ test "a staged piece and its repeats aren't skipped, but other bytes under its n
       lines.push(skipped_thumbs)
     }
 
-    expect run_once() == lines
+    expect clean_run(usual_skips) == lines
     expect Peers.status("elm") == committed(survey()) and Peers.waiting_count() == 0
   })
 }
@@ -157,16 +151,16 @@ test "a listed file is skipped until the inspection is whole, and then it's file
     send([header(), thumbs(), photo("a.jpg")])
     if each(false, true) {
       send([m1()])
-      expect run_once() == [waiting_for_b]
+      expect clean_run(usual_skips) == [waiting_for_b]
     }
 
     send([listing_thumbs().revised("2")])
-    expect run_once() == ["accepted revision 2 of elm", waiting_for_b]
+    expect clean_run(usual_skips) == ["accepted revision 2 of elm", waiting_for_b]
     expect Peers.waiting_names() == ["Thumbs.db"]
 
     send([photo("b.jpg")])
     Peers.pass_time(each(0s, 48h))
-    expect run_once() == ["committed elm"]
+    expect clean_run(usual_skips) == ["committed elm"]
     expect Peers.status("elm") == committed(survey() + [thumbs()]) and Peers.waiting_count() == 0
   })
 }
@@ -175,17 +169,18 @@ test "a listed file that's refused holds up only a commit, and the inspection is
   with_services(() => {
     send([header(), thumbs(), photo("a.jpg"), listing_thumbs()])
     Peers.break_calls(staging(thumbs()), reply(415))
-    expect run_once() == [waiting_for_b]
+    expect clean_run(usual_skips) == [waiting_for_b]
     if each(false, true) {
       send([photo("b.jpg")])
       Peers.pass_time(24h)
-      run = run_command("--once {usual_skips}")
+      run = run_once(usual_skips)
       expect run.exit_code == 1 and run.stderr.contains("photo Thumbs.db")
       Peers.repair()
-      expect run_once() == ["committed elm"]
+      expect clean_run(usual_skips) == ["committed elm"]
     } else {
       Peers.pass_time(24h)
-      expect run_once() == ["discarded elm", "missing photo b.jpg of elm", skipped_thumbs]
+      expect clean_run(usual_skips)
+        == ["discarded elm", "missing photo b.jpg of elm", skipped_thumbs]
     }
   })
 }

@@ -1,12 +1,12 @@
 // These tests run the real main, as one that keeps running or that meets a failing service.
 import server/scenarios {
-  Behavior, FakeResponse, Peers, becomes_true, checkpoint, run_command, set_peer, set_peer_behavior,
+  Behavior, FakeResponse, Peers, becomes_true, checkpoint, set_peer, set_peer_behavior,
   start_command, wait,
 }
 import ./fakes {
   Lookup, Services, committed, file, header, manifest, photo, reply, staged, stall, with_services,
 }
-import ./helpers { fetch_count, fetching, send, upload_path }
+import ./helpers { fetch_count, fetching, run_once, send, upload_path }
 
 with scenarios, Peers = Services.new()
 
@@ -64,7 +64,7 @@ test "inspections that stall at every poll never keep the others from their turn
   poll = each(100ms, 5s)
   with_services(() => {
     Peers.upload("yew", [header()])
-    expect run_command("--once --deadline 1h").exit_code == 0
+    expect run_once("--deadline 1h").exit_code == 0
 
     for number in 0..stalled_count {
       Peers.upload("pipe-{number}", [header()])
@@ -100,7 +100,7 @@ test "overdue inspections that keep the queue full leave the inbox's list its tu
   with_services(() => {
     ids = List.filled_by(queue_size + 12, number => "pipe-{number}")
     for id in ids { Peers.upload(id, [header()]) }
-    expect run_command("--once --deadline 1h").exit_code == 0
+    expect run_once("--deadline 1h").exit_code == 0
 
     for id in ids { Peers.break_calls(:record_of(id), stall()) }
     Peers.pass_time(1h)
@@ -124,7 +124,7 @@ test "a slow call is timed out and retried, and its inspection is kept past the 
     expect Peers.status("elm") == staged([header()]) and is_committed("oak")
 
     set_peer("inbox", :ok)
-    expect run_command("--once").exit_code == 0 and is_committed("elm")
+    expect run_once().exit_code == 0 and is_committed("elm")
   })
 }
 
@@ -161,7 +161,7 @@ test "a spoiled download is neither staged nor dropped" {
     upload_whole("elm")
     spoiled = each(manifest("elm", [header(), photo()]), photo())
     set_peer_behavior("inbox", Behavior { path: upload_path(spoiled), body: "<html>" })
-    run = run_command("--once")
+    run = run_once()
     expect run.exit_code == 1 and run.stderr.contains("doesn't match its digest")
     expect Peers.waiting_count() == 3
   })
@@ -171,7 +171,7 @@ test "an id that can't be in a path fails only its own inspection" {
   with_services(() => {
     upload_whole("..")
     upload_whole("elm")
-    expect run_command("--once --jobs 1").exit_code == 1 and is_committed("elm")
+    expect run_once("--jobs 1").exit_code == 1 and is_committed("elm")
   })
 }
 
@@ -193,7 +193,7 @@ test "a page that can't be had doesn't cost the pages before it" {
   with_services(() => {
     for id in ["ash", "elm", "oak"] { upload_whole(id) }
     Peers.break_calls(:lookup(:later_waiting_page), reply(500))
-    expect run_command("--once").exit_code == 1
+    expect run_once().exit_code == 1
     expect is_committed("ash") and is_committed("elm")
   })
 }
@@ -219,7 +219,7 @@ test "a broken call for work costs only the work that it would have found" {
   )
   with_services(() => {
     for number in 0..5 { Peers.upload("yew-{number}", [header()]) }
-    expect run_command("--once --deadline 1h").exit_code == 0
+    expect run_once("--deadline 1h").exit_code == 0
 
     Peers.break_calls(:lookup(lookup), response)
     process = start_command("")
@@ -285,7 +285,7 @@ test "the grace period or a second signal cuts a visit off, and the next run fin
     expect Peers.waiting_count() == 3
 
     set_peer("inbox", :ok)
-    expect run_command("--once").exit_code == 0 and is_committed("elm")
+    expect run_once().exit_code == 0 and is_committed("elm")
   })
 }
 
