@@ -3,7 +3,9 @@ import server/scenarios { Peers }
 import ./fakes {
   File, Services, committed, file, header, manifest, photo, reply, staged, with_services,
 }
-import ./helpers { complaint_of, emptying_run, fetching, run_once, says_all, send, staging }
+import ./helpers {
+  complaint_of, emptying_run, failing_run, fetching, run_once, says_all, send, staging,
+}
 
 with scenarios, Peers = Services.new()
 
@@ -127,6 +129,37 @@ test "repeats of a replaced manifest are reported once, after the correction's l
       expect emptying_run()
         == [accepted(2)] + repeats + ["committed elm", ignored("m1", already_committed)]
     }
+  })
+}
+
+test "a correction waits until the stale repeats have been cleared" {
+  early: List<Text> = [accepted(2), ignored("m1", another)]
+  with_services(() => {
+    send([header(), m1()])
+    _ = emptying_run()
+    send([m1(), revised("m2", "2", [photo("a.jpg")]), photo("a.jpg")])
+    Peers.break_calls(:route("POST /uploads/clear"), reply(500))
+    expect failing_run(["the inbox"]) == early
+    expect Peers.revision("elm") == 1 and Peers.status("elm") == staged([header()])
+    expect Peers.waiting_count() == 3
+
+    Peers.repair()
+    expect emptying_run() == early + ["committed elm"]
+  })
+}
+
+test "a repeat that came after its manifest was replaced needs a copy that can be fetched" {
+  with_services(() => {
+    send([header(), m1(), revised("m2", "2", [photo("a.jpg")])])
+    _ = emptying_run()
+    Peers.upload_unfetchable("elm", m1())
+    send([photo("a.jpg")])
+    expect failing_run(["manifest m1"]) == []
+
+    send([m1()])
+    expect emptying_run()
+      == ["committed elm", ignored("m1", another), ignored("m1", already_committed)]
+    expect Peers.status("elm") == committed([header(), photo("a.jpg")])
   })
 }
 
@@ -377,5 +410,48 @@ test "a correction may have zeros after its revision's point" {
     expect emptying_run()
       == [accepted(2), "committed elm", unlisted("ignored", "a.jpg"), ignored("m1", another)]
     expect Peers.status("elm") == committed([header(), photo("b.jpg")])
+  })
+}
+
+// ## How a manifest is written
+
+// A manifest of the header and a.jpg, with these fields ahead of its own.
+fn beginning_with(fields: Str) -> File {
+  plain = manifest("elm", [header(), photo("a.jpg")])
+  File { ..plain, name: "m", contents: concat([`{`, fields, ", ", plain.contents[1..]]) }
+}
+
+fn in_utf16() -> File {
+  sent = beginning_with(`"revision": 1`)
+  File { ..sent, contents: concat([[0xff, 0xfe], sent.contents.flat_map(byte => [byte, 0])]) }
+}
+
+fn with_half_surrogates() -> File {
+  sent = manifest("elm", [header(), photo("a.jpg"), photo("ONE.jpg"), photo("TWO.jpg")])
+  contents = sent.contents.replace("ONE", `\udce4`).replace("TWO", `\udcf6`)
+  File { ..sent, name: "m", contents }
+}
+
+test "a field or a name that's given twice, NaN or UTF-16 makes a manifest unusable" {
+  sent = each(
+    beginning_with(`"inspection": "elm"`),
+    beginning_with(`"revision": 1, "revision": 1`),
+    beginning_with(`"depth": NaN`),
+    in_utf16(),
+    with_half_surrogates(),
+  )
+  with_services(() => {
+    send([header(), photo("a.jpg"), sent])
+    Peers.pass_time(24h)
+    expect emptying_run()
+      == ["discarded elm", "missing the manifest of elm", ignored("m", unusable)]
+  })
+}
+
+test "a field that isn't the manifest's own may be given twice" {
+  with_services(() => {
+    send([header(), photo("a.jpg"), beginning_with(`"depth": 1, "depth": 2`)])
+    Peers.pass_time(24h)
+    expect emptying_run() == ["committed elm"]
   })
 }

@@ -188,6 +188,12 @@ pub fn Services.has_manifest(self, id: Str) -> Bool {
   @records[id] is :open(draft) and draft.manifest is not none
 }
 
+// Returns the revision of the manifest that an open record has.
+pub fn Services.revision(self, id: Str) -> Int? {
+  :open(draft) = @records[id] else return none
+  draft.manifest?.revision
+}
+
 pub type Status = unknown | staged(Set<Piece>) | committed(Set<Piece>) | discarded
 
 pub fn staged(files: [File]) -> Status { :staged(Set.of(files.map(sent => sent.piece()))) }

@@ -1,7 +1,9 @@
 // These tests run the real main while the records service refuses pieces of the inspection elm.
-import server/scenarios { Peers }
+import server/scenarios { FakeResponse, Peers, checkpoint, start_command, wait }
 import ./fakes { File, Services, committed, header, manifest, photo, reply, staged, with_services }
-import ./helpers { clean_run, failing_run, fetching, run_once, send, staging }
+import ./helpers {
+  clean_run, complaints_in, emptying_run, failing_run, fetching, run_once, send, staging,
+}
 
 with scenarios, Peers = Services.new()
 
@@ -83,6 +85,70 @@ test "a refusal ends a visit to a whole inspection, which is filed once the piec
 
     Peers.repair()
     expect clean_run() == ["committed elm"]
+  })
+}
+
+test "refused and skipped photos wait together, and each has its own ending at the discard" {
+  (big, odd) = (photo("big.jpg"), photo("odd.jpg"))
+  with_services(() => {
+    send([header(), big, odd, photo("Thumbs.db"), manifest("elm", [header(), big, photo("a.jpg")])])
+    Peers.break_calls(staging(big), reply(413))
+    Peers.break_calls(staging(odd), reply(415))
+    expect failing_run(["photo big.jpg", "photo odd.jpg"], "--skip Thumbs.db") == [waiting_for_a]
+    expect Peers.status("elm") == staged([header()])
+    expect Peers.waiting_names() == ["big.jpg", "odd.jpg", "Thumbs.db"]
+
+    Peers.pass_time(24h)
+    expect emptying_run("--skip Thumbs.db") == [
+      "discarded elm",
+      "missing photo a.jpg of elm",
+      "ignored photo odd.jpg of elm: the manifest doesn't list it",
+      "ignored photo Thumbs.db of elm: it's on the skip list",
+    ]
+  })
+}
+
+test "a piece is refused if its last try is, and isn't tried after that" {
+  big = photo("big.jpg")
+  with_services(() => {
+    send([big, header()])
+    Peers.break_calls(staging(big), reply(503), times: 1)
+    Peers.break_calls(staging(big), reply(413))
+    expect failing_run(["413"]) == [] and Peers.broken_call_count() == 2
+    expect Peers.status("elm") == staged([header()]) and Peers.waiting_names() == ["big.jpg"]
+  })
+}
+
+test "a maintenance page isn't a refusal, and isn't tried again" {
+  big = photo("big.jpg")
+  with_services(() => {
+    send([big, header()])
+    Peers.break_calls(staging(big), FakeResponse { body: "<html>Back soon</html>" })
+    expect failing_run(["photo big.jpg"]) == [] and Peers.broken_call_count() == 1
+    expect Peers.status("elm") == staged([]) and Peers.waiting_count() == 2
+  })
+}
+
+test "a running worker complains at each visit, and holds the piece once it's taken" {
+  big = photo("big.jpg")
+  with_services(() => {
+    send([header(), big, manifest("elm", [header(), photo("a.jpg")])])
+    Peers.break_calls(staging(big), reply(413))
+    since = checkpoint()
+    process = start_command("--poll 100ms")
+    wait(1s)
+    Peers.repair()
+    wait(1s)
+
+    // Every visit but the last was refused.
+    visit_count = since.outgoing_calls("GET /inspections/elm/uploads").size
+    expect visit_count > 2 and complaints_in(process.stderr()).size == visit_count - 1
+    expect process.stdout().lines()
+      == [waiting_for_a, "holding photo big.jpg of elm: the manifest doesn't list it"]
+    expect Peers.status("elm") == staged([header(), big]) and Peers.waiting_count() == 0
+
+    process.signal(:term)
+    expect process.wait_for_exit(1s) == 0
   })
 }
 
