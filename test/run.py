@@ -1,194 +1,250 @@
 #!/usr/bin/env python3
-# Runs the built worker, $PROGRAM, over real sockets, with a large photo, a long inspection and many
-# short ones. It's killed partway, started again, and stopped by SIGTERM. SCALE multiplies the sizes.
-# Then each kind of call has its reply lost or cut short, or stalls and takes effect much later.
-# Last, it has to outlast replies that claim a vast size, follow a manifest through every revision,
-# skip many stray files, get past many refused ones, and stop while its output is unread.
+"""Runs the built worker over real sockets, in scenes that each get new, empty stand-in services.
+
+    test/run.py [SCENE...]
+
+With no names it plays every scene. PROGRAM is the worker, or tmp/main if that isn't set, and SCALE
+multiplies the sizes.
+"""
 import contextlib
-import functools
-import hashlib
-import http.server
-import itertools
-import json
 import os
+import pathlib
 import re
 import subprocess
+import sys
 import tempfile
-import threading
 import time
-import urllib.parse
 
+from stand_ins import Services, as_set, piece_of
+
+PROJECT = pathlib.Path(__file__).resolve().parent.parent
+PROGRAM = os.environ.get("PROGRAM", PROJECT / "tmp" / "main")
 SCALE = int(os.environ.get("SCALE", "1"))
-lock = threading.Lock()
-now = "2001-01-01T09:00:00.000Z"  # The worker writes times in this form too, so they sort as text.
-upload_ids = itertools.count()
-waiting = {}  # inspection -> upload id -> upload
-held = {}  # upload id -> (inspection, bytes)
-records = {}
-commits = []  # (inspection, the pieces to file, the pieces that were staged)
-reversals = []  # inspections that the worker asked to settle both ways
-fault = None  # what goes wrong with the first call of each kind
-faulted = set()  # the kinds of call that have had it
-overstated = set()  # the uploads whose every fetch claims a vast size
-stalled = []  # the calls that haven't taken effect yet
+SCENES = {}
+
+# SERVICES.md has this many kinds of call, and this many of them are GETs.
+CALL_KINDS, GET_KINDS = 12, 6
 
 
-def piece_of(kind, name, contents):
-    return {"kind": kind, "name": name, "sha256": hashlib.sha256(contents).hexdigest()}
+def scene(play):
+    SCENES[play.__name__] = play
+    return play
 
 
-def as_set(pieces):
-    return {(piece["kind"], piece["name"], piece["sha256"]) for piece in pieces}
+def run_once(services, *options, **streams):
+    command = [PROGRAM, "--once", *options]
+    return subprocess.run(command, env=services.environment(), text=True, timeout=60, **streams)
 
 
-def upload(inspection, kind, name, contents):
-    upload_id, piece = f"u{next(upload_ids)}", piece_of(kind, name, contents)
-    with lock:
-        held[upload_id] = (inspection, contents)
-        waiting.setdefault(inspection, {})[upload_id] = {
-            "id": upload_id, "piece": piece, "declared_sha256": piece["sha256"], "received_at": now,
-        }
-    return piece
+def printed_by_run(services, *options):
+    """Returns the standard output of a run that exits with 0."""
+    return run_once(services, *options, stdout=subprocess.PIPE, check=True).stdout
 
 
-def upload_whole(inspection, photos):
-    pieces = [upload(inspection, "header", "pipe.json", inspection.encode())]
-    pieces += [upload(inspection, "photo", f"joint {n}.jpg", data) for n, data in enumerate(photos)]
-    manifest = json.dumps({"inspection": inspection, "pieces": pieces})
-    upload(inspection, "manifest", "manifest.json", manifest.encode())
-    return as_set(pieces)
+@contextlib.contextmanager
+def running_worker(services, *options, stdout=subprocess.DEVNULL, stderr=None):
+    """Starts a worker that keeps polling, and kills it if it outlasts the block."""
+    command = [PROGRAM, "--poll", "100ms", *options]
+    worker = subprocess.Popen(command, env=services.environment(), stdout=stdout, stderr=stderr)
+    try:
+        yield worker
+    finally:
+        worker.kill()
+        worker.wait()
 
 
-def page(ids, query):
-    rest = sorted(each for each in ids if each > query["after"])
-    return 200, {"inspections": rest[:100], "has_more": len(rest) > 100}
-
-
-def answer_inbox(route, query, body):
-    match route:
-        case ["GET", "clock"]:
-            return 200, {"now": now}
-        case ["GET", "inspections"]:
-            return page((inspection for inspection in waiting if waiting[inspection]), query)
-        case ["GET", "inspections", inspection, "uploads"]:
-            return 200, {"as_of": now, "uploads": list(waiting[inspection].values())}
-        case ["GET", "uploads", upload_id] if upload_id in held:
-            return 200, held[upload_id][1]
-        case ["POST", "uploads", "clear"]:
-            for upload_id in json.loads(body)["uploads"]:
-                if upload_id in held:
-                    del waiting[held.pop(upload_id)[0]][upload_id]
-            return 204, b""
-    return 404, b""
-
-
-def answer_records(route, query, body):
-    method, _, *rest = route
-    if not rest:
-        still_open = [each for each in records if records[each]["state"] == "open"]
-        return page((each for each in still_open if records[each]["deadline"] <= query["due_by"]), query)
-
-    inspection, *action = rest
-    if method == "PUT" and not action:
-        records.setdefault(inspection, {"state": "open", "staged": {}, **json.loads(body)})
-    record = records[inspection]
-    match [record["state"], *action]:
-        case ["open"]:
-            return 200, {**record, "staged": list(record["staged"].values())}
-        case [_]:
-            return 200, record
-        case ["open", "manifest"]:
-            given = json.loads(body)
-            if given.get("revision", 1) > record.setdefault("manifest", given).get("revision", 1):
-                record["manifest"] = given
-            if record["manifest"] != given:
-                return 409, b""
-        case ["open", "pieces", _, _] if query["name"].endswith(".raw"):
-            return 415, b""
-        case ["open", "pieces", kind, sha256]:
-            piece = piece_of(kind, query["name"], body)
-            if piece["sha256"] != sha256:
-                return 422, b""
-            record["staged"][kind, query["name"], sha256] = piece
-        case ["open", "commit"]:
-            commits.append((inspection, as_set(json.loads(body)["pieces"]), set(record["staged"])))
-            records[inspection] = {"state": "committed"}
-        case ["open", "discard"]:
-            records[inspection] = {"state": "discarded"}
-        case ["committed", "commit"] | ["discarded", "discard"]:
-            pass
-        case ["committed", "discard"] | ["discarded", "commit"]:
-            reversals.append(inspection)
-            return 409, b""
-        case _:
-            return 409, b""
-    return 204, b""
-
-
-def fault_for(service, method, path):
-    if path[0] == "uploads" and path[1] in overstated:
-        return "vast"
-
-    # The second part of a path is an id, and those after the third name a piece.
-    kind = (service, method, path[0], len(path), *path[2:3])
-    if fault is None or kind in faulted or (fault == "cut short" and method != "GET"):
-        return None
-    faulted.add(kind)
-    return fault
-
-
-class Services(http.server.BaseHTTPRequestHandler):
-    protocol_version = "HTTP/1.1"
-    disable_nagle_algorithm = True
-
-    def respond(self):
-        url = urllib.parse.urlsplit(self.path)
-        _, service, *path = url.path.split("/")
-        query = dict(urllib.parse.parse_qsl(url.query, keep_blank_values=True))
-        size = int(self.headers.get("Content-Length", 0))
-        body = self.rfile.read(size)
-        if len(body) < size:
-            return  # The worker was killed as it sent this.
-
-        answer = answer_inbox if service == "inbox" else answer_records
-        call = functools.partial(answer, [self.command, *path], query, body)
-        with lock:
-            mishap = fault_for(service, self.command, path)
-            if mishap == "stalled":
-                stalled.append(call)
-            else:
-                status, reply = call()
-                if isinstance(reply, dict):
-                    reply = json.dumps(reply).encode()
-
-        self.close_connection = mishap is not None
-        if mishap == "stalled":
-            self.rfile.read()  # This returns when the worker gives up and disconnects.
-        elif mishap != "lost":
-            self.send_response(status)
-            self.send_header("Content-Length", str(1 << 45 if mishap == "vast" else len(reply)))
-            self.end_headers()
-            self.wfile.write(reply[: len(reply) // 2] if mishap == "cut short" else reply)
-
-    do_GET = do_PUT = do_POST = respond
-
-    def handle(self):
-        with contextlib.suppress(ConnectionError):  # Killing the worker breaks its connections.
-            super().handle()
-
-    def log_message(self, *_):
-        pass
-
-
-def wait_until(condition):
+def wait_until(worker, condition):
     give_up_at = time.monotonic() + 120
     while not condition():
         assert worker.poll() is None and time.monotonic() < give_up_at
         time.sleep(0.005)
 
 
-def run_once(*options):
-    return subprocess.check_output([os.environ["PROGRAM"], "--once", *options], text=True, timeout=60)
+def assert_stops_cleanly(worker):
+    worker.terminate()
+    assert worker.wait(30) == 0
+
+
+def upload_whole(services, inspection, photos):
+    pieces = [services.upload(inspection, "header", "pipe.json", inspection.encode())]
+    pieces += [services.upload(inspection, "photo", f"joint {n}.jpg", data) for n, data in enumerate(photos)]
+    services.upload_manifest(inspection, pieces)
+    return pieces
+
+
+def assert_finished(services, expected):
+    """Checks that the inbox is empty, and just these inspections were committed, with these pieces."""
+    records = services.records
+    assert not services.inbox.held and not records.reversals, records.reversals
+    assert sorted(inspection for inspection, _, _ in records.commits) == sorted(expected)
+    for inspection, filed, staged in records.commits:
+        assert filed == staged == as_set(expected[inspection]), inspection
+
+
+@scene
+def size_and_a_kill(services):
+    """A large photo, a long inspection and many short ones are filed, though the worker is killed."""
+    photos = {"a-large": [os.urandom(1 << 20) * 40 * SCALE], "a-long": [b"%d" % n for n in range(2000 * SCALE)]}
+    photos.update({f"pipe-{n}": [os.urandom(1000), b""] for n in range(300 * SCALE)})
+    expected = {inspection: upload_whole(services, inspection, photos[inspection]) for inspection in photos}
+    services.upload("unfinished", "header", "pipe.json", b"{}")
+
+    with running_worker(services) as worker:
+        wait_until(worker, lambda: len(services.records.commits) >= 100)
+        worker.kill()
+
+    with running_worker(services) as worker:
+        wait_until(worker, lambda: not services.inbox.held)
+        assert services.records.state("unfinished") == "open"
+        services.pass_hours(24)
+        wait_until(worker, lambda: services.records.state("unfinished") == "discarded")
+        assert_stops_cleanly(worker)
+
+    assert_finished(services, expected)
+
+
+@scene
+def straggler(services):
+    """A photo that comes after the discard is reported, and brings nothing back."""
+    services.upload("unfinished", "header", "pipe.json", b"{}")
+    services.pass_hours(24)
+    assert printed_by_run(services) == "discarded unfinished\nmissing the manifest of unfinished\n"
+
+    services.upload("unfinished", "photo", "late.jpg", b"pixels")
+    printed = printed_by_run(services)
+    assert printed == "ignored photo late.jpg of unfinished: the inspection is already discarded\n", printed
+    assert services.records.state("unfinished") == "discarded"
+    assert_finished(services, {})
+
+
+def assert_retries_get_past(services, mishap, kind_count, timeout):
+    """The first call of each kind has this mishap, and retries alone have to get each run through."""
+    services.network.spoil_first_of_each_kind(mishap)
+    options = ["--timeout", timeout, "--attempts", "8"]
+    services.upload("partial", "photo", "only.jpg", b"pixels")
+    assert printed_by_run(services, *options) == ""
+
+    pieces = upload_whole(services, "whole", [os.urandom(100_000)])
+    services.pass_hours(24)
+    printed = sorted(printed_by_run(services, *options).splitlines())
+    assert printed == ["committed whole", "discarded partial", "missing the manifest of partial"], printed
+    assert len(services.network.spoiled_kinds) == kind_count, services.network.spoiled_kinds
+
+    services.finish_stalled_calls()
+    assert printed_by_run(services) == ""
+    assert services.records.state("whole") == "committed" and services.records.state("partial") == "discarded"
+    assert_finished(services, {"whole": pieces})
+
+
+@scene
+def lost_replies(services):
+    assert_retries_get_past(services, "lost", CALL_KINDS, timeout="30s")
+
+
+@scene
+def replies_cut_short(services):
+    assert_retries_get_past(services, "cut short", GET_KINDS, timeout="30s")
+
+
+@scene
+def stalled_calls(services):
+    assert_retries_get_past(services, "stalled", CALL_KINDS, timeout="1s")
+
+
+@scene
+def vast_list(services):
+    """A list that claims to be larger than any memory is a failed call like any other."""
+    services.network.spoil_first_of_each_kind("vast")
+    assert run_once(services).returncode == 1
+    assert_finished(services, {})
+
+
+@scene
+def vast_replies(services):
+    """Whichever kind of call gets a vast reply, a running worker carries on and finishes its work."""
+    services.network.spoil_first_of_each_kind("vast")
+    services.upload("partial", "photo", "only.jpg", b"pixels")
+    pieces = upload_whole(services, "whole", [b"pixels"])
+    with tempfile.TemporaryFile("w+") as log:
+        with running_worker(services, stderr=log) as worker:
+            wait_until(worker, lambda: not services.inbox.held)
+            services.pass_hours(24)
+            wait_until(worker, lambda: services.records.state("partial") == "discarded")
+            assert_stops_cleanly(worker)
+
+        log.seek(0)
+        complaints = [line for line in log if "for later" in line]
+
+    assert len(services.network.spoiled_kinds) == CALL_KINDS, services.network.spoiled_kinds
+    assert_finished(services, {"whole": pieces})
+
+    # Even a call that ran out of memory is reported with its service.
+    assert complaints and all(re.search("the inbox|the records service", line) for line in complaints), complaints
+
+
+@scene
+def vast_upload_with_a_copy(services):
+    """A fetch that runs out of memory is a failed fetch like any other, so a copy stands in for it."""
+    upload_whole(services, "twice", [b"pixels"])
+    services.network.vast_uploads.update(services.inbox.held)
+    pieces = upload_whole(services, "twice", [b"pixels"])
+    assert printed_by_run(services) == "committed twice\n"
+    assert_finished(services, {"twice": pieces})
+
+
+@scene
+def every_revision(services):
+    """All 999 revisions come, and each wants a lost photo until the last drops it."""
+    kept = [services.upload("revised", "header", "pipe.json", b"{}")]
+    kept += [services.upload("revised", "photo", f"{n}.jpg", b"%d" % n) for n in range(100 * SCALE)]
+    for revision in range(1, 1000):
+        listed = kept + [piece_of("photo", "lost.jpg", b"")] * (revision < 999)
+        services.upload_manifest("revised", listed, f"m{revision}", revision=revision)
+        if revision == 500:
+            printed = printed_by_run(services)
+            assert printed.startswith("accepted revision 500 of revised\nwaiting for photo lost.jpg of revised\n")
+
+    replaced = [f"ignored manifest m{n} of revised: the inspection has another manifest" for n in range(501, 999)]
+    assert printed_by_run(services).splitlines() == ["accepted revision 999 of revised", "committed revised", *replaced]
+    assert_finished(services, {"revised": kept})
+
+
+@scene
+def many_strays(services):
+    """Each photo comes with a stray file that can't be fetched. Those wait in the inbox for the commit."""
+    kept = [services.upload("strays", "header", "pipe.json", b"{}")]
+    stray_count = 1000 * SCALE
+    for n in range(stray_count):
+        services.upload("strays", "photo", "Thumbs.db", b"thumb %d" % n)
+        kept.append(services.upload("strays", "photo", f"{n}.jpg", b"%d" % n))
+
+    strays = {each["id"] for each in services.inbox.waiting["strays"].values() if each["piece"]["name"] == "Thumbs.db"}
+    services.network.vast_uploads.update(strays)
+    assert printed_by_run(services, "--skip", "Thumbs.db") == "" and set(services.inbox.held) == strays
+
+    services.upload_manifest("strays", kept)
+    skipped = ["ignored photo Thumbs.db of strays: it's on the skip list"] * stray_count
+    assert printed_by_run(services, "--skip", "Thumbs.db").splitlines() == ["committed strays", *skipped]
+    assert_finished(services, {"strays": kept})
+
+
+@scene
+def many_refusals(services):
+    """Each refused photo gets its own line, and keeps neither the header nor the crew waiting."""
+    names = [f"{n}.raw" for n in range(1000 * SCALE)]
+    services.records.refused_names.update(names)
+    refused = [services.upload("refused", "photo", name, name.encode()) for name in names]
+    kept = [services.upload("refused", "header", "pipe.json", b"{}")]
+    services.upload_manifest("refused", kept + refused + [piece_of("photo", "lost.jpg", b"")], "m1")
+    run = run_once(services, capture_output=True)
+    assert (run.returncode, run.stdout) == (1, "waiting for photo lost.jpg of refused\n"), run.stdout
+    assert re.findall(r"left refused for later: .* photo (\S+):", run.stderr) == names
+    assert set(services.records.by_id["refused"]["staged"]) == as_set(kept)
+    assert len(services.inbox.held) == len(refused)
+
+    services.upload_manifest("refused", kept, "m2", revision=2)
+    assert printed_by_run(services).startswith("accepted revision 2 of refused\ncommitted refused\n")
+    assert_finished(services, {"refused": kept})
 
 
 def full_pipe():
@@ -198,161 +254,49 @@ def full_pipe():
         while True:
             os.write(writer, b"\n" * 4096)
     os.set_blocking(writer, True)
-    return reader, writer
+    return open(reader, "rb"), open(writer, "wb")
 
 
-photos = {"a-large": [os.urandom(1 << 20) * 40 * SCALE], "a-long": [b"%d" % n for n in range(2000 * SCALE)]}
-photos.update({f"pipe-{n}": [os.urandom(1000), b""] for n in range(300 * SCALE)})
-expected = {inspection: upload_whole(inspection, photos[inspection]) for inspection in photos}
-upload("unfinished", "header", "pipe.json", b"{}")
+@scene
+def unread_output(services):
+    """A worker that's waiting to print still stops when it's asked to, and the next run clears up."""
+    pieces = upload_whole(services, "unread", [b"pixels"])
+    reader, writer = full_pipe()
+    with reader, writer, running_worker(services, "--grace", "500ms", stdout=writer) as worker:
+        wait_until(worker, lambda: services.records.state("unread") == "committed")
+        time.sleep(0.5)
+        assert_stops_cleanly(worker)
 
-server = http.server.ThreadingHTTPServer(("127.0.0.1", int(os.environ["PORT"])), Services)
-threading.Thread(target=server.serve_forever, daemon=True).start()
-for name in ["inbox", "records"]:
-    os.environ[f"{name.upper()}_URL"] = f"http://127.0.0.1:{server.server_port}/{name}"
-    os.environ[f"{name.upper()}_TOKEN"] = "placeholder"
+    printed_by_run(services)
+    assert_finished(services, {"unread": pieces})
 
-command = [os.environ["PROGRAM"], "--poll", "100ms"]
-worker = subprocess.Popen(command, stdout=subprocess.DEVNULL)
-try:
-    wait_until(lambda: len(commits) >= 100)
-    worker.kill()
-    worker.wait()
 
-    worker = subprocess.Popen(command, stdout=subprocess.DEVNULL)
-    wait_until(lambda: not held)
-    assert records["unfinished"]["state"] == "open"
-    now = "2001-01-02T09:00:00.000Z"
-    wait_until(lambda: records["unfinished"] == {"state": "discarded"})
-    worker.terminate()
-    assert worker.wait(30) == 0
-finally:
-    worker.kill()
+@scene
+def lost_output(services):
+    """If the reader has gone or the disk is full, nothing is cleared that hasn't been reported."""
+    pieces = upload_whole(services, "elm", [b"pixels"])
+    assert printed_by_run(services) == "committed elm\n"
 
-upload("unfinished", "photo", "late.jpg", b"pixels")
-printed = run_once()
-assert printed == "ignored photo late.jpg of unfinished: the inspection is already discarded\n", printed
-assert not held and records["unfinished"] == {"state": "discarded"}
+    services.upload("elm", "photo", "late.jpg", b"pixels")
+    reader, writer = full_pipe()
+    reader.close()
+    with writer, running_worker(services, stdout=writer) as worker:
+        assert worker.wait(30) == 141
+    with open("/dev/full", "w") as full_disk:
+        assert run_once(services, stdout=full_disk).returncode == 1
+    assert "ignored photo late.jpg of elm" in printed_by_run(services)
+    assert_finished(services, {"elm": pieces})
 
-# Retries alone have to get each run through. SERVICES.md has 12 kinds of call, and 6 are GETs.
-for day, fault, kind_count in [(3, "lost", 12), (4, "cut short", 6), (5, "stalled", 12)]:
-    faulted.clear()
-    options = ["--timeout", "1s" if fault == "stalled" else "30s", "--attempts", "8"]
-    whole, partial = f"whole-{day}", f"partial-{day}"
-    upload(partial, "photo", "only.jpg", b"pixels")
-    assert run_once(*options) == ""
 
-    expected[whole] = upload_whole(whole, [os.urandom(100_000)])
-    now = f"2001-01-{day:02}T09:00:00.000Z"
-    printed = sorted(run_once(*options).splitlines())
-    assert printed == [f"committed {whole}", f"discarded {partial}", f"missing the manifest of {partial}"], printed
-    assert len(faulted) == kind_count, faulted
+def main(names):
+    if not SCENES.keys() >= set(names):
+        sys.exit(f"The scenes are {', '.join(SCENES)}.")
 
-    with lock:
-        while stalled:
-            stalled.pop()()
-    assert run_once() == "" and not held
-    assert records[whole] == {"state": "committed"} and records[partial] == {"state": "discarded"}
+    for name in names or SCENES:
+        print(name, flush=True)
+        with Services() as services:
+            SCENES[name](services)
 
-# A list that claims to be larger than any memory is a failed call like any other.
-fault = "vast"
-faulted.clear()
-assert subprocess.run([*command, "--once"], timeout=60).returncode == 1
 
-# Whichever kind of call gets such a reply, a running worker carries on and finishes its work.
-faulted.clear()
-upload("partial-vast", "photo", "only.jpg", b"pixels")
-expected["whole-vast"] = upload_whole("whole-vast", [b"pixels"])
-log = tempfile.TemporaryFile("w+")
-worker = subprocess.Popen(command, stdout=subprocess.DEVNULL, stderr=log)
-try:
-    wait_until(lambda: not held)
-    now = "2001-01-06T09:00:00.000Z"
-    wait_until(lambda: records["partial-vast"] == {"state": "discarded"})
-    worker.terminate()
-    assert worker.wait(30) == 0
-finally:
-    worker.kill()
-
-assert len(faulted) == 12, faulted
-fault = None
-
-# Even a call that ran out of memory is reported with its service.
-log.seek(0)
-complaints = [line for line in log if "for later" in line]
-assert complaints and all(re.search("the inbox|the records service", line) for line in complaints), complaints
-
-# A fetch that runs out of memory is a failed fetch like any other, so a copy stands in for it.
-upload_whole("twice", [b"pixels"])
-overstated.update(waiting["twice"])
-expected["twice"] = upload_whole("twice", [b"pixels"])
-assert run_once() == "committed twice\n" and not held
-
-# All 999 revisions come, and each wants a lost photo until the last drops it.
-kept = [upload("revised", "header", "pipe.json", b"{}")]
-kept += [upload("revised", "photo", f"{n}.jpg", b"%d" % n) for n in range(100 * SCALE)]
-for revision in range(1, 1000):
-    listed = kept + [piece_of("photo", "lost.jpg", b"")] * (revision < 999)
-    manifest = json.dumps({"inspection": "revised", "revision": revision, "pieces": listed})
-    upload("revised", "manifest", f"m{revision}", manifest.encode())
-    if revision == 500:
-        assert run_once().startswith("accepted revision 500 of revised\nwaiting for photo lost.jpg of revised\n")
-
-expected["revised"] = as_set(kept)
-replaced = [f"ignored manifest m{n} of revised: the inspection has another manifest" for n in range(501, 999)]
-assert run_once().splitlines() == ["accepted revision 999 of revised", "committed revised", *replaced] and not held
-
-# Each photo comes with a stray file that can't be fetched. Those wait in the inbox for the commit.
-kept = [upload("strays", "header", "pipe.json", b"{}")]
-stray_count = 1000 * SCALE
-for n in range(stray_count):
-    upload("strays", "photo", "Thumbs.db", b"thumb %d" % n)
-    kept.append(upload("strays", "photo", f"{n}.jpg", b"%d" % n))
-
-strays = {each["id"] for each in waiting["strays"].values() if each["piece"]["name"] == "Thumbs.db"}
-overstated.update(strays)
-assert run_once("--skip", "Thumbs.db") == "" and set(held) == strays
-
-expected["strays"] = as_set(kept)
-upload("strays", "manifest", "manifest.json", json.dumps({"inspection": "strays", "pieces": kept}).encode())
-skipped = ["ignored photo Thumbs.db of strays: it's on the skip list"] * stray_count
-assert run_once("--skip", "Thumbs.db").splitlines() == ["committed strays", *skipped] and not held
-
-# Each refused photo gets its own line, and keeps neither the header nor the crew waiting.
-refused = [upload("refused", "photo", f"{n}.raw", b"%d" % n) for n in range(1000 * SCALE)]
-kept = [upload("refused", "header", "pipe.json", b"{}")]
-listed = kept + refused + [piece_of("photo", "lost.jpg", b"")]
-upload("refused", "manifest", "m1", json.dumps({"inspection": "refused", "pieces": listed}).encode())
-run = subprocess.run([*command, "--once"], capture_output=True, text=True, timeout=60)
-assert (run.returncode, run.stdout) == (1, "waiting for photo lost.jpg of refused\n"), run.stdout
-assert re.findall(r"left refused for later: .* photo (\S+):", run.stderr) == [each["name"] for each in refused]
-assert set(records["refused"]["staged"]) == as_set(kept) and len(held) == len(refused)
-
-expected["refused"] = as_set(kept)
-upload("refused", "manifest", "m2", json.dumps({"inspection": "refused", "revision": 2, "pieces": kept}).encode())
-assert run_once().startswith("accepted revision 2 of refused\ncommitted refused\n") and not held
-
-# A worker that's waiting to print still stops when it's asked to, and the next run clears up.
-reader, writer = full_pipe()
-expected["unread"] = upload_whole("unread", [b"pixels"])
-worker = subprocess.Popen([*command, "--grace", "500ms"], stdout=writer)
-try:
-    wait_until(lambda: records.get("unread") == {"state": "committed"})
-    time.sleep(0.5)
-    worker.terminate()
-    assert worker.wait(30) == 0
-finally:
-    worker.kill()
-
-# If the reader has gone or the disk is full, nothing is cleared that hasn't been reported.
-upload("unread", "photo", "late.jpg", b"pixels")
-os.close(reader)
-assert subprocess.run(command, stdout=writer, timeout=30).returncode == 141
-with open("/dev/full", "w") as full_disk:
-    assert subprocess.run([*command, "--once"], stdout=full_disk, timeout=30).returncode == 1
-assert "ignored photo late.jpg of unread" in run_once() and not held
-
-assert not reversals, reversals
-assert sorted(inspection for inspection, _, _ in commits) == sorted(expected)
-for inspection, filed, staged in commits:
-    assert filed == staged == expected[inspection], inspection
+if __name__ == "__main__":
+    main(sys.argv[1:])
