@@ -59,7 +59,7 @@ fn Plan.manifest_fate(self, upload: Upload) -> Fate {
   sha256 = upload.piece.sha256
   if @review.draft.manifest?.sha256 == sha256 { return :spent }
   if @clears_stale_repeats() and @review.stale_repeats.has(upload) { return :stale_repeat }
-  if @review.after_whole.has(upload) { return :ignored(:already_committed) }
+  if @review.after_whole.has(upload.id) { return :ignored(:already_committed) }
   :ignored(if @review.unusable.has(sha256) { :unusable_manifest } else { :other_manifest })
 }
 

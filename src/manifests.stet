@@ -11,8 +11,8 @@ pub data Review {
   counted: Int,
   // The unusable manifests that were counted.
   unusable: Set<Digest>,
-  // The intact, in-time manifests that weren't counted.
-  after_whole: Set<Upload> = Set(),
+  // The ids of the manifests that weren't counted.
+  after_whole: Set<Text> = Set(),
   // The counted repeats of the record's manifest, if that has been replaced.
   stale_repeats: Set<Upload> = Set(),
   // Each manifest that stood, for claims.
@@ -111,7 +111,7 @@ pub fn review(inbox: Inbox, id: Str, found: Draft, uploads: [Upload]) -> Review 
     draft: Draft { ..found, manifest: walk.tally.manifest },
     counted,
     unusable: walk.unusable,
-    after_whole: Set.of(found.manifest_candidates(uploads[counted..])),
+    after_whole: manifest_ids(uploads[counted..]),
     stale_repeats,
     history: proof_only(history),
   }
@@ -142,8 +142,30 @@ fn Walk.step(edit self, inbox: Inbox, id: Str, upload: Upload, deadline: Moment)
 // Returns the repeats of the record's manifest, if another now stands. A copy that was accepted
 // isn't a repeat but a correction, as it can be if that manifest was stored without its revision.
 fn Walk.stale_repeats(self, found: Draft, counted: [Upload]) -> Set<Upload> {
+  claim every upload in result { counted.has(upload) and found.is_manifest_copy(upload) }
+  claim if @tally.manifest?.sha256 != found.manifest?.sha256 {
+    every upload in counted {
+      if found.is_manifest_copy(upload) { result.has(upload) or @accepted.has(upload) }
+    }
+  }
+
   if @tally.manifest?.sha256 == found.manifest?.sha256 { return Set() }
-  Set.of(counted.filter(upload => found.is_manifest_copy(upload) and not @accepted.has(upload)))
+
+  var repeats = Set<Upload>()
+  for upload in counted {
+    if found.is_manifest_copy(upload) and not @accepted.has(upload) { repeats.add(upload) }
+  }
+
+  repeats
+}
+
+fn manifest_ids(uploads: [Upload]) -> Set<Text> {
+  var ids = Set<Text>()
+  for upload in uploads {
+    if upload.piece.kind is :manifest { ids.add(upload.id) }
+  }
+
+  ids
 }
 
 // Returns none if the manifest that these are copies of is unusable.

@@ -27,8 +27,10 @@ pub table Objection | message: LogLine {
 
 pub fn Upload.flaw(self, deadline: Moment) -> Objection? {
   if @received_at >= deadline { return :late }
-  if @declared_sha256.lower_ascii() != @piece.sha256 { return :damaged }
-  none
+
+  // Most digests have no capitals, and are spared the copy.
+  is_intact = @declared_sha256 == @piece.sha256 or @declared_sha256.lower_ascii() == @piece.sha256
+  if is_intact { none } else { :damaged }
 }
 
 pub fn Upload.is_sound_manifest(self, deadline: Moment) -> Bool {
