@@ -13,8 +13,10 @@ import re
 import subprocess
 import sys
 import tempfile
+import textwrap
 import time
 
+from example import run_example
 from stand_ins import Services, as_set, piece_of
 
 PROJECT = pathlib.Path(__file__).resolve().parent.parent
@@ -79,6 +81,15 @@ def assert_finished(services, expected):
     assert sorted(inspection for inspection, _, _ in records.commits) == sorted(expected)
     for inspection, filed, staged in records.commits:
         assert filed == staged == as_set(expected[inspection]), inspection
+
+
+@scene
+def readme_example(services):
+    """The example prints just what README.md shows."""
+    run = run_example(services, [PROGRAM, "--once", "--jobs", "1"], capture_output=True)
+    assert (run.returncode, run.stderr) == (0, ""), run
+    assert "It prints this:\n\n" + textwrap.indent(run.stdout, "    ") + "\n" in (PROJECT / "README.md").read_text()
+    assert services.records.state("elm") == "committed" and services.records.state("oak") == "discarded"
 
 
 @scene
