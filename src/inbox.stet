@@ -37,6 +37,7 @@ pub fn Inbox.waiting(self, inspection: Str) -> Waiting {
 pub fn Inbox.download_any(self, copies: [Upload]) -> List<u8> {
   require not copies.is_empty()
 
+  // Rule 1: the bytes are a copy's, and it gives up only once every copy has failed.
   claim if succeeds {
     any upload in copies { Inbox.download(_, upload) returned result }
   } else {
@@ -72,6 +73,7 @@ pub fn Inbox.download(self, upload: Upload) -> List<u8> {
 data Clearing is Json { uploads: List<Text> }
 
 pub fn Inbox.clear(self, uploads: [Upload]) {
+  // Rule 5: only a 204 counts as done.
   claim if succeeds { web.Client.post returned web.Response { status: 204, .. } }
   claim before web.Client.post(_, _, body, _) {
     body is :json(text) and any sent: Clearing {

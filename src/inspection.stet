@@ -171,7 +171,7 @@ fn Batcher.clear_stale_repeats(self, id: Str, plan: Plan) {
 }
 
 // Gives the records service the standing manifest, if it's new. If that shows that the inspection
-// has expired it isn't stored, so that a refusal can't hold up the discard.
+// has expired it isn't stored, so that a failure can't hold up the discard.
 fn Batcher.store_manifest(self, id: Str, found: Draft, plan: Plan, waiting: Waiting) {
   proved require is_fresh(plan, waiting, @skip_list)
   proved require manifests.is_kept_or_raised(found.manifest, plan.review.draft.manifest)

@@ -48,6 +48,7 @@ pub fn Records.open(self, inspection: Str, deadline: Moment) -> Record {
 }
 
 pub fn Records.set_manifest(self, inspection: Str, manifest: Manifest) {
+  // Rule 5: only a 204 counts as done.
   claim if succeeds { web.Client.request returned web.Response { status: 204, .. } }
   claim before web.Client.request(_, _, call) {
     call.body is :json(text) and json.spells(text, manifest)
@@ -62,6 +63,7 @@ pub fn Records.set_manifest(self, inspection: Str, manifest: Manifest) {
 
 // The name goes in the query, because a crew may choose one such as "..", which no path can hold.
 pub fn Records.stage(self, inspection: Str, piece: Piece, contents: [u8]) {
+  // Rule 5: only a 204 counts as done.
   claim if succeeds { web.Client.request returned web.Response { status: 204, .. } }
   claim before web.Client.request(_, _, call) { call.body is :bytes(_, sent) and sent == contents }
 
@@ -76,6 +78,7 @@ data Commit is Json { pieces: Set<Piece> }
 
 // Files the pieces that the manifest lists, and removes any others that were staged.
 pub fn Records.commit(self, inspection: Str, manifest: Manifest) {
+  // Rule 5: only a 204 counts as done.
   claim if succeeds { web.Client.post returned web.Response { status: 204, .. } }
   claim before web.Client.post(_, _, body, _) {
     body is :json(text) and json.spells(text, Commit { pieces: manifest.pieces })
@@ -90,6 +93,7 @@ pub fn Records.commit(self, inspection: Str, manifest: Manifest) {
 
 // Removes all that's staged, and closes the inspection for good.
 pub fn Records.discard(self, inspection: Str) {
+  // Rule 5: only a 204 counts as done.
   claim if succeeds { web.Client.post returned web.Response { status: 204, .. } }
 
   path: Url = "/inspections/{inspection}/discard"
